@@ -1,22 +1,64 @@
-// The chain's stores, and what head office knows about each.
+// The chain's stores, and the details that head office keeps about each.
 import json { Json }
+import unicode
 
 // A store is known by its number, which never changes.
 pub type StoreNumber = Int where 1 <= it <= 99_999, "Enter a number from 1 to 99,999."
 
-pub type StoreName = Text
-  where not it.is_blank() and fits_a_blank(it, 60),
+pub type Name = Text
+  where not tidy(it).is_empty() and fits_a_blank(it, 60),
     "Enter a name of up to 60 characters, with no curly brackets."
 
-pub data Store { key number: StoreNumber, name: StoreName }
+pub type Value = Text
+  where fits_a_blank(it, 200), "Keep this to 200 characters, with no curly brackets."
 
-// Head office sees and sets the whole of a store.
+pub type DetailKind = choice | yes_no | text
+
+// Something that's kept about every store, such as its region. `choices` is empty for free text.
+pub data Detail { key name: Name, kind: DetailKind, choices: List<Name> = [] }
+
+// One store's value for a detail, which is empty if it isn't known.
+pub data Fact { key detail: Name, value: Value }
+
+pub data Store { key number: StoreNumber, name: Name, facts: List<Fact> = [] }
+
+// Head office sees and sets the whole of these.
+pub Detail is Json
+pub Fact is Json
 pub Store is Json
+
+// Every store has these two details.
+pub const store_name = "Store name"
+pub const store_number = "Store number"
 
 pub fn Store.label(self) -> Text { "{@number} {@name}" }
 
+// Returns none if this store has no value for the detail, or there's no such detail.
+pub fn Store.value(self, detail: Str) -> Text? {
+  if is_same_name(detail, store_name) { return @name }
+  if is_same_name(detail, store_number) { return "{@number}" }
+  fact = try @facts.first_where(fact => is_same_name(fact.detail, detail))
+  if tidy(fact.value).is_empty() { none } else { fact.value }
+}
+
+// The same store with one fact for each of `details`, in their order, as its form shows it.
+pub fn Store.with_details(self, details: [Detail]) -> Store {
+  facts = details.map(detail => Fact {
+    detail: detail.name,
+    value: @facts.first_where(fact => fact.detail == detail.name)?.value else "",
+  })
+
+  Store { ..self, facts }
+}
+
+// Authors type details' names, so capitals and stray spaces don't count.
+pub fn is_same_name(a: Str, b: Str) -> Bool { a.trim().equals_no_case_ascii(b.trim()) }
+
+// The text as a screen shows it, on one line and with single spaces.
+pub fn tidy(text: Str) -> Text { unicode.trim(text.words().list().join(" ")) }
+
 // Curly brackets mark a memo's blanks, so whatever fills a blank can't have any.
-pub fn fits_a_blank(text: Str, max_chars: Int) -> Bool {
+fn fits_a_blank(text: Str, max_chars: Int) -> Bool {
   text.char_count() <= max_chars and not has_bracket(text)
 }
 

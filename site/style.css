@@ -14,3 +14,10 @@
 .sign-in-again > .row { order: -1 }
 .sign-in-again::backdrop { background: var(--background) }
 fieldset[name=code] { display: contents }
+
+.back-link { display: inline-flex; gap: .35rem; align-items: center; width: fit-content; color: var(--muted-foreground); text-decoration: none }
+.back-link + * { margin-top: .5rem }
+.align-top { align-items: start }
+.labeled { display: grid; gap: .375rem }
+.labeled > span:first-child { font-weight: 500 }
+.labeled > small { color: var(--muted-foreground) }

@@ -3,7 +3,7 @@
 import server/members
 import server/saved_state
 import server/store { Table, Tables }
-import ../share/chain { Store }
+import ../share/chain { Detail, Store }
 import ./roles { Role }
 
 // A form shows the message that follows each `where`.
@@ -12,6 +12,7 @@ pub type UserName = Text
 
 pub type State {
   pub names: Table<Text, UserName> = Table(),  // by user id
+  pub details: Table<Text, Detail> = Table(),  // by name
   pub stores: Table<Int, Store> = Table(),     // by number
 }
 
@@ -37,13 +38,14 @@ pub State is saved_state.Stored {
   // This runs after every change, whichever mutation or job made it. If a rule is broken, nothing
   // is saved.
   fn rules(before: State, after: State, edit tx: saved_state.Tx) {
-    State { names, stores } = after
+    State { names, details, stores } = after
     is_head_office = roles.is_head_office(tx.role)
 
     only_own_name = names.all_changes(before.names, (member_id, _, _) => member_id == tx.user_id)
     tx.guard_rule("only head office can set someone else's name", only_own_name or is_head_office)
 
     same_chain = stores.all_changes(before.stores, (_, _, _) => false)
+      and details.all_changes(before.details, (_, _, _) => false)
     kept_chain = tx.keeps_rule("only head office changes the stores", is_head_office or same_chain)
     proved require kept_chain
   }

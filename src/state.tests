@@ -27,4 +27,5 @@ test "only head office changes the stores" {
   expect is_allowed("ann", db => db.stores.put(1, renamed))
   expect not is_allowed("mo", db => db.stores.put(1, renamed))
   expect not is_allowed("mo", db => db.stores.remove(1))
+  expect not is_allowed("mo", db => db.details.put("Phone", Detail { name: "Phone", kind: :text }))
 }

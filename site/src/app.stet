@@ -1,8 +1,9 @@
 // The page. Each screen is a view with an address. They're in the files that are imported here.
 import calls { CallError }
 import site
-import ./layout { Doorway }
 import ./account_screen
+import ./details_screen
+import ./layout { Doorway }
 import ./people_screen
 import ./reset_screens
 import ./sign_in { SignInForm }

@@ -1,0 +1,90 @@
+// Which details head office keeps about its stores.
+import calls { Edit, Seen }
+import server/backend { Staff }
+import ../share/chain { Detail, DetailKind, Name, is_same_name, tidy }
+import ./access
+import ./state { State }
+
+const max_details = 40
+const max_choices = 100
+
+export query list(staff: Staff, db: State) -> List<Detail> { access.details(db, staff) }
+
+export mutation add(
+  staff: Staff,
+  edit db: State,
+  name: Name,
+  kind: DetailKind,
+  choices: List<Name> = [],
+) {
+  names = access.details(db, staff).map(detail => Text(detail.name))
+  if names.size >= max_details {
+    fail calls.invalid("You can keep up to {max_details} details.")
+  }
+
+  new_name = tidy_name(name)
+  if (names + [chain.store_name, chain.store_number]).any(other => is_same_name(other, new_name)) {
+    fail calls.invalid("Stores already have a detail called {new_name}.", field: "name")
+  }
+
+  allowed: List<Name> = match kind {
+    :choice => checked_choices(choices)
+    :yes_no => ["Yes", "No"]
+    :text => []
+  }
+
+  db.details.insert(new_name, Detail { name: new_name, kind, choices: allowed })
+}
+
+export mutation set_choices(
+  staff: Staff,
+  edit db: State,
+  name: Text,
+  change: Edit<List<Name>>,
+) -> List<Name> {
+  detail = access.detail(db, staff, name)
+  if detail.kind is not :choice { fail calls.invalid("{name} doesn't have a list of choices.") }
+
+  choices = checked_choices(change.over(detail.choices))
+  for store in access.stores(db, staff) {
+    if store.value(name) is some(value) and not choices.any(choice => choice == value) {
+      fail calls.invalid("{store.label()} still has “{value}”. Change that store first.")
+    }
+  }
+
+  db.details.put(name, Detail { ..detail, choices })
+  choices
+}
+
+// allow(mass-assignment): `seen` is only compared.
+export mutation remove(staff: Staff, edit db: State, seen: Seen<Detail>) {
+  detail = access.detail(db, staff, seen.value.name)
+  seen.check_unchanged(detail)
+  db.details.remove(detail.name)
+
+  remaining = access.details(db, staff)
+  for store in access.stores(db, staff) {
+    db.stores.put(store.number, store.with_details(remaining))
+  }
+}
+
+fn checked_choices(typed: [Name]) -> List<Name> {
+  if not (1 <= typed.size <= max_choices) {
+    fail calls.invalid("Enter from 1 to {max_choices} choices.", field: "choices")
+  }
+
+  var choices = List<Name>()
+  for choice in typed.map(tidy_name) {
+    if choices.any(other => is_same_name(other, choice)) {
+      fail calls.invalid("“{choice}” is listed twice.", field: "choices")
+    }
+
+    choices.push(choice)
+  }
+
+  choices
+}
+
+pub fn tidy_name(name: Name) -> Name {
+  Name.of(tidy(name)) else panic("tidying only removes spaces")
+}

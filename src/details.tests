@@ -1,0 +1,41 @@
+import test_tabs { css }
+import server/scenarios
+import ./main { play }
+import ./people { invited }
+
+with scenarios
+
+test "an author adds a detail of each kind, edits its choices and removes one" with test_tabs {
+  play(() => {
+    tab = invited("ann", :author).0.open_tab("/stores/details")
+    tab.type("Name", "Region")
+    tab.type("Choices", "North, South,")
+    tab.click("Add detail")
+    for (name, kind) in [("Phone", "text"), ("Bakery", "yes_no")] {
+      tab.type("Name", name)
+      tab.type("Kind", kind)
+      tab.click("Add detail")
+    }
+
+    tab.click("Edit the choices for Region")
+    tab.type(css("dialog input"), "Wales,")
+    tab.click("Save")
+    expect tab.texts(css("main li small"))[2..] == ["North, South, Wales", "Yes or no", "Free text"]
+
+    tab.click("Remove Bakery")
+    tab.click("Remove")
+    expect not tab.has_text(css("main ul"), "Bakery")
+  })
+}
+
+test "no two details or choices have the same name" {
+  play(() => {
+    (ann, _) = invited("ann", :author)
+    ann.send(Server.details.add("Car park", :text, []))
+    expect ann.send(Server.details.add(each(" car  PARK", "store name"), :yes_no, [])) fails e
+      and e.message.starts_with("Stores already have")
+    expect ann.send(Server.details.add("Region", :choice, ["North", "north"])) fails e
+      and e.message == "“north” is listed twice."
+    expect ann.send(Server.details.add("Region", :choice, [])) fails e and e.kind is :invalid
+  })
+}
