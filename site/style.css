@@ -21,3 +21,5 @@ fieldset[name=code] { display: contents }
 .labeled { display: grid; gap: .375rem }
 .labeled > span:first-child { font-weight: 500 }
 .labeled > small { color: var(--muted-foreground) }
+.store-form { max-width: 44rem }
+.field-grid { display: grid; gap: 1rem; grid-template-columns: repeat(auto-fill, minmax(15rem, 1fr)) }

@@ -6,8 +6,16 @@ import server/backend { Staff }
 import ../share/chain { Detail, Store }
 import ./state { State }
 
-// In the order of their numbers.
-pub fn stores(db: State, _staff: Staff) -> List<Store> { db.stores.all().values() }
+// In the order of their numbers. Each has a fact for every detail, even one that was added since.
+pub fn stores(db: State, staff: Staff) -> List<Store> {
+  kept = details(db, staff)
+  db.stores.all().map(row => row.value().with_details(kept))
+}
+
+pub fn store(db: State, staff: Staff, number: Int) -> Store {
+  saved = db.stores.get(number) else fail calls.not_found("There's no store number {number}.")
+  saved.with_details(details(db, staff))
+}
 
 // Those that are picked from a list come first.
 pub fn details(db: State, _staff: Staff) -> List<Detail> {

@@ -62,10 +62,8 @@ export mutation remove(staff: Staff, edit db: State, seen: Seen<Detail>) {
   seen.check_unchanged(detail)
   db.details.remove(detail.name)
 
-  remaining = access.details(db, staff)
-  for store in access.stores(db, staff) {
-    db.stores.put(store.number, store.with_details(remaining))
-  }
+  // These have only the details that are left, so saving them erases the removed one's values.
+  for store in access.stores(db, staff) { db.stores.put(store.number, store) }
 }
 
 fn checked_choices(typed: [Name]) -> List<Name> {

@@ -1,7 +1,9 @@
 import test_tabs { css }
 import server/scenarios
+import ./fixtures { open_chain }
 import ./main { play }
 import ./people { invited }
+import ./stores
 
 with scenarios
 
@@ -37,5 +39,24 @@ test "no two details or choices have the same name" {
     expect ann.send(Server.details.add("Region", :choice, ["North", "north"])) fails e
       and e.message == "“north” is listed twice."
     expect ann.send(Server.details.add("Region", :choice, [])) fails e and e.kind is :invalid
+  })
+}
+
+test "a choice can't be dropped while a store has it" {
+  play(() => {
+    ann = open_chain()
+    was: List<Name> = ["Scotland", "Wales", "England"]
+    expect ann.send(Server.details.set_choices("Region", Edit.of(was, was[..2]))) fails e
+      and e.message == "3 York still has “England”. Change that store first."
+    _ = ann.send(Server.details.set_choices("Region", Edit.of(was, ["England", "Scotland"])))
+  })
+}
+
+test "a removed detail's values don't come back with a new one of that name" {
+  play(() => {
+    ann = open_chain()
+    ann.send(Server.details.remove(Seen.of(Detail { name: "Closing time", kind: :text })))
+    ann.send(Server.details.add("Closing time", :text, []))
+    expect ann.send(Server.stores.one(1)).value("Closing time") is none
   })
 }

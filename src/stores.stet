@@ -1,7 +1,55 @@
 // Head office's list of stores.
+import calls { Edit, Seen }
 import server/backend { Staff }
-import ../share/chain { Store }
+import ../share/chain { Detail, Fact, Store, Value, tidy }
 import ./access
+import ./details { tidy_name }
 import ./state { State }
 
 export query list(staff: Staff, db: State) -> List<Store> { access.stores(db, staff) }
+
+export query one(staff: Staff, db: State, number: Int) -> Store { access.store(db, staff, number) }
+
+// allow(mass-assignment): head office sets the whole of a store.
+export mutation add(staff: Staff, edit db: State, typed: Store) {
+  if db.stores.get(typed.number) is some(other) {
+    fail calls.invalid("{other.name} already has the number {other.number}.", field: "number")
+  }
+
+  db.stores.insert(typed.number, checked(typed, access.details(db, staff)))
+}
+
+// allow(mass-assignment): head office sets all of a store but its number, which is replaced here.
+export mutation update(staff: Staff, edit db: State, number: Int, change: Edit<Store>) -> Store {
+  saved = access.store(db, staff, number)
+  typed = Store { ..change.over(saved), number: saved.number }
+  store = checked(typed, access.details(db, staff))
+  db.stores.put(store.number, store)
+  store
+}
+
+// allow(mass-assignment): `seen` is only compared.
+export mutation remove(staff: Staff, edit db: State, seen: Seen<Store>) {
+  store = access.store(db, staff, seen.value.number)
+  seen.check_unchanged(store)
+  db.stores.remove(store.number)
+}
+
+// Returns the store as it's saved, with one tidy value for each detail.
+pub fn checked(typed: Store, kept: [Detail]) -> Store {
+  var store = Store { ..typed.with_details(kept), name: tidy_name(typed.name) }
+  for at, detail in kept {
+    store.facts[at] = checked_fact(detail, store.facts[at].value)
+  }
+
+  store
+}
+
+fn checked_fact(detail: Detail, typed: Value) -> Fact {
+  value = Value.of(tidy(typed)) else panic("tidying only removes spaces")
+  if detail.kind is :text or value.is_empty() { return Fact { detail: detail.name, value } }
+
+  choice = detail.choices.first_where(it => chain.is_same_name(it, value))
+    else fail calls.invalid("“{value}” isn't one of the choices for {detail.name}.")
+  Fact { detail: detail.name, value: Value(choice) }
+}

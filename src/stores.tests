@@ -1,5 +1,6 @@
-import test_tabs
-import server/scenarios { anonymous }
+import test_tabs { css }
+import server/scenarios { anonymous, becomes_true, wait }
+import ./fixtures { new_store, open_chain, set_detail }
 import ./main { play }
 import ./people { invited }
 
@@ -16,5 +17,55 @@ test "only head office sees the stores" {
   play(() => {
     expect invited("mo").0.send(Server.stores.list()) fails e and e.kind is :forbidden
     expect anonymous().send(Server.stores.list()) fails e and e.kind is :signed_out
+  })
+}
+
+test "an author adds a store, edits one and removes another" with test_tabs {
+  play(() => {
+    tab = open_chain().open_tab("/stores")
+    tab.click("Add a store")
+    tab.type("Store name", " Tenby ")
+    tab.type("Store number", "1012")
+    tab.type("Region", "Wales")
+    tab.click("Add store")
+    tab.click("Truro")
+    tab.type("Closing time", "8pm")
+    tab.click("Save")
+    tab.click("Perth")
+    tab.click("Remove store")
+    tab.click("Remove")
+    expect tab.texts(css("tbody td")).chunks(5).map(row => row.join(", ")) == [
+      "Leith, 1, Scotland, Yes, 9pm",
+      "York, 3, England, Yes, 10pm",
+      "Truro, 4, England, No, 8pm",
+      "Tenby, 1012, Wales, Not set, Not set",
+    ]
+  })
+}
+
+test "a store needs a number of its own, and choices from the list" {
+  play(() => {
+    ann = open_chain()
+    expect ann.send(Server.stores.add(new_store(1, "Ayr", "Scotland", "No", ""))) fails e
+      and e.message == "Leith already has the number 1."
+    expect set_detail(ann, 1, "Region", "Narnia") fails e
+      and e.message == "“Narnia” isn't one of the choices for Region."
+  })
+}
+
+test "one author's edit of a store doesn't undo another's" with test_tabs {
+  play(() => {
+    ann = open_chain()
+    (before, tab) = (ann.send(Server.stores.one(1)), invited("al", :author).0.open_tab("/stores/1"))
+    tab.type("Closing time", "7pm")
+    set_detail(ann, 1, "Bakery", "No")
+    expect ann.send(Server.stores.update(1, Edit.of(before, before))) fails e
+      and e.code == "changed_elsewhere"
+
+    expect becomes_true(2s, () => tab.value("Bakery") == "No")
+    wait(1s)
+    tab.click("Save")
+    tab.click("Save")
+    expect ann.send(Server.stores.one(1)) == new_store(1, "Leith", "Scotland", "No", "7pm")
   })
 }

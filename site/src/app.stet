@@ -7,6 +7,7 @@ import ./layout { Doorway }
 import ./people_screen
 import ./reset_screens
 import ./sign_in { SignInForm }
+import ./store_screens
 import ./stores_screen
 
 const config = site.Config {}

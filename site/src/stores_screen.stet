@@ -1,21 +1,62 @@
-// Every store in the chain.
+// Every store in the chain, with a column for each detail.
 import fields
-import extra/data_table { DataTable }
+import icons { Icon }
+import extra/data_table { Column, DataTable }
+import ../../share/chain { Detail, Fact, Store }
+import ../../src/details
 import ../../src/stores
 import ./layout { Shell }
 
-data StoreRow { number: Int, name: Text }
+// The details aren't known until the page runs, so `values` joins them all for the search.
+data StoreRow { number: Int, name: Text, values: Text, facts: List<Fact> }
 StoreRow is fields.Fields
+
+fn row_for(store: Store) -> StoreRow {
+  values = store.facts.map(fact => Text(fact.value)).join(" ")
+  StoreRow { number: store.number, name: store.name, values, facts: store.facts }
+}
+
+fn columns_for(kept: [Detail]) -> List<Column> {
+  var columns: List<Column> = [
+    data_table.column("name", "Store", also_shows: ["values"]),
+    data_table.column("number", "No."),
+  ]
+
+  for detail in kept {
+    columns.push(data_table.column(field_for(detail.name), detail.name, has_data: false))
+  }
+
+  columns
+}
+
+fn field_for(detail: Str) -> Text { "detail {detail}" }
 
 view StoresScreen() at "/stores" in Shell {
   live all_stores = await Server.stores.list()
-  live rows = @all_stores.map(store => StoreRow { number: store.number, name: store.name })
-  live columns = [data_table.column("name", "Store"), data_table.column("number", "Number")]
-  live table = data_table.table(@rows, row => "{row.number}", @columns)
+  live kept = await Server.details.list()
+  live rows = @all_stores.map(row_for)
+  live columns = columns_for(@kept)
+  live table = data_table.table(@rows, row => "{row.number}", @columns, default_sort: "number")
 
   <title>"Stores"</title>
-  <h1>"Stores"</h1>
-  <DataTable table={@table} label="Stores" empty="There are no stores yet."/>
+  <header>
+    <hgroup>
+      <h1>"Stores"</h1>
+      <p>"Their details fill each memo's blanks, and decide who gets which passage."</p>
+    </hgroup>
+    <a class="button" href="/stores/details"><Icon name={icons.list_checks}/>"Choose details"</a>
+    <a class="button primary" href="/stores/new"><Icon name={icons.plus}/>"Add a store"</a>
+  </header>
+  <DataTable table={@table} label="Stores" empty="There are no stores yet.">
+    view cell(row, field) {
+      match row.facts.first_where(fact => field_for(fact.detail) == field) {
+        some(fact) if fact.value.is_empty() => <span class="badge warning">"Not set"</span>
+        some(fact) => "{fact.value}"
+        none if field == "number" => "{row.number}"
+        none => <a class="row-link" href="/stores/{row.number}">{row.name}</a>
+      }
+    }
+  </DataTable>
 }
 
 view Home() at "/" in Shell { <h1>"Memos"</h1> }

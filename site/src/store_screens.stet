@@ -1,0 +1,106 @@
+// Adding a store, and editing or removing one.
+import calls
+import editing { Draft }
+import router
+import widgets/dialog
+import widgets/toasts
+import ../../share/chain { Detail, Fact, Store }
+import ../../src/details
+import ../../src/stores
+import ./layout { BackLink, Field, Shell }
+
+view NewStoreScreen() at "/stores/new" in Shell {
+  live kept = await Server.details.list()
+  var draft = Draft<Store>.blank().preset((edit new) => {
+    new.facts.set(@kept.map(detail => Fact { detail: detail.name, value: "" }))
+  })
+
+  <title>"Add a store"</title>
+  <BackLink href="/stores">"Stores"</BackLink>
+  <h1>"Add a store"</h1>
+  <form
+    class="card store-form"
+    edits={edit @draft}
+    key={1}
+    on.submit={
+      await Server.stores.add(form)
+      form.reset()
+      router.push("/stores")
+    }
+  >
+    <div class="field-grid">
+      <Field label="Store name" value={edit @draft.name} required autofocus/>
+      <Field label="Store number" inputmode="numeric" value={edit @draft.number} required/>
+      <FactFields draft={edit @draft} kept={@kept}/>
+    </div>
+    <footer><button class="primary">"Add store"</button></footer>
+  </form>
+}
+
+view StoreScreen(number: Int) at "/stores/{number}" in Shell {
+  live store = await Server.stores.one(number)
+  live kept = await Server.details.list()
+  var draft = Draft.of(@store)
+
+  <title>{@store.label()}</title>
+  <BackLink href="/stores">"Stores"</BackLink>
+  <header>
+    <hgroup><h1>{@store.name}</h1> <p>"Store {number}"</p></hgroup>
+    <RemoveButton store={@store}/>
+  </header>
+  <form
+    class="card store-form"
+    edits={edit @draft}
+    key={number}
+    on.submit={
+      await Server.stores.update(number, form)
+      toasts.show("{@store.name} has been saved.", kind: :success)
+      router.push("/stores")
+    }
+  >
+    <div class="field-grid">
+      <Field label="Store name" value={edit @draft.name} required/>
+      <FactFields draft={edit @draft} kept={@kept}/>
+    </div>
+    <footer><button class="primary">"Save"</button></footer>
+  </form>
+}
+
+view FactFields(edit draft: Draft<Store>, kept: [Detail]) {
+  for at, fact in @draft.facts {
+    detail = kept.first_where(it => it.name == fact.detail.text()) else continue
+    if detail.kind is :text {
+      <Field label={detail.name} value={edit @draft.facts[at].value}/>
+    } else {
+      <label>
+        {detail.name}
+        <select value={edit @draft.facts[at].value}>
+          <option value="">"Not set"</option>
+          for choice in detail.choices key choice { <option value={choice}>{choice}</option> }
+        </select>
+      </label>
+    }
+  }
+}
+
+view RemoveButton(store: Store) {
+  live decision = calls.deciding_on(store)
+
+  <button
+    class="ghost"
+    on.click={
+      warning = "It will get no more memos, and its details will be erased."
+      if await dialog.confirm(
+        "Remove {store.name}?",
+        detail: warning,
+        accept: "Remove",
+        is_destructive: true,
+      ) {
+        await Server.stores.remove(@decision.seen)
+        router.push("/stores")
+      }
+    }
+  >
+    "Remove store"
+  </button>
+}

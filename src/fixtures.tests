@@ -1,0 +1,36 @@
+// A small chain that the scenes share.
+import calls { Edit }
+import server/scenarios { TestClient }
+import ../share/chain { Fact, Store }
+import ./details
+import ./people { invited }
+import ./stores
+
+// Sets up four stores, and returns Ann, who is an author. Truro has no closing time.
+pub fn open_chain() -> TestClient {
+  (ann, _) = invited("ann", :author)
+  ann.send(Server.details.add("Region", :choice, ["Scotland", "Wales", "England"]))
+  ann.send(Server.details.add("Bakery", :yes_no, []))
+  ann.send(Server.details.add("Closing time", :text, []))
+  ann.send(Server.stores.add(new_store(1, "Leith", "Scotland", "Yes", "9pm")))
+  ann.send(Server.stores.add(new_store(2, "Perth", "Scotland", "No", "9pm")))
+  ann.send(Server.stores.add(new_store(3, "York", "England", "Yes", "10pm")))
+  ann.send(Server.stores.add(new_store(4, "Truro", "England", "No", "")))
+  ann
+}
+
+pub fn new_store(number: Int, name: Str, region: Str, bakery: Str, closing_time: Str) -> Store {
+  facts: List<Fact> = [
+    Fact { detail: "Region", value: region },
+    Fact { detail: "Bakery", value: bakery },
+    Fact { detail: "Closing time", value: closing_time },
+  ]
+
+  Store { number, name, facts }
+}
+
+pub fn set_detail(author: TestClient, number: Int, detail: Str, value: Str) {
+  saved = author.send(Server.stores.one(number))
+  facts = saved.facts.map(fact => if fact.detail == detail { Fact { ..fact, value } } else { fact })
+  _ = author.send(Server.stores.update(number, Edit.of(saved, Store { ..saved, facts })))
+}
