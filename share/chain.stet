@@ -31,6 +31,12 @@ pub Store is Json
 pub const store_name = "Store name"
 pub const store_number = "Store number"
 
+pub fn detail_names(details: [Detail]) -> List<Text> {
+  var names: List<Text> = [store_name, store_number]
+  for detail in details { names.push(detail.name) }
+  names
+}
+
 pub fn Store.label(self) -> Text { "{@number} {@name}" }
 
 // Returns none if this store has no value for the detail, or there's no such detail.

@@ -17,13 +17,13 @@ export mutation add(
   kind: DetailKind,
   choices: List<Name> = [],
 ) {
-  names = access.details(db, staff).map(detail => Text(detail.name))
-  if names.size >= max_details {
+  kept = access.details(db, staff)
+  if kept.size >= max_details {
     fail calls.invalid("You can keep up to {max_details} details.")
   }
 
   new_name = tidy_name(name)
-  if (names + [chain.store_name, chain.store_number]).any(other => is_same_name(other, new_name)) {
+  if chain.detail_names(kept).any(other => is_same_name(other, new_name)) {
     fail calls.invalid("Stores already have a detail called {new_name}.", field: "name")
   }
 
