@@ -3,8 +3,16 @@
 // office.
 import calls
 import server/backend { Staff }
+import server/private_rows { Private }
 import ../share/chain { Detail, Store }
-import ./state { State }
+import ./state { SavedDraft, State }
+
+// Head office may read every private row.
+pub fn as_head_office<T>(_staff: Staff, stored: Private<T>) -> read T {
+  from stored
+
+  stored.read(private_rows.read_as(stored.owner)) else panic("that's its owner")
+}
 
 // In the order of their numbers. Each has a fact for every detail, even one that was added since.
 pub fn stores(db: State, staff: Staff) -> List<Store> {
@@ -24,4 +32,12 @@ pub fn details(db: State, _staff: Staff) -> List<Detail> {
 
 pub fn detail(db: State, _staff: Staff, name: Str) -> Detail {
   db.details.get(name) else fail calls.not_found("That detail has been removed.")
+}
+
+// The newest comes first.
+pub fn memo_ids(db: State, _staff: Staff) -> List<Text> { db.drafts.all().reversed().keys() }
+
+pub fn draft(db: State, staff: Staff, id: Str) -> SavedDraft {
+  stored = db.drafts.get(id) else fail calls.not_found("That memo has been deleted.")
+  as_head_office(staff, stored)
 }

@@ -2,7 +2,9 @@
 import calls { Edit }
 import server/scenarios { TestClient }
 import ../share/chain { Fact, Store }
+import ../share/memo { Memo }
 import ./details
+import ./memos
 import ./people { invited }
 import ./stores
 
@@ -33,4 +35,15 @@ pub fn set_detail(author: TestClient, number: Int, detail: Str, value: Str) {
   saved = author.send(Server.stores.one(number))
   facts = saved.facts.map(fact => if fact.detail == detail { Fact { ..fact, value } } else { fact })
   _ = author.send(Server.stores.update(number, Edit.of(saved, Store { ..saved, facts })))
+}
+
+// Returns the new draft's id.
+pub fn write_memo(author: TestClient, draft: Memo) -> Text {
+  id = author.send(Server.memos.create())
+  rewrite(author, id, draft)
+  id
+}
+
+pub fn rewrite(author: TestClient, id: Str, draft: Memo) {
+  _ = author.send(Server.memos.save(id, Edit.of(author.send(Server.memos.one(id)).draft, draft)))
 }

@@ -4,6 +4,8 @@ import server/http
 import ./account
 import ./account_mail
 import ./details
+import ./home
+import ./memos
 import ./people
 import ./reset
 import ./state { database }
@@ -20,6 +22,8 @@ pub fn config() -> http.Config {
 pub fn add(edit router: backend.Router) {
   account.add_routes(edit router)
   details.add_routes(edit router)
+  home.add_routes(edit router)
+  memos.add_routes(edit router)
   people.add_routes(edit router)
   reset.add_routes(edit router)
   stores.add_routes(edit router)

@@ -1,19 +1,27 @@
 // What the server saves, and the rules that it follows. Rows are held in memory, and each change is
 // synced to a log on disk before the reply is sent.
 import server/members
+import server/private_rows { Private }
 import server/saved_state
 import server/store { Table, Tables }
 import ../share/chain { Detail, Store }
+import ../share/memo { Memo }
 import ./roles { Role }
 
 // A form shows the message that follows each `where`.
 pub type UserName = Text
   where not it.is_blank() and it.char_count() <= 100, "Enter a name of up to 100 characters."
 
+// The owner of the private rows that no manager may read.
+pub const head_office = "head office"
+
+pub data SavedDraft { memo: Memo, editor_id: Text, edited_at: Moment }
+
 pub type State {
-  pub names: Table<Text, UserName> = Table(),  // by user id
-  pub details: Table<Text, Detail> = Table(),  // by name
-  pub stores: Table<Int, Store> = Table(),     // by number
+  pub names: Table<Text, UserName> = Table(),              // by user id
+  pub details: Table<Text, Detail> = Table(),              // by name
+  pub stores: Table<Int, Store> = Table(),                 // by number
+  pub drafts: Table<Text, Private<SavedDraft>> = Table(),  // by memo id
 }
 
 pub State is Tables
@@ -38,7 +46,7 @@ pub State is saved_state.Stored {
   // This runs after every change, whichever mutation or job made it. If a rule is broken, nothing
   // is saved.
   fn rules(before: State, after: State, edit tx: saved_state.Tx) {
-    State { names, details, stores } = after
+    State { names, details, stores, drafts } = after
     is_head_office = roles.is_head_office(tx.role)
 
     only_own_name = names.all_changes(before.names, (member_id, _, _) => member_id == tx.user_id)
@@ -48,5 +56,9 @@ pub State is saved_state.Stored {
       and details.all_changes(before.details, (_, _, _) => false)
     kept_chain = tx.keeps_rule("only head office changes the stores", is_head_office or same_chain)
     proved require kept_chain
+
+    same_memos = drafts.all_changes(before.drafts, (_, _, _) => false)
+    kept_memos = tx.keeps_rule("only head office changes a memo", is_head_office or same_memos)
+    proved require kept_memos
   }
 }

@@ -29,3 +29,10 @@ test "only head office changes the stores" {
   expect not is_allowed("mo", db => db.stores.remove(1))
   expect not is_allowed("mo", db => db.details.put("Phone", Detail { name: "Phone", kind: :text }))
 }
+
+test "only head office changes a memo" {
+  draft =
+    Private(head_office, SavedDraft { memo: Memo {}, editor_id: "", edited_at: Moment.epoch() })
+  expect is_allowed("ann", db => db.drafts.put("new", draft))
+  expect not is_allowed("mo", db => db.drafts.put("new", draft))
+}

@@ -4,11 +4,13 @@ import site
 import ./account_screen
 import ./details_screen
 import ./layout { Doorway }
+import ./memo_list
 import ./people_screen
 import ./reset_screens
 import ./sign_in { SignInForm }
 import ./store_screens
 import ./stores_screen
+import ./write_screen
 
 const config = site.Config {}
 

@@ -1,5 +1,6 @@
 // What the screens share.
 import avatar { Avatar }
+import drafts
 import icons { Icon }
 import router
 import widgets/dialog
@@ -16,6 +17,7 @@ view Layout(children: view()) {
   // An invisible screen keeps its typing and its scroll position.
   <div class.signed-out={Server.session_ended}>
     children()
+    <drafts.UnsavedDrafts/>
     <dialog.ConfirmDialog/>
     <toasts.ToastList/>
   </div>
@@ -52,6 +54,10 @@ view HeadOfficeNav() {
   live section = router.segments().first() else ""
 
   <nav>
+    <a href="/memos" aria-current={if @section == "memos" { "page" }}>
+      <Icon name={icons.file_text}/>
+      "Memos"
+    </a>
     <a href="/stores" aria-current={if @section == "stores" { "page" }}>
       <Icon name={icons.store}/>
       "Stores"

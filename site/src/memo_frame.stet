@@ -1,0 +1,56 @@
+// What goes around the screens of one memo.
+import calls
+import icons { Icon }
+import router
+import widgets/dialog
+import widgets/menus
+import widgets/relative_time { RelativeTime }
+import ../../src/memos { OpenMemo, SeenDraft }
+import ./layout { BackLink, Shell }
+
+pub fn title_or_untitled(title: Str) -> Text {
+  if title.is_blank() { "Untitled memo" } else { title }
+}
+
+pub view MemoFrame(id: Text, children: view()) at "/memos/{id}" in Shell {
+  live memo = await Server.memos.one(id)
+
+  <title>{title_or_untitled(@memo.draft.title)}</title>
+  <BackLink href="/memos">"Memos"</BackLink>
+  <header>
+    <hgroup>
+      <h1>{title_or_untitled(@memo.draft.title)}</h1>
+      <p>
+        "Edited by {@memo.edited.name} "
+        <RelativeTime at={@memo.edited.at} is_past={true}/>
+      </p>
+    </hgroup>
+    <MemoMenu memo={@memo}/>
+  </header>
+  children()
+}
+
+view MemoMenu(memo: OpenMemo) {
+  live decision = calls.deciding_on(SeenDraft { id: memo.id, draft: memo.draft })
+
+  action duplicate() {
+    skip if running
+
+    router.push("/memos/{await Server.memos.duplicate(memo.id)}")
+  }
+
+  action delete() {
+    skip if running
+
+    if await dialog.confirm("Delete this draft?", accept: "Delete", is_destructive: true) {
+      await Server.memos.delete(@decision.seen)
+      router.push("/memos")
+    }
+  }
+
+  <menus.Menu class="ghost icon" aria-label="More">
+    view label() { <Icon name={icons.ellipsis}/> }
+    <menus.MenuItem on.click={duplicate()}>"Copy to a new memo"</menus.MenuItem>
+    <menus.MenuItem on.click={delete()}>"Delete draft"</menus.MenuItem>
+  </menus.Menu>
+}

@@ -1,0 +1,74 @@
+// Where an author writes a memo.
+import drafts
+import editing { Draft }
+import form_state
+import icons { Icon }
+import router
+import extra/sortable { Sortable }
+import ../../share/memo { Memo, max_passages }
+import ../../src/memos
+import ./layout { Field }
+import ./memo_frame { MemoFrame }
+import ./passage_editor { PassageEditor }
+
+view WriteScreen(id: Text) at "/memos/{id}" in MemoFrame {
+  live saved = await Server.memos.one(id)
+  var draft = Draft.of(@saved.draft)
+
+  task guard_typing {
+    run while form_state.is_dirty("memo")
+
+    await router.ask_before_leaving("Leave without saving this memo?")
+  }
+
+  <form id="memo" edits={edit @draft} key={id} on.submit={await Server.memos.save(id, form)}>
+    <drafts.Autosave name="memo"/>
+    <Field label="Title" value={edit @draft.title} autocomplete="off"/>
+    <Passages draft={edit @draft}/>
+    <div class="save-bar row">
+      <span class="muted" role="status">
+        if form_state.is_dirty("memo") { "Not saved yet" } else { "Saved" }
+      </span>
+      <button class="primary end">"Save draft"</button>
+    </div>
+  </form>
+}
+
+view Passages(edit draft: Draft<Memo>) {
+  live ids = @draft.passages.map(passage => passage.id.value() else 0)
+
+  fn add() {
+    // A random id can't clash with one that another author is adding.
+    id = Random.below(1 << 50)
+    @draft.passages.add().id.set(id)
+    Window.focus("passage-{id}")
+  }
+
+  fn move(change: sortable.Move<Int>) {
+    moved = @draft.passages.remove(change.from.index)
+    @draft.passages.insert(change.to.index, moved)
+  }
+
+  <Sortable
+    class="passages"
+    items={@ids}
+    id={id => id}
+    name={id => "Passage {(@ids.find(id) else 0) + 1}"}
+    label="Passages"
+    by_handle_only={true}
+    on.move={move(value)}
+  >
+    view row(id) {
+      at = @ids.find(id) else return
+      <PassageEditor
+        passage={edit @draft.passages[at]}
+        number={at + 1}
+        on.remove={_ = @draft.passages.remove(at)}
+      />
+    }
+  </Sortable>
+  <button type="button" class="add-passage" disabled={@ids.size >= max_passages} on.click={add()}>
+    <Icon name={icons.plus}/>
+    "Add a passage"
+  </button>
+}
