@@ -23,3 +23,36 @@ fieldset[name=code] { display: contents }
 .labeled > small { color: var(--muted-foreground) }
 .store-form { max-width: 44rem }
 .field-grid { display: grid; gap: 1rem; grid-template-columns: repeat(auto-fill, minmax(15rem, 1fr)) }
+
+/* A store's wording */
+.paper { padding: clamp(1.25rem, 4%, 2.5rem); border: 1px solid var(--border); border-radius: var(--radius); background: var(--card); box-shadow: 0 1px 2px #0000000d, 0 8px 24px -12px #0000001f }
+.letter { font-family: Charter, "Bitstream Charter", Georgia, serif; font-size: 1.0625rem; line-height: 1.6; overflow-wrap: anywhere }
+.letter > * { margin: .75em 0 0 }
+.letter h2 { margin: 0; padding-bottom: .6em; border-bottom: 2px solid var(--primary); font-family: inherit; font-size: 1.45em; line-height: 1.25 }
+.letter h3 { margin-top: 1.2em; font-family: inherit; font-size: 1.1em }
+.letter h3 + * { margin-top: .25em }
+.letter ul { padding-inline-start: 1.25em; list-style: disc }
+mark.gap { padding: 0 .2em; border-radius: .2em; color: var(--destructive); background: color-mix(in srgb, var(--destructive) 12%, transparent); font-weight: 600 }
+
+/* Writing */
+.writing { display: grid; gap: 2rem; grid-template-columns: minmax(0, 7fr) minmax(0, 5fr); align-items: start }
+.passages { display: grid; gap: .75rem }
+.passages > li { align-items: start }
+.passage { display: grid; gap: .5rem; flex: 1; min-width: 0 }
+.passages > li:has(.conditional) { border-inline-start: 3px solid var(--primary) }
+.passage textarea { width: 100%; min-height: 3.5rem; max-height: none; line-height: 1.5 }
+.passage-tools { --gap: .25rem; color: var(--muted-foreground) }
+.condition { display: grid; gap: .5rem; grid-template-columns: 3rem minmax(0, 9rem) 5.5rem minmax(0, 1fr) auto; align-items: center }
+.add-passage { width: 100%; border: 1px dashed var(--input); background: none }
+.save-bar { position: sticky; bottom: 0; padding-block: .75rem; border-top: 1px solid var(--border); background: var(--background) }
+.preview { position: sticky; top: 4.5rem; display: flex; flex-direction: column; gap: .75rem; max-height: calc(100dvh - 5.5rem) }
+.preview .paper { overflow: auto; font-size: .95rem }
+.preview .letter { font-size: .975rem }
+
+@media (width < 56rem) {
+  .writing { grid-template-columns: minmax(0, 1fr) }
+  .preview { position: static; max-height: none }
+  .save-bar { position: static }
+  .condition { grid-template-columns: 3rem minmax(0, 1fr) 5.5rem }
+  .condition .multi-select { grid-column: 1 / 3 }
+}

@@ -1,4 +1,4 @@
-import test_tabs { css }
+import test_tabs { css, role }
 import server/scenarios { becomes_true, wait }
 import ../share/examples { memo_of }
 import ./fixtures { open_chain, rewrite, write_memo }
@@ -74,5 +74,45 @@ test "a memo can be copied, and a draft deleted" with test_tabs {
     tab.click("Delete draft")
     tab.click("Delete")
     expect tab.texts(css(".title-link")) == ["News"]
+  })
+}
+
+test "conditions choose a passage's stores, and the preview follows" with test_tabs {
+  play(() => {
+    ann = open_chain()
+    tab = ann.open_tab("/memos/{write_memo(ann, memo_of("News", [("Hello", []), ("Ovens", [])]))}")
+    tab.click("Add a condition to passage 2")
+    expect tab.texts(css(".reach")) == ["Every store", "Nobody would receive this"]
+    tab.type("Values for condition 1 of passage 2", "Scot")
+    tab.click(role(:option, "Scotland"))
+    expect tab.texts(css(".reach"))[1] == "2 of 4 stores"
+
+    tab.click("Add a condition to passage 2")
+    tab.type("Detail for condition 2 of passage 2", "Bakery")
+    tab.type("Test for condition 2 of passage 2", "is not")
+    tab.type("Values for condition 2 of passage 2", "Y")
+    tab.click(role(:option, "Yes"))
+    expect tab.texts(css(".reach"))[1] == "1 of 4 stores"
+    expect tab.texts(css(".letter p")) == ["Hello"]
+    tab.type("Preview for", "2")
+    expect tab.texts(css(".letter p")) == ["Hello", "Ovens"]
+  })
+}
+
+test "a blank is offered, filled in the preview, and marked where it can't be" with test_tabs {
+  play(() => {
+    ann = open_chain()
+    tab = ann.open_tab("/memos/{write_memo(ann, memo_of("News", [("", [])]))}")
+    tab.type("Text of passage 1", "# Hours\n- Close at \{clo")
+    tab.press("enter")
+    expect tab.texts(css(".letter h3, .letter li")) == ["Hours", "Close at 9pm"]
+    expect tab.has_text(css(".preview .alert"), "There's an unfilled blank for Truro.")
+    tab.click("Show me")
+    expect tab.texts(css("mark.gap")) == [`{Closing time}`]
+
+    tab.type("Text of passage 1", "Café ")
+    tab.click("Insert a blank in passage 1")
+    tab.click(role(:menuitem, "Store name"))
+    expect tab.texts(css(".letter p")) == ["Café Truro"]
   })
 }

@@ -1,18 +1,24 @@
 // Where an author writes a memo.
 import drafts
 import editing { Draft }
+import extra/sortable { Sortable }
 import form_state
 import icons { Icon }
 import router
-import extra/sortable { Sortable }
+import ../../share/chain { Detail, Store }
 import ../../share/memo { Memo, max_passages }
+import ../../src/details
 import ../../src/memos
+import ../../src/stores
 import ./layout { Field }
 import ./memo_frame { MemoFrame }
 import ./passage_editor { PassageEditor }
+import ./preview { Preview }
 
 view WriteScreen(id: Text) at "/memos/{id}" in MemoFrame {
   live saved = await Server.memos.one(id)
+  live all_stores = await Server.stores.list()
+  live kept = await Server.details.list()
   var draft = Draft.of(@saved.draft)
 
   task guard_typing {
@@ -21,20 +27,23 @@ view WriteScreen(id: Text) at "/memos/{id}" in MemoFrame {
     await router.ask_before_leaving("Leave without saving this memo?")
   }
 
-  <form id="memo" edits={edit @draft} key={id} on.submit={await Server.memos.save(id, form)}>
-    <drafts.Autosave name="memo"/>
-    <Field label="Title" value={edit @draft.title} autocomplete="off"/>
-    <Passages draft={edit @draft}/>
-    <div class="save-bar row">
-      <span class="muted" role="status">
-        if form_state.is_dirty("memo") { "Not saved yet" } else { "Saved" }
-      </span>
-      <button class="primary end">"Save draft"</button>
-    </div>
-  </form>
+  <div class="writing">
+    <form id="memo" edits={edit @draft} key={id} on.submit={await Server.memos.save(id, form)}>
+      <drafts.Autosave name="memo"/>
+      <Field label="Title" value={edit @draft.title} autocomplete="off"/>
+      <Passages draft={edit @draft} stores={@all_stores} details={@kept}/>
+      <div class="save-bar row">
+        <span class="muted" role="status">
+          if form_state.is_dirty("memo") { "Not saved yet" } else { "Saved" }
+        </span>
+        <button class="primary end">"Save draft"</button>
+      </div>
+    </form>
+    <Preview memo={@draft.value()} stores={@all_stores}/>
+  </div>
 }
 
-view Passages(edit draft: Draft<Memo>) {
+view Passages(edit draft: Draft<Memo>, stores: [Store], details: [Detail]) {
   live ids = @draft.passages.map(passage => passage.id.value() else 0)
 
   fn add() {
@@ -63,6 +72,8 @@ view Passages(edit draft: Draft<Memo>) {
       <PassageEditor
         passage={edit @draft.passages[at]}
         number={at + 1}
+        stores={stores}
+        details={details}
         on.remove={_ = @draft.passages.remove(at)}
       />
     }

@@ -1,0 +1,76 @@
+// One of the conditions that choose a passage's stores, such as "Region is Scotland or Wales".
+import editing { Draft }
+import icons { Icon }
+import text_search
+import widgets/combobox { MultiSelect, Option }
+import ../../share/chain { Detail, Store }
+import ../../share/memo { Condition }
+
+// `name` tells it from the other conditions, for a screen reader.
+pub view ConditionEditor(
+  edit condition: Draft<Condition>,
+  name: Str,
+  lead: Str,
+  stores: [Store],
+  details: [Detail],
+  on.remove,
+) {
+  var search = ""
+  live detail = Text(@condition.detail.text())
+  live offered = options_for(@detail, stores, details)
+  live chosen = (@condition.values.value() else []).map(value => option_for(value, @offered))
+  live matching = @offered.filter(option => text_search.contains(option.label, @search))
+
+  <div class="condition">
+    <span class="muted">{lead}</span>
+    <select
+      aria-label="Detail for {name}"
+      value={edit @condition.detail}
+      on.change={@condition.values.set([])}
+    >
+      for it in details { <option value={it.name}>{it.name}</option> }
+      <option value={chain.store_number}>"Store"</option>
+      if @detail != chain.store_number and not details.any(it => it.name == @detail) {
+        <option value={@detail}>"{@detail} (removed)"</option>
+      }
+    </select>
+    <select
+      aria-label="Test for {name}"
+      value={if @condition.is_negated.value() == true { "is not" } else { "is" }}
+      on.change={@condition.is_negated.set(value == "is not")}
+    >
+      <option value="is">"is"</option>
+      <option value="is not">"is not"</option>
+    </select>
+    <MultiSelect
+      aria-label="Values for {name}"
+      placeholder={if @chosen.is_empty() { "Choose…" } else { "or…" }}
+      chosen={@chosen}
+      options={@matching[..min(@matching.size, 100)]}
+      on.search={@search = value}
+      on.change={@condition.values.set(value.map(option => copy option.value))}
+    />
+    <button type="button" class="ghost icon small" aria-label="Remove {name}" on.click={on.remove()}>
+      <Icon name={icons.x}/>
+    </button>
+  </div>
+}
+
+fn options_for(name: Str, stores: [Store], details: [Detail]) -> List<Option> {
+  if name == chain.store_number {
+    return stores.map(store => Option { value: "{store.number}", label: store.label() })
+  }
+
+  detail = details.first_where(it => it.name == name) else return []
+  values = if detail.kind is :text {
+    Map.of(stores.filter_map(store => store.value(name)), it => (copy it, true)).keys().sorted()
+  } else {
+    detail.choices.map(choice => Text(choice))
+  }
+
+  values.map(value => Option { value, label: value })
+}
+
+fn option_for(value: Str, offered: [Option]) -> Option {
+  offered.first_where(it => it.value == value) else Option { value, label: "{value} (no store)" }
+}

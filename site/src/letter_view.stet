@@ -1,0 +1,50 @@
+// A store's wording, drawn in the same way for its author and for its manager.
+import ../../share/blanks
+import ../../share/wording { Wording }
+
+pub type LineKind = heading | bullet | paragraph
+
+// Returns the line without the mark that gives its kind.
+pub fn read_line(line: Str) -> (LineKind, Text) {
+  if line.strip_prefix("# ") is some(text) { return (:heading, text) }
+  if line.strip_prefix("- ") is some(text) { return (:bullet, text) }
+  (:paragraph, line)
+}
+
+// Puts neighboring bullets together, and leaves every other line by itself.
+fn blocks(lines: [Text]) -> List<(LineKind, List<Text>)> {
+  var found = List<(LineKind, List<Text>)>()
+  for line in lines {
+    (kind, text) = read_line(line)
+    if kind is :bullet and found.last() is some((:bullet, _)) {
+      found[found.size - 1].1.push(text)
+    } else {
+      found.push((kind, [text]))
+    }
+  }
+
+  found
+}
+
+pub view LetterText(wording: Wording) {
+  <div class="letter">
+    <h2><Words text={wording.title}/></h2>
+    for at, (kind, texts) in blocks(wording.lines) key at {
+      match kind {
+        :heading => <h3><Words text={texts[0]}/></h3>
+        :paragraph => <p><Words text={texts[0]}/></p>
+        :bullet => <ul>for i, text in texts key i { <li><Words text={text}/></li> }</ul>
+      }
+    }
+  </div>
+}
+
+// Marks any blanks that are left.
+pub view Words(text: Str) {
+  for at, piece in blanks.pieces(text) key at {
+    match piece {
+      :words(words) => "{words}"
+      :blank(blank) => <mark class="gap">{blank}</mark>
+    }
+  }
+}
