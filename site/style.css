@@ -56,3 +56,9 @@ mark.gap { padding: 0 .2em; border-radius: .2em; color: var(--destructive); back
   .condition { grid-template-columns: 3rem minmax(0, 1fr) 5.5rem }
   .condition .multi-select { grid-column: 1 / 3 }
 }
+
+/* Getting started */
+.steps { display: grid; gap: 1rem; grid-template-columns: repeat(auto-fit, minmax(15rem, 1fr)); padding: 0; counter-reset: step }
+.steps > li { display: grid; gap: .5rem; align-content: start; justify-items: start; margin: 0 }
+.steps > li::before { display: grid; place-items: center; width: 2rem; height: 2rem; border-radius: 50%; color: var(--primary-foreground); background: var(--primary); font-weight: 600; content: counter(step); counter-increment: step }
+.steps p { color: var(--muted-foreground) }

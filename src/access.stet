@@ -41,3 +41,7 @@ pub fn draft(db: State, staff: Staff, id: Str) -> SavedDraft {
   stored = db.drafts.get(id) else fail calls.not_found("That memo has been deleted.")
   as_head_office(staff, stored)
 }
+
+pub fn is_unused(db: State, _staff: Staff) -> Bool {
+  db.details.size() == 0 and db.stores.size() == 0 and db.drafts.size() == 0
+}

@@ -50,7 +50,12 @@ pub view ConditionEditor(
       on.search={@search = value}
       on.change={@condition.values.set(value.map(option => copy option.value))}
     />
-    <button type="button" class="ghost icon small" aria-label="Remove {name}" on.click={on.remove()}>
+    <button
+      type="button"
+      class="ghost icon small"
+      aria-label="Remove {name}"
+      on.click={on.remove()}
+    >
       <Icon name={icons.x}/>
     </button>
   </div>

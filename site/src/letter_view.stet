@@ -33,7 +33,9 @@ pub view LetterText(wording: Wording) {
       match kind {
         :heading => <h3><Words text={texts[0]}/></h3>
         :paragraph => <p><Words text={texts[0]}/></p>
-        :bullet => <ul>for i, text in texts key i { <li><Words text={text}/></li> }</ul>
+        :bullet => <ul>
+          for i, text in texts key i { <li><Words text={text}/></li> }
+        </ul>
       }
     }
   </div>

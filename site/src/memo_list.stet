@@ -4,6 +4,7 @@ import router
 import widgets/relative_time { RelativeTime }
 import ../../src/home { ListedMemo }
 import ../../src/memos
+import ./getting_started { GettingStarted }
 import ./layout { Shell }
 import ./memo_frame { title_or_untitled }
 
@@ -18,9 +19,11 @@ view MemoList() at "/memos" in Shell {
       "New memo"
     </button>
   </header>
-  if @listed.is_empty() { <p class="empty">"There are no memos yet."</p> }
+  if @listed.memos.is_empty() {
+    <GettingStarted may_load_sample={@listed.may_load_sample}/>
+  }
   <ul class="list">
-    for memo in @listed { <MemoRow memo={memo}/> }
+    for memo in @listed.memos { <MemoRow memo={memo}/> }
   </ul>
 }
 

@@ -93,6 +93,7 @@ view PassageText(edit passage: Draft<Passage>, number: Int, names: [Text], child
   } else {
     []
   }
+
   live list = combobox.choices(@offered, mode: :in_text, on.pick: complete(value))
 
   fn put_blank(before: Text, name: Str, after: Text) {
@@ -126,7 +127,9 @@ view PassageText(edit passage: Draft<Passage>, number: Int, names: [Text], child
     on.keydown={_ = @list.press(event)}
     on.blur={@list.close()}
   ></textarea>
-  <combobox.Listbox list={@list}>view row(name) { "{name}" }</combobox.Listbox>
+  <combobox.Listbox list={@list}>
+    view row(name) { "{name}" }
+  </combobox.Listbox>
   <div class="row passage-tools">
     children()
     <menus.Menu type="button" class="ghost small" aria-label="Insert a blank in passage {number}">

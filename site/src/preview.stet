@@ -43,6 +43,8 @@ pub view Preview(memo: Memo?, stores: [Store]) {
         some(it) => <LetterText wording={it}/>
       }
     </div>
-    <small class="muted">"Begin a line with # for a heading, or - for a bullet. Type \{ for a blank."</small>
+    <small class="muted">
+      "Begin a line with # for a heading, or - for a bullet. Type \{ for a blank."
+    </small>
   </aside>
 }

@@ -1,10 +1,10 @@
 // Where an author writes a memo.
 import drafts
 import editing { Draft }
-import extra/sortable { Sortable }
 import form_state
 import icons { Icon }
 import router
+import extra/sortable { Sortable }
 import ../../share/chain { Detail, Store }
 import ../../share/memo { Memo, max_passages }
 import ../../src/details
