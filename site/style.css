@@ -62,3 +62,25 @@ mark.gap { padding: 0 .2em; border-radius: .2em; color: var(--destructive); back
 .steps > li { display: grid; gap: .5rem; align-content: start; justify-items: start; margin: 0 }
 .steps > li::before { display: grid; place-items: center; width: 2rem; height: 2rem; border-radius: 50%; color: var(--primary-foreground); background: var(--primary); font-weight: 600; content: counter(step); counter-increment: step }
 .steps p { color: var(--muted-foreground) }
+
+/* Proofreading */
+.step { --gap: 1.25rem; margin-top: .5rem; padding: 0 }
+.step > * { --gap: initial }
+.findings { display: grid; gap: .5rem; margin: 0; padding: 0 }
+.findings:empty { display: none }
+.findings > li { display: flex; gap: .625rem; align-items: start; margin: 0 }
+.findings > li > svg { flex: none; margin-top: .2em }
+.findings p { margin: 0; color: var(--foreground); overflow-wrap: anywhere }
+.versions { display: grid; gap: 2rem; grid-template-columns: 19rem minmax(0, 46rem); align-items: start }
+.versions [role=tablist] { max-height: 70vh; overflow-y: auto; border: 0; gap: .25rem }
+.versions [role=tab] { display: grid; flex: none; gap: .125rem; justify-content: stretch; height: auto; padding: .625rem .75rem; border: 1px solid transparent; border-radius: var(--radius); text-align: start; white-space: normal }
+.versions [role=tab][aria-selected=true] { border-color: var(--primary); background: var(--card); box-shadow: none }
+.versions [role=tab] small { font-weight: 400; color: var(--muted-foreground) }
+.versions [role=tabpanel] { padding: 0 }
+.store-chips { display: flex; flex: 1; flex-wrap: wrap; gap: .375rem; align-items: center; min-width: 12rem; min-height: 2rem; max-height: 7rem; margin: 0; padding: 0; overflow-y: auto }
+.store-chips > li { margin: 0 }
+
+@media (width < 56rem) {
+  .versions { grid-template-columns: minmax(0, 1fr); gap: 1rem }
+  .versions [role=tablist] { max-height: 14rem }
+}

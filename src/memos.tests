@@ -1,7 +1,7 @@
 import test_tabs { css, role }
 import server/scenarios { becomes_true, wait }
-import ../share/examples { memo_of }
-import ./fixtures { open_chain, rewrite, write_memo }
+import ../share/examples { memo_of, only }
+import ./fixtures { open_chain, rewrite, set_detail, write_memo }
 import ./main { play }
 import ./people { invited }
 
@@ -114,5 +114,48 @@ test "a blank is offered, filled in the preview, and marked where it can't be" w
     tab.click("Insert a blank in passage 1")
     tab.click(role(:menuitem, "Store name"))
     expect tab.texts(css(".letter p")) == ["Café Truro"]
+  })
+}
+
+// ## Proofreading
+
+test "proofreading groups identical versions, and shows each one's words" with test_tabs {
+  play(() => {
+    ann = open_chain()
+    set_detail(ann, 4, "Closing time", "9pm")
+    tab = ann.open_tab("/memos/{write_memo(ann, memo_of("Hours", [("", [])]))}")
+    tab.type("Text of passage 1", `Close at {Closing time}.`)
+    tab.click("Save and proofread")
+    expect tab.is_visible("2 versions for 4 stores") and tab.count(css(".findings li")) == 0
+    expect tab.texts(css(".store-chips li")) == ["1 Leith", "2 Perth", "4 Truro"]
+    expect tab.texts(css(".letter p")) == ["Close at 9pm."]
+
+    tab.type("Find a store's version", "3")
+    expect tab.texts(css(".store-chips li")) == ["3 York"]
+    expect tab.texts(css(".letter p")) == ["Close at 10pm."]
+    tab.click("Compare with version 1")
+    expect tab.has_text(css(".letter del"), "9pm") and tab.has_text(css(".letter ins"), "10pm")
+  })
+}
+
+test "proofreading points out unfilled blanks, unreached passages and stores left out"
+    with test_tabs {
+  play(() => {
+    ann = open_chain()
+    set_detail(ann, 3, "Bakery", "")
+    id = write_memo(ann, memo_of("Hours", [
+      (`Close at {Closing time}. Ring {Phone} or {.`, [only("Region", ["England"])]),
+      ("Ovens off.", [only("Bakery", ["Yes"])]),
+      ("Croeso.", [only("Region", ["Wales"])]),
+    ]))
+
+    expect ann.open_tab("/memos/{id}/proofread").texts(css(".findings li")) == [
+      `{Phone} isn't one of your store details. Check its spelling.`,
+      `{ has no partner. A blank needs a curly bracket at each end.`,
+      `{Closing time} isn't set for Truro.`,
+      "Nobody would receive passage 3: Croeso.",
+      "A condition asks about Bakery, which isn't set for York.",
+      "No passage applies to Perth, so the memo won't go there.",
+    ]
   })
 }

@@ -6,6 +6,7 @@ import ./details_screen
 import ./layout { Doorway }
 import ./memo_list
 import ./people_screen
+import ./proofread_screen
 import ./reset_screens
 import ./sign_in { SignInForm }
 import ./store_screens

@@ -1,11 +1,13 @@
 // A store's wording, drawn in the same way for its author and for its manager.
+import extra/diff_view
+import extra/prose_diff { Paragraph, Span }
 import ../../share/blanks
 import ../../share/wording { Wording }
 
-pub type LineKind = heading | bullet | paragraph
+type LineKind = heading | bullet | paragraph
 
 // Returns the line without the mark that gives its kind.
-pub fn read_line(line: Str) -> (LineKind, Text) {
+fn read_line(line: Str) -> (LineKind, Text) {
   if line.strip_prefix("# ") is some(text) { return (:heading, text) }
   if line.strip_prefix("- ") is some(text) { return (:bullet, text) }
   (:paragraph, line)
@@ -49,4 +51,24 @@ pub view Words(text: Str) {
       :blank(blank) => <mark class="gap">{blank}</mark>
     }
   }
+}
+
+// The later wording, with what has been added underlined and what has gone struck out.
+pub view Changes(before: Wording, after: Wording) {
+  <diff_view.Prose class="letter" before={paragraphs(before)} after={paragraphs(after)} whole_text={true}/>
+}
+
+fn paragraphs(wording: Wording) -> List<Paragraph> {
+  if wording.is_empty() { return [] }
+
+  var found: List<Paragraph> = [Paragraph { kind: :heading(2), spans: [Span { text: wording.title }] }]
+  for line in wording.lines {
+    (kind, text) = read_line(line)
+    found.push(Paragraph {
+      kind: match kind { :heading => :heading(3); :bullet => :bullet(1); :paragraph => :paragraph },
+      spans: [Span { text }],
+    })
+  }
+
+  found
 }

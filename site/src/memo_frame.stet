@@ -5,6 +5,7 @@ import router
 import widgets/dialog
 import widgets/menus
 import widgets/relative_time { RelativeTime }
+import widgets/tabs
 import ../../src/memos { OpenMemo, SeenDraft }
 import ./layout { BackLink, Shell }
 
@@ -12,8 +13,18 @@ pub fn title_or_untitled(title: Str) -> Text {
   if title.is_blank() { "Untitled memo" } else { title }
 }
 
+table Step | label: Str {
+  write     | "Write"
+  proofread | "Proofread"
+}
+
+fn address_of(step: Step, id: Str) -> Href {
+  if step is :write { "/memos/{id}" } else { "/memos/{id}/{step.name}" }
+}
+
 pub view MemoFrame(id: Text, children: view()) at "/memos/{id}" in Shell {
   live memo = await Server.memos.one(id)
+  live step = Step.from_name(router.segments().get(2) else "") else Step.write
 
   <title>{title_or_untitled(@memo.draft.title)}</title>
   <BackLink href="/memos">"Memos"</BackLink>
@@ -27,7 +38,16 @@ pub view MemoFrame(id: Text, children: view()) at "/memos/{id}" in Shell {
     </hgroup>
     <MemoMenu memo={@memo}/>
   </header>
-  children()
+  <tabs.Tabs
+    id="steps"
+    aria-label="Steps"
+    items={Step.all}
+    selected={@step}
+    on.select={router.push(address_of(value, id))}
+  >
+    view label(it) { "{it.label}" }
+  </tabs.Tabs>
+  <tabs.Panel id="steps" class="stack step">children()</tabs.Panel>
 }
 
 view MemoMenu(memo: OpenMemo) {

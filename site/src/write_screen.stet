@@ -20,6 +20,7 @@ view WriteScreen(id: Text) at "/memos/{id}" in MemoFrame {
   live all_stores = await Server.stores.list()
   live kept = await Server.details.list()
   var draft = Draft.of(@saved.draft)
+  var is_going_on = false
 
   task guard_typing {
     run while form_state.is_dirty("memo")
@@ -28,7 +29,15 @@ view WriteScreen(id: Text) at "/memos/{id}" in MemoFrame {
   }
 
   <div class="writing">
-    <form id="memo" edits={edit @draft} key={id} on.submit={await Server.memos.save(id, form)}>
+    <form
+      id="memo"
+      edits={edit @draft}
+      key={id}
+      on.submit={
+        await Server.memos.save(id, form)
+        if @is_going_on { router.push("/memos/{id}/proofread") }
+      }
+    >
       <drafts.Autosave name="memo"/>
       <Field label="Title" value={edit @draft.title} autocomplete="off"/>
       <Passages draft={edit @draft} stores={@all_stores} details={@kept}/>
@@ -36,7 +45,8 @@ view WriteScreen(id: Text) at "/memos/{id}" in MemoFrame {
         <span class="muted" role="status">
           if form_state.is_dirty("memo") { "Not saved yet" } else { "Saved" }
         </span>
-        <button class="primary end">"Save draft"</button>
+        <button class="end" on.click={@is_going_on = false}>"Save draft"</button>
+        <button class="primary" on.click={@is_going_on = true}>"Save and proofread"</button>
       </div>
     </form>
     <Preview memo={@draft.value()} stores={@all_stores}/>
