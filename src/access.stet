@@ -34,6 +34,9 @@ pub fn detail(db: State, _staff: Staff, name: Str) -> Detail {
   db.details.get(name) else fail calls.not_found("That detail has been removed.")
 }
 
+// Each manager's store, by their id.
+pub fn assignments(db: State, _staff: Staff) -> Map<Text, Int> { db.assignments.all().to_map() }
+
 // The newest comes first.
 pub fn memo_ids(db: State, _staff: Staff) -> List<Text> { db.drafts.all().reversed().keys() }
 

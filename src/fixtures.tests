@@ -4,6 +4,7 @@ import server/scenarios { TestClient }
 import ../share/chain { Fact, Store }
 import ../share/memo { Memo }
 import ./details
+import ./managers
 import ./memos
 import ./people { invited }
 import ./stores
@@ -46,4 +47,16 @@ pub fn write_memo(author: TestClient, draft: Memo) -> Text {
 
 pub fn rewrite(author: TestClient, id: Str, draft: Memo) {
   _ = author.send(Server.memos.save(id, Edit.of(author.send(Server.memos.one(id)).draft, draft)))
+}
+
+// Returns the new manager, and their id.
+pub fn manager_of(author: TestClient, number: Int, name: Str) -> (TestClient, Text) {
+  (manager, id) = invited(name)
+  move(author, id, number)
+  (manager, id)
+}
+
+pub fn move(author: TestClient, manager_id: Str, number: Int?) {
+  was = author.send(Server.managers.list()).first_where(it => it.id == manager_id)?.store
+  _ = author.send(Server.managers.set_store(manager_id, Edit.of(was, number)))
 }

@@ -18,9 +18,10 @@ pub const head_office = "head office"
 pub data SavedDraft { memo: Memo, editor_id: Text, edited_at: Moment }
 
 pub type State {
-  pub names: Table<Text, UserName> = Table(),              // by user id
-  pub details: Table<Text, Detail> = Table(),              // by name
-  pub stores: Table<Int, Store> = Table(),                 // by number
+  pub names: Table<Text, UserName> = Table(),  // by user id
+  pub details: Table<Text, Detail> = Table(),  // by name
+  pub stores: Table<Int, Store> = Table(),  // by number
+  pub assignments: Table<Text, Int> = Table(),  // the store's number, by its manager's id
   pub drafts: Table<Text, Private<SavedDraft>> = Table(),  // by memo id
 }
 
@@ -46,7 +47,7 @@ pub State is saved_state.Stored {
   // This runs after every change, whichever mutation or job made it. If a rule is broken, nothing
   // is saved.
   fn rules(before: State, after: State, edit tx: saved_state.Tx) {
-    State { names, details, stores, drafts } = after
+    State { names, details, stores, assignments, drafts } = after
     is_head_office = roles.is_head_office(tx.role)
 
     only_own_name = names.all_changes(before.names, (member_id, _, _) => member_id == tx.user_id)
@@ -54,7 +55,11 @@ pub State is saved_state.Stored {
 
     same_chain = stores.all_changes(before.stores, (_, _, _) => false)
       and details.all_changes(before.details, (_, _, _) => false)
-    kept_chain = tx.keeps_rule("only head office changes the stores", is_head_office or same_chain)
+      and assignments.all_changes(before.assignments, (_, _, _) => false)
+    kept_chain = tx.keeps_rule(
+      "only head office changes the stores and who runs them",
+      is_head_office or same_chain,
+    )
     proved require kept_chain
 
     same_memos = drafts.all_changes(before.drafts, (_, _, _) => false)

@@ -22,11 +22,12 @@ test "only head office can set someone else's name" {
   expect not is_allowed("mo", db => db.names.put("ann", "Ann"))
 }
 
-test "only head office changes the stores" {
+test "only head office changes the stores and who runs them" {
   renamed = Store { number: 1, name: "Leith Walk" }
   expect is_allowed("ann", db => db.stores.put(1, renamed))
   expect not is_allowed("mo", db => db.stores.put(1, renamed))
   expect not is_allowed("mo", db => db.stores.remove(1))
+  expect not is_allowed("mo", db => db.assignments.put("mo", 1))
   expect not is_allowed("mo", db => db.details.put("Phone", Detail { name: "Phone", kind: :text }))
 }
 

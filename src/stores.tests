@@ -34,11 +34,11 @@ test "an author adds a store, edits one and removes another" with test_tabs {
     tab.click("Perth")
     tab.click("Remove store")
     tab.click("Remove")
-    expect tab.texts(css("tbody td")).chunks(5).map(row => row.join(", ")) == [
-      "Leith, 1, Scotland, Yes, 9pm",
-      "York, 3, England, Yes, 10pm",
-      "Truro, 4, England, No, 8pm",
-      "Tenby, 1012, Wales, Not set, Not set",
+    expect tab.texts(css("tbody td")).chunks(6).map(row => row.join(", ")) == [
+      "Leith, 1, None, Scotland, Yes, 9pm",
+      "York, 3, None, England, Yes, 10pm",
+      "Truro, 4, None, England, No, 8pm",
+      "Tenby, 1012, None, Wales, Not set, Not set",
     ]
   })
 }

@@ -27,7 +27,9 @@ pub view Findings(memo: Memo, stores: [Store], details: [Detail]) {
     for detail, lacking in @undecided key detail {
       <li class="warning">
         <Icon name={icons.triangle_alert}/>
-        <p>"A condition asks about {detail}, which isn't set for " <StoreLinks stores={lacking}/> "."</p>
+        <p>
+          "A condition asks about {detail}, which isn't set for " <StoreLinks stores={lacking}/> "."
+        </p>
       </li>
     }
     if 0 < @left_out.size < stores.size {

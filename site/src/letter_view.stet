@@ -55,17 +55,28 @@ pub view Words(text: Str) {
 
 // The later wording, with what has been added underlined and what has gone struck out.
 pub view Changes(before: Wording, after: Wording) {
-  <diff_view.Prose class="letter" before={paragraphs(before)} after={paragraphs(after)} whole_text={true}/>
+  <diff_view.Prose
+    class="letter"
+    before={paragraphs(before)}
+    after={paragraphs(after)}
+    whole_text={true}
+  />
 }
 
 fn paragraphs(wording: Wording) -> List<Paragraph> {
   if wording.is_empty() { return [] }
 
-  var found: List<Paragraph> = [Paragraph { kind: :heading(2), spans: [Span { text: wording.title }] }]
+  var found: List<Paragraph> = [
+    Paragraph { kind: :heading(2), spans: [Span { text: wording.title }] },
+  ]
   for line in wording.lines {
     (kind, text) = read_line(line)
     found.push(Paragraph {
-      kind: match kind { :heading => :heading(3); :bullet => :bullet(1); :paragraph => :paragraph },
+      kind: match kind {
+        :heading => :heading(3)
+        :bullet => :bullet(1)
+        :paragraph => :paragraph
+      },
       spans: [Span { text }],
     })
   }

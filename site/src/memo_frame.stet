@@ -13,7 +13,7 @@ pub fn title_or_untitled(title: Str) -> Text {
   if title.is_blank() { "Untitled memo" } else { title }
 }
 
-table Step | label: Str {
+table Step  | label: Str {
   write     | "Write"
   proofread | "Proofread"
 }

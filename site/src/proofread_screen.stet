@@ -18,7 +18,9 @@ view ProofreadScreen(id: Text, edit store: Int = 0) at "/memos/{id}/proofread" i
     <p class="empty">"There's nothing to proofread, since no store would receive any of this."</p>
   } else {
     readers = @versions.sum(version => version.stores.size)
-    <h2>"{@versions.size.with_noun("version", "versions")} for {readers.with_noun("store", "stores")}"</h2>
+    <h2>
+      "{@versions.size.with_noun("version", "versions")} for {readers.with_noun("store", "stores")}"
+    </h2>
     <Versions versions={@versions} number={edit @store}/>
   }
 }

@@ -89,7 +89,7 @@ view RemoveButton(store: Store) {
   <button
     class="ghost"
     on.click={
-      warning = "It will get no more memos, and its details will be erased."
+      warning = "Its details will be erased, and its managers will have no store."
       if await dialog.confirm(
         "Remove {store.name}?",
         detail: warning,

@@ -1,6 +1,5 @@
 // A draft's different versions, to read one at a time.
 import widgets/tabs
-import ../../share/chain { Store }
 import ../../share/proofreading { Version, name_some }
 import ./letter_view { Changes, LetterText }
 
@@ -12,7 +11,12 @@ pub view Versions(versions: [Version], edit number: Int) {
 
   <div class="versions">
     <div class="stack">
-      <select aria-label="Find a store's version" value={0} key={@number} on.change={@number = value}>
+      <select
+        aria-label="Find a store's version"
+        value={0}
+        key={@number}
+        on.change={@number = value}
+      >
         <option value="0">"Find a store…"</option>
         for store in @readers { <option value="{store.number}">{store.label()}</option> }
       </select>
