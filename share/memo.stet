@@ -1,5 +1,6 @@
 // A memo as its authors write it, and which of its passages apply to which stores.
 import json { Json }
+import ./blanks
 import ./chain { Store }
 
 pub const max_passages = 50
@@ -46,4 +47,15 @@ pub fn Passage.applies_to(self, store: Store) -> Bool {
   }
 
   @conditions.all(condition => condition.is_met_by(store))
+}
+
+pub fn Passage.asks_about(self, detail: Str) -> Bool {
+  @conditions.any(condition => condition.detail == detail)
+}
+
+pub fn Memo.uses_detail(self, detail: Str) -> Bool {
+  blanks.has_one_for(@title, detail)
+    or @passages.any(
+      passage => passage.asks_about(detail) or blanks.has_one_for(passage.text, detail)
+    )
 }

@@ -58,16 +58,12 @@ pub fn unreached(memo: Memo, stores: [Store]) -> List<Int> {
 pub fn undecided(memo: Memo, stores: [Store], details: [Detail]) -> Map<Text, List<Store>> {
   var found = Map<Text, List<Store>>()
   for detail in details {
-    if not memo.passages.any(passage => asks_about(passage, detail.name)) { continue }
+    if not memo.passages.any(passage => passage.asks_about(detail.name)) { continue }
     unknown = stores.filter(store => store.value(detail.name) is none)
     if not unknown.is_empty() { found[detail.name] = unknown }
   }
 
   found
-}
-
-fn asks_about(passage: Passage, detail: Str) -> Bool {
-  passage.conditions.any(condition => condition.detail == detail)
 }
 
 // ## What stops a memo from going out

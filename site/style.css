@@ -72,7 +72,7 @@ mark.gap { padding: 0 .2em; border-radius: .2em; color: var(--destructive); back
 .findings > li > svg { flex: none; margin-top: .2em }
 .findings p { margin: 0; color: var(--foreground); overflow-wrap: anywhere }
 .versions { display: grid; gap: 2rem; grid-template-columns: 19rem minmax(0, 46rem); align-items: start }
-.versions [role=tablist] { max-height: 70vh; overflow-y: auto; border: 0; gap: .25rem }
+.versions [role=tablist] { max-height: 70vh; overflow-y: auto; border: 0; box-shadow: none; gap: .25rem }
 .versions [role=tab] { display: grid; flex: none; gap: .125rem; justify-content: stretch; height: auto; padding: .625rem .75rem; border: 1px solid transparent; border-radius: var(--radius); text-align: start; white-space: normal }
 .versions [role=tab][aria-selected=true] { border-color: var(--primary); background: var(--card); box-shadow: none }
 .versions [role=tab] small { font-weight: 400; color: var(--muted-foreground) }
@@ -84,3 +84,7 @@ mark.gap { padding: 0 .2em; border-radius: .2em; color: var(--destructive); back
   .versions { grid-template-columns: minmax(0, 1fr); gap: 1rem }
   .versions [role=tablist] { max-height: 14rem }
 }
+
+.publish-panel { display: flex; flex-wrap: wrap; gap: .75rem 1.5rem; align-items: center; justify-content: space-between; border-inline-start: 3px solid var(--primary) }
+.publish-panel.blocked { border-inline-start-color: var(--destructive) }
+.publish-panel > * { margin: 0 }

@@ -5,6 +5,8 @@ import calls
 import server/backend { Staff }
 import server/private_rows { Private }
 import ../share/chain { Detail, Store }
+import ../share/memo { Memo }
+import ../share/wording { Wording, no_wording }
 import ./state { SavedDraft, State }
 
 // Head office may read every private row.
@@ -43,6 +45,23 @@ pub fn memo_ids(db: State, _staff: Staff) -> List<Text> { db.drafts.all().revers
 pub fn draft(db: State, staff: Staff, id: Str) -> SavedDraft {
   stored = db.drafts.get(id) else fail calls.not_found("That memo has been deleted.")
   as_head_office(staff, stored)
+}
+
+// Each memo that's published and not archived, as it was published, by its id.
+pub fn memos_in_force(db: State, staff: Staff) -> Map<Text, Memo> {
+  var found = Map<Text, Memo>()
+  for row in db.publications.all() {
+    publication = row.value()
+    if not publication.is_archived { found[row.key()] = as_head_office(staff, publication.memo) }
+  }
+
+  found
+}
+
+// The words of a memo that a store was last sent.
+pub fn current_wording(db: State, staff: Staff, memo_id: Str, store: Int) -> Wording {
+  letter = db.latest_letter(memo_id, store) else return no_wording
+  as_head_office(staff, letter).wording
 }
 
 pub fn is_unused(db: State, _staff: Staff) -> Bool {

@@ -60,6 +60,14 @@ export mutation set_choices(
 export mutation remove(staff: Staff, edit db: State, seen: Seen<Detail>) {
   detail = access.detail(db, staff, seen.value.name)
   seen.check_unchanged(detail)
+  for _, memo in access.memos_in_force(db, staff) {
+    if memo.uses_detail(detail.name) {
+      fail calls.invalid(
+        "“{memo.title}” is published and uses {detail.name}, so that can't be removed."
+      )
+    }
+  }
+
   db.details.remove(detail.name)
 
   // These have only the details that are left, so saving them erases the removed one's values.

@@ -1,12 +1,14 @@
 // A small chain that the scenes share.
-import calls { Edit }
+import calls { Edit, Seen }
 import server/scenarios { TestClient }
 import ../share/chain { Fact, Store }
+import ../share/examples { memo_of, only }
 import ../share/memo { Memo }
 import ./details
 import ./managers
-import ./memos
+import ./memos { SeenDraft }
 import ./people { invited }
+import ./publishing
 import ./stores
 
 // Sets up four stores, and returns Ann, who is an author. Truro has no closing time.
@@ -59,4 +61,17 @@ pub fn manager_of(author: TestClient, number: Int, name: Str) -> (TestClient, Te
 pub fn move(author: TestClient, manager_id: Str, number: Int?) {
   was = author.send(Server.managers.list()).first_where(it => it.id == manager_id)?.store
   _ = author.send(Server.managers.set_store(manager_id, Edit.of(was, number)))
+}
+
+pub fn publish(author: TestClient, id: Str) {
+  draft = author.send(Server.memos.one(id)).draft
+  author.send(Server.publishing.publish(Seen.of(SeenDraft { id, draft })))
+}
+
+// Leith gets both passages, Perth the first, York the second, and Truro neither.
+pub fn hours_memo(ovens: Str = "Ovens off.") -> Memo {
+  memo_of("Hours", [
+    (`Close at {Closing time}.`, [only("Region", ["Scotland"])]),
+    (ovens, [only("Bakery", ["Yes"])]),
+  ])
 }

@@ -10,7 +10,18 @@ import ./state { SavedDraft, State, head_office }
 // Who did something, and when.
 pub data Signature { name: Text, at: Moment }
 
-pub data OpenMemo { key id: Text, draft: Memo, edited: Signature }
+pub data Published { memo: Memo, by: Signature }
+
+// `edited` means that the memo is published, and its draft has changed since.
+pub type Stage = draft | published | edited | archived
+
+pub data OpenMemo {
+  key id: Text,
+  stage: Stage,
+  draft: Memo,
+  edited: Signature,
+  published: Published?,
+}
 
 // A draft as an author saw it when they made a decision about it.
 pub data SeenDraft { id: Text, draft: Memo }
@@ -19,8 +30,27 @@ export query one(staff: Staff, db: State, id: Text) -> OpenMemo { describe(db, s
 
 pub fn describe(db: State, staff: Staff, id: Str) -> OpenMemo {
   saved = access.draft(db, staff, id)
-  edited = Signature { name: account.name_of(db, saved.editor_id), at: saved.edited_at }
-  OpenMemo { id, draft: saved.memo, edited }
+  edited = signature(db, saved.editor_id, saved.edited_at)
+  publication = db.publications.get(id)
+    else return OpenMemo { id, stage: :draft, draft: saved.memo, edited, published: none }
+
+  published = Published {
+    memo: access.as_head_office(staff, publication.memo),
+    by: signature(db, publication.publisher_id, publication.published_at),
+  }
+
+  stage = stage_of(publication.is_archived, is_edited: published.memo != saved.memo)
+  OpenMemo { id, stage, draft: saved.memo, edited, published }
+}
+
+table stage_of(is_archived: Bool, is_edited: Bool) -> Stage {
+  true  | _     => :archived
+  false | true  => :edited
+  false | false => :published
+}
+
+fn signature(db: State, user_id: Str, at: Moment) -> Signature {
+  Signature { name: account.name_of(db, user_id), at }
 }
 
 export mutation create(_staff: Staff, edit db: State, edit tx: Tx) -> Text {
@@ -48,6 +78,10 @@ export mutation save(
 // allow(mass-assignment): `seen` is only compared.
 export mutation delete(staff: Staff, edit db: State, seen: Seen<SeenDraft>) {
   _ = unchanged_draft(db, staff, seen)
+  if db.publications.has(seen.value.id) {
+    fail calls.invalid("This memo has been published, so it stays on record.")
+  }
+
   db.drafts.remove(seen.value.id)
 }
 

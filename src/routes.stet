@@ -8,6 +8,7 @@ import ./home
 import ./managers
 import ./memos
 import ./people
+import ./publishing
 import ./reset
 import ./sample
 import ./state { database }
@@ -28,6 +29,7 @@ pub fn add(edit router: backend.Router) {
   managers.add_routes(edit router)
   memos.add_routes(edit router)
   people.add_routes(edit router)
+  publishing.add_routes(edit router)
   reset.add_routes(edit router)
   sample.add_routes(edit router)
   stores.add_routes(edit router)

@@ -1,11 +1,12 @@
 // What the server saves, and the rules that it follows. Rows are held in memory, and each change is
 // synced to a log on disk before the reply is sent.
 import server/members
-import server/private_rows { Private }
+import server/private_rows { Private, Reader }
 import server/saved_state
 import server/store { Table, Tables }
 import ../share/chain { Detail, Store }
 import ../share/memo { Memo }
+import ../share/wording { Wording, no_wording, wording_for }
 import ./roles { Role }
 
 // A form shows the message that follows each `where`.
@@ -17,15 +18,42 @@ pub const head_office = "head office"
 
 pub data SavedDraft { memo: Memo, editor_id: Text, edited_at: Moment }
 
+// A memo as it was last published. It's in force until it's archived.
+pub data Publication {
+  memo: Private<Memo>,
+  publisher_id: Text,
+  published_at: Moment,
+  is_archived: Bool = false,
+}
+
+// The words that one store was sent. They're `no_wording` if the memo has stopped applying to it.
+pub data Letter { wording: Wording, sent_at: Moment } where wording.is_filled()
+
+// A letter belongs to its store, and so to whoever manages that at the time.
+pub fn store_as_owner(number: Int) -> Text { "store {number}" }
+
 pub type State {
   pub names: Table<Text, UserName> = Table(),  // by user id
   pub details: Table<Text, Detail> = Table(),  // by name
   pub stores: Table<Int, Store> = Table(),  // by number
   pub assignments: Table<Text, Int> = Table(),  // the store's number, by its manager's id
   pub drafts: Table<Text, Private<SavedDraft>> = Table(),  // by memo id
+  pub publications: Table<Text, Publication> = Table(),  // by memo id
+
+  // By memo id, store number and edition. Each store's editions of a memo count up from 1.
+  pub letters: Table<(Text, Int, Int), Private<Letter>> = Table(),
 }
 
 pub State is Tables
+
+// Returns 0 if the store has never been sent the memo.
+pub fn State.latest_edition(self, memo_id: Str, store: Int) -> Int {
+  @letters.count_under((memo_id, store))
+}
+
+pub fn State.latest_letter(self, memo_id: Str, store: Int) -> Private<Letter>? {
+  @letters.get((memo_id, store, @latest_edition(memo_id, store)))
+}
 
 pub const database = saved_state.Database<State>.new()
 
@@ -47,7 +75,7 @@ pub State is saved_state.Stored {
   // This runs after every change, whichever mutation or job made it. If a rule is broken, nothing
   // is saved.
   fn rules(before: State, after: State, edit tx: saved_state.Tx) {
-    State { names, details, stores, assignments, drafts } = after
+    State { names, details, stores, assignments, drafts, publications, letters } = after
     is_head_office = roles.is_head_office(tx.role)
 
     only_own_name = names.all_changes(before.names, (member_id, _, _) => member_id == tx.user_id)
@@ -63,7 +91,59 @@ pub State is saved_state.Stored {
     proved require kept_chain
 
     same_memos = drafts.all_changes(before.drafts, (_, _, _) => false)
+      and publications.all_changes(before.publications, (_, _, _) => false)
+      and letters.all_changes(before.letters, (_, _, _) => false)
     kept_memos = tx.keeps_rule("only head office changes a memo", is_head_office or same_memos)
     proved require kept_memos
+
+    record_is_fixed = letters.all_old_rows(before.letters, _ => false)
+      and publications.all_changes(before.publications, (_, _, row) => row is not none)
+    kept_record = tx.keeps_rule("what has gone out is never altered or erased", record_is_fixed)
+    proved require kept_record
+
+    // No letter has an unfilled blank, so this also keeps any out of a memo that's in force.
+    office = private_rows.read_as(head_office)
+    versions_are_right = affected_versions(before, after).all(((memo_id, number)) => {
+      after.holds_its_version(memo_id, number, office, private_rows.read_as(store_as_owner(number)))
+    })
+
+    tx.guard_rule("each store holds its own version of each published memo", versions_are_right)
   }
+}
+
+// Each memo's id and store's number whose wording a change may have affected.
+fn affected_versions(before: State, after: State) -> List<(Text, Int)> {
+  var pairs = Set<(Text, Int)>()
+  _ = after.publications.all_changes(before.publications, (memo_id, _, _) => {
+    for number in after.stores.all().keys() { pairs.add((memo_id, number)) }
+    true
+  })
+
+  _ = after.stores.all_changes(before.stores, (number, _, _) => {
+    for memo_id in after.publications.all().keys() { pairs.add((memo_id, number)) }
+    true
+  })
+
+  _ = after.letters.all_changes(before.letters, ((memo_id, number, _), _, _) => {
+    pairs.add((memo_id, number))
+    true
+  })
+
+  List.filled_by(pairs.size, at => copy pairs.key_at(at))
+}
+
+fn State.holds_its_version(
+  self,
+  memo_id: Str,
+  number: Int,
+  office: Reader,
+  reader: Reader,
+) -> Bool {
+  publication = @publications.get(memo_id) else return false
+  store = @stores.get(number) else return true
+  if publication.is_archived { return true }
+
+  version = wording_for(publication.memo.read(office) else return false, store)
+  letter = @latest_letter(memo_id, number) else return version == no_wording
+  letter.read(reader)?.wording == version
 }

@@ -1,10 +1,26 @@
 // These tests break each rule in `State.rules` on purpose. The mutations never do, so nothing else
 // would notice if a rule were weakened or removed.
 
+import ../share/examples { memo_of }
+
+// Leith has been sent a memo that greets it by name.
 fn sample_state() -> State {
   var sample = State {}
   sample.stores.insert(1, Store { number: 1, name: "Leith" })
+  sample.publications.insert("news", publication_of(`Hello {Store name}`))
+  sample.letters.insert(("news", 1, 1), letter_to(1, "Hello Leith"))
   sample
+}
+
+fn publication_of(text: Str) -> Publication {
+  memo = Private(head_office, memo_of("News", [(text, [])]))
+  Publication { memo, publisher_id: "ann", published_at: Moment.epoch() }
+}
+
+fn saying(line: Str) -> Wording { Wording { title: "News", lines: [line] } }
+
+fn letter_to(store: Int, line: Str) -> Private<Letter> {
+  Private(store_as_owner(store), Letter { wording: saying(line), sent_at: Moment.epoch() })
 }
 
 // Ann is an author, and everyone else is a manager.
@@ -23,9 +39,9 @@ test "only head office can set someone else's name" {
 }
 
 test "only head office changes the stores and who runs them" {
-  renamed = Store { number: 1, name: "Leith Walk" }
-  expect is_allowed("ann", db => db.stores.put(1, renamed))
-  expect not is_allowed("mo", db => db.stores.put(1, renamed))
+  changed = Store { number: 1, name: "Leith", facts: [chain.Fact { detail: "Phone", value: "1" }] }
+  expect is_allowed("ann", db => db.stores.put(1, changed))
+  expect not is_allowed("mo", db => db.stores.put(1, changed))
   expect not is_allowed("mo", db => db.stores.remove(1))
   expect not is_allowed("mo", db => db.assignments.put("mo", 1))
   expect not is_allowed("mo", db => db.details.put("Phone", Detail { name: "Phone", kind: :text }))
@@ -36,4 +52,28 @@ test "only head office changes a memo" {
     Private(head_office, SavedDraft { memo: Memo {}, editor_id: "", edited_at: Moment.epoch() })
   expect is_allowed("ann", db => db.drafts.put("new", draft))
   expect not is_allowed("mo", db => db.drafts.put("new", draft))
+  expect not is_allowed("mo", db => db.publications.put("news", publication_of("Hello Leith")))
+  expect not is_allowed("mo", db => db.letters.put(("news", 1, 2), letter_to(1, "Hello Leith")))
+}
+
+test "what has gone out is never altered or erased" {
+  expect not is_allowed("ann", db => db.publications.remove("news"))
+  expect not is_allowed("ann", db => {
+    db.publications.put("news", publication_of("Goodbye"))
+    db.letters.put(("news", 1, 1), letter_to(1, "Goodbye"))
+  })
+}
+
+test "each store holds its own version of each published memo" {
+  expect is_allowed("ann", db => {
+    db.publications.put("news", publication_of("Goodbye"))
+    db.letters.put(("news", 1, 2), letter_to(1, "Goodbye"))
+  })
+
+  expect not is_allowed("ann", db => db.publications.put("news", publication_of("Goodbye")))
+  expect not is_allowed("ann", db => db.publications.put("more", publication_of(`Ring {Phone}`)))
+  expect not is_allowed("ann", db => db.stores.put(each(1, 2), Store { number: 2, name: "Ayr" }))
+  expect not is_allowed("ann", db => db.letters.put(("news", 1, 2), letter_to(1, "Hello Ayr")))
+  expect not is_allowed("ann", db => db.letters.put(("news", 1, 2), letter_to(2, "Hello Leith")))
+  expect not is_allowed("ann", db => db.letters.put(("draft", 1, 1), letter_to(1, "Hello Leith")))
 }

@@ -1,9 +1,10 @@
 // Head office's list of stores.
 import calls { Edit, Seen }
-import server/backend { Staff }
+import server/backend { Staff, Tx }
 import ../share/chain { Detail, Fact, Store, Value, tidy }
 import ./access
 import ./details { tidy_name }
+import ./letters
 import ./state { State }
 
 export query list(staff: Staff, db: State) -> List<Store> { access.stores(db, staff) }
@@ -11,20 +12,27 @@ export query list(staff: Staff, db: State) -> List<Store> { access.stores(db, st
 export query one(staff: Staff, db: State, number: Int) -> Store { access.store(db, staff, number) }
 
 // allow(mass-assignment): head office sets the whole of a store.
-export mutation add(staff: Staff, edit db: State, typed: Store) {
+export mutation add(staff: Staff, edit db: State, edit tx: Tx, typed: Store) {
   if db.stores.get(typed.number) is some(other) {
     fail calls.invalid("{other.name} already has the number {other.number}.", field: "number")
   }
 
-  db.stores.insert(typed.number, checked(typed, access.details(db, staff)))
+  store = checked(typed, access.details(db, staff))
+  letters.save_store(edit db, staff, edit tx, store)
 }
 
 // allow(mass-assignment): head office sets all of a store but its number, which is replaced here.
-export mutation update(staff: Staff, edit db: State, number: Int, change: Edit<Store>) -> Store {
+export mutation update(
+  staff: Staff,
+  edit db: State,
+  edit tx: Tx,
+  number: Int,
+  change: Edit<Store>,
+) -> Store {
   saved = access.store(db, staff, number)
   typed = Store { ..change.over(saved), number: saved.number }
   store = checked(typed, access.details(db, staff))
-  db.stores.put(store.number, store)
+  letters.save_store(edit db, staff, edit tx, store)
   store
 }
 

@@ -6,7 +6,7 @@ import widgets/dialog
 import widgets/menus
 import widgets/relative_time { RelativeTime }
 import widgets/tabs
-import ../../src/memos { OpenMemo, SeenDraft }
+import ../../src/memos { OpenMemo, SeenDraft, Signature, Stage }
 import ./layout { BackLink, Shell }
 
 pub fn title_or_untitled(title: Str) -> Text {
@@ -15,7 +15,7 @@ pub fn title_or_untitled(title: Str) -> Text {
 
 table Step  | label: Str {
   write     | "Write"
-  proofread | "Proofread"
+  proofread | "Proofread and publish"
 }
 
 fn address_of(step: Step, id: Str) -> Href {
@@ -31,9 +31,9 @@ pub view MemoFrame(id: Text, children: view()) at "/memos/{id}" in Shell {
   <header>
     <hgroup>
       <h1>{title_or_untitled(@memo.draft.title)}</h1>
-      <p>
-        "Edited by {@memo.edited.name} "
-        <RelativeTime at={@memo.edited.at} is_past={true}/>
+      <p class="row">
+        <StageBadge stage={@memo.stage}/>
+        <Byline edited={@memo.edited} published={@memo.published?.by}/>
       </p>
     </hgroup>
     <MemoMenu memo={@memo}/>
@@ -48,6 +48,26 @@ pub view MemoFrame(id: Text, children: view()) at "/memos/{id}" in Shell {
     view label(it) { "{it.label}" }
   </tabs.Tabs>
   <tabs.Panel id="steps" class="stack step">children()</tabs.Panel>
+}
+
+pub view StageBadge(stage: Stage) {
+  match stage {
+    :draft => <span class="badge">"Draft"</span>
+    :published => <span class="badge success">"Published"</span>
+    :edited => <span class="badge warning">"Unpublished changes"</span>
+    :archived => <span class="badge">"Archived"</span>
+  }
+}
+
+// Says whichever happened last.
+pub view Byline(edited: Signature, published: Signature?) {
+  <span>
+    if published is some(it) and it.at >= edited.at {
+      "Published by {it.name} " <RelativeTime at={it.at} is_past={true}/>
+    } else {
+      "Edited by {edited.name} " <RelativeTime at={edited.at} is_past={true}/>
+    }
+  </span>
 }
 
 view MemoMenu(memo: OpenMemo) {
@@ -71,6 +91,8 @@ view MemoMenu(memo: OpenMemo) {
   <menus.Menu class="ghost icon" aria-label="More">
     view label() { <Icon name={icons.ellipsis}/> }
     <menus.MenuItem on.click={duplicate()}>"Copy to a new memo"</menus.MenuItem>
-    <menus.MenuItem on.click={delete()}>"Delete draft"</menus.MenuItem>
+    if memo.stage is :draft {
+      <menus.MenuItem on.click={delete()}>"Delete draft"</menus.MenuItem>
+    }
   </menus.Menu>
 }

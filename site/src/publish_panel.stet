@@ -1,0 +1,59 @@
+// Says whether a draft can go out and what that would do, and has the button that sends it.
+import calls
+import icons { Icon }
+import widgets/dialog
+import widgets/toasts
+import ../../share/chain { Store }
+import ../../share/proofreading { Obstacle, name_some }
+import ../../src/memos { OpenMemo, SeenDraft }
+import ../../src/publishing
+
+// `changed` has the stores whose wording publishing would change.
+pub view PublishPanel(memo: OpenMemo, obstacle: Obstacle?, changed: [Store]) {
+  live decision = calls.deciding_on(SeenDraft { id: memo.id, draft: memo.draft })
+  live is_out = memo.stage is :published
+  live effect = describe_effect(memo.published is none, changed)
+
+  action publish() {
+    skip if running
+
+    if await dialog.confirm("Publish this memo?", detail: @effect, accept: "Publish now") {
+      await Server.publishing.publish(@decision.seen)
+      toasts.show("The memo has been published.", kind: :success)
+    }
+  }
+
+  <div class="card publish-panel" class.blocked={obstacle is not none and not @is_out}>
+    <hgroup>
+      if @is_out {
+        <h2>"This is what the stores have"</h2>
+        <p>"There are no changes to publish."</p>
+      } else if obstacle is some(reason) {
+        <h2>"This can't go out yet"</h2>
+        <p>{reason.explanation()}</p>
+      } else {
+        <h2>"Ready to publish"</h2>
+        <p>{@effect}</p>
+      }
+    </hgroup>
+    if not @is_out {
+      <button class="primary" disabled={obstacle is not none} on.click={publish()}>
+        <Icon name={icons.send}/>
+        "Publish"
+      </button>
+    }
+  </div>
+}
+
+fn describe_effect(is_first: Bool, changed: [Store]) -> Text {
+  count = changed.size.with_noun("store", "stores")
+  if is_first {
+    return "It goes to {count}, and each manager is asked to acknowledge it."
+  }
+
+  if changed.is_empty() {
+    return "No store's wording changes, so nobody is asked again."
+  }
+
+  "The wording changes for {count}: {name_some(changed)}. No other store is asked again."
+}

@@ -1,0 +1,35 @@
+// Sending a memo out.
+import calls { Seen }
+import server/backend { Staff, Tx }
+import server/private_rows { Private }
+import ../share/chain { Store }
+import ../share/proofreading
+import ../share/wording { wording_for }
+import ./access
+import ./letters
+import ./memos { SeenDraft }
+import ./state { Publication, State, head_office }
+
+// The stores whose wording would change if the draft were published now.
+export query changed_stores(staff: Staff, db: State, id: Text) -> List<Store> {
+  draft = access.draft(db, staff, id).memo
+  access.stores(db, staff).filter(store => {
+    wording_for(draft, store) != access.current_wording(db, staff, id, store.number)
+  })
+}
+
+// allow(mass-assignment): `seen` is only compared.
+export mutation publish(staff: Staff, edit db: State, edit tx: Tx, seen: Seen<SeenDraft>) {
+  (id, memo) = (seen.value.id, memos.unchanged_draft(db, staff, seen))
+  stores = access.stores(db, staff)
+  if proofreading.obstacle(memo, stores, access.details(db, staff)) is some(obstacle) {
+    fail calls.invalid("This memo can't go out yet. {obstacle.explanation()}")
+  }
+
+  for store in stores { letters.send(edit db, staff, edit tx, id, memo, store) }
+  db.publications.put(id, Publication {
+    memo: Private(head_office, memo),
+    publisher_id: tx.user_id,
+    published_at: tx.now,
+  })
+}

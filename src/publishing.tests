@@ -1,0 +1,113 @@
+import calls { Edit }
+import tasks
+import test_tabs { css }
+import server/scenarios
+import ../share/examples { memo_of, only }
+import ./fixtures { hours_memo, new_store, open_chain, publish, rewrite, set_detail, write_memo }
+import ./main { play }
+import ./details
+import ./stores
+
+with scenarios
+
+test "a memo can't go out until every store's blanks are filled" with test_tabs {
+  play(() => {
+    ann = open_chain()
+    id = write_memo(ann, memo_of("Hours", [(`Close at {Closing time}.`, [])]))
+    tab = ann.open_tab("/memos/{id}/proofread")
+    expect tab.is_disabled("Publish") and tab.is_visible("There's an unfilled blank for Truro.")
+    expect publish(ann, id) fails e
+      and e.message == "This memo can't go out yet. There's an unfilled blank for Truro."
+
+    tab.click("Truro")
+    tab.type("Closing time", "8pm")
+    tab.click("Save")
+    tab.visit("/memos/{id}/proofread")
+    expect tab.is_visible("It goes to 4 stores, and each manager is asked to acknowledge it.")
+    tab.click("Publish")
+    tab.click("Publish now")
+    expect ann.send(Server.memos.one(id)).stage is :published
+  })
+}
+
+test "an author is told which stores an edit would reach" with test_tabs {
+  play(() => {
+    ann = open_chain()
+    id = write_memo(ann, hours_memo())
+    publish(ann, id)
+    rewrite(ann, id, hours_memo(ovens: "Ovens off at noon."))
+    tab = ann.open_tab("/memos/{id}/proofread")
+    expect tab.texts(css(".publish-panel p"))
+      == ["The wording changes for 2 stores: Leith and York. No other store is asked again."]
+
+    rewrite(ann, id, hours_memo(ovens: " Ovens   off.\n"))
+    tab.reload()
+    expect tab.is_visible("No store's wording changes, so nobody is asked again.")
+  })
+}
+
+test "an author can't publish a draft that has changed since they proofread it" with test_tabs {
+  play(() => {
+    ann = open_chain()
+    id = write_memo(ann, hours_memo())
+    tab = ann.open_tab("/memos/{id}/proofread")
+    tab.click("Publish")
+    rewrite(ann, id, hours_memo(ovens: "Unread words."))
+    scenarios.wait(2s)
+    tab.click("Publish now")
+    expect tab.has_text(css("body"), "has changed since")
+
+    behind = Seen.of(SeenDraft { id, draft: hours_memo() })
+    expect ann.send(Server.publishing.publish(behind)) fails e and e.code == "changed_elsewhere"
+    expect ann.send(Server.memos.one(id)).published is none
+  })
+}
+
+test "no change to the stores can leave a blank in a published memo" {
+  play(() => {
+    ann = open_chain()
+    publish(ann, write_memo(ann, hours_memo()))
+    expect set_detail(ann, 1, "Closing time", " ") fails e
+      and e.message
+        == `“Hours” is published, and Leith would have nothing to fill its {Closing time}.`
+    expect set_detail(ann, 4, "Region", "Scotland") fails e and e.kind is :invalid
+    expect ann.send(Server.stores.add(new_store(5, "Ayr", "Scotland", "No", ""))) fails e
+      and e.kind is :invalid
+
+    for detail in ann.send(Server.details.list()) {
+      expect ann.send(Server.details.remove(Seen.of(detail))) fails e
+        and e.message == "“Hours” is published and uses {detail.name}, so that can't be removed."
+    }
+
+    // York's version has no blank.
+    set_detail(ann, 3, "Closing time", "")
+  })
+}
+
+test "if one author publishes while another clears a detail that it needs, only one succeeds" {
+  play(() => {
+    simulate(only: [], () => {
+      ann = open_chain()
+      (id, leith) = (write_memo(ann, hours_memo()), ann.send(Server.stores.one(1)))
+      cleared = Edit.of(leith, new_store(1, "Leith", "Scotland", "Yes", ""))
+      seen = Seen.of(SeenDraft { id, draft: hours_memo() })
+      statuses = tasks.map_index(2, i => if i == 0 {
+        ann.post_call(Server.publishing.publish(seen)).status()
+      } else {
+        ann.post_call(Server.stores.update(1, cleared)).status()
+      })
+
+      expect statuses.sorted() == [200, 400]
+    })
+  })
+}
+
+test "a memo that has been published can't be deleted" {
+  play(() => {
+    ann = open_chain()
+    id = write_memo(ann, hours_memo())
+    publish(ann, id)
+    expect ann.send(Server.memos.delete(Seen.of(SeenDraft { id, draft: hours_memo() }))) fails e
+      and e.kind is :invalid
+  })
+}
