@@ -2,12 +2,31 @@
 // test the user themselves. Only the server can make a `Staff`, and only for someone at head
 // office.
 import calls
-import server/backend { Staff }
+import server/backend { Staff, User }
 import server/private_rows { Private }
 import ../share/chain { Detail, Store }
 import ../share/memo { Memo }
 import ../share/wording { Wording, no_wording }
-import ./state { SavedDraft, State }
+import ./state { SavedDraft, State, store_as_owner }
+
+// ## Managers
+
+// A manager may read their own rows and their store's. Any other gives none.
+pub fn as_manager<T>(db: State, user: User, stored: Private<T>) -> read T? {
+  from stored
+
+  claim if result is not none {
+    stored.owner == user.id
+      or (db.assignments.row(user.id) is some(number) and stored.owner == store_as_owner(number))
+  }
+
+  if stored.owner == user.id { return stored.read(private_rows.read_as(user.id)) }
+  stored.read(private_rows.read_as(store_as_owner(try db.assignments.get(user.id))))
+}
+
+pub fn own_store(db: State, user: User) -> Store? { db.stores.get(try db.assignments.get(user.id)) }
+
+// ## Head office
 
 // Head office may read every private row.
 pub fn as_head_office<T>(_staff: Staff, stored: Private<T>) -> read T {

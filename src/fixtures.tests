@@ -5,6 +5,7 @@ import ../share/chain { Fact, Store }
 import ../share/examples { memo_of, only }
 import ../share/memo { Memo }
 import ./details
+import ./inbox
 import ./managers
 import ./memos { SeenDraft }
 import ./people { invited }
@@ -74,4 +75,9 @@ pub fn hours_memo(ovens: Str = "Ovens off.") -> Memo {
     (`Close at {Closing time}.`, [only("Region", ["Scotland"])]),
     (ovens, [only("Bakery", ["Yes"])]),
   ])
+}
+
+// Acknowledges what the manager's store has now.
+pub fn acknowledge(manager: TestClient, memo_id: Str) {
+  manager.send(Server.inbox.acknowledge(manager.send(Server.inbox.open(memo_id)).letter.id))
 }

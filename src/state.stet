@@ -32,6 +32,9 @@ pub data Letter { wording: Wording, sent_at: Moment } where wording.is_filled()
 // A letter belongs to its store, and so to whoever manages that at the time.
 pub fn store_as_owner(number: Int) -> Text { "store {number}" }
 
+// The words that a manager acknowledged, and which of their store's letters had them.
+pub data Acknowledgment { store: Int, edition: Int, wording: Wording, at: Moment }
+
 pub type State {
   pub names: Table<Text, UserName> = Table(),  // by user id
   pub details: Table<Text, Detail> = Table(),  // by name
@@ -42,6 +45,9 @@ pub type State {
 
   // By memo id, store number and edition. Each store's editions of a memo count up from 1.
   pub letters: Table<(Text, Int, Int), Private<Letter>> = Table(),
+
+  // By memo id, manager's id and a count from 1. Each belongs to its manager.
+  pub acknowledgments: Table<(Text, Text, Int), Private<Acknowledgment>> = Table(),
 }
 
 pub State is Tables
@@ -53,6 +59,14 @@ pub fn State.latest_edition(self, memo_id: Str, store: Int) -> Int {
 
 pub fn State.latest_letter(self, memo_id: Str, store: Int) -> Private<Letter>? {
   @letters.get((memo_id, store, @latest_edition(memo_id, store)))
+}
+
+pub fn State.latest_acknowledgment(
+  self,
+  memo_id: Str,
+  manager_id: Str,
+) -> Private<Acknowledgment>? {
+  @acknowledgments.get((memo_id, manager_id, @acknowledgments.count_under((memo_id, manager_id))))
 }
 
 pub const database = saved_state.Database<State>.new()
@@ -75,7 +89,8 @@ pub State is saved_state.Stored {
   // This runs after every change, whichever mutation or job made it. If a rule is broken, nothing
   // is saved.
   fn rules(before: State, after: State, edit tx: saved_state.Tx) {
-    State { names, details, stores, assignments, drafts, publications, letters } = after
+    State { names, details, stores, assignments, drafts, publications, letters, acknowledgments } =
+      after
     is_head_office = roles.is_head_office(tx.role)
 
     only_own_name = names.all_changes(before.names, (member_id, _, _) => member_id == tx.user_id)
@@ -97,9 +112,30 @@ pub State is saved_state.Stored {
     proved require kept_memos
 
     record_is_fixed = letters.all_old_rows(before.letters, _ => false)
+      and acknowledgments.all_old_rows(before.acknowledgments, _ => false)
       and publications.all_changes(before.publications, (_, _, row) => row is not none)
-    kept_record = tx.keeps_rule("what has gone out is never altered or erased", record_is_fixed)
+    kept_record =
+      tx.keeps_rule("what was sent or acknowledged is never altered or erased", record_is_fixed)
     proved require kept_record
+
+    only_own = acknowledgments.all_changes(before.acknowledgments, ((_, manager_id, _), _, row) => {
+      manager_id == tx.user_id and row?.owner == tx.user_id
+    })
+
+    kept_only_own = tx.keeps_rule("nobody acknowledges for someone else", only_own)
+    proved require kept_only_own
+
+    words_were_sent = acknowledgments.all_changes(
+      before.acknowledgments,
+      ((memo_id, _, _), _, row) => {
+        stored = row else return true
+        it = stored.read(private_rows.read_as(stored.owner)) else return false
+        reader = private_rows.read_as(store_as_owner(it.store))
+        assignments.get(stored.owner) == it.store and before.was_sent(memo_id, it, reader)
+      },
+    )
+
+    tx.guard_rule("a manager acknowledges only words that their store was sent", words_were_sent)
 
     // No letter has an unfilled blank, so this also keeps any out of a memo that's in force.
     office = private_rows.read_as(head_office)
@@ -109,6 +145,12 @@ pub State is saved_state.Stored {
 
     tx.guard_rule("each store holds its own version of each published memo", versions_are_right)
   }
+}
+
+fn State.was_sent(self, memo_id: Str, it: Acknowledgment, reader: Reader) -> Bool {
+  if it.edition == 0 { return it.wording == no_wording }
+  letter = @letters.get((memo_id, it.store, it.edition)) else return false
+  letter.read(reader)?.wording == it.wording
 }
 
 // Each memo's id and store's number whose wording a change may have affected.

@@ -3,13 +3,21 @@
 
 import ../share/examples { memo_of }
 
-// Leith has been sent a memo that greets it by name.
+// Leith has been sent a memo that greets it by name. Mo and Pat manage it, and Pat has
+// acknowledged that.
 fn sample_state() -> State {
   var sample = State {}
   sample.stores.insert(1, Store { number: 1, name: "Leith" })
   sample.publications.insert("news", publication_of(`Hello {Store name}`))
   sample.letters.insert(("news", 1, 1), letter_to(1, "Hello Leith"))
+  for id in ["mo", "pat"] { sample.assignments.insert(id, 1) }
+  acknowledge(edit sample, "pat", "Hello Leith")
   sample
+}
+
+fn acknowledge(edit db: State, manager_id: Str, line: Str, edition: Int = 1) {
+  row = Acknowledgment { store: 1, edition, wording: saying(line), at: Moment.epoch() }
+  db.acknowledgments.put(("news", manager_id, 1), Private(manager_id, row))
 }
 
 fn publication_of(text: Str) -> Publication {
@@ -43,7 +51,7 @@ test "only head office changes the stores and who runs them" {
   expect is_allowed("ann", db => db.stores.put(1, changed))
   expect not is_allowed("mo", db => db.stores.put(1, changed))
   expect not is_allowed("mo", db => db.stores.remove(1))
-  expect not is_allowed("mo", db => db.assignments.put("mo", 1))
+  expect not is_allowed("mo", db => db.assignments.put("mo", 2))
   expect not is_allowed("mo", db => db.details.put("Phone", Detail { name: "Phone", kind: :text }))
 }
 
@@ -56,8 +64,9 @@ test "only head office changes a memo" {
   expect not is_allowed("mo", db => db.letters.put(("news", 1, 2), letter_to(1, "Hello Leith")))
 }
 
-test "what has gone out is never altered or erased" {
+test "what was sent or acknowledged is never altered or erased" {
   expect not is_allowed("ann", db => db.publications.remove("news"))
+  expect not is_allowed(each("ann", "pat"), db => db.acknowledgments.remove(("news", "pat", 1)))
   expect not is_allowed("ann", db => {
     db.publications.put("news", publication_of("Goodbye"))
     db.letters.put(("news", 1, 1), letter_to(1, "Goodbye"))
@@ -76,4 +85,15 @@ test "each store holds its own version of each published memo" {
   expect not is_allowed("ann", db => db.letters.put(("news", 1, 2), letter_to(1, "Hello Ayr")))
   expect not is_allowed("ann", db => db.letters.put(("news", 1, 2), letter_to(2, "Hello Leith")))
   expect not is_allowed("ann", db => db.letters.put(("draft", 1, 1), letter_to(1, "Hello Leith")))
+}
+
+test "nobody acknowledges for someone else" {
+  expect is_allowed("mo", db => acknowledge(edit db, "mo", "Hello Leith"))
+  expect not is_allowed(each("ann", "pat"), db => acknowledge(edit db, "mo", "Hello Leith"))
+}
+
+test "a manager acknowledges only words that their store was sent" {
+  expect not is_allowed("mo", db => acknowledge(edit db, "mo", "Take the day off"))
+  expect not is_allowed("mo", db => acknowledge(edit db, "mo", "Hello Leith", edition: each(0, 2)))
+  expect not is_allowed("sam", db => acknowledge(edit db, "sam", "Hello Leith"))
 }

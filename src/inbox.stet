@@ -1,0 +1,112 @@
+// What a manager reads and acknowledges.
+import calls
+import server/backend { Tx, User }
+import server/private_rows { Private }
+import ../share/standing { Standing, standing_of }
+import ../share/wording { Wording, no_wording }
+import ./access
+import ./state { Acknowledgment, State }
+
+// Names the words on a manager's screen. A letter never changes, so this always means the same
+// ones. Edition 0 is the nothing that a store has before its first letter.
+pub data LetterId { memo_id: Text, store: Int, edition: Int }
+
+pub data ShownLetter { id: LetterId, wording: Wording, sent_at: Moment? }
+
+pub data Receipt { wording: Wording, at: Moment }
+
+pub data Reading {
+  title: Text,
+  letter: ShownLetter,
+  standing: Standing,
+  is_archived: Bool,
+  last_acknowledged: Receipt?,
+}
+
+pub data InboxRow {
+  key memo_id: Text,
+  title: Text,
+  standing: Standing,
+  is_archived: Bool,
+  sent_at: Moment?,
+}
+
+// `store` is none for someone who hasn't been given one.
+pub data Inbox { store: Text? = none, rows: List<InboxRow> = [] }
+
+// The most recently sent comes first.
+export query list(user: User, db: State) -> Inbox {
+  store = access.own_store(db, user) else return Inbox {}
+  var rows = List<InboxRow>()
+  for memo_id in db.publications.all().keys() {
+    Reading { title, letter, standing, is_archived, .. } = reading(db, user, memo_id) else continue
+    rows.push(InboxRow { memo_id, title, standing, is_archived, sent_at: letter.sent_at })
+  }
+
+  Inbox {
+    store: store.label(),
+    rows: rows.sorted_by(row => row.sent_at else Moment.epoch()).reversed(),
+  }
+}
+
+export query open(user: User, db: State, memo_id: Text) -> Reading {
+  reading(db, user, memo_id) else fail no_such_memo()
+}
+
+// This records the letter that was on the screen, even if a newer one has been sent since. The
+// manager then still has that one to acknowledge.
+export mutation acknowledge(user: User, edit db: State, edit tx: Tx, shown: LetterId) {
+  if access.own_store(db, user)?.number != shown.store {
+    fail calls.forbidden(
+      "That wording is for a store that you don't manage now, so it wasn't recorded."
+    )
+  }
+
+  last = last_receipt(db, user, shown.memo_id)?.wording
+  wording = (letter(db, user, shown) else fail no_such_memo()).wording
+  if not standing_of(wording, last).is_due() { return }
+
+  row = Acknowledgment { store: shown.store, edition: shown.edition, wording, at: tx.now }
+  count = db.acknowledgments.count_under((shown.memo_id, user.id))
+  db.acknowledgments.insert((shown.memo_id, user.id, count + 1), Private(user.id, row))
+}
+
+fn no_such_memo() -> calls.CallError { calls.not_found("Your store has no such memo.") }
+
+// Returns none if the memo has nothing for this manager.
+fn reading(db: State, user: User, memo_id: Str) -> Reading? {
+  store = Int((try access.own_store(db, user)).number)
+  is_archived = (try db.publications.get(memo_id)).is_archived
+  id = LetterId { memo_id, store, edition: db.latest_edition(memo_id, store) }
+  current = try letter(db, user, id)
+  last = last_receipt(db, user, memo_id)
+  standing = standing_of(current.wording, last?.wording)
+
+  // Once a manager knows that a memo doesn't apply to them, they've no more use for it.
+  if current.wording.is_empty() and not standing.is_due() { return none }
+
+  // A memo that has stopped applying has no title of its own.
+  title = if current.wording.is_empty() {
+    last?.wording.title else ""
+  } else {
+    current.wording.title
+  }
+
+  Reading { title, letter: current, standing, is_archived, last_acknowledged: last }
+}
+
+fn letter(db: State, user: User, id: LetterId) -> ShownLetter? {
+  if id.edition == 0 {
+    return ShownLetter { id, wording: no_wording, sent_at: none }
+  }
+
+  stored = try db.letters.get((id.memo_id, id.store, id.edition))
+  sent = try access.as_manager(db, user, stored)
+  ShownLetter { id, wording: sent.wording, sent_at: sent.sent_at }
+}
+
+fn last_receipt(db: State, user: User, memo_id: Str) -> Receipt? {
+  stored = try db.latest_acknowledgment(memo_id, user.id)
+  row = try access.as_manager(db, user, stored)
+  Receipt { wording: row.wording, at: row.at }
+}

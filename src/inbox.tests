@@ -1,0 +1,180 @@
+import tasks
+import server/scenarios { TestClient, kill, start }
+import ./fixtures {
+  acknowledge, hours_memo, manager_of, move, new_store, open_chain, publish, rewrite, set_detail,
+  write_memo,
+}
+import ./main { play }
+import ./memos { SeenDraft }
+import ./publishing
+import ./stores
+
+with scenarios
+
+// Returns Ann and the id of `hours_memo`, which she has published.
+fn with_hours_published() -> (TestClient, Text) {
+  ann = open_chain()
+  id = write_memo(ann, hours_memo())
+  publish(ann, id)
+  (ann, id)
+}
+
+fn republish(author: TestClient, id: Str, ovens: Str) {
+  rewrite(author, id, hours_memo(ovens: ovens))
+  publish(author, id)
+}
+
+// How a manager stands with the only memo.
+fn standing(manager: TestClient) -> Standing {
+  manager.send(Server.inbox.list()).rows.first()?.standing else :not_sent
+}
+
+fn lines(manager: TestClient, id: Str) -> List<Text> {
+  manager.send(Server.inbox.open(id)).letter.wording.lines
+}
+
+test "each manager gets their own store's version, and nothing of a draft" {
+  play(() => {
+    ann = open_chain()
+    id = write_memo(ann, hours_memo())
+    (leith, perth, truro) =
+      (manager_of(ann, 1, "mo").0, manager_of(ann, 2, "pat").0, manager_of(ann, 4, "tim").0)
+    expect lines(leith, id) fails e and e.kind is :not_found
+
+    publish(ann, id)
+    rewrite(ann, id, hours_memo(ovens: "Unpublished."))
+    expect lines(leith, id) == ["Close at 9pm.", "Ovens off."]
+    expect lines(perth, id) == ["Close at 9pm."]
+    expect lines(truro, id) fails e and e.kind is :not_found
+  })
+}
+
+test "an edit asks again only where it changes the words, and undoing it stops asking" {
+  play(() => {
+    (ann, id) = with_hours_published()
+    (leith, perth) = (manager_of(ann, 1, "mo").0, manager_of(ann, 2, "pat").0)
+    expect standing(leith) is :unread
+    acknowledge(leith, id)
+    acknowledge(perth, id)
+
+    republish(ann, id, "Ovens on.")
+    expect standing(leith) is :changed and standing(perth) is :acknowledged
+    republish(ann, id, "Ovens off.")
+    expect standing(leith) is :acknowledged
+  })
+}
+
+test "going back to earlier words asks again of someone who has acknowledged later ones" {
+  play(() => {
+    (ann, id) = with_hours_published()
+    (mo, _) = manager_of(ann, 1, "mo")
+    acknowledge(mo, id)
+    republish(ann, id, "Ovens on.")
+    acknowledge(mo, id)
+    republish(ann, id, "Ovens off.")
+    expect standing(mo) is :changed
+  })
+}
+
+test "a change to a store asks again only if it changes the words" {
+  play(() => {
+    (ann, id) = with_hours_published()
+    (leith, york) = (manager_of(ann, 1, "mo").0, manager_of(ann, 3, "yan").0)
+    acknowledge(leith, id)
+    acknowledge(york, id)
+    rewrite(ann, id, hours_memo(ovens: "Unpublished."))
+    for number in [1, 3] { set_detail(ann, number, "Closing time", "7pm") }
+    expect standing(leith) is :changed and standing(york) is :acknowledged
+    expect lines(leith, id) == ["Close at 7pm.", "Ovens off."]
+  })
+}
+
+test "a manager who moves is asked again only if the new store's words differ" {
+  play(() => {
+    (ann, id) = with_hours_published()
+    ann.send(Server.stores.add(new_store(5, "Ayr", "Scotland", "Yes", "9pm")))
+    (mo, mo_id) = manager_of(ann, 1, "mo")
+    acknowledge(mo, id)
+    expect standing(manager_of(ann, 1, "newcomer").0) is :unread
+
+    move(ann, mo_id, 5)
+    expect standing(mo) is :acknowledged
+    move(ann, mo_id, each(2, 4))
+    expect standing(mo) is :changed
+    acknowledge(mo, id)
+    expect not standing(mo).is_due()
+  })
+}
+
+test "when a memo stops applying, only those who had acknowledged it are told" {
+  play(() => {
+    (ann, id) = with_hours_published()
+    (yan, zoe) = (manager_of(ann, 3, "yan").0, manager_of(ann, 3, "zoe").0)
+    acknowledge(yan, id)
+    set_detail(ann, 3, "Bakery", "No")
+    expect standing(yan) is :changed and lines(yan, id).is_empty() and standing(zoe) is :not_sent
+    acknowledge(yan, id)
+    expect standing(yan) is :not_sent
+  })
+}
+
+test "when two managers acknowledge as an author publishes, both records have the old words" {
+  play(() => {
+    simulate(only: [], () => {
+      (ann, id) = with_hours_published()
+      readers = [manager_of(ann, 1, "mo").0, manager_of(ann, 1, "pat").0]
+      shown = readers[0].send(Server.inbox.open(id)).letter
+      rewrite(ann, id, hours_memo(ovens: "Ovens on."))
+      _ = tasks.map_index(3, i => if i == 2 {
+        publish(ann, id)
+      } else {
+        readers[i].send(Server.inbox.acknowledge(shown.id))
+      })
+
+      for reader in readers {
+        now = reader.send(Server.inbox.open(id))
+        expect now.last_acknowledged?.wording == shown.wording and now.standing is :changed
+      }
+    })
+  })
+}
+
+test "a manager can't acknowledge another store's letter, or one that was never sent" {
+  play(() => {
+    (ann, memo_id) = with_hours_published()
+    (mo, _) = manager_of(ann, 1, "mo")
+    expect each(mo, ann)
+        .send(Server.inbox.acknowledge(LetterId { memo_id, store: 2, edition: 1 })) fails e
+      and e.kind is :forbidden
+    expect mo.send(Server.inbox.acknowledge(LetterId {
+      memo_id,
+      store: 1,
+      edition: each(-1, 2),
+    })) fails e and e.kind is :not_found
+
+    expect standing(mo) is :unread
+  })
+}
+
+test "publishing and acknowledging survive crashes and a restart" {
+  play(() => {
+    (ann, id) = with_hours_published()
+    (mo, yan) = (manager_of(ann, 1, "mo").0, manager_of(ann, 3, "yan").0)
+    acknowledge(mo, id)
+    acknowledge(yan, id)
+    draft = hours_memo(ovens: "Ovens on.")
+    rewrite(ann, id, draft)
+    _ = simulate(() => ann.post_call(Server.publishing.publish(calls.Seen.of(SeenDraft {
+      id,
+      draft,
+    }))))
+
+    kill()
+    start([])
+
+    // The edit has reached both stores or neither.
+    is_out = ann.send(Server.memos.one(id)).stage is :published
+    expected: Standing = if is_out { :changed } else { :acknowledged }
+    expect standing(mo) == expected and standing(yan) == expected
+  })
+}
