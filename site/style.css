@@ -88,3 +88,21 @@ mark.gap { padding: 0 .2em; border-radius: .2em; color: var(--destructive); back
 .publish-panel { display: flex; flex-wrap: wrap; gap: .75rem 1.5rem; align-items: center; justify-content: space-between; border-inline-start: 3px solid var(--primary) }
 .publish-panel.blocked { border-inline-start-color: var(--destructive) }
 .publish-panel > * { margin: 0 }
+
+/* A manager's screens */
+.reading { display: grid; gap: 1.25rem; grid-template-columns: minmax(0, 1fr); width: 100%; max-width: 44rem; margin-inline: auto; scroll-margin-top: 6rem }
+.reading > *, .reading > .back-link + * { margin: 0 }
+.inbox-group, .inbox-group > ul { display: grid; gap: .5rem; margin: 0; padding: 0; border: 0; list-style: none }
+.inbox-group > h2, .inbox-group li { margin: 0 }
+.memo-card { display: flex; gap: 1rem; align-items: center; padding: .875rem 1rem; border: 1px solid var(--border); border-radius: var(--radius); color: inherit; background: var(--card); text-decoration: none }
+.memo-card:hover { border-color: var(--primary) }
+.memo-card > :first-child { display: grid; flex: 1; gap: .125rem; min-width: 0; overflow-wrap: anywhere }
+.memo-card strong { font-size: 1rem; font-weight: 600 }
+.memo-card small { color: var(--muted-foreground) }
+.due .memo-card { border-inline-start: 3px solid var(--primary) }
+.what-changed { padding: .25rem 1rem; border: 1px solid var(--border); border-inline-start: 3px solid var(--warning); border-radius: var(--radius); background: var(--card) }
+.what-changed .letter { margin-bottom: .75rem; font-family: inherit; font-size: 1em }
+.newer, .sign-off { display: flex; flex-wrap: wrap; gap: .75rem; align-items: center; justify-content: space-between }
+.newer { position: sticky; bottom: 1rem }
+.newer p, .sign-off p { display: flex; gap: .5rem; align-items: center; margin: 0 }
+.sign-off button { min-height: 2.75rem; padding-inline: 1.5rem; font-size: 1rem }

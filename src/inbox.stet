@@ -40,6 +40,9 @@ export query list(user: User, db: State) -> Inbox {
   var rows = List<InboxRow>()
   for memo_id in db.publications.all().keys() {
     Reading { title, letter, standing, is_archived, .. } = reading(db, user, memo_id) else continue
+
+    // Once a manager knows that a memo doesn't apply to them, they've no more use for it.
+    if letter.wording.is_empty() and not standing.is_due() { continue }
     rows.push(InboxRow { memo_id, title, standing, is_archived, sent_at: letter.sent_at })
   }
 
@@ -81,18 +84,25 @@ fn reading(db: State, user: User, memo_id: Str) -> Reading? {
   current = try letter(db, user, id)
   last = last_receipt(db, user, memo_id)
   standing = standing_of(current.wording, last?.wording)
+  if standing is :not_sent { return none }
 
-  // Once a manager knows that a memo doesn't apply to them, they've no more use for it.
-  if current.wording.is_empty() and not standing.is_due() { return none }
-
-  // A memo that has stopped applying has no title of its own.
   title = if current.wording.is_empty() {
-    last?.wording.title else ""
+    former_title(db, user, memo_id)
   } else {
     current.wording.title
   }
 
   Reading { title, letter: current, standing, is_archived, last_acknowledged: last }
+}
+
+// A memo that has stopped applying has no title, so it goes by the last one that they acknowledged.
+fn former_title(db: State, user: User, memo_id: Str) -> Text {
+  for stored in db.acknowledgments.all().under((memo_id, user.id)).reversed().values() {
+    row = access.as_manager(db, user, stored) else continue
+    if not row.wording.is_empty() { return row.wording.title }
+  }
+
+  panic("the first words that anyone acknowledges aren't empty")
 }
 
 fn letter(db: State, user: User, id: LetterId) -> ShownLetter? {

@@ -1,11 +1,14 @@
 import tasks
-import server/scenarios { TestClient, kill, start }
+import test_tabs { css }
+import server/scenarios { TestClient, becomes_true, kill, start, wait }
+import ../share/examples { memo_of }
 import ./fixtures {
   acknowledge, hours_memo, manager_of, move, new_store, open_chain, publish, rewrite, set_detail,
   write_memo,
 }
 import ./main { play }
 import ./memos { SeenDraft }
+import ./people { invited }
 import ./publishing
 import ./stores
 
@@ -176,5 +179,92 @@ test "publishing and acknowledging survive crashes and a restart" {
     is_out = ann.send(Server.memos.one(id)).stage is :published
     expected: Standing = if is_out { :changed } else { :acknowledged }
     expect standing(mo) == expected and standing(yan) == expected
+  })
+}
+
+// ## Through the page
+
+test "a manager acknowledges a memo, and is later shown what has changed" with test_tabs {
+  play(() => {
+    (ann, id) = with_hours_published()
+    publish(ann, write_memo(ann, memo_of("Uniforms", [("Wear green.", [])])))
+    tab = manager_of(ann, 1, "mo").0.open_tab("/")
+    expect tab.texts(css(".due strong")) == ["Uniforms", "Hours"]
+    tab.click("Read Hours")
+    expect tab.texts(css("article p")) == ["Close at 9pm.", "Ovens off."]
+    tab.click("Acknowledge")
+    expect tab.has_text(css(".sign-off"), "You acknowledged these words on Mar 1, 2027")
+    tab.click("Your memos")
+    expect tab.texts(css(".due strong")) == ["Uniforms"]
+      and tab.texts(css(".done strong")) == ["Hours"]
+
+    republish(ann, id, "Ovens on.")
+    expect becomes_true(2s, () => tab.texts(css(".due .badge")) == ["Changed", "New"])
+    wait(1s)
+    tab.click("Read Hours")
+    expect tab.has_text(css(".what-changed del"), "off")
+      and tab.has_text(css(".what-changed ins"), "on")
+    expect tab.texts(css("article p")) == ["Close at 9pm.", "Ovens on."]
+  })
+}
+
+test "the words stay put while an author publishes, and those are what's recorded" with test_tabs {
+  play(() => {
+    (ann, id) = with_hours_published()
+    (mo, _) = manager_of(ann, 1, "mo")
+    tab = mo.open_tab("/read/{id}")
+    republish(ann, id, "Ovens on.")
+    expect becomes_true(2s, () => tab.is_visible("Show the new wording"))
+    expect tab.texts(css("article p")) == ["Close at 9pm.", "Ovens off."]
+    wait(1s)
+    tab.click("Acknowledge")
+    expect last_lines(mo, id) == ["Close at 9pm.", "Ovens off."] and standing(mo) is :changed
+
+    tab.click("Show the new wording")
+    expect tab.texts(css("article p")) == ["Close at 9pm.", "Ovens on."]
+    wait(1s)
+    tab.click("Acknowledge")
+    expect last_lines(mo, id) == ["Close at 9pm.", "Ovens on."] and standing(mo) is :acknowledged
+  })
+}
+
+fn last_lines(manager: TestClient, id: Str) -> List<Text> {
+  manager.send(Server.inbox.open(id)).last_acknowledged?.wording.lines else []
+}
+
+test "an acknowledgment that's slow or sent twice still has the words that were read"
+    with test_tabs {
+  play(() => {
+    (ann, id) = with_hours_published()
+    (mo, _) = manager_of(ann, 1, "mo")
+    tab = mo.open_tab("/read/{id}")
+    tab.set_network(each(:late_request(5s), :lost_request(1), :lost_reply(1), :repeat(5s)))
+    tab.click("Acknowledge")
+    republish(ann, id, "Ovens on.")
+    wait(45s)
+    expect last_lines(mo, id) == ["Close at 9pm.", "Ovens off."] and standing(mo) is :changed
+  })
+}
+
+test "a manager is told when a memo no longer applies" with test_tabs {
+  play(() => {
+    (ann, id) = with_hours_published()
+    (yan, _) = manager_of(ann, 3, "yan")
+    acknowledge(yan, id)
+    set_detail(ann, 3, "Bakery", "No")
+    tab = yan.open_tab("/")
+    tab.click("Read Hours")
+    expect tab.texts(css("article p")) == ["This memo no longer applies to your store."]
+    tab.click("Acknowledge")
+    expect tab.texts(css("article h2")) == ["Hours"]
+    tab.click("Your memos")
+    expect tab.is_visible("You're up to date. There's nothing to acknowledge.")
+  })
+}
+
+test "someone with no store is told so, and an author is taken to the memos" with test_tabs {
+  play(() => {
+    expect invited("mo").0.open_tab("/").has_text(css("main"), "hasn't given you a store yet")
+    expect invited("ann", :author).0.open_tab("/").address() == "/memos"
   })
 }

@@ -3,10 +3,12 @@ import calls { CallError }
 import site
 import ./account_screen
 import ./details_screen
+import ./inbox_screen
 import ./layout { Doorway }
 import ./memo_list
 import ./people_screen
 import ./proofread_screen
+import ./read_screen
 import ./reset_screens
 import ./sign_in { SignInForm }
 import ./store_screens

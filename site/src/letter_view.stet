@@ -54,12 +54,12 @@ pub view Words(text: Str) {
 }
 
 // The later wording, with what has been added underlined and what has gone struck out.
-pub view Changes(before: Wording, after: Wording) {
+pub view Changes(before: Wording, after: Wording, whole_text: Bool = true) {
   <diff_view.Prose
     class="letter"
     before={paragraphs(before)}
     after={paragraphs(after)}
-    whole_text={true}
+    whole_text={whole_text}
   />
 }
 

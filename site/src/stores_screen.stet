@@ -64,5 +64,3 @@ view StoresScreen() at "/stores" in Shell {
     }
   </DataTable>
 }
-
-view Home() at "/" in Shell { <h1>"Memos"</h1> }

@@ -1,0 +1,72 @@
+// A manager's first screen, with their store's memos.
+import icons { Icon }
+import router
+import widgets/relative_time { RelativeTime }
+import ../../src/account
+import ../../src/inbox { InboxRow }
+import ./layout { Shell }
+
+view InboxScreen() at "/" in Shell {
+  live me = await Server.account.me()
+  live inbox = await Server.inbox.list()
+
+  task send_head_office_on {
+    run while @me.role is not :manager
+
+    router.replace("/memos")
+  }
+
+  if @inbox.store is some(store) {
+    <StoreMemos store={store} rows={@inbox.rows}/>
+  } else if @me.role is :manager {
+    <h1>"Welcome, {@me.name}"</h1>
+    <p class="empty">"Head office hasn't given you a store yet. Its memos will appear here."</p>
+  }
+}
+
+view StoreMemos(store: Str, rows: [InboxRow]) {
+  live due = rows.filter(row => not row.is_archived and row.standing.is_due())
+  live done = rows.filter(row => not row.is_archived and not row.standing.is_due())
+  live archived = rows.filter(row => row.is_archived)
+
+  <title>"Your memos"</title>
+  <div class="reading">
+    <hgroup><h1>"Your memos"</h1> <p>"Store {store}"</p></hgroup>
+    if @due.is_empty() {
+      <p class="alert success">
+        <Icon name={icons.circle_check}/>
+        "You're up to date. There's nothing to acknowledge."
+      </p>
+    }
+    <Group name="due" heading="To acknowledge" rows={@due}/>
+    <Group name="done" heading="Acknowledged" rows={@done}/>
+    <Group name="archived" heading="Archived" rows={@archived}/>
+  </div>
+}
+
+view Group(name: Literal, heading: Str, rows: [InboxRow]) {
+  if rows.is_empty() { return }
+  <section class="inbox-group {name}">
+    <h2>{heading} <span class="muted">" {rows.size}"</span></h2>
+    <ul>
+      for row in rows { <li><MemoLink row={row}/></li> }
+    </ul>
+  </section>
+}
+
+view MemoLink(row: InboxRow) {
+  <a class="memo-card" href="/read/{row.memo_id}" aria-label="Read {row.title}">
+    <div>
+      <strong>{row.title}</strong>
+      if row.sent_at is some(at) {
+        <small>"Sent " <RelativeTime at={at} is_past={true}/></small>
+      }
+    </div>
+    match row.standing {
+      :unread if not row.is_archived => <span class="badge primary">"New"</span>
+      :changed if not row.is_archived => <span class="badge warning">"Changed"</span>
+      :acknowledged => <Icon class="success" name={icons.circle_check}/>
+      else => ""
+    }
+  </a>
+}
