@@ -92,8 +92,8 @@ mark.gap { padding: 0 .2em; border-radius: .2em; color: var(--destructive); back
 /* A manager's screens */
 .reading { display: grid; gap: 1.25rem; grid-template-columns: minmax(0, 1fr); width: 100%; max-width: 44rem; margin-inline: auto; scroll-margin-top: 6rem }
 .reading > *, .reading > .back-link + * { margin: 0 }
-.inbox-group, .inbox-group > ul { display: grid; gap: .5rem; margin: 0; padding: 0; border: 0; list-style: none }
-.inbox-group > h2, .inbox-group li { margin: 0 }
+.memo-group, .memo-group > ul { display: grid; gap: .5rem; margin: 0; padding: 0; border: 0; list-style: none }
+.memo-group > h2, .memo-group li { margin: 0 }
 .memo-card { display: flex; gap: 1rem; align-items: center; padding: .875rem 1rem; border: 1px solid var(--border); border-radius: var(--radius); color: inherit; background: var(--card); text-decoration: none }
 .memo-card:hover { border-color: var(--primary) }
 .memo-card > :first-child { display: grid; flex: 1; gap: .125rem; min-width: 0; overflow-wrap: anywhere }
@@ -106,3 +106,14 @@ mark.gap { padding: 0 .2em; border-radius: .2em; color: var(--destructive); back
 .newer { position: sticky; bottom: 1rem }
 .newer p, .sign-off p { display: flex; gap: .5rem; align-items: center; margin: 0 }
 .sign-off button { min-height: 2.75rem; padding-inline: 1.5rem; font-size: 1rem }
+
+/* Tracking */
+.progress { display: grid; flex: none; gap: .25rem; width: 12rem; font-variant-numeric: tabular-nums }
+.progress progress { width: 100% }
+dialog.record { width: min(38rem, 100vw); background: var(--background) }
+dialog.record .stack > * { margin: 0 }
+
+@media (width < 40rem) {
+  .memo-card:has(.progress) { flex-direction: column; align-items: stretch; gap: .5rem }
+  .progress { width: auto }
+}

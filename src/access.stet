@@ -7,7 +7,7 @@ import server/private_rows { Private }
 import ../share/chain { Detail, Store }
 import ../share/memo { Memo }
 import ../share/wording { Wording, no_wording }
-import ./state { SavedDraft, State, store_as_owner }
+import ./state { Acknowledgment, Letter, SavedDraft, State, store_as_owner }
 
 // ## Managers
 
@@ -77,10 +77,42 @@ pub fn memos_in_force(db: State, staff: Staff) -> Map<Text, Memo> {
   found
 }
 
+pub fn latest_letter(db: State, staff: Staff, memo_id: Str, store: Int) -> Letter? {
+  stored = try db.latest_letter(memo_id, store)
+  as_head_office(staff, stored)
+}
+
 // The words of a memo that a store was last sent.
 pub fn current_wording(db: State, staff: Staff, memo_id: Str, store: Int) -> Wording {
-  letter = db.latest_letter(memo_id, store) else return no_wording
-  as_head_office(staff, letter).wording
+  latest_letter(db, staff, memo_id, store)?.wording else no_wording
+}
+
+// Each of a memo's acknowledgments, after its manager's id. One manager's are in order of time.
+pub fn acknowledgments(db: State, staff: Staff, memo_id: Str) -> List<(Text, Acknowledgment)> {
+  db.acknowledgments.all()
+    .under(memo_id)
+    .to_list()
+    .map(((key, stored)) => { (copy key.1, copy as_head_office(staff, stored)) })
+}
+
+pub fn acknowledgments_by(
+  db: State,
+  staff: Staff,
+  memo_id: Str,
+  manager_id: Str,
+) -> List<Acknowledgment> {
+  rows = db.acknowledgments.all().under((memo_id, manager_id)).values()
+  rows.map(stored => copy as_head_office(staff, stored))
+}
+
+pub fn latest_acknowledgment(
+  db: State,
+  staff: Staff,
+  memo_id: Str,
+  manager_id: Str,
+) -> Acknowledgment? {
+  stored = try db.latest_acknowledgment(memo_id, manager_id)
+  as_head_office(staff, stored)
 }
 
 pub fn is_unused(db: State, _staff: Staff) -> Bool {

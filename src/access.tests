@@ -50,7 +50,8 @@ fn set_up_users(name: Str) -> Customer {
     staff: [copy admin, copy clerk],  // They may see every user's data.
     staff_only: [
       "/_calls/people/*", "/_calls/stores/*", "/_calls/details/*", "/_calls/managers/*",
-      "/_calls/memos/*", "/_calls/publishing/*", "/_calls/sample/*", "/_calls/home/memo_list",
+      "/_calls/memos/*", "/_calls/tracking/*", "/_calls/publishing/*", "/_calls/sample/*",
+      "/_calls/home/memo_list",
     ],
     refused: [(signed_out, "/_calls/account/me"), (clerk, only_for_admins)],
     leavers: [(leaver, admin.new_call(Server.people.set_disabled(leaver_id, true)))],

@@ -73,7 +73,7 @@ test "a memo can be copied, and a draft deleted" with test_tabs {
     tab.click("More")
     tab.click("Delete draft")
     tab.click("Delete")
-    expect tab.texts(css(".title-link")) == ["News"]
+    expect tab.texts(css(".memo-card strong")) == ["News"]
   })
 }
 

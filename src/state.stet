@@ -145,6 +145,16 @@ pub State is saved_state.Stored {
 
     tx.guard_rule("each store holds its own version of each published memo", versions_are_right)
   }
+
+  fn invariants(before: State, after: State, edit checks: saved_state.Checks) {
+    State { stores, assignments, .. } = after
+    stores_exist = assignments.all_new_values(before.assignments, it => it, it => stores.has(it))
+      and stores.all_changes(before.stores, (number, _, store) => {
+        store is not none or not assignments.all().values().has(number)
+      })
+
+    checks.guard_rule("a manager's store exists", stores_exist)
+  }
 }
 
 fn State.was_sent(self, memo_id: Str, it: Acknowledgment, reader: Reader) -> Bool {

@@ -97,3 +97,8 @@ test "a manager acknowledges only words that their store was sent" {
   expect not is_allowed("mo", db => acknowledge(edit db, "mo", "Hello Leith", edition: each(0, 2)))
   expect not is_allowed("sam", db => acknowledge(edit db, "sam", "Hello Leith"))
 }
+
+test "a manager's store exists" {
+  expect not is_allowed("ann", db => db.assignments.put("mo", 2))
+  expect not is_allowed("ann", db => db.stores.remove(1))
+}

@@ -13,6 +13,7 @@ import ./reset_screens
 import ./sign_in { SignInForm }
 import ./store_screens
 import ./stores_screen
+import ./tracking_screen
 import ./write_screen
 
 const config = site.Config {}

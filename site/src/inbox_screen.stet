@@ -46,7 +46,7 @@ view StoreMemos(store: Str, rows: [InboxRow]) {
 
 view Group(name: Literal, heading: Str, rows: [InboxRow]) {
   if rows.is_empty() { return }
-  <section class="inbox-group {name}">
+  <section class="memo-group {name}">
     <h2>{heading} <span class="muted">" {rows.size}"</span></h2>
     <ul>
       for row in rows { <li><MemoLink row={row}/></li> }

@@ -42,7 +42,9 @@ pub view Shell(children: view()) in Layout {
 
   <div class="shell">
     <header>
-      <a class="brand" href={if @me.role is :manager { "/" } else { "/memos" }}><Icon name={icons.mails}/>"One Memo"</a>
+      <a class="brand" href={if @me.role is :manager { "/" } else { "/memos" }}>
+        <Icon name={icons.mails}/>"One Memo"
+      </a>
       if @me.role is not :manager { <HeadOfficeNav/> }
       <div class="row"><AccountMenu name={@me.name}/></div>
     </header>

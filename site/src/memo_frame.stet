@@ -13,9 +13,10 @@ pub fn title_or_untitled(title: Str) -> Text {
   if title.is_blank() { "Untitled memo" } else { title }
 }
 
-table Step  | label: Str {
-  write     | "Write"
-  proofread | "Proofread and publish"
+table Step        | label: Str {
+  write           | "Write"
+  proofread       | "Proofread and publish"
+  acknowledgments | "Acknowledgments"
 }
 
 fn address_of(step: Step, id: Str) -> Href {

@@ -1,12 +1,12 @@
 // Head office's list of memos.
 import icons { Icon }
 import router
-import widgets/relative_time { RelativeTime }
 import ../../src/home { ListedMemo }
 import ../../src/memos
+import ../../src/tracking { Progress }
 import ./getting_started { GettingStarted }
 import ./layout { Shell }
-import ./memo_frame { title_or_untitled }
+import ./memo_frame { Byline, StageBadge, title_or_untitled }
 
 view MemoList() at "/memos" in Shell {
   live listed = await Server.home.memo_list()
@@ -22,19 +22,48 @@ view MemoList() at "/memos" in Shell {
   if @listed.memos.is_empty() {
     <GettingStarted may_load_sample={@listed.may_load_sample}/>
   }
-  <ul class="list">
-    for memo in @listed.memos { <MemoRow memo={memo}/> }
-  </ul>
+  <Group heading="Drafts" memos={@listed.memos.filter(it => it.stage is :draft)}/>
+  <Group heading="Published" memos={@listed.memos.filter(it => it.stage is :published | :edited)}/>
+  <Group heading="Archived" memos={@listed.memos.filter(it => it.stage is :archived)}/>
 }
 
-view MemoRow(memo: ListedMemo) {
-  <li>
+view Group(heading: Str, memos: [ListedMemo]) {
+  if memos.is_empty() { return }
+  <section class="memo-group" aria-label={heading}>
+    <h2>{heading} <span class="muted">" {memos.size}"</span></h2>
+    <ul>
+      for memo in memos { <li><MemoLink memo={memo}/></li> }
+    </ul>
+  </section>
+}
+
+view MemoLink(memo: ListedMemo) {
+  live address: Href = if memo.stage is :draft | :edited {
+    "/memos/{memo.id}"
+  } else {
+    "/memos/{memo.id}/acknowledgments"
+  }
+
+  <a class="memo-card" href={@address}>
     <div>
-      <a class="title-link" href="/memos/{memo.id}">{title_or_untitled(memo.title)}</a>
-      <small>
-        "Edited by {memo.edited.name} "
-        <RelativeTime at={memo.edited.at} is_past={true}/>
-      </small>
+      <span class="row">
+        <strong>{title_or_untitled(memo.title)}</strong>
+        if memo.stage is :edited { <StageBadge stage={memo.stage}/> }
+      </span>
+      <small><Byline edited={memo.edited} published={memo.published}/></small>
     </div>
-  </li>
+    if memo.progress is some(progress) { <ProgressBar progress={progress}/> }
+  </a>
+}
+
+view ProgressBar(progress: Progress) {
+  live asked = progress.acknowledged + progress.waiting
+
+  <div class="progress">
+    <span>"{progress.acknowledged} of {@asked} acknowledged"</span>
+    <progress aria-hidden="true" value={progress.acknowledged} max={max(@asked, 1)}></progress>
+    if progress.unmanaged_stores > 0 {
+      <small>"{progress.unmanaged_stores.with_noun("store has", "stores have")} no manager"</small>
+    }
+  </div>
 }

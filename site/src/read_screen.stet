@@ -50,6 +50,7 @@ view ReadScreen(id: Text) at "/read/{id}" in Shell {
 
 view WhatChanged(reading: Reading) {
   last = reading.last_acknowledged else return
+
   <details class="what-changed" open>
     <summary>"This has changed since you acknowledged it on {locale.moment_date(last.at)}"</summary>
     <Changes before={last.wording} after={reading.letter.wording} whole_text={false}/>

@@ -1,0 +1,91 @@
+// Where an author sees who still hasn't acknowledged a memo.
+import locale
+import extra/data_table { DataTable, FilterOption }
+import widgets/relative_time { RelativeTime }
+import ../../src/memos
+import ../../src/tracking { Recipient, Status }
+import ./memo_frame { MemoFrame }
+import ./record_sheet { RecordSheet }
+
+table status_label(status: Status) -> Str {
+  :unread       => "Not yet"
+  :changed      => "Changed since"
+  :no_manager   => "No manager"
+  :acknowledged => "Acknowledged"
+  :former       => "No longer asked"
+}
+
+table status_tone(status: Status) -> Literal {
+  :unread or :changed => "warning"
+  :no_manager         => "danger"
+  :acknowledged       => "success"
+  :former             => ""
+}
+
+view TrackingScreen(id: Text) at "/memos/{id}/acknowledgments" in MemoFrame {
+  live memo = await Server.memos.one(id)
+  live everyone = await Server.tracking.recipients(id)
+
+  if @memo.stage is :draft {
+    <p class="empty">"Once this memo is published, you'll see who has acknowledged it here."</p>
+    return
+  }
+  <Totals everyone={@everyone}/>
+  <RecipientTable memo_id={id} everyone={@everyone}/>
+}
+
+view Totals(everyone: [Recipient]) {
+  <dl class="stats">
+    for (status, label) in [
+      (Status.acknowledged, "Acknowledged"),
+      (Status.unread, "Not yet acknowledged"),
+      (Status.changed, "Changed since acknowledged"),
+      (Status.no_manager, "Stores with no manager"),
+    ]
+        key status {
+      <div><dt>{label}</dt><dd>"{everyone.count(it => it.status == status)}"</dd></div>
+    }
+  </dl>
+}
+
+view RecipientTable(memo_id: Text, everyone: List<Recipient>) {
+  live statuses = Status.all.map(it => FilterOption { value: it.name, label: status_label(it) })
+  live columns = [
+    data_table.column("store", "Store"),
+    data_table.column("manager", "Manager"),
+    data_table.column("status", "Status", options: @statuses),
+    data_table.column("sent_at", "Wording sent"),
+    data_table.column("acknowledged_at", "Last acknowledged"),
+  ]
+  live table = data_table.table(
+    everyone,
+    it => "{it.store_number} {it.manager_id}",
+    @columns,
+    default_sort: "status,store",
+  )
+  var opened: Recipient? = none
+
+  <DataTable table={@table} label="Managers">
+    view cell(it, field) {
+      match field {
+        "status" => <span class="status {status_tone(it.status)}">{status_label(it.status)}</span>
+        "manager" if it.status is :no_manager => <a href="/people">"Invite one"</a>
+        "sent_at" => if it.sent_at is some(at) { <RelativeTime at={at} is_past={true}/> }
+        "acknowledged_at" => if it.acknowledged_at is some(at) {
+          <button class="link" aria-label="What {it.manager} acknowledged" on.click={@opened = it}>
+            {locale.date_time(at)}
+          </button>
+        }
+        else => "{@table.cell_text(it, field)}"
+      }
+    }
+  </DataTable>
+  if @opened is some(it) {
+    <RecordSheet
+      memo_id={memo_id}
+      manager_id={it.manager_id}
+      name={it.manager}
+      on.close={@opened = none}
+    />
+  }
+}

@@ -1,0 +1,73 @@
+import test_tabs { css }
+import server/scenarios { TestClient, becomes_true }
+import ./fixtures {
+  acknowledge, hours_memo, manager_of, new_store, open_chain, publish, rewrite, write_memo,
+}
+import ./main { play }
+import ./people
+import ./stores
+
+with scenarios
+
+// Mo and Max acknowledged Leith's first wording, and only Mo its second. Perth's never changed.
+// Neither of York's managers has acknowledged, Ayr has no manager, and Truro doesn't get the memo.
+fn part_way_through() -> (TestClient, Text) {
+  ann = open_chain()
+  ann.send(Server.stores.add(new_store(5, "Ayr", "Scotland", "No", "9pm")))
+  id = write_memo(ann, hours_memo())
+  publish(ann, id)
+  (mo, _) = manager_of(ann, 1, "mo")
+  (leaver, leaver_id) = manager_of(ann, 2, "lee")
+  for manager in [copy mo, leaver, manager_of(ann, 1, "max").0, manager_of(ann, 2, "pat").0] {
+    acknowledge(manager, id)
+  }
+
+  for (store, name) in [(3, "yan"), (3, "yve"), (3, "zoe"), (4, "tim")] {
+    _ = manager_of(ann, store, name)
+  }
+
+  ann.send(Server.people.set_disabled(leaver_id, true))
+  rewrite(ann, id, hours_memo(ovens: "Ovens on."))
+  publish(ann, id)
+  acknowledge(mo, id)
+  (ann, id)
+}
+
+test "an author sees who still hasn't acknowledged, first" with test_tabs {
+  play(() => {
+    (ann, id) = part_way_through()
+    tab = ann.open_tab("/memos")
+    expect tab.texts(css(".progress :is(span, small)"))
+      == ["2 of 6 acknowledged", "1 store has no manager"]
+
+    tab.click(css(".memo-card"))
+    expect tab.texts(css(".stats dd")) == ["2", "3", "1", "1"]
+    expect tab.texts(css("tbody td")).chunks(5).map(row => row[..3].join(", ")) == [
+      "York, yan, Not yet",
+      "York, yve, Not yet",
+      "York, zoe, Not yet",
+      "Leith, max, Changed since",
+      "Ayr, Invite one, No manager",
+      "Leith, mo, Acknowledged",
+      "Perth, pat, Acknowledged",
+      "Perth, lee, No longer asked",
+    ]
+
+    acknowledge(account.signed_in("yan"), id)
+    expect becomes_true(2s, () => tab.texts(css(".stats dd")) == ["3", "2", "1", "1"])
+  })
+}
+
+test "an author can read the exact words of each acknowledgment" with test_tabs {
+  play(() => {
+    (ann, id) = part_way_through()
+    acknowledge(account.signed_in("mo"), id)  // A second press adds nothing.
+    tab = ann.open_tab("/memos/{id}/acknowledgments")
+    tab.click("What mo acknowledged")
+    expect tab.texts(css("dialog .letter p"))
+      == ["Close at 9pm.", "Ovens on.", "Close at 9pm.", "Ovens off."]
+    tab.click("Close")
+    tab.click("What lee acknowledged")
+    expect tab.texts(css("dialog .letter p")) == ["Close at 9pm."]
+  })
+}
