@@ -93,6 +93,7 @@ mark.gap { padding: 0 .2em; border-radius: .2em; color: var(--destructive); back
 .reading { display: grid; gap: 1.25rem; grid-template-columns: minmax(0, 1fr); width: 100%; max-width: 44rem; margin-inline: auto; scroll-margin-top: 6rem }
 .reading > *, .reading > .back-link + * { margin: 0 }
 .memo-group, .memo-group > ul { display: grid; gap: .5rem; margin: 0; padding: 0; border: 0; list-style: none }
+main > .memo-group { margin-top: 1.75rem }
 .memo-group > h2, .memo-group li { margin: 0 }
 .memo-card { display: flex; gap: 1rem; align-items: center; padding: .875rem 1rem; border: 1px solid var(--border); border-radius: var(--radius); color: inherit; background: var(--card); text-decoration: none }
 .memo-card:hover { border-color: var(--primary) }
@@ -110,6 +111,8 @@ mark.gap { padding: 0 .2em; border-radius: .2em; color: var(--destructive); back
 /* Tracking */
 .progress { display: grid; flex: none; gap: .25rem; width: 12rem; font-variant-numeric: tabular-nums }
 .progress progress { width: 100% }
+.step .stats { gap: .75rem }
+.step .stats > div { padding: .875rem 1rem; border: 1px solid var(--border); border-radius: var(--radius); background: var(--card) }
 dialog.record { width: min(38rem, 100vw); background: var(--background) }
 dialog.record .stack > * { margin: 0 }
 

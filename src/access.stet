@@ -7,7 +7,7 @@ import server/private_rows { Private }
 import ../share/chain { Detail, Store }
 import ../share/memo { Memo }
 import ../share/wording { Wording, no_wording }
-import ./state { Acknowledgment, Letter, SavedDraft, State, store_as_owner }
+import ./state { Acknowledgment, Letter, Publication, SavedDraft, State, store_as_owner }
 
 // ## Managers
 
@@ -64,6 +64,10 @@ pub fn memo_ids(db: State, _staff: Staff) -> List<Text> { db.drafts.all().revers
 pub fn draft(db: State, staff: Staff, id: Str) -> SavedDraft {
   stored = db.drafts.get(id) else fail calls.not_found("That memo has been deleted.")
   as_head_office(staff, stored)
+}
+
+pub fn publication(db: State, _staff: Staff, id: Str) -> Publication {
+  db.publications.get(id) else fail calls.invalid("This memo hasn't been published.")
 }
 
 // Each memo that's published and not archived, as it was published, by its id.

@@ -85,6 +85,14 @@ export mutation delete(staff: Staff, edit db: State, seen: Seen<SeenDraft>) {
   db.drafts.remove(seen.value.id)
 }
 
+// Puts the draft back to what was last published.
+// allow(mass-assignment): `seen` is only compared.
+export mutation discard_changes(staff: Staff, edit db: State, edit tx: Tx, seen: Seen<SeenDraft>) {
+  _ = unchanged_draft(db, staff, seen)
+  publication = access.publication(db, staff, seen.value.id)
+  put_draft(edit db, tx, seen.value.id, access.as_head_office(staff, publication.memo))
+}
+
 // Refuses the call if someone has edited the draft since the author saw it.
 pub fn unchanged_draft(db: State, staff: Staff, seen: Seen<SeenDraft>) -> Memo {
   id = seen.value.id

@@ -1,4 +1,4 @@
-// Sending a memo out.
+// Sending a memo out, and archiving it.
 import calls { Seen }
 import server/backend { Staff, Tx }
 import server/private_rows { Private }
@@ -32,4 +32,12 @@ export mutation publish(staff: Staff, edit db: State, edit tx: Tx, seen: Seen<Se
     publisher_id: tx.user_id,
     published_at: tx.now,
   })
+}
+
+// Nobody is asked to acknowledge an archived memo, and it stops following the stores' details.
+// Publishing it again brings it back. `published_at` tells which publication the author saw.
+export mutation archive(staff: Staff, edit db: State, id: Text, published_at: Seen<Moment>) {
+  publication = access.publication(db, staff, id)
+  published_at.check_unchanged(publication.published_at)
+  db.publications.put(id, Publication { ..publication, is_archived: true })
 }

@@ -3,9 +3,11 @@ import tasks
 import test_tabs { css }
 import server/scenarios
 import ../share/examples { memo_of, only }
-import ./fixtures { hours_memo, new_store, open_chain, publish, rewrite, set_detail, write_memo }
-import ./main { play }
 import ./details
+import ./fixtures {
+  hours_memo, manager_of, new_store, open_chain, publish, rewrite, set_detail, write_memo,
+}
+import ./main { play }
 import ./stores
 
 with scenarios
@@ -109,5 +111,55 @@ test "a memo that has been published can't be deleted" {
     publish(ann, id)
     expect ann.send(Server.memos.delete(Seen.of(SeenDraft { id, draft: hours_memo() }))) fails e
       and e.kind is :invalid
+  })
+}
+
+test "an archived memo stops asking and following the stores, until it's published again"
+    with test_tabs {
+  play(() => {
+    ann = open_chain()
+    id = write_memo(ann, hours_memo())
+    publish(ann, id)
+    (office, shop) = (ann.open_tab("/memos/{id}"), manager_of(ann, 1, "mo").0.open_tab("/"))
+    office.click("More")
+    office.click("Archive memo")
+    office.click("Archive")
+    set_detail(ann, 1, "Closing time", "")
+    shop.reload()
+    expect shop.count(css(".due")) == 0 and shop.texts(css(".archived strong")) == ["Hours"]
+    shop.click("Read Hours")
+    expect shop.is_visible("Close at 9pm.") and not shop.is_visible("Acknowledge")
+
+    expect publish(ann, id) fails e and e.message.contains("unfilled blank for Leith")
+    set_detail(ann, 1, "Closing time", "7pm")
+    publish(ann, id)
+    shop.reload()
+    expect shop.is_visible("Close at 7pm.") and shop.is_visible("Acknowledge")
+  })
+}
+
+test "a draft can't be archived, and nor can a memo that has just been published again" {
+  play(() => {
+    ann = open_chain()
+    id = write_memo(ann, hours_memo())
+    archiving = Server.publishing.archive(id, Seen.of(Moment.epoch()))
+    expect ann.send(archiving) fails e and e.message == "This memo hasn't been published."
+    publish(ann, id)
+    expect ann.send(archiving) fails e and e.code == "changed_elsewhere"
+  })
+}
+
+test "discarding changes puts the draft back to what was published" with test_tabs {
+  play(() => {
+    ann = open_chain()
+    id = write_memo(ann, hours_memo())
+    publish(ann, id)
+    rewrite(ann, id, hours_memo(ovens: "A mistake."))
+    tab = ann.open_tab("/memos/{id}")
+    expect tab.is_visible("Unpublished changes")
+    tab.click("More")
+    tab.click("Discard unpublished changes")
+    tab.click("Discard")
+    expect tab.is_visible("Published") and tab.value("Text of passage 2") == "Ovens off."
   })
 }

@@ -1,13 +1,10 @@
 // What goes around the screens of one memo.
-import calls
-import icons { Icon }
 import router
-import widgets/dialog
-import widgets/menus
 import widgets/relative_time { RelativeTime }
 import widgets/tabs
-import ../../src/memos { OpenMemo, SeenDraft, Signature, Stage }
+import ../../src/memos { Signature, Stage }
 import ./layout { BackLink, Shell }
+import ./memo_menu { MemoMenu }
 
 pub fn title_or_untitled(title: Str) -> Text {
   if title.is_blank() { "Untitled memo" } else { title }
@@ -69,31 +66,4 @@ pub view Byline(edited: Signature, published: Signature?) {
       "Edited by {edited.name} " <RelativeTime at={edited.at} is_past={true}/>
     }
   </span>
-}
-
-view MemoMenu(memo: OpenMemo) {
-  live decision = calls.deciding_on(SeenDraft { id: memo.id, draft: memo.draft })
-
-  action duplicate() {
-    skip if running
-
-    router.push("/memos/{await Server.memos.duplicate(memo.id)}")
-  }
-
-  action delete() {
-    skip if running
-
-    if await dialog.confirm("Delete this draft?", accept: "Delete", is_destructive: true) {
-      await Server.memos.delete(@decision.seen)
-      router.push("/memos")
-    }
-  }
-
-  <menus.Menu class="ghost icon" aria-label="More">
-    view label() { <Icon name={icons.ellipsis}/> }
-    <menus.MenuItem on.click={duplicate()}>"Copy to a new memo"</menus.MenuItem>
-    if memo.stage is :draft {
-      <menus.MenuItem on.click={delete()}>"Delete draft"</menus.MenuItem>
-    }
-  </menus.Menu>
 }

@@ -5,14 +5,14 @@ import widgets/dialog
 import widgets/toasts
 import ../../share/chain { Store }
 import ../../share/proofreading { Obstacle, name_some }
-import ../../src/memos { OpenMemo, SeenDraft }
+import ../../src/memos { OpenMemo, SeenDraft, Stage }
 import ../../src/publishing
 
 // `changed` has the stores whose wording publishing would change.
 pub view PublishPanel(memo: OpenMemo, obstacle: Obstacle?, changed: [Store]) {
   live decision = calls.deciding_on(SeenDraft { id: memo.id, draft: memo.draft })
   live is_out = memo.stage is :published
-  live effect = describe_effect(memo.published is none, changed)
+  live effect = describe_effect(memo.stage, changed)
 
   action publish() {
     skip if running
@@ -45,15 +45,16 @@ pub view PublishPanel(memo: OpenMemo, obstacle: Obstacle?, changed: [Store]) {
   </div>
 }
 
-fn describe_effect(is_first: Bool, changed: [Store]) -> Text {
+fn describe_effect(stage: Stage, changed: [Store]) -> Text {
   count = changed.size.with_noun("store", "stores")
-  if is_first {
-    return "It goes to {count}, and each manager is asked to acknowledge it."
+  change = "The wording changes for {count}: {name_some(changed)}."
+  revival =
+    "It comes out of the archive, and anyone who hasn't acknowledged their wording is asked to."
+  match (stage, changed.is_empty()) {
+    (:draft, _) => "It goes to {count}, and each manager is asked to acknowledge it."
+    (:archived, true) => revival
+    (:archived, false) => "{revival} {change}"
+    (_, true) => "No store's wording changes, so nobody is asked again."
+    (_, false) => "{change} No other store is asked again."
   }
-
-  if changed.is_empty() {
-    return "No store's wording changes, so nobody is asked again."
-  }
-
-  "The wording changes for {count}: {name_some(changed)}. No other store is asked again."
 }

@@ -30,6 +30,9 @@ view TrackingScreen(id: Text) at "/memos/{id}/acknowledgments" in MemoFrame {
     <p class="empty">"Once this memo is published, you'll see who has acknowledged it here."</p>
     return
   }
+  if @memo.stage is :archived {
+    <p class="alert">"This memo is archived, so nobody is being asked to acknowledge it."</p>
+  }
   <Totals everyone={@everyone}/>
   <RecipientTable memo_id={id} everyone={@everyone}/>
 }
