@@ -3,12 +3,17 @@ import calls { Seen }
 import server/backend { Staff, Tx }
 import server/private_rows { Private }
 import ../share/chain { Store }
+import ../share/memo { Memo }
 import ../share/proofreading
 import ../share/wording { wording_for }
 import ./access
 import ./letters
 import ./memos { SeenDraft }
 import ./state { Publication, State, head_office }
+
+export query in_force(staff: Staff, db: State) -> List<Memo> {
+  access.memos_in_force(db, staff).values()
+}
 
 // The stores whose wording would change if the draft were published now.
 export query changed_stores(staff: Staff, db: State, id: Text) -> List<Store> {

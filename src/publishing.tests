@@ -24,7 +24,6 @@ test "a memo can't go out until every store's blanks are filled" with test_tabs 
     tab.click("Truro")
     tab.type("Closing time", "8pm")
     tab.click("Save")
-    tab.visit("/memos/{id}/proofread")
     expect tab.is_visible("It goes to 4 stores, and each manager is asked to acknowledge it.")
     tab.click("Publish")
     tab.click("Publish now")
@@ -161,5 +160,26 @@ test "discarding changes puts the draft back to what was published" with test_ta
     tab.click("Discard unpublished changes")
     tab.click("Discard")
     expect tab.is_visible("Published") and tab.value("Text of passage 2") == "Ovens off."
+  })
+}
+
+test "a store's form shows what saving would do to the published memos" with test_tabs {
+  play(() => {
+    ann = open_chain()
+    publish(ann, write_memo(ann, hours_memo()))
+    publish(ann, write_memo(ann, memo_of("Uniforms", [("Wear green.", [])])))
+    tab = ann.open_tab("/stores/1")
+    expect tab.count(css(".effect")) == 0
+    tab.type("Closing time", "7pm")
+    expect tab.texts(css(".effect summary")) == ["Saving changes this store's wording of “Hours”"]
+    expect tab.has_text(css(".effect ins"), "7pm")
+    tab.type("Closing time", "")
+    expect tab.texts(css(".effect"))
+      == [`“Hours” is published, and this store would have nothing to fill its {Closing time}.`]
+
+    tab.visit("/stores/new")
+    tab.type("Store name", "Tenby")
+    tab.type("Store number", "9")
+    expect tab.texts(css(".effect summary")) == ["Saving sends “Uniforms” to this store"]
   })
 }

@@ -5,7 +5,7 @@ import ../../share/chain { Detail, Store }
 import ../../share/memo { Memo }
 import ../../share/proofreading { name_some }
 
-pub view Findings(memo: Memo, stores: [Store], details: [Detail]) {
+pub view Findings(memo_id: Str, memo: Memo, stores: [Store], details: [Detail]) {
   live gaps = proofreading.gaps(memo, stores)
   live unreached = proofreading.unreached(memo, stores)
   live undecided = proofreading.undecided(memo, stores, details)
@@ -15,7 +15,7 @@ pub view Findings(memo: Memo, stores: [Store], details: [Detail]) {
     for blank, lacking in @gaps key blank {
       <li class="danger">
         <Icon name={icons.circle_alert}/>
-        <Gap blank={blank} lacking={lacking} details={details}/>
+        <Gap memo_id={memo_id} blank={blank} lacking={lacking} details={details}/>
       </li>
     }
     for at in @unreached key at {
@@ -28,7 +28,7 @@ pub view Findings(memo: Memo, stores: [Store], details: [Detail]) {
       <li class="warning">
         <Icon name={icons.triangle_alert}/>
         <p>
-          "A condition asks about {detail}, which isn't set for " <StoreLinks stores={lacking}/> "."
+          "A condition asks about {detail}, which isn't set for " <StoreLinks memo_id={memo_id} stores={lacking}/> "."
         </p>
       </li>
     }
@@ -41,11 +41,11 @@ pub view Findings(memo: Memo, stores: [Store], details: [Detail]) {
   </ul>
 }
 
-view Gap(blank: Str, lacking: [Store], details: [Detail]) {
+view Gap(memo_id: Str, blank: Str, lacking: [Store], details: [Detail]) {
   <p>
     <mark class="gap">{blank}</mark>
     if proofreading.is_known(blank, details) {
-      " isn't set for " <StoreLinks stores={lacking}/> "."
+      " isn't set for " <StoreLinks memo_id={memo_id} stores={lacking}/> "."
     } else if blanks.detail_name(blank) is none {
       " has no partner. A blank needs a curly bracket at each end."
     } else {
@@ -56,10 +56,10 @@ view Gap(blank: Str, lacking: [Store], details: [Detail]) {
 
 const max_links = 12
 
-view StoreLinks(stores: [Store]) {
+view StoreLinks(memo_id: Str, stores: [Store]) {
   for at, store in stores[..min(stores.size, max_links)] {
     if at > 0 { ", " }
-    <a href="/stores/{store.number}">{store.name}</a>
+    <a href="/stores/{store.number}?memo={memo_id}">{store.name}</a>
   }
   if stores.size > max_links { " and {stores.size - max_links} more" }
 }

@@ -18,7 +18,7 @@ view ProofreadScreen(id: Text, edit store: Int = 0) at "/memos/{id}/proofread" i
   live versions = proofreading.versions(@memo.draft, @all_stores)
 
   <PublishPanel memo={@memo} obstacle={@obstacle} changed={@changed}/>
-  <Findings memo={@memo.draft} stores={@all_stores} details={@kept}/>
+  <Findings memo_id={id} memo={@memo.draft} stores={@all_stores} details={@kept}/>
   if @versions.is_empty() {
     <p class="empty">"There's nothing to proofread, since no store would receive any of this."</p>
   } else {

@@ -6,11 +6,14 @@ import widgets/dialog
 import widgets/toasts
 import ../../share/chain { Detail, Fact, Store }
 import ../../src/details
+import ../../src/publishing
 import ../../src/stores
 import ./layout { BackLink, Field, Shell }
+import ./store_effects { StoreEffects }
 
 view NewStoreScreen() at "/stores/new" in Shell {
   live kept = await Server.details.list()
+  live in_force = await Server.publishing.in_force()
   var draft = Draft<Store>.blank().preset((edit new) => {
     new.facts.set(@kept.map(detail => Fact { detail: detail.name, value: "" }))
   })
@@ -33,17 +36,21 @@ view NewStoreScreen() at "/stores/new" in Shell {
       <Field label="Store number" inputmode="numeric" value={edit @draft.number} required/>
       <FactFields draft={edit @draft} kept={@kept}/>
     </div>
+    <StoreEffects saved={none} typed={@draft.value()} in_force={@in_force}/>
     <footer><button class="primary">"Add store"</button></footer>
   </form>
 }
 
-view StoreScreen(number: Int) at "/stores/{number}" in Shell {
+// `memo` is the id of the one that the author was proofreading, if they came from there.
+view StoreScreen(number: Int, memo: Text? = none) at "/stores/{number}" in Shell {
   live store = await Server.stores.one(number)
   live kept = await Server.details.list()
+  live in_force = await Server.publishing.in_force()
+  live way_back: Href = if memo is some(id) { "/memos/{id}/proofread" } else { "/stores" }
   var draft = Draft.of(@store)
 
   <title>{@store.label()}</title>
-  <BackLink href="/stores">"Stores"</BackLink>
+  <BackLink href={@way_back}>if memo is none { "Stores" } else { "Proofreading" }</BackLink>
   <header>
     <hgroup><h1>{@store.name}</h1> <p>"Store {number}"</p></hgroup>
     <RemoveButton store={@store}/>
@@ -55,13 +62,14 @@ view StoreScreen(number: Int) at "/stores/{number}" in Shell {
     on.submit={
       await Server.stores.update(number, form)
       toasts.show("{@store.name} has been saved.", kind: :success)
-      router.push("/stores")
+      router.push(@way_back)
     }
   >
     <div class="field-grid">
       <Field label="Store name" value={edit @draft.name} required/>
       <FactFields draft={edit @draft} kept={@kept}/>
     </div>
+    <StoreEffects saved={@store} typed={@draft.value()} in_force={@in_force}/>
     <footer><button class="primary">"Save"</button></footer>
   </form>
 }
