@@ -104,6 +104,7 @@ view NewDetailForm() {
     @choices = []
   }
 
+  // allow(unchecked-edit): this only adds a detail, and shows none that's saved.
   <form
     class="card"
     on.submit={

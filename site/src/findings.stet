@@ -28,7 +28,8 @@ pub view Findings(memo_id: Str, memo: Memo, stores: [Store], details: [Detail]) 
       <li class="warning">
         <Icon name={icons.triangle_alert}/>
         <p>
-          "A condition asks about {detail}, which isn't set for " <StoreLinks memo_id={memo_id} stores={lacking}/> "."
+          "A condition asks about {detail}, which isn't set for "
+          <StoreLinks memo_id={memo_id} stores={lacking}/> "."
         </p>
       </li>
     }

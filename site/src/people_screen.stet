@@ -16,13 +16,13 @@ data PersonRow { id: Text, name: Text, email: Text, role: Text, store: Text, sta
 PersonRow is fields.Fields
 
 fn row_for(person: Person, all_stores: [Store]) -> PersonRow {
-  store = all_stores.first_where(it => it.number == person.store)
+  store = all_stores.first_where(it => it.number == person.store)?.label() else "No store"
   PersonRow {
     id: person.id,
     name: person.name,
     email: person.email,
     role: role_label(person.role),
-    store: if person.role is :manager { store?.label() else "No store" } else { "Head office" },
+    store: if person.role is :manager { store } else { "Head office" },
     status: status_of(person.is_disabled, person.is_invited),
   }
 }

@@ -7,6 +7,7 @@ import ./letter_view { Changes }
 // `saved` is none for a new store, and `typed` is none while the form isn't filled in.
 pub view StoreEffects(saved: Store?, typed: Store?, in_force: [Memo]) {
   store = typed else return
+
   for at, memo in in_force key at {
     before = saved.map(it => wording_for(memo, it)) else no_wording
     after = wording_for(memo, store)

@@ -50,7 +50,9 @@ view StoreScreen(number: Int, memo: Text? = none) at "/stores/{number}" in Shell
   var draft = Draft.of(@store)
 
   <title>{@store.label()}</title>
-  <BackLink href={@way_back}>if memo is none { "Stores" } else { "Proofreading" }</BackLink>
+  <BackLink href={@way_back}>
+    if memo is none { "Stores" } else { "Proofreading" }
+  </BackLink>
   <header>
     <hgroup><h1>{@store.name}</h1> <p>"Store {number}"</p></hgroup>
     <RemoveButton store={@store}/>

@@ -1,6 +1,7 @@
 // A draft's different versions, to read one at a time.
 import widgets/tabs
 import ../../share/proofreading { Version, name_some }
+import ../../share/wording { Wording }
 import ./letter_view { Changes, LetterText }
 
 // The open version is the one that the store with this `number` gets, or else the first.
@@ -35,7 +36,10 @@ pub view Versions(versions: [Version], edit number: Int) {
     </div>
     <tabs.Panel id="versions" class="stack">
       if versions.get(@open) is some(version) {
-        <OpenVersion version={version} first={if @open > 0 { versions.first() } else { none }}/>
+        <OpenVersion
+          version={version}
+          first={if @open > 0 { some(copy versions[0].wording) } else { none }}
+        />
       }
     </tabs.Panel>
   </div>
@@ -51,7 +55,7 @@ view VersionLabel(version: Version, at: Int) {
 }
 
 // Once the first version has been read, the others need only be compared with it.
-view OpenVersion(version: Version, first: Version?) {
+view OpenVersion(version: Version, first: Wording?) {
   var is_comparing = false
 
   <div class="row">
@@ -67,7 +71,7 @@ view OpenVersion(version: Version, first: Version?) {
   </div>
   <div class="paper">
     if @is_comparing and first is some(other) {
-      <Changes before={other.wording} after={version.wording}/>
+      <Changes before={other} after={version.wording}/>
     } else {
       <LetterText wording={version.wording}/>
     }
