@@ -58,6 +58,10 @@ pub fn detail(db: State, _staff: Staff, name: Str) -> Detail {
 // Each manager's store, by their id.
 pub fn assignments(db: State, _staff: Staff) -> Map<Text, Int> { db.assignments.all().to_map() }
 
+pub fn manager_ids(db: State, _staff: Staff, store: Int) -> List<Text> {
+  db.assignments.all_with_key(it => it.store, store).keys()
+}
+
 // The newest comes first.
 pub fn memo_ids(db: State, _staff: Staff) -> List<Text> { db.drafts.all().reversed().keys() }
 

@@ -16,6 +16,7 @@ import ./people { invited }
 import ./publishing
 import ./sample
 import ./stores
+import ./reminders
 
 // This fails if a manager can see or change what's another store's, or use what's only for head
 // office. It finds each export by itself.
@@ -42,6 +43,7 @@ const head_office_routes: List<Text> = [
   "/_calls/memos/*",
   "/_calls/people/*",
   "/_calls/publishing/*",
+  "/_calls/reminders/*",
   "/_calls/sample/*",
   "/_calls/stores/*",
   "/_calls/tracking/*",
@@ -119,6 +121,7 @@ fn try_remaining_writes(manager: TestClient, id: Str) {
   (seen, region) = (SeenDraft { id, draft: hours_memo() }, Detail { name: "Region", kind: :choice })
   for outsider in [copy manager, anonymous()] {
     _ = outsider.post_call(Server.sample.load())
+    _ = outsider.post_call(Server.reminders.remind_all(id))
     _ = outsider.post_call(Server.details.remove(Seen.of(region)))
     _ = outsider.post_call(Server.details.set_choices("Region", Edit.of(region.choices, ["Wales"])))
     _ = outsider.post_call(Server.memos.delete(Seen.of(seen)))

@@ -10,6 +10,7 @@ import ./managers
 import ./memos
 import ./people
 import ./publishing
+import ./reminders
 import ./reset
 import ./sample
 import ./state { database }
@@ -33,6 +34,7 @@ pub fn add(edit router: backend.Router) {
   memos.add_routes(edit router)
   people.add_routes(edit router)
   publishing.add_routes(edit router)
+  reminders.add_routes(edit router)
   reset.add_routes(edit router)
   sample.add_routes(edit router)
   stores.add_routes(edit router)
@@ -40,6 +42,7 @@ pub fn add(edit router: backend.Router) {
   backend.add_sign_out(edit router, database)
   router.background(() => account_mail.send_codes(database))
   router.background(() => account_mail.send_links(database))
+  router.background(() => reminders.send_all())
 }
 
 // Says who sent each request.

@@ -3,7 +3,7 @@
 import server/members
 import server/private_rows { Private, Reader }
 import server/saved_state
-import server/store { Table, Tables }
+import server/store { InMemory, Index, Indexes, Table, Tables }
 import ../share/chain { Detail, Store }
 import ../share/memo { Memo }
 import ../share/wording { Wording, no_wording, wording_for }
@@ -35,13 +35,22 @@ pub fn store_as_owner(number: Int) -> Text { "store {number}" }
 // The words that a manager acknowledged, and which of their store's letters had them.
 pub data Acknowledgment { store: Int, edition: Int, wording: Wording, at: Moment }
 
+pub data AssignmentIndexes { store: Index<Int> }
+
+pub AssignmentIndexes is Indexes<Text, Int> {
+  fn add_keys(edit self, _manager_id: Text, number: Int) { @store.add(number) }
+}
+
 pub type State {
   pub names: Table<Text, UserName> = Table(),  // by user id
   pub details: Table<Text, Detail> = Table(),  // by name
-  pub stores: Table<Int, Store> = Table(),  // by number
-  pub assignments: Table<Text, Int> = Table(),  // the store's number, by its manager's id
+  pub stores: Table<Int, Store> = Table(),     // by number
+
+  // The store's number, by its manager's id.
+  pub assignments: Table<Text, Int, InMemory, AssignmentIndexes> = Table(),
+
   pub drafts: Table<Text, Private<SavedDraft>> = Table(),  // by memo id
-  pub publications: Table<Text, Publication> = Table(),  // by memo id
+  pub publications: Table<Text, Publication> = Table(),    // by memo id
 
   // By memo id, store number and edition. Each store's editions of a memo count up from 1.
   pub letters: Table<(Text, Int, Int), Private<Letter>> = Table(),
@@ -150,7 +159,7 @@ pub State is saved_state.Stored {
     State { stores, assignments, .. } = after
     stores_exist = assignments.all_new_values(before.assignments, it => it, it => stores.has(it))
       and stores.all_changes(before.stores, (number, _, store) => {
-        store is not none or not assignments.all().values().has(number)
+        store is not none or assignments.count_by(it => it.store, number) == 0
       })
 
     checks.guard_rule("a manager's store exists", stores_exist)

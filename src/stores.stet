@@ -41,9 +41,7 @@ export mutation remove(staff: Staff, edit db: State, seen: Seen<Store>) {
   store = access.store(db, staff, seen.value.number)
   seen.check_unchanged(store)
   db.stores.remove(store.number)
-  for id, number in access.assignments(db, staff) {
-    if number == store.number { db.assignments.remove(id) }
-  }
+  for id in access.manager_ids(db, staff, store.number) { db.assignments.remove(id) }
 }
 
 // Returns the store as it's saved, with one tidy value for each detail.

@@ -12,6 +12,8 @@ import ./state { State }
 // `former` is for someone who acknowledged the memo, and has since left or stopped getting it.
 pub type Status = unread | changed | no_manager | acknowledged | former
 
+pub fn Status.is_waiting(self) -> Bool { self is :unread | :changed }
+
 // A manager, or a store that gets the memo and has none.
 pub data Recipient {
   store: Text,
@@ -115,7 +117,7 @@ pub data Progress { acknowledged: Int, waiting: Int, unmanaged_stores: Int }
 pub fn progress_of(everyone: [Recipient]) -> Progress {
   Progress {
     acknowledged: everyone.count(it => it.status is :acknowledged),
-    waiting: everyone.count(it => it.status is :unread | :changed),
+    waiting: everyone.count(it => it.status.is_waiting()),
     unmanaged_stores: everyone.count(it => it.status is :no_manager),
   }
 }

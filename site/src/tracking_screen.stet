@@ -1,8 +1,12 @@
 // Where an author sees who still hasn't acknowledged a memo.
+import icons { Icon }
 import locale
 import extra/data_table { DataTable, FilterOption }
+import widgets/dialog
 import widgets/relative_time { RelativeTime }
+import widgets/toasts
 import ../../src/memos
+import ../../src/reminders
 import ../../src/tracking { Recipient, Status }
 import ./memo_frame { MemoFrame }
 import ./record_sheet { RecordSheet }
@@ -25,6 +29,7 @@ table status_tone(status: Status) -> Literal {
 view TrackingScreen(id: Text) at "/memos/{id}/acknowledgments" in MemoFrame {
   live memo = await Server.memos.one(id)
   live everyone = await Server.tracking.recipients(id)
+  live waiting = @everyone.count(it => it.status is :unread | :changed)
 
   if @memo.stage is :draft {
     <p class="empty">"Once this memo is published, you'll see who has acknowledged it here."</p>
@@ -34,7 +39,11 @@ view TrackingScreen(id: Text) at "/memos/{id}/acknowledgments" in MemoFrame {
     <p class="alert">"This memo is archived, so nobody is being asked to acknowledge it."</p>
   }
   <Totals everyone={@everyone}/>
-  <RecipientTable memo_id={id} everyone={@everyone}/>
+  <RecipientTable memo_id={id} everyone={@everyone}>
+    if @waiting > 0 and @memo.stage is not :archived {
+      <RemindButton memo_id={id} count={@waiting}/>
+    }
+  </RecipientTable>
 }
 
 view Totals(everyone: [Recipient]) {
@@ -51,7 +60,23 @@ view Totals(everyone: [Recipient]) {
   </dl>
 }
 
-view RecipientTable(memo_id: Text, everyone: List<Recipient>) {
+view RemindButton(memo_id: Text, count: Int) {
+  <button
+    class="primary"
+    on.click={
+      if await dialog.confirm("Email everyone who still hasn't acknowledged?", accept: "Send") {
+        sent = await Server.reminders.remind_all(memo_id)
+        toasts.show("Reminding {sent.with_noun("manager", "managers")}.", kind: :success)
+      }
+    }
+  >
+    <Icon name={icons.bell}/>
+    "Remind {count.with_noun("manager", "managers")}"
+  </button>
+}
+
+// The children go in its toolbar.
+view RecipientTable(memo_id: Text, everyone: List<Recipient>, children: view()) {
   live statuses = Status.all.map(it => FilterOption { value: it.name, label: status_label(it) })
   live columns = [
     data_table.column("store", "Store"),
@@ -69,6 +94,7 @@ view RecipientTable(memo_id: Text, everyone: List<Recipient>) {
   var opened: Recipient? = none
 
   <DataTable table={@table} label="Managers">
+    view buttons() { children() }
     view cell(it, field) {
       match field {
         "status" => <span class="status {status_tone(it.status)}">{status_label(it.status)}</span>

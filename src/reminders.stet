@@ -1,0 +1,69 @@
+// The email that tells a manager that they have a memo to acknowledge.
+import calls
+import error
+import json { Json }
+import logging
+import smtp
+import server/backend { Staff, Tx }
+import server/jobs
+import server/mail
+import ./access
+import ./mail_settings { Mailer }
+import ./state { State, database }
+import ./tracking
+
+data Reminder { manager_id: Text, memo_id: Text }
+Reminder is Json { is_saved = true }
+
+data Reminders {}
+
+Reminders is jobs.Queue {
+  name = "reminders"
+  Value = Reminder
+}
+
+pub fn add(edit tx: Tx, manager_id: Str, memo_id: Str) {
+  Reminders {}.add(edit tx, memo_id, Reminder { manager_id, memo_id })
+}
+
+// Emails everyone who still hasn't acknowledged a memo, and returns how many that is.
+export mutation remind_all(staff: Staff, edit db: State, edit tx: Tx, id: Text) -> Int {
+  if access.publication(db, staff, id).is_archived {
+    fail calls.invalid("This memo is archived, so nobody has to acknowledge it.")
+  }
+
+  // These take the place of any that haven't gone yet, so that nobody gets two at once.
+  Reminders {}.remove_for(edit tx, id)
+  everyone = tracking.current_recipients(db, staff, id, tracking.staffing(db, staff))
+  waiting = everyone.filter(it => it.status.is_waiting())
+  for it in waiting { add(edit tx, it.manager_id, id) }
+  waiting.size
+}
+
+// Sends the reminders until the server stops.
+pub fn send_all() {
+  (mailer, site_url) = (mail_settings.mailer(), mail_settings.site_url()) catch e {
+    logging.warn("managers won't be emailed about memos, since mail can't be sent: {e}")
+    return
+  }
+
+  Reminders {}.run_calls(database, :one_peer, job => send(mailer, site_url, job))
+}
+
+// The email has none of the memo's words, since they may have changed by the time it's read.
+fn send(mailer: Mailer, site_url: Href, job: jobs.Job<Reminder>) {
+  member = database.members().get(job.value.manager_id) else return
+  if member.disabled { return }
+
+  address = smtp.Address.parse_international(member.name)
+    else fail jobs.give_up(error.other("a manager's email address can't be used"))
+  link: Href = "{site_url}/read/{job.value.memo_id}"
+  message = smtp.Mail {
+    sender: smtp.Mailbox { name: "Head office", address: mailer.sender },
+    to: [smtp.Mailbox { name: "", address }],
+    subject: "You have a memo to acknowledge",
+    text: "Please read your store's version of this memo, and acknowledge it:\n\n{link}\n",
+  }
+
+  jobs.require_sent(mail.try_send_smtp(mailer.relay, job.idempotency_key, message))
+}

@@ -1,0 +1,59 @@
+import test_tabs
+import server/scenarios { Checkpoint, checkpoint, last_as_reply, wait }
+import ./fixtures { acknowledge, hours_memo, manager_of, open_chain, publish, rewrite, write_memo }
+import ./main { play }
+import ./memos
+import ./publishing
+
+with scenarios
+
+// How many emails each of these people has had.
+fn mails(since: Checkpoint, names: [Str]) -> List<Int> {
+  wait(10s)
+  names.map(name => Int(since.outgoing_calls("MAIL {name}@example.com").size))
+}
+
+test "a manager is emailed when they come to have something to acknowledge, and only then" {
+  play(() => {
+    ann = open_chain()
+    (mo, pat) = (manager_of(ann, 1, "mo").0, manager_of(ann, 2, "pat").0)
+    _ = (manager_of(ann, 3, "yan"), manager_of(ann, 4, "tim"))
+    (id, first) = (write_memo(ann, hours_memo()), checkpoint())
+    publish(ann, id)
+    expect mails(first, ["mo", "pat", "yan", "tim"]) == [1, 1, 1, 0]
+    expect last_as_reply(first.outgoing_calls("MAIL mo@")).contains("https://app.example/read/{id}")
+
+    // Yan has already been asked, and Pat's words don't change.
+    acknowledge(mo, id)
+    acknowledge(pat, id)
+    second = checkpoint()
+    rewrite(ann, id, hours_memo(ovens: "Ovens on."))
+    publish(ann, id)
+    expect mails(second, ["mo", "pat", "yan", "tim"]) == [1, 0, 0, 0]
+  })
+}
+
+test "an author reminds those who still haven't acknowledged" with test_tabs {
+  play(() => {
+    ann = open_chain()
+    id = write_memo(ann, hours_memo())
+    publish(ann, id)
+    acknowledge(manager_of(ann, 1, "mo").0, id)
+    _ = (manager_of(ann, 2, "pat"), manager_of(ann, 2, "pia"), manager_of(ann, 4, "tim"))
+    (tab, since) = (ann.open_tab("/memos/{id}/acknowledgments"), checkpoint())
+    tab.click("Remind 2 managers")
+    tab.click("Send")
+    expect mails(since, ["mo", "pat", "pia", "tim"]) == [0, 1, 1, 0]
+  })
+}
+
+test "nobody is reminded of an archived memo" {
+  play(() => {
+    ann = open_chain()
+    id = write_memo(ann, hours_memo())
+    publish(ann, id)
+    at = ann.send(Server.memos.one(id)).published?.by.at else panic("it's published")
+    ann.send(Server.publishing.archive(id, calls.Seen.of(at)))
+    expect ann.send(Server.reminders.remind_all(id)) fails e and e.message.contains("is archived")
+  })
+}
