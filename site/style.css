@@ -22,6 +22,8 @@ fieldset[name=code], fieldset[name=store] { display: contents }
 .labeled > span:first-child { font-weight: 500 }
 .labeled > small { color: var(--muted-foreground) }
 .store-form { max-width: 44rem }
+.pasted-rows { min-height: 9rem; max-height: 20rem; font-family: ui-monospace, monospace; white-space: pre }
+.import-plan .list { max-height: 24rem; overflow-y: auto }
 .field-grid { display: grid; gap: 1rem; grid-template-columns: repeat(auto-fill, minmax(15rem, 1fr)) }
 
 /* A store's wording */

@@ -10,13 +10,14 @@ import ./details
 import ./fixtures {
   acknowledge, hours_memo, manager_of, open_chain, publish, rewrite, set_detail, write_memo,
 }
+import ./importing { ImportPlan }
 import ./main { play }
 import ./memos { SeenDraft }
 import ./people { invited }
 import ./publishing
+import ./reminders
 import ./sample
 import ./stores
-import ./reminders
 
 // This fails if a manager can see or change what's another store's, or use what's only for head
 // office. It finds each export by itself.
@@ -39,6 +40,7 @@ const only_for_admins = """
 const head_office_routes: List<Text> = [
   "/_calls/details/*",
   "/_calls/home/*",
+  "/_calls/importing/*",
   "/_calls/managers/*",
   "/_calls/memos/*",
   "/_calls/people/*",
@@ -121,6 +123,11 @@ fn try_remaining_writes(manager: TestClient, id: Str) {
   (seen, region) = (SeenDraft { id, draft: hours_memo() }, Detail { name: "Region", kind: :choice })
   for outsider in [copy manager, anonymous()] {
     _ = outsider.post_call(Server.sample.load())
+    _ = outsider.post_call(Server.importing.apply("", Seen.of(ImportPlan {
+      changes: [],
+      memos: [],
+    })))
+
     _ = outsider.post_call(Server.reminders.remind_all(id))
     _ = outsider.post_call(Server.details.remove(Seen.of(region)))
     _ = outsider.post_call(Server.details.set_choices("Region", Edit.of(region.choices, ["Wales"])))

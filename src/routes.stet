@@ -5,6 +5,7 @@ import ./account
 import ./account_mail
 import ./details
 import ./home
+import ./importing
 import ./inbox
 import ./managers
 import ./memos
@@ -29,6 +30,7 @@ pub fn add(edit router: backend.Router) {
   account.add_routes(edit router)
   details.add_routes(edit router)
   home.add_routes(edit router)
+  importing.add_routes(edit router)
   inbox.add_routes(edit router)
   managers.add_routes(edit router)
   memos.add_routes(edit router)

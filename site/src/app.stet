@@ -3,6 +3,7 @@ import calls { CallError }
 import site
 import ./account_screen
 import ./details_screen
+import ./import_screen
 import ./inbox_screen
 import ./layout { Doorway }
 import ./memo_list

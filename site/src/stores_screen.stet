@@ -49,6 +49,7 @@ view StoresScreen() at "/stores" in Shell {
       <p>"Their details fill each memo's blanks, and decide who gets which passage."</p>
     </hgroup>
     <a class="button" href="/stores/details"><Icon name={icons.list_checks}/>"Choose details"</a>
+    <a class="button" href="/stores/import"><Icon name={icons.sheet}/>"Import"</a>
     <a class="button primary" href="/stores/new"><Icon name={icons.plus}/>"Add a store"</a>
   </header>
   <DataTable table={@table} label="Stores" empty="There are no stores yet.">

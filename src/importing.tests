@@ -1,0 +1,38 @@
+import test_tabs { css }
+import server/scenarios
+import ./fixtures { hours_memo, open_chain, publish, set_detail, write_memo }
+import ./main { play }
+import ./stores
+
+with scenarios
+
+test "an author pastes rows, sees what they'd change, and saves them" with test_tabs {
+  play(() => {
+    ann = open_chain()
+    publish(ann, write_memo(ann, hours_memo()))
+    tab = ann.open_tab("/stores")
+    tab.click("Import")
+    tab.type("Rows", "Store number,Store name,Closing time\n1,Leith,7pm\n2,Perth,9pm\n9,Tenby,6pm")
+    tab.click("Check the rows")
+    expect tab.texts(css(".import-plan li"))
+      == ["1 Leith Closing time: 9pm → 7pm", "9 Tenby New store. Closing time: 6pm"]
+    expect tab.has_text(css(".import-plan .alert"), "“Hours”")
+    tab.click("Save 2 stores")
+    expect ann.send(Server.stores.list()).map(it => it.value("Closing time") else "")
+      == ["7pm", "9pm", "10pm", "", "6pm"]
+  })
+}
+
+test "no row is saved if one would leave a blank, or the stores have changed" {
+  play(() => {
+    ann = open_chain()
+    publish(ann, write_memo(ann, hours_memo()))
+    text = "Store number,Closing time\n1,7pm\n2,"
+    applying = Server.importing.apply(text, Seen.of(ann.send(Server.importing.preview(text))))
+    expect ann.send(applying) fails e and e.message.contains("Perth would have nothing to fill")
+    expect ann.send(Server.stores.one(1)).value("Closing time") == "9pm"
+
+    set_detail(ann, 1, "Closing time", "6pm")
+    expect ann.send(applying) fails e and e.code == "changed_elsewhere"
+  })
+}

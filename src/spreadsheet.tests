@@ -1,0 +1,39 @@
+import ../share/chain { DetailKind }
+import ../share/examples { store }
+
+const details = [
+  Detail { name: "Region", kind: :choice, choices: ["Scotland", "England"] },
+  Detail { name: "Bakery", kind: :yes_no, choices: ["Yes", "No"] },
+  Detail { name: "Closing time", kind: :text },
+]
+
+const saved = [store(1, "Scotland", "Yes", "9pm"), store(2, "England", "No", "8pm")]
+
+test "a missing column keeps its values, and an empty cell clears one" {
+  text = "store number\tBakery\tClosing time\r\n1\tno\t\r\n2\tNo\t8pm\r\n\t\t\r\n"
+  expect read(text, saved, details)
+    == [StoreChange { before: saved[0], after: store(1, "Scotland", "No", "") }]
+}
+
+test "a new number adds a store" {
+  expect read("Store name,Store number,Region\nStore 3,3,England", saved, details)
+    == [StoreChange { before: none, after: store(3, "England") }]
+}
+
+test "a mistake is explained" {
+  (text, explanation) = each(
+    ("", "Paste a row of headings"),
+    ("Store number,Colour\n1,red", "“Colour” isn't a detail"),
+    ("Region\nEngland", "Add a column for Store number."),
+    ("Store number,Region,region\n1,a,b", "There are two columns for Region."),
+    ("Store number,Region\n1,Mars", "Row 2: “Mars” isn't one of the choices for Region."),
+    ("Store number,Region\n1,England\n1,Scotland", "Row 3: Store 1 is there twice."),
+    ("Store number,Region\n3,England", "Row 2: A store needs a name"),
+    ("Store number,Region\nx,England", "Row 2: A store's number"),
+    ("Store number,Region\n1", "Row 2: It needs a cell under each"),
+    ("Store number,Closing time\n1,\{late}", "Row 2: Keep Closing time to"),
+    ("Store number,Region\n1,\"England", "Line 2 can't be read"),
+  )
+
+  expect read(text, saved, details) fails e and e.message.starts_with(explanation)
+}
