@@ -10,6 +10,19 @@ pub data Version { wording: Wording, stores: List<Store> }
 
 // The most widely read comes first. Stores that get nothing aren't in any.
 pub fn versions(memo: Memo, stores: [Store]) -> List<Version> {
+  // Reading each version once covers every store's words.
+  claim every store in stores {
+    wording_for(memo, store).is_empty() or any version in result { version.stores.has(store) }
+  }
+
+  claim every version in result {
+    every store in version.stores { wording_for(memo, store) == version.wording }
+  }
+
+  claim every later in 0..result.size {
+    every earlier in 0..later { result[earlier].wording != result[later].wording }
+  }
+
   stores_by_wording(memo, stores)
     .map((wording, group) => Version { wording, stores: group })
     .filter(version => not version.wording.is_empty())

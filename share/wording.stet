@@ -2,7 +2,7 @@
 import json { Json }
 import ./blanks
 import ./chain { Store, has_bracket, tidy }
-import ./memo { Memo }
+import ./memo { Memo, Passage }
 
 // The words as a screen shows them. Spacing and the joins between passages don't show, so they
 // aren't kept, and changing them asks nobody to read the memo again.
@@ -20,17 +20,34 @@ pub fn Wording.is_filled(self) -> Bool {
 }
 
 pub fn wording_for(memo: Memo, store: Store) -> Wording {
+  // Every line comes from a passage that's for this store, and none of those lines is left out.
+  claim every line in result.lines {
+    any passage in memo.passages {
+      passage.applies_to(store) and lines_of(passage, store).has(line)
+    }
+  }
+
+  claim every passage in memo.passages {
+    if passage.applies_to(store) and lines_of(passage, store) returns own {
+      every line in own { result.lines.has(line) }
+    }
+  }
+
+  // A store that no passage is for learns nothing, not even the title.
+  claim if every passage in memo.passages { not passage.applies_to(store) } { result == no_wording }
+
   var lines = List<Text>()
   for passage in memo.passages {
-    if passage.applies_to(store) { lines.append(shown_lines(blanks.fill(passage.text, store))) }
+    if passage.applies_to(store) { lines.append(lines_of(passage, store)) }
   }
 
   if lines.is_empty() { return no_wording }
   Wording { title: tidy(blanks.fill(memo.title, store)), lines }
 }
 
-fn shown_lines(text: Str) -> List<Text> {
-  text.lines().map(line => tidy(line)).filter(line => not line.is_empty())
+fn lines_of(passage: Passage, store: Store) -> List<Text> {
+  filled = blanks.fill(passage.text, store)
+  filled.lines().map(line => tidy(line)).filter(line => not line.is_empty())
 }
 
 // The blanks in this store's version that its details can't fill, as they're written.

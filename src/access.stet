@@ -11,20 +11,28 @@ import ./state { Acknowledgment, Letter, Publication, SavedDraft, State, store_a
 
 // ## Managers
 
-// A manager may read their own rows and their store's. Any other gives none.
-pub fn as_manager<T>(db: State, user: User, stored: Private<T>) -> read T? {
+// Returns none unless the letter was sent to the store that this user manages now.
+pub fn own_letter(db: State, user: User, stored: Private<Letter>) -> read Letter? {
   from stored
 
-  claim if result is not none {
-    stored.owner == user.id
-      or (db.assignments.row(user.id) is some(number) and stored.owner == store_as_owner(number))
-  }
+  claim (result is not none)
+    == (db.assignments.row(user.id) is some(number) and stored.owner == store_as_owner(number))
 
-  if stored.owner == user.id { return stored.read(private_rows.read_as(user.id)) }
   stored.read(private_rows.read_as(store_as_owner(try db.assignments.get(user.id))))
 }
 
-pub fn own_store(db: State, user: User) -> Store? { db.stores.get(try db.assignments.get(user.id)) }
+// Returns none if it's someone else's.
+pub fn own_acknowledgment(user: User, stored: Private<Acknowledgment>) -> read Acknowledgment? {
+  from stored
+
+  claim (result is not none) == (stored.owner == user.id)
+
+  stored.read(private_rows.read_as(user.id))
+}
+
+pub fn own_store_number(db: State, user: User) -> Int? { db.assignments.get(user.id) }
+
+pub fn own_store(db: State, user: User) -> Store? { db.stores.get(try own_store_number(db, user)) }
 
 // ## Head office
 

@@ -59,7 +59,7 @@ export query open(user: User, db: State, memo_id: Text) -> Reading {
 // This records the letter that was on the screen, even if a newer one has been sent since. The
 // manager then still has that one to acknowledge.
 export mutation acknowledge(user: User, edit db: State, edit tx: Tx, shown: LetterId) {
-  if access.own_store(db, user)?.number != shown.store {
+  if access.own_store_number(db, user) != shown.store {
     fail calls.forbidden(
       "That wording is for a store that you don't manage now, so it wasn't recorded."
     )
@@ -78,7 +78,7 @@ fn no_such_memo() -> calls.CallError { calls.not_found("Your store has no such m
 
 // Returns none if the memo has nothing for this manager.
 fn reading(db: State, user: User, memo_id: Str) -> Reading? {
-  store = Int((try access.own_store(db, user)).number)
+  store = try access.own_store_number(db, user)
   is_archived = (try db.publications.get(memo_id)).is_archived
   id = LetterId { memo_id, store, edition: db.latest_edition(memo_id, store) }
   current = try letter(db, user, id)
@@ -98,7 +98,7 @@ fn reading(db: State, user: User, memo_id: Str) -> Reading? {
 // A memo that has stopped applying has no title, so it goes by the last one that they acknowledged.
 fn former_title(db: State, user: User, memo_id: Str) -> Text {
   for stored in db.acknowledgments.all().under((memo_id, user.id)).reversed().values() {
-    row = access.as_manager(db, user, stored) else continue
+    row = access.own_acknowledgment(user, stored) else continue
     if not row.wording.is_empty() { return row.wording.title }
   }
 
@@ -111,12 +111,12 @@ fn letter(db: State, user: User, id: LetterId) -> ShownLetter? {
   }
 
   stored = try db.letters.get((id.memo_id, id.store, id.edition))
-  sent = try access.as_manager(db, user, stored)
+  sent = try access.own_letter(db, user, stored)
   ShownLetter { id, wording: sent.wording, sent_at: sent.sent_at }
 }
 
 fn last_receipt(db: State, user: User, memo_id: Str) -> Receipt? {
   stored = try db.latest_acknowledgment(memo_id, user.id)
-  row = try access.as_manager(db, user, stored)
+  row = try access.own_acknowledgment(user, stored)
   Receipt { wording: row.wording, at: row.at }
 }

@@ -20,7 +20,8 @@ import ./state { database }
 // Only these can look inside a private row. This doesn't cover a copy of what they return.
 claim never uses private_rows.read_as except [
   access.as_head_office,
-  access.as_manager,
+  access.own_letter,
+  access.own_acknowledgment,
   state.State.rules,
 ]
 

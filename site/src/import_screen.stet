@@ -69,6 +69,7 @@ view Plan(rows: Text, plan: ImportPlan) {
         "{locale.list(plan.memos.map(title => "“{title}”"))}."
       </p>
     }
+    // allow(unchecked-edit): the plan was fetched once, so no refresh can have changed it.
     <button
       class="primary"
       on.click={

@@ -1,0 +1,123 @@
+// The rules that every change has to follow, whichever mutation or job made it. If one is broken,
+// nothing is saved. Those with `proved require` are also proved of every mutation.
+part of state
+
+pub State is saved_state.Stored {
+  keeps_members = true
+  keeps_jobs = true
+  staff_role = Role.author.rank()  // The lowest rank for an export that takes `Staff`.
+
+  fn rules(before: State, after: State, edit tx: saved_state.Tx) {
+    // A new table won't compile until it's listed here.
+    State { names, details, stores, assignments, drafts, publications, letters, acknowledgments } =
+      after
+    is_head_office = roles.is_head_office(tx.role)
+
+    only_own_name = names.all_changes(before.names, (member_id, _, _) => member_id == tx.user_id)
+    tx.guard_rule("only head office can set someone else's name", only_own_name or is_head_office)
+
+    same_chain = stores.all_changes(before.stores, (_, _, _) => false)
+      and details.all_changes(before.details, (_, _, _) => false)
+      and assignments.all_changes(before.assignments, (_, _, _) => false)
+    kept_chain = tx.keeps_rule(
+      "only head office changes the stores and who runs them",
+      is_head_office or same_chain,
+    )
+    proved require kept_chain
+
+    same_memos = drafts.all_changes(before.drafts, (_, _, _) => false)
+      and publications.all_changes(before.publications, (_, _, _) => false)
+      and letters.all_changes(before.letters, (_, _, _) => false)
+    kept_memos = tx.keeps_rule("only head office changes a memo", is_head_office or same_memos)
+    proved require kept_memos
+
+    record_is_fixed = letters.all_old_rows(before.letters, _ => false)
+      and acknowledgments.all_old_rows(before.acknowledgments, _ => false)
+      and publications.all_changes(before.publications, (_, _, row) => row is not none)
+    kept_record =
+      tx.keeps_rule("what was sent or acknowledged is never altered or erased", record_is_fixed)
+    proved require kept_record
+
+    only_own = acknowledgments.all_changes(before.acknowledgments, ((_, manager_id, _), _, row) => {
+      manager_id == tx.user_id and row?.owner == tx.user_id
+    })
+
+    kept_only_own = tx.keeps_rule("nobody acknowledges for someone else", only_own)
+    proved require kept_only_own
+
+    words_were_sent = acknowledgments.all_changes(
+      before.acknowledgments,
+      ((memo_id, _, _), _, row) => {
+        stored = row else return true
+        it = stored.read(private_rows.read_as(stored.owner)) else return false
+        reader = private_rows.read_as(store_as_owner(it.store))
+        assignments.get(stored.owner) == it.store and before.was_sent(memo_id, it, reader)
+      },
+    )
+
+    kept_words =
+      tx.keeps_rule("a manager acknowledges only words that their store was sent", words_were_sent)
+    proved require kept_words
+
+    // No letter has an unfilled blank, so this also keeps any out of a memo that's in force.
+    office = private_rows.read_as(head_office)
+    versions_are_right = affected_versions(before, after).all(((memo_id, number)) => {
+      after.holds_its_version(memo_id, number, office, private_rows.read_as(store_as_owner(number)))
+    })
+
+    tx.guard_rule("each store holds its own version of each published memo", versions_are_right)
+  }
+
+  fn invariants(before: State, after: State, edit checks: saved_state.Checks) {
+    State { stores, assignments, .. } = after
+    stores_exist = assignments.all_new_values(before.assignments, it => it, it => stores.has(it))
+      and stores.all_changes(before.stores, (number, _, store) => {
+        store is not none or assignments.count_by(it => it.store, number) == 0
+      })
+
+    checks.guard_rule("a manager's store exists", stores_exist)
+  }
+}
+
+fn State.was_sent(self, memo_id: Str, it: Acknowledgment, reader: Reader) -> Bool {
+  if it.edition == 0 { return it.wording == no_wording }
+  letter = @letters.get((memo_id, it.store, it.edition)) else return false
+  letter.read(reader)?.wording == it.wording
+}
+
+// Each memo's id and store's number whose wording a change may have affected.
+fn affected_versions(before: State, after: State) -> List<(Text, Int)> {
+  var pairs = Set<(Text, Int)>()
+  _ = after.publications.all_changes(before.publications, (memo_id, _, _) => {
+    for number in after.stores.all().keys() { pairs.add((memo_id, number)) }
+    true
+  })
+
+  _ = after.stores.all_changes(before.stores, (number, _, _) => {
+    for memo_id in after.publications.all().keys() { pairs.add((memo_id, number)) }
+    true
+  })
+
+  _ = after.letters.all_changes(before.letters, ((memo_id, number, _), _, _) => {
+    pairs.add((memo_id, number))
+    true
+  })
+
+  List.filled_by(pairs.size, at => copy pairs.key_at(at))
+}
+
+fn State.holds_its_version(
+  self,
+  memo_id: Str,
+  number: Int,
+  office: Reader,
+  reader: Reader,
+) -> Bool {
+  publication = @publications.get(memo_id) else return false
+  store = @stores.get(number) else return true
+  if publication.is_archived { return true }
+
+  version = wording_for(publication.memo.read(office) else return false, store)
+  letter = @latest_letter(memo_id, number) else return version == no_wording
+  letter.read(reader)?.wording == version
+}
