@@ -1,0 +1,78 @@
+#!/usr/bin/env python3
+"""Runs the built server with a chain of 500 stores, and publishes the longest memo that's allowed."""
+import json
+import os
+import subprocess
+import tempfile
+import time
+import urllib.error
+import urllib.request
+
+STORES, MEMOS = 500, 20
+REGIONS = ["North", "South", "East", "West", "Wales"]
+opener = urllib.request.build_opener(urllib.request.HTTPCookieProcessor())
+
+
+def call(export, **arguments):
+    request = urllib.request.Request(
+        f"{os.environ['URL']}/_calls/{export}",
+        json.dumps(arguments).encode(),
+        {"content-type": "application/json"},
+    )
+    try:
+        return json.load(opener.open(request, timeout=60))
+    except urllib.error.HTTPError as refusal:
+        raise SystemExit(f"{export} got {refusal.code}: {refusal.read().decode()}")
+
+
+def timed(label, work):
+    start = time.monotonic()
+    result = work()
+    print(f"{label}: {time.monotonic() - start:.2f} s")
+    return result
+
+
+def import_stores(closing_time):
+    rows = [f"{n},Store {n},{REGIONS[n % 5]},{closing_time}" for n in range(1, STORES + 1)]
+    text = "\n".join(["Store number,Store name,Region,Closing time"] + rows)
+    call("importing/apply", text=text, seen=call("importing/preview", text=text))
+
+
+def publish(passage_count, passage_size):
+    text = ("{Store name} closes at {Closing time}. " + "Lorem ipsum. " * 200)[:passage_size]
+    passages = [{"id": n, "text": text, "conditions": []} for n in range(passage_count)]
+    memo_id, draft = call("memos/create"), {"title": "Hours", "passages": passages}
+    was = call("memos/one", id=memo_id)["draft"]
+    call("memos/save", id=memo_id, change={"was": was, "now": draft})
+    call("publishing/publish", seen={"id": memo_id, "draft": draft})
+    return memo_id
+
+
+def run():
+    call("account/sign_in", email="admin@example.com", password="a-password")
+    call("details/add", name="Region", kind="choice", choices=REGIONS)
+    call("details/add", name="Closing time", kind="text", choices=[])
+    timed("import the stores", lambda: import_stores("9pm"))
+    timed(f"publish {MEMOS} memos", lambda: [publish(10, 300) for _ in range(MEMOS)])
+    timed("change every store's wording of each", lambda: import_stores("10pm"))
+    longest = timed("publish the longest memo", lambda: publish(50, 2000))
+
+    assert len(timed("track it", lambda: call("tracking/recipients", id=longest))) == STORES
+    listed = timed("list the memos", lambda: call("home/memo_list"))["memos"]
+    assert [memo["progress"]["unmanaged_stores"] for memo in listed] == [STORES] * (MEMOS + 1)
+
+
+with tempfile.TemporaryDirectory() as data:
+    settings = {"DATA": data, "ADMIN_EMAIL": "admin@example.com", "ADMIN_PASSWORD": "a-password"}
+    server = subprocess.Popen(
+        [os.environ["PROGRAM"]],
+        env=os.environ | settings,
+        stdout=subprocess.PIPE,
+        stderr=subprocess.DEVNULL,
+    )
+    try:
+        assert server.stdout.readline().startswith(b"ready"), "the server didn't start"
+        run()
+    finally:
+        server.terminate()
+        server.wait()
