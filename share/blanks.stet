@@ -36,7 +36,9 @@ pub fn found_in(text: Str) -> List<Text> {
 }
 
 // The name between a blank's brackets, or none for a stray bracket.
-pub fn detail_name(blank: Str) -> Str? { (try blank.strip_prefix("\{")).strip_suffix("}") }
+pub fn detail_name(blank: Str) -> Text? {
+  chain.tidy(try (try blank.strip_prefix("\{")).strip_suffix("}"))
+}
 
 pub fn has_one_for(text: Str, detail: Str) -> Bool {
   found_in(text).any(blank => detail_name(blank) is some(name) and chain.is_same_name(name, detail))

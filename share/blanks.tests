@@ -3,6 +3,7 @@ import ./chain { Fact, has_bracket }
 const leith = Store { number: 7, name: "Leith", facts: [Fact { detail: "Café", value: "open" }] }
 
 expect fill(`{Store name}'s café is { café }.`, leith) == "Leith's café is open."
+expect fill(`{Store  name}`, leith) == "Leith"
 expect fill(`Ring {Phone}.`, leith) == `Ring {Phone}.`
 
 expect found_in(`a {B} c {D}{}`) == [`{B}`, `{D}`, `{}`]
