@@ -80,6 +80,7 @@ mark.gap { padding: 0 .2em; border-radius: .2em; color: var(--destructive); back
 .versions [role=tab] small { font-weight: 400; color: var(--muted-foreground) }
 .versions [role=tabpanel] { padding: 0 }
 .store-chips { display: flex; flex: 1; flex-wrap: wrap; gap: .375rem; align-items: center; min-width: 12rem; min-height: 2rem; max-height: 7rem; margin: 0; padding: 0; overflow-y: auto }
+.versions select.end { width: auto; max-width: min(100%, 20rem) }
 .store-chips > li { margin: 0 }
 
 @media (width < 56rem) {

@@ -133,7 +133,7 @@ test "proofreading groups identical versions, and shows each one's words" with t
     tab.type("Find a store's version", "3")
     expect tab.texts(css(".store-chips li")) == ["3 York"]
     expect tab.texts(css(".letter p")) == ["Close at 10pm."]
-    tab.click("Compare with version 1")
+    tab.type("Show", "Compare with version 1")
     expect tab.has_text(css(".letter del"), "9pm") and tab.has_text(css(".letter ins"), "10pm")
   })
 }

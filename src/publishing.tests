@@ -40,6 +40,9 @@ test "an author is told which stores an edit would reach" with test_tabs {
     tab = ann.open_tab("/memos/{id}/proofread")
     expect tab.texts(css(".publish-panel p"))
       == ["The wording changes for 2 stores: Leith and York. No other store is asked again."]
+    expect tab.texts(css("[role=tab]:has(.warning) small")) == ["Leith", "York"]
+    tab.type("Show", "Compare with what's published for Leith")
+    expect tab.has_text(css(".letter ins"), "at noon")
 
     rewrite(ann, id, hours_memo(ovens: " Ovens   off.\n"))
     tab.reload()

@@ -15,6 +15,7 @@ view ProofreadScreen(id: Text, edit store: Int = 0) at "/memos/{id}/proofread" i
   live kept = await Server.details.list()
   live changed = await Server.publishing.changed_stores(id)
   live obstacle = proofreading.obstacle(@memo.draft, @all_stores, @kept)
+  live published = if @memo.stage is :edited { @memo.published?.memo } else { none }
   live versions = proofreading.versions(@memo.draft, @all_stores)
 
   <PublishPanel memo={@memo} obstacle={@obstacle} changed={@changed}/>
@@ -26,6 +27,6 @@ view ProofreadScreen(id: Text, edit store: Int = 0) at "/memos/{id}/proofread" i
     <h2>
       "{@versions.size.with_noun("version", "versions")} for {readers.with_noun("store", "stores")}"
     </h2>
-    <Versions versions={@versions} number={edit @store}/>
+    <Versions versions={@versions} published={@published} number={edit @store}/>
   }
 }
