@@ -5,6 +5,8 @@
 
 .short-form { max-width: 28rem }
 .doorway { padding-top: 12vh; max-width: 28rem }
+.doorway > .brand + p { margin-top: .25rem; text-align: center }
+.refusal { padding: 12vh 1rem; text-align: center; justify-items: center; align-items: center }
 .doorway > .brand { display: flex; gap: .5rem; align-items: center; justify-content: center; font-size: 1.5rem; font-weight: 650; color: var(--primary-text) }
 
 .sign-in { width: 100%; max-width: 24rem; margin-inline: auto }
@@ -73,7 +75,7 @@ mark.gap { padding: 0 .2em; border-radius: .2em; color: var(--destructive); back
 .findings > li { display: flex; gap: .625rem; align-items: start; margin: 0 }
 .findings > li > svg { flex: none; margin-top: .2em }
 .findings p { margin: 0; color: var(--foreground); overflow-wrap: anywhere }
-.versions { display: grid; gap: 2rem; grid-template-columns: 19rem minmax(0, 46rem); align-items: start }
+.versions { display: grid; gap: 2rem; grid-template-columns: 19rem minmax(0, 1fr); align-items: start }
 .versions [role=tablist] { max-height: 70vh; overflow-y: auto; border: 0; box-shadow: none; gap: .25rem }
 .versions [role=tab] { display: grid; flex: none; gap: .125rem; justify-content: stretch; height: auto; padding: .625rem .75rem; border: 1px solid transparent; border-radius: var(--radius); text-align: start; white-space: normal }
 .versions [role=tab][aria-selected=true] { border-color: var(--primary); background: var(--card); box-shadow: none }

@@ -5,7 +5,7 @@ import ./account_screen
 import ./details_screen
 import ./import_screen
 import ./inbox_screen
-import ./layout { Doorway }
+import ./layout { Layout, Welcome }
 import ./memo_list
 import ./people_screen
 import ./proofread_screen
@@ -20,13 +20,15 @@ import ./write_screen
 const config = site.Config {}
 
 // This takes a screen's place if there's no such address, or if a query that the screen awaits is
-// refused.
-view ErrorPage(error: CallError) at else in Doorway {
+// refused. It's drawn inside whichever of that screen's layouts weren't refused.
+view ErrorPage(error: CallError) at else in Layout {
   // If a session has just ended, the layout is already offering a sign-in.
   if error.kind is :signed_out and not Server.session_ended {
-    <SignInForm/>
+    <Welcome><SignInForm/></Welcome>
   } else {
-    <h1>{error.message}</h1>
-    <a href="/">"Go to the memos"</a>
+    <div class="refusal stack">
+      <h1>{error.message}</h1>
+      <a href="/">"Go to the memos"</a>
+    </div>
   }
 }

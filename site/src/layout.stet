@@ -10,7 +10,7 @@ import ../../src/account
 import ./sign_in { SignInAgain }
 
 // Goes around every screen.
-view Layout(children: view()) {
+pub view Layout(children: view()) {
   <title>"One Memo"</title>
   if Server.session_ended { <SignInAgain/> }
 
@@ -27,9 +27,12 @@ view Layout(children: view()) {
 }
 
 // Goes around the screens that need no account.
-pub view Doorway(children: view()) in Layout {
+pub view Doorway(children: view()) in Layout { <Welcome>children()</Welcome> }
+
+pub view Welcome(children: view()) {
   <main class="flow doorway">
     <p class="brand"><Icon name={icons.mails}/>"One Memo"</p>
+    <p class="muted">"One memo from head office, in each store's own wording."</p>
     children()
   </main>
 }

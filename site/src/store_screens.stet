@@ -97,7 +97,6 @@ view RemoveButton(store: Store) {
   live decision = calls.deciding_on(store)
 
   <button
-    class="ghost"
     on.click={
       warning = "Its details will be erased, and its managers will have no store."
       if await dialog.confirm(
