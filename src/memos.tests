@@ -106,6 +106,7 @@ test "a blank is offered, filled in the preview, and marked where it can't be" w
     tab.type("Text of passage 1", "# Hours\n- Close at \{clo")
     tab.press("enter")
     expect tab.texts(css(".letter h3, .letter li")) == ["Hours", "Close at 9pm"]
+    wait(1s)
     expect tab.has_text(css(".preview .alert"), "There's an unfilled blank for Truro.")
     tab.click("Show me")
     expect tab.texts(css("mark.gap")) == [`{Closing time}`]

@@ -43,6 +43,14 @@ test "an author adds a store, edits one and removes another" with test_tabs {
   })
 }
 
+test "the search finds stores by their details" with test_tabs {
+  play(() => {
+    tab = open_chain().open_tab("/stores")
+    tab.type(css("input[type=search]"), "england")
+    expect becomes_true(1s, () => tab.texts(css(".row-link")) == ["York", "Truro"])
+  })
+}
+
 test "a store needs a number of its own, and choices from the list" {
   play(() => {
     ann = open_chain()

@@ -9,10 +9,15 @@ import ./letter_view { LetterText }
 pub view Preview(memo: Memo?, stores: [Store]) {
   var number = 0
   live shown = stores.first_where(store => store.number == @number) else stores.first()
-  live unfilled = if memo is some(typed) {
-    stores.filter(store => not wording_for(typed, store).is_filled())
-  } else {
-    []
+  var unfilled: List<Store> = []
+
+  // Trying every store at each keystroke would slow the typing in a large chain.
+  task find_unfilled {
+    restart on memo, stores
+
+    await sleep(400ms)
+    typed = memo else return
+    @unfilled = stores.filter(store => not wording_for(typed, store).is_filled())
   }
 
   <aside class="preview" aria-label="Preview">
