@@ -11,6 +11,7 @@ import ./memos { SeenDraft }
 import ./people { invited }
 import ./publishing
 import ./stores
+import ./tracking
 
 with scenarios
 
@@ -266,5 +267,77 @@ test "someone with no store is told so, and an author is taken to the memos" wit
   play(() => {
     expect invited("mo").0.open_tab("/").has_text(css("main"), "hasn't given you a store yet")
     expect invited("ann", :author).0.open_tab("/").address() == "/memos"
+  })
+}
+
+// ## Against a model
+
+// Mo manages Leith, which has a bakery, or Perth, which doesn't. Each Bool picks one of two values.
+type Step =
+  | edit_draft(is_on: Bool)
+  | publish_draft
+  | set_closing_time(is_late: Bool)
+  | move_mo(to_leith: Bool)
+  | open_memo
+  | press_acknowledge
+
+type Steps = List<Step> where it.size <= 25
+
+// The brief's rules, with none of the app's code. `screen` has the store and the lines that Mo saw.
+data Model {
+  draft: Text = "Ovens off.",
+  published: Text = "Ovens off.",
+  leith_closes: Text = "9pm",
+  store: Int = 1,
+  screen: (Int, List<Text>)? = none,
+  acknowledged: List<Text> = [],
+}
+
+fn Model.text(self) -> List<Text> {
+  if @store == 1 { ["Close at {@leith_closes}.", copy @published] } else { ["Close at 9pm."] }
+}
+
+test "whatever happens, Mo is asked exactly when the text differs from what was on screen" (
+  steps: Steps,
+) {
+  set_time_limit(2m)
+  play(() => {
+    (ann, id) = with_hours_published()
+    (mo, mo_id) = manager_of(ann, 1, "mo")
+    var model = Model {}, shown: LetterId? = none
+    for step in steps {
+      match step {
+        :edit_draft(is_on) => {
+          model.draft = if is_on { "Ovens on." } else { "Ovens off." }
+          rewrite(ann, id, hours_memo(ovens: model.draft))
+        }
+        :publish_draft => {
+          model.published = copy model.draft
+          publish(ann, id)
+        }
+        :set_closing_time(is_late) => {
+          model.leith_closes = if is_late { "11pm" } else { "9pm" }
+          set_detail(ann, 1, "Closing time", model.leith_closes)
+        }
+        :move_mo(to_leith) => {
+          model.store = if to_leith { 1 } else { 2 }
+          move(ann, mo_id, model.store)
+        }
+        :open_memo => {
+          model.screen = (model.store, model.text())
+          shown = mo.send(Server.inbox.open(id)).letter.id
+        }
+        :press_acknowledge => if shown is some(letter_id) and model.screen is some((store, seen)) {
+          is_refused = mo.send(Server.inbox.acknowledge(letter_id)) fails _
+          expect is_refused == (store != model.store)
+          if not is_refused { model.acknowledged = copy seen }
+        }
+      }
+
+      is_due = model.text() != model.acknowledged
+      expect lines(mo, id) == model.text() and last_lines(mo, id) == model.acknowledged
+      expect standing(mo).is_due() == is_due
+      expect ann.send(Server.tracking.recipients(id)).any(it => it.status.is_waiting()) == is_due
+    }
   })
 }
