@@ -69,6 +69,11 @@ pub fn publish(author: TestClient, id: Str) {
   author.send(Server.publishing.publish(Seen.of(SeenDraft { id, draft })))
 }
 
+pub fn archive(author: TestClient, id: Str) {
+  published = author.send(Server.memos.one(id)).published else panic("it has to be published")
+  author.send(Server.publishing.archive(id, Seen.of(published.by.at)))
+}
+
 // Leith gets both passages, Perth the first, York the second, and Truro neither.
 pub fn hours_memo(ovens: Str = "Ovens off.") -> Memo {
   memo_of("Hours", [

@@ -1,3 +1,4 @@
+import random
 import tasks
 import test_tabs { css }
 import server/scenarios { TestClient, becomes_true, kill, start, wait }
@@ -281,7 +282,23 @@ type Step =
   | open_memo
   | press_acknowledge
 
-type Steps = List<Step> where it.size <= 25
+// A scene's generated inputs are too few and short to get far, so the steps come from a seed.
+fn random_steps(seed: Int) -> List<Step> {
+  var rng = random.new(u64(seed)), steps = List<Step>()
+  for _ in 0..80 {
+    choice = rng.below(2) == 0
+    steps.push(match rng.below(6) {
+      0 => :edit_draft(choice)
+      1 => :publish_draft
+      2 => :set_closing_time(choice)
+      3 => :move_mo(choice)
+      4 => :open_memo
+      else => :press_acknowledge
+    })
+  }
+
+  steps
+}
 
 // The brief's rules, with none of the app's code. `screen` has the store and the lines that Mo saw.
 data Model {
@@ -297,10 +314,9 @@ fn Model.text(self) -> List<Text> {
   if @store == 1 { ["Close at {@leith_closes}.", copy @published] } else { ["Close at 9pm."] }
 }
 
-test "whatever happens, Mo is asked exactly when the text differs from what was on screen" (
-  steps: Steps,
-) {
+test "whatever happens, Mo is asked exactly when the text differs from what was on screen" {
   set_time_limit(2m)
+  steps = random_steps(each(0..6))
   play(() => {
     (ann, id) = with_hours_published()
     (mo, mo_id) = manager_of(ann, 1, "mo")

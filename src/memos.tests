@@ -128,6 +128,7 @@ test "proofreading groups identical versions, and shows each one's words" with t
     tab.type("Text of passage 1", `Close at {Closing time}.`)
     tab.click("Save and proofread")
     expect tab.is_visible("2 versions for 4 stores") and tab.count(css(".findings li")) == 0
+    expect tab.texts(css("[role=tab] .end")) == ["3 stores", "1 store"]
     expect tab.texts(css(".store-chips li")) == ["1 Leith", "2 Perth", "4 Truro"]
     expect tab.texts(css(".letter p")) == ["Close at 9pm."]
 

@@ -18,6 +18,7 @@ test "a memo can't go out until every store's blanks are filled" with test_tabs 
     id = write_memo(ann, memo_of("Hours", [(`Close at {Closing time}.`, [])]))
     tab = ann.open_tab("/memos/{id}/proofread")
     expect tab.is_disabled("Publish") and tab.is_visible("There's an unfilled blank for Truro.")
+    expect tab.texts(css("[role=tab]:has(.danger) small")) == ["Truro"]
     expect publish(ann, id) fails e
       and e.message == "This memo can't go out yet. There's an unfilled blank for Truro."
 

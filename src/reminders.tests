@@ -1,9 +1,9 @@
 import test_tabs
 import server/scenarios { Checkpoint, checkpoint, last_as_reply, wait }
-import ./fixtures { acknowledge, hours_memo, manager_of, open_chain, publish, rewrite, write_memo }
+import ./fixtures {
+  acknowledge, archive, hours_memo, manager_of, open_chain, publish, rewrite, write_memo,
+}
 import ./main { play }
-import ./memos
-import ./publishing
 
 with scenarios
 
@@ -52,8 +52,7 @@ test "nobody is reminded of an archived memo" {
     ann = open_chain()
     id = write_memo(ann, hours_memo())
     publish(ann, id)
-    at = ann.send(Server.memos.one(id)).published?.by.at else panic("it's published")
-    ann.send(Server.publishing.archive(id, calls.Seen.of(at)))
+    archive(ann, id)
     expect ann.send(Server.reminders.remind_all(id)) fails e and e.message.contains("is archived")
   })
 }

@@ -1,7 +1,8 @@
 import test_tabs { css }
 import server/scenarios { TestClient, becomes_true }
+import ../share/examples { memo_of }
 import ./fixtures {
-  acknowledge, hours_memo, manager_of, new_store, open_chain, publish, rewrite, write_memo,
+  acknowledge, archive, hours_memo, manager_of, new_store, open_chain, publish, rewrite, write_memo,
 }
 import ./main { play }
 import ./people
@@ -53,6 +54,9 @@ test "an author sees who still hasn't acknowledged, first" with test_tabs {
       "Perth, lee, No longer asked",
     ]
 
+    expect tab.is_visible("Remind 4 managers")
+    expect tab.has_text("What max acknowledged", "Mar 1, 2027")
+
     acknowledge(account.signed_in("yan"), id)
     expect becomes_true(2s, () => tab.texts(css(".stats dd")) == ["3", "2", "1", "1"])
   })
@@ -69,5 +73,23 @@ test "an author can read the exact words of each acknowledgment" with test_tabs 
     tab.click("Close")
     tab.click("What lee acknowledged")
     expect tab.texts(css("dialog .letter p")) == ["Close at 9pm."]
+  })
+}
+
+test "the list puts each memo under its stage" with test_tabs {
+  play(() => {
+    ann = open_chain()
+    ids = ["Draft", "Out", "Edited", "Old"].map(title => write_memo(ann, memo_of(title, [
+      ("Hi", []),
+    ])))
+    for id in ids[1..] { publish(ann, id) }
+    rewrite(ann, ids[2], memo_of("Edited", [("Hello", [])]))
+    archive(ann, ids[3])
+
+    tab = ann.open_tab("/memos")
+    expect ["Drafts", "Published", "Archived"].map(
+      it => tab.texts(css("[aria-label={it}] strong")).join(", ")
+    ) == ["Draft", "Edited, Out", "Old"]
+    expect tab.count(css(".progress")) == 2 and tab.count(css(".memo-card .badge")) == 1
   })
 }

@@ -47,7 +47,8 @@ pub view Versions(versions: [Version], published: Memo?, edit number: Int) {
 }
 
 fn is_changed(version: Version, published: Memo?) -> Bool {
-  published is some(memo) and version.stores.any(store => wording_for(memo, store) != version.wording)
+  published is some(memo)
+    and version.stores.any(store => wording_for(memo, store) != version.wording)
 }
 
 view VersionLabel(version: Version, at: Int, is_changed: Bool) {
@@ -70,7 +71,9 @@ data Baseline { label: Text, wording: Wording }
 // stores may not all have the same words now, so there's a baseline for each that would change.
 fn baselines(versions: [Version], at: Int, published: Memo?) -> List<Baseline> {
   var found = List<Baseline>()
-  if at > 0 { found.push(Baseline { label: "Compare with version 1", wording: versions[0].wording }) }
+  if at > 0 {
+    found.push(Baseline { label: "Compare with version 1", wording: versions[0].wording })
+  }
 
   memo = published else return found
   for earlier in proofreading.versions(memo, versions[at].stores) {
@@ -91,7 +94,12 @@ view OpenVersion(version: Version, baselines: [Baseline]) {
       for store in version.stores { <li class="badge">{store.label()}</li> }
     </ul>
     if not baselines.is_empty() {
-      <select class="end" aria-label="Show" value={@baseline?.label else ""} on.change={@choice = value}>
+      <select
+        class="end"
+        aria-label="Show"
+        value={@baseline?.label else ""}
+        on.change={@choice = value}
+      >
         <option value="">"Show as the stores read it"</option>
         for at, it in baselines key at { <option value={it.label}>{it.label}</option> }
       </select>
