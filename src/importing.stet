@@ -23,7 +23,7 @@ export mutation apply(
 ) {
   current = plan(db, staff, text)
   seen.check_unchanged(current, message: "The stores or memos have changed. Check the rows again.")
-  for change in current.changes { letters.save_store(edit db, staff, edit tx, change.after) }
+  letters.save_stores(edit db, staff, edit tx, current.changes.map(change => copy change.after))
 }
 
 fn plan(db: State, staff: Staff, text: Str) -> ImportPlan {

@@ -6,40 +6,83 @@ import server/private_rows { Private }
 import ../share/chain { Store }
 import ../share/memo { Memo }
 import ../share/standing { standing_of }
-import ../share/wording { unfilled_blanks, wording_for }
+import ../share/wording { Wording, unfilled_blanks, wording_for }
 import ./access
 import ./reminders
 import ./state { Letter, State, store_as_owner }
 
-pub fn send(edit db: State, staff: Staff, edit tx: Tx, memo_id: Str, memo: Memo, store: Store) {
-  wording = wording_for(memo, store)
-  if not wording.is_filled() {
-    blank = copy unfilled_blanks(memo, store)[0]
-    fail calls.invalid(
-      "“{memo.title}” is published, and {store.name} would have nothing to fill its {blank}."
-    )
-  }
+// One change can save 64 MiB. Stopping short of that lets the author be told why.
+const max_bytes_at_once = 60_000_000
 
-  previous = access.current_wording(db, staff, memo_id, store.number)
-  if wording == previous { return }
+// Saves stores, and brings their versions of the published memos into line with them.
+pub fn save_stores(edit db: State, staff: Staff, edit tx: Tx, stores: [Store]) {
+  for store in stores { db.stores.put(store.number, store) }
+  send_all(edit db, staff, edit tx, access.memos_in_force(db, staff), stores)
+}
 
-  edition = db.latest_edition(memo_id, store.number) + 1
-  letter = Private(store_as_owner(store.number), Letter { wording, sent_at: tx.now })
-  db.letters.insert((memo_id, store.number, edition), letter)
+// `memos` is by id.
+pub fn send_all(
+  edit db: State,
+  staff: Staff,
+  edit tx: Tx,
+  memos: Map<Text, Memo>,
+  stores: [Store],
+) {
+  var bytes = 0
+  for memo_id, memo in memos {
+    for store in stores {
+      wording = filled_wording(memo, store)
+      previous = access.current_wording(db, staff, memo_id, store.number)
+      if wording == previous { continue }
 
-  // Anyone who already had something to acknowledge isn't emailed again.
-  for id in access.manager_ids(db, staff, store.number) {
-    last = access.latest_acknowledgment(db, staff, memo_id, id)?.wording
-    if standing_of(wording, last).is_due() and not standing_of(previous, last).is_due() {
-      reminders.add(edit tx, id, memo_id)
+      bytes += saved_size(wording)
+      if bytes > max_bytes_at_once {
+        fail calls.invalid(
+          "That's too much text to send at once. Split the memo in two, or change fewer stores."
+        )
+      }
+
+      add_letter(edit db, tx.now, memo_id, store.number, wording)
+      tell_managers(db, staff, edit tx, memo_id, store.number, previous)
     }
   }
 }
 
-// Saves a store, and brings its version of each published memo into line with it.
-pub fn save_store(edit db: State, staff: Staff, edit tx: Tx, store: Store) {
-  db.stores.put(store.number, store)
-  for memo_id, memo in access.memos_in_force(db, staff) {
-    send(edit db, staff, edit tx, memo_id, memo, store)
+fn filled_wording(memo: Memo, store: Store) -> Wording {
+  wording = wording_for(memo, store)
+  if wording.is_filled() { return wording }
+
+  blank = copy unfilled_blanks(memo, store)[0]
+  fail calls.invalid(
+    "“{memo.title}” is published, and {store.name} would have nothing to fill its {blank}."
+  )
+}
+
+// This errs on the high side, to allow for the row's key and its other fields.
+fn saved_size(wording: Wording) -> Int {
+  500 + wording.title.size + wording.lines.sum(line => line.size + 8)
+}
+
+fn add_letter(edit db: State, now: Moment, memo_id: Str, store: Int, wording: Wording) {
+  edition = db.latest_edition(memo_id, store) + 1
+  letter = Private(store_as_owner(store), Letter { wording, sent_at: now })
+  db.letters.insert((memo_id, store, edition), letter)
+}
+
+// Anyone who already had something to acknowledge isn't emailed again.
+fn tell_managers(
+  db: State,
+  staff: Staff,
+  edit tx: Tx,
+  memo_id: Str,
+  store: Int,
+  previous: Wording,
+) {
+  current = access.current_wording(db, staff, memo_id, store)
+  for id in access.manager_ids(db, staff, store) {
+    last = access.latest_acknowledgment(db, staff, memo_id, id)?.wording
+    if standing_of(current, last).is_due() and not standing_of(previous, last).is_due() {
+      reminders.add(edit tx, id, memo_id)
+    }
   }
 }

@@ -31,7 +31,7 @@ export mutation publish(staff: Staff, edit db: State, edit tx: Tx, seen: Seen<Se
     fail calls.invalid("This memo can't go out yet. {obstacle.explanation()}")
   }
 
-  for store in stores { letters.send(edit db, staff, edit tx, id, memo, store) }
+  letters.send_all(edit db, staff, edit tx, Map.of([copy memo], it => (copy id, copy it)), stores)
   db.publications.put(id, Publication {
     memo: Private(head_office, memo),
     publisher_id: tx.user_id,

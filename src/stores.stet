@@ -18,7 +18,7 @@ export mutation add(staff: Staff, edit db: State, edit tx: Tx, typed: Store) {
   }
 
   store = checked(typed, access.details(db, staff))
-  letters.save_store(edit db, staff, edit tx, store)
+  letters.save_stores(edit db, staff, edit tx, [copy store])
 }
 
 // allow(mass-assignment): head office sets all of a store but its number, which is replaced here.
@@ -32,7 +32,7 @@ export mutation update(
   saved = access.store(db, staff, number)
   typed = Store { ..change.over(saved), number: saved.number }
   store = checked(typed, access.details(db, staff))
-  letters.save_store(edit db, staff, edit tx, store)
+  letters.save_stores(edit db, staff, edit tx, [copy store])
   store
 }
 

@@ -13,6 +13,10 @@ REGIONS = ["North", "South", "East", "West", "Wales"]
 opener = urllib.request.build_opener(urllib.request.HTTPCookieProcessor())
 
 
+class Refused(Exception):
+    pass
+
+
 def call(export, **arguments):
     request = urllib.request.Request(
         f"{os.environ['URL']}/_calls/{export}",
@@ -22,7 +26,7 @@ def call(export, **arguments):
     try:
         return json.load(opener.open(request, timeout=60))
     except urllib.error.HTTPError as refusal:
-        raise SystemExit(f"{export} got {refusal.code}: {refusal.read().decode()}")
+        raise Refused(f"{export} got {refusal.code}: {refusal.read().decode()}")
 
 
 def timed(label, work):
@@ -60,6 +64,13 @@ def run():
     assert len(timed("track it", lambda: call("tracking/recipients", id=longest))) == STORES
     listed = timed("list the memos", lambda: call("home/memo_list"))["memos"]
     assert [memo["progress"]["unmanaged_stores"] for memo in listed] == [STORES] * (MEMOS + 1)
+
+    try:
+        import_stores("11pm")
+    except Refused as refusal:
+        assert "too much text to send at once" in str(refusal), refusal
+    else:
+        raise AssertionError("every memo was rewritten at once, which is over the limit")
 
 
 with tempfile.TemporaryDirectory() as data:
