@@ -13,13 +13,39 @@ Who may do what:
 
 Memos:
 1. A memo can't go out while any store's version has an unfilled blank. Nor can a store be added or edited in a way that would leave one in a published memo.
-2. Each store holds exactly its own version of each published memo: the passages that apply to it, in order, with the blanks filled from its details.
+2. Each store holds exactly its own version of each published memo: the passages that apply to it, in order, with the blanks filled from its details. An archived memo stays as it was.
 3. Editing a draft changes nothing for managers until it's published, and what's published is the draft that the author was looking at.
 4. Two stores are proofread together exactly when their wording is identical, and every passage that no store would receive is pointed out.
 
 Acknowledgments:
 
-5. A manager must acknowledge exactly when their text differs from what they last acknowledged.
+5. Until a memo is archived, a manager must acknowledge it exactly when their text differs from what they last acknowledged.
 6. An acknowledgment records the words on the manager's screen, even if newer ones have been published meanwhile. They are always words that were really sent to that manager's store.
 7. Nobody acknowledges for someone else.
 8. What was sent and what was acknowledged are never altered or erased.
+
+## Other rules that a user would notice
+Stores and details:
+- A store is known by its number, which can't be changed. If it's removed and added again, it takes up its old letters.
+- A detail is one of a list, yes or no, or free text. It can't be renamed, and it can't be removed while a published memo uses it. A choice can't be dropped while a store has it.
+- No name or value may have a curly bracket.
+- An import saves all of its rows or none. A detail with no column keeps its values, and an empty cell clears one.
+
+Writing:
+- A blank is a detail's name in curly brackets, in the title or a passage. Spacing and the capitals A to Z don't count. A name that isn't a detail, or a bracket with no partner, is an unfilled blank.
+- A blank only counts for the stores that get its passage.
+- A passage goes to the stores that meet all of its conditions. A store with no value for a detail fails "is" and meets "is not", and proofreading warns of that.
+- A passage that nobody would receive is a warning. A memo with no title, an unfinished condition or no readers at all can't be published.
+- A store that no passage applies to doesn't get the memo.
+- A memo has up to 50 passages of 2,000 characters, each with up to 8 conditions.
+- A memo that has ever been published can be archived, but not deleted. Publishing it again brings it back.
+
+Acknowledging:
+- The title is part of the text. Spacing, empty lines and where one passage ends aren't.
+- Acknowledgments belong to a person. Each of a store's managers acknowledges for themselves, and one who moves is asked again only where the new store's words differ.
+- If an edit is undone, those who hadn't acknowledged it are no longer asked, and those who had are asked again.
+- If a memo stops applying to a store, managers who had acknowledged it are asked to acknowledge that.
+- The words don't change while a manager has a memo open. They're told of newer ones, and may still acknowledge what they were reading, which leaves the newer ones to do.
+- An acknowledgment is refused if the manager has been moved off that store since they opened the memo.
+- A manager is emailed when new wording gives them a memo to acknowledge, unless it was already waiting. Being given a store sends no email.
+- A manager who is disabled or promoted loses their store, and their acknowledgments stay on record.
