@@ -20,7 +20,7 @@ Memos:
 Acknowledgments:
 
 5. Until a memo is archived, a manager must acknowledge it exactly when their text differs from what they last acknowledged.
-6. An acknowledgment records the words on the manager's screen, even if newer ones have been published meanwhile. They are always words that were really sent to that manager's store.
+6. An acknowledgment records the words on the manager's screen, even if newer ones have been published meanwhile. They are always words that were really sent to that manager's store. Only a manager who acknowledged a memo at another store, before this one was first sent it, can acknowledge having been sent nothing.
 7. Nobody acknowledges for someone else.
 8. What was sent and what was acknowledged are never altered or erased.
 
@@ -44,7 +44,7 @@ Acknowledging:
 - The title is part of the text. Spacing, empty lines and where one passage ends aren't.
 - Acknowledgments belong to a person. Each of a store's managers acknowledges for themselves, and one who moves is asked again only where the new store's words differ.
 - If an edit is undone, those who hadn't acknowledged it are no longer asked, and those who had are asked again.
-- If a memo stops applying to a store, managers who had acknowledged it are asked to acknowledge that.
+- If a memo stops applying to a store, managers who had acknowledged it are asked to acknowledge that. So is one who moves to a store that doesn't get it.
 - The words don't change while a manager has a memo open. They're told of newer ones, and may still acknowledge what they were reading, which leaves the newer ones to do.
 - An acknowledgment is refused if the manager has been moved off that store since they opened the memo.
 - A manager is emailed when new wording gives them a memo to acknowledge, unless it was already waiting. Being given a store sends no email.

@@ -105,14 +105,27 @@ fn former_title(db: State, user: User, memo_id: Str) -> Text {
   panic("the first words that anyone acknowledges aren't empty")
 }
 
+// Returns none if no screen can have shown that letter to this manager.
 fn letter(db: State, user: User, id: LetterId) -> ShownLetter? {
   if id.edition == 0 {
+    if not knew_memo_before_store(db, user, id.memo_id, id.store) { return none }
     return ShownLetter { id, wording: no_wording, sent_at: none }
   }
 
   stored = try db.letters.get((id.memo_id, id.store, id.edition))
   sent = try access.own_letter(db, user, stored)
   ShownLetter { id, wording: sent.wording, sent_at: sent.sent_at }
+}
+
+// Whether the manager had acknowledged the memo elsewhere before this store was first sent it.
+// Nobody else is ever shown edition 0. It may still be on their screen after that first letter.
+fn knew_memo_before_store(db: State, user: User, memo_id: Str, store: Int) -> Bool {
+  stored = db.acknowledgments.get((memo_id, user.id, 1)) else return false
+  first = access.own_acknowledgment(user, stored) else return false
+  if first.store == store { return false }
+
+  first_letter = db.letters.get((memo_id, store, 1)) else return true
+  access.own_letter(db, user, first_letter) is some(sent) and first.at < sent.sent_at
 }
 
 fn last_receipt(db: State, user: User, memo_id: Str) -> Receipt? {

@@ -161,6 +161,41 @@ test "a manager can't acknowledge another store's letter, or one that was never 
   })
 }
 
+// Edition 0 says that the memo doesn't apply, to a manager who has moved to a store without it.
+fn acknowledge_nothing(manager: TestClient, memo_id: Str, store: Int) {
+  manager.send(Server.inbox.acknowledge(LetterId { memo_id, store, edition: 0 }))
+}
+
+test "a manager can't acknowledge that a memo doesn't apply to a store that has always had it" {
+  play(() => {
+    (ann, id) = with_hours_published()
+    (mo, mo_id) = manager_of(ann, 1, "mo")
+    acknowledge(mo, id)
+    store = each(1, 2)
+    move(ann, mo_id, store)
+    expect acknowledge_nothing(mo, id, store) fails e and e.kind is :not_found
+    expect last_lines(mo, id) == ["Close at 9pm.", "Ovens off."]
+  })
+}
+
+test "a manager who was told that a memo doesn't apply can acknowledge that after it arrives"
+    with test_tabs {
+  play(() => {
+    (ann, id) = with_hours_published()
+    (mo, mo_id) = manager_of(ann, 1, "mo")
+    acknowledge(mo, id)
+    move(ann, mo_id, 4)
+    tab = mo.open_tab("/read/{id}")
+    set_detail(ann, 4, "Bakery", "Yes")
+    expect becomes_true(2s, () => tab.is_visible("Show the new wording"))
+    expect tab.texts(css("article p")) == ["This memo no longer applies to your store."]
+    wait(1s)
+    tab.click("Acknowledge")
+    expect ann.send(Server.tracking.record(id, mo_id)).map(it => it.wording.lines.size) == [0, 2]
+    expect standing(mo) is :changed and lines(mo, id) == ["Ovens off."]
+  })
+}
+
 test "publishing and acknowledging survive crashes and a restart" {
   play(() => {
     (ann, id) = with_hours_published()

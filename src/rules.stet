@@ -59,6 +59,24 @@ pub State is saved_state.Stored {
       tx.keeps_rule("a manager acknowledges only words that their store was sent", words_were_sent)
     proved require kept_words
 
+    // Edition 0 is no letter at all, so the rule above would let anyone acknowledge it.
+    only_after_a_move = acknowledgments.all_changes(
+      before.acknowledgments,
+      ((memo_id, manager_id, _), _, row) => {
+        stored = row else return true
+        manager = private_rows.read_as(manager_id)
+        it = stored.read(manager) else return false
+        reader = private_rows.read_as(store_as_owner(it.store))
+        it.edition != 0 or before.was_acknowledged_before(memo_id, it.store, manager, reader)
+      },
+    )
+
+    kept_after_a_move = tx.keeps_rule(
+      "only a manager who moved to a store without a memo acknowledges having no letter",
+      only_after_a_move,
+    )
+    proved require kept_after_a_move
+
     // No letter has an unfilled blank, so this also keeps any out of a memo that's in force.
     office = private_rows.read_as(head_office)
     versions_are_right = affected_versions(before, after).all(((memo_id, number)) => {
@@ -83,6 +101,20 @@ fn State.was_sent(self, memo_id: Str, it: Acknowledgment, reader: Reader) -> Boo
   if it.edition == 0 { return it.wording == no_wording }
   letter = @letters.get((memo_id, it.store, it.edition)) else return false
   letter.read(reader)?.wording == it.wording
+}
+
+// Whether this manager first acknowledged the memo at another store, while `store` had no letter.
+fn State.was_acknowledged_before(
+  self,
+  memo_id: Str,
+  store: Int,
+  manager: Reader,
+  reader: Reader,
+) -> Bool {
+  stored = @acknowledgments.get((memo_id, manager.owner, 1)) else return false
+  first = stored.read(manager) else return false
+  letter = @letters.get((memo_id, store, 1)) else return first.store != store
+  first.store != store and letter.read(reader) is some(sent) and first.at < sent.sent_at
 }
 
 // Each memo's id and store's number whose wording a change may have affected.

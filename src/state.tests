@@ -31,10 +31,13 @@ fn letter_to(store: Int, line: Str) -> Private<Letter> {
   Private(store_as_owner(store), Letter { wording: saying(line), sent_at: Moment.epoch() })
 }
 
-// Ann is an author, and everyone else is a manager.
 fn is_allowed(user_id: Str, make_edit: fn(edit State)) -> Bool {
+  is_allowed_from(sample_state(), user_id, make_edit)
+}
+
+// Ann is an author, and everyone else is a manager.
+fn is_allowed_from(before: State, user_id: Str, make_edit: fn(edit State)) -> Bool {
   role = if user_id == "ann" { Role.author } else { Role.manager }
-  before = sample_state()
   var after = copy before, tx = saved_state.fake_tx(user_id, Moment.epoch(), role.rank())
   make_edit(edit after)
   saved_state.run_rules(before, after, edit tx)
@@ -96,6 +99,33 @@ test "a manager acknowledges only words that their store was sent" {
   expect not is_allowed("mo", db => acknowledge(edit db, "mo", "Take the day off"))
   expect not is_allowed("mo", db => acknowledge(edit db, "mo", "Hello Leith", edition: each(0, 2)))
   expect not is_allowed("sam", db => acknowledge(edit db, "sam", "Hello Leith"))
+}
+
+// Pat, who acknowledged Leith's letter, now manages `store` and acknowledges its edition 0.
+fn may_acknowledge_nothing(store: Int, first_letter_at: Moment?, manager_id: Str = "pat") -> Bool {
+  var before = sample_state()
+  before.assignments.put(manager_id, store)
+  if first_letter_at is some(sent_at) {
+    letter = Letter { wording: saying("Hello"), sent_at }
+    before.letters.put(("news", store, 1), Private(store_as_owner(store), letter))
+  }
+
+  count = before.acknowledgments.count_under(("news", manager_id))
+  row = Acknowledgment { store, edition: 0, wording: no_wording, at: Moment.epoch() + 2h }
+  is_allowed_from(before, manager_id, db => {
+    db.acknowledgments.put(("news", manager_id, count + 1), Private(manager_id, row))
+  })
+}
+
+test "only a manager who moved to a store without a memo acknowledges having no letter" {
+  (as_pat_acknowledged, later) = (Moment.epoch(), Moment.epoch() + 1h)
+  expect may_acknowledge_nothing(2, first_letter_at: none)
+  expect may_acknowledge_nothing(2, first_letter_at: later)
+  expect not may_acknowledge_nothing(2, first_letter_at: as_pat_acknowledged)
+  expect not may_acknowledge_nothing(2, first_letter_at: none, manager_id: "mo")
+
+  // Leith's letter would only seem later if the clock had been set back.
+  expect not may_acknowledge_nothing(1, first_letter_at: each(as_pat_acknowledged, later))
 }
 
 test "a manager's store exists" {
