@@ -5,6 +5,7 @@ import server/private_rows { Private }
 import ../share/standing { Standing, standing_of }
 import ../share/wording { Wording, no_wording }
 import ./access
+import ./numbering
 import ./state { Acknowledgment, State }
 
 // Names the words on a manager's screen. A letter never changes, so this always means the same
@@ -70,8 +71,7 @@ export mutation acknowledge(user: User, edit db: State, edit tx: Tx, shown: Lett
   if not standing_of(wording, last).is_due() { return }
 
   row = Acknowledgment { store: shown.store, edition: shown.edition, wording, at: tx.now }
-  count = db.acknowledgments.count_under((shown.memo_id, user.id))
-  db.acknowledgments.insert((shown.memo_id, user.id, count + 1), Private(user.id, row))
+  numbering.add(edit db.acknowledgments, shown.memo_id, user.id, Private(user.id, row))
 }
 
 fn no_such_memo() -> calls.CallError { calls.not_found("Your store has no such memo.") }

@@ -8,6 +8,7 @@ import ../share/memo { Memo }
 import ../share/standing { standing_of }
 import ../share/wording { Wording, unfilled_blanks, wording_for }
 import ./access
+import ./numbering
 import ./reminders
 import ./state { Letter, State, store_as_owner }
 
@@ -64,9 +65,8 @@ fn saved_size(wording: Wording) -> Int {
 }
 
 fn add_letter(edit db: State, now: Moment, memo_id: Str, store: Int, wording: Wording) {
-  edition = db.latest_edition(memo_id, store) + 1
   letter = Private(store_as_owner(store), Letter { wording, sent_at: now })
-  db.letters.insert((memo_id, store, edition), letter)
+  numbering.add(edit db.letters, memo_id, store, letter)
 }
 
 // Anyone who already had something to acknowledge isn't emailed again.

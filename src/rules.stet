@@ -84,18 +84,39 @@ pub State is saved_state.Stored {
     })
 
     tx.guard_rule("each store holds its own version of each published memo", versions_are_right)
+
+    // `invariants` guards this, and here it's proved that no change needs stopping.
+    if not tx.skips_proof {
+      proved require if before.is_valid() { after.is_valid() }
+    }
   }
 
   fn invariants(before: State, after: State, edit checks: saved_state.Checks) {
-    State { stores, assignments, .. } = after
+    State { stores, assignments, letters, acknowledgments, .. } = after
     stores_exist = assignments.all_new_values(before.assignments, it => it, it => stores.has(it))
       and stores.all_changes(before.stores, (number, _, store) => {
         store is not none or assignments.count_by(it => it.store, number) == 0
       })
 
     checks.guard_rule("a manager's store exists", stores_exist)
+
+    checks.guard_rule(
+      "a store's letters are numbered from 1, with no gaps",
+      numbering.counts_up(before.letters, letters),
+    )
+    checks.guard_rule(
+      "a manager's acknowledgments are numbered from 1, with no gaps",
+      numbering.counts_up(before.acknowledgments, acknowledgments),
+    )
+
+    proved require if before.is_valid() and checks.have_passed() { after.is_valid() }
   }
 }
+
+// This is true of the rows that a server starts with, and after every change.
+pub spec fn State.is_valid(self) -> Bool { has_no_gaps(@letters) and has_no_gaps(@acknowledgments) }
+
+pub proof fn new_state_is_valid() { claim State {}.is_valid() }
 
 fn State.was_sent(self, memo_id: Str, it: Acknowledgment, reader: Reader) -> Bool {
   if it.edition == 0 { return it.wording == no_wording }

@@ -9,6 +9,7 @@ import server/store { InMemory, Index, Indexes, Table, Tables }
 import ../share/chain { Detail, Store }
 import ../share/memo { Memo }
 import ../share/wording { Wording, no_wording, wording_for }
+import ./numbering { has_no_gaps }
 import ./roles { Role }
 
 // A form shows the message that follows each `where`.
@@ -65,6 +66,14 @@ pub State is Tables
 
 // Returns 0 if the store has never been sent the memo.
 pub fn State.latest_edition(self, memo_id: Str, store: Int) -> Int {
+  claim if @is_valid() {
+    every edition: Int {
+      if @letters.row((memo_id, store, edition)) is not none {
+        1 <= edition <= result and @letters.row((memo_id, store, result)) is not none
+      }
+    }
+  }
+
   @letters.count_under((memo_id, store))
 }
 

@@ -15,9 +15,9 @@ fn sample_state() -> State {
   sample
 }
 
-fn acknowledge(edit db: State, manager_id: Str, line: Str, edition: Int = 1) {
+fn acknowledge(edit db: State, manager_id: Str, line: Str, edition: Int = 1, number: Int = 1) {
   row = Acknowledgment { store: 1, edition, wording: saying(line), at: Moment.epoch() }
-  db.acknowledgments.put(("news", manager_id, 1), Private(manager_id, row))
+  db.acknowledgments.put(("news", manager_id, number), Private(manager_id, row))
 }
 
 fn publication_of(text: Str) -> Publication {
@@ -131,4 +131,19 @@ test "only a manager who moved to a store without a memo acknowledges having no 
 test "a manager's store exists" {
   expect not is_allowed("ann", db => db.assignments.put("mo", 2))
   expect not is_allowed("ann", db => db.stores.remove(1))
+}
+
+test "a store's letters are numbered from 1, with no gaps" {
+  expect is_allowed("ann", db => db.letters.put(("news", 1, 2), letter_to(1, "Hello Leith")))
+  expect not is_allowed("ann", db => {
+    for edition in [each(-1, 0, 4), 3] {
+      db.letters.put(("news", 1, edition), letter_to(1, "Hello Leith"))
+    }
+  })
+}
+
+test "a manager's acknowledgments are numbered from 1, with no gaps" {
+  expect is_allowed("pat", db => acknowledge(edit db, "pat", "Hello Leith", number: 2))
+  expect not is_allowed("pat", db => acknowledge(edit db, "pat", "Hello Leith", number: each(0, 3)))
+  expect not is_allowed("mo", db => acknowledge(edit db, "mo", "Hello Leith", number: 2))
 }
