@@ -45,8 +45,12 @@ pub fn as_head_office<T>(_staff: Staff, stored: Private<T>) -> read T {
 
 // In the order of their numbers. Each has a fact for every detail, even one that was added since.
 pub fn stores(db: State, staff: Staff) -> List<Store> {
+  claim if db.is_valid() {
+    every it in result { db.stores.row(it.number) is not none }
+  }
+
   kept = details(db, staff)
-  db.stores.all().map(row => row.value().with_details(kept))
+  db.stores.all().values().map(saved => saved.with_details(kept))
 }
 
 pub fn store(db: State, staff: Staff, number: Int) -> Store {
@@ -84,6 +88,10 @@ pub fn publication(db: State, _staff: Staff, id: Str) -> Publication {
 
 // Each memo that's published and not archived, as it was published, by its id.
 pub fn memos_in_force(db: State, staff: Staff) -> Map<Text, Memo> {
+  claim every id: Text {
+    result.has(id) == (db.publications.row(id)?.is_archived == false)
+  }
+
   var found = Map<Text, Memo>()
   for row in db.publications.all() {
     publication = row.value()

@@ -17,7 +17,12 @@ const max_bytes_at_once = 60_000_000
 
 // Saves stores, and brings their versions of the published memos into line with them.
 pub fn save_stores(edit db: State, staff: Staff, edit tx: Tx, stores: [Store]) {
-  for store in stores { db.stores.put(store.number, store) }
+  for at, store in stores {
+    invariant every saved in stores[..at] { db.stores.row(saved.number) is not none }
+
+    db.stores.put(store.number, store)
+  }
+
   send_all(edit db, staff, edit tx, access.memos_in_force(db, staff), stores)
 }
 

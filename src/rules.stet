@@ -77,6 +77,27 @@ pub State is saved_state.Stored {
     )
     proved require kept_after_a_move
 
+    archive_is_fixed = publications.all_changes(before.publications, (_, was, row) => {
+      it = row else return true
+      not it.is_archived
+        or (was is some(earlier) and it == Publication { ..earlier, is_archived: true })
+    })
+
+    kept_archive = tx.keeps_rule("an archived memo stays as it was published", archive_is_fixed)
+    proved require kept_archive
+
+    memos_are_in_force = letters.all_changes(before.letters, ((memo_id, _, _), _, _) => {
+      publications.read(memo_id, it => it.is_archived) == false
+    })
+
+    kept_in_force =
+      tx.keeps_rule("a letter is only sent for a memo that's in force", memos_are_in_force)
+    proved require kept_in_force
+
+    recipients_exist =
+      letters.all_changes(before.letters, ((_, number, _), _, _) => stores.has(number))
+    tx.guard_rule("a letter is only sent to a store that exists", recipients_exist)
+
     // No letter has an unfilled blank, so this also keeps any out of a memo that's in force.
     office = private_rows.read_as(head_office)
     versions_are_right = affected_versions(before, after).all(((memo_id, number)) => {
@@ -85,8 +106,9 @@ pub State is saved_state.Stored {
 
     tx.guard_rule("each store holds its own version of each published memo", versions_are_right)
 
-    // `invariants` guards this, and here it's proved that no change needs stopping.
+    // These are guarded above or in `invariants`. Their proofs rest on the rows being valid.
     if not tx.skips_proof {
+      proved require if before.is_valid() { recipients_exist }
       proved require if before.is_valid() { after.is_valid() }
     }
   }
@@ -99,6 +121,10 @@ pub State is saved_state.Stored {
       })
 
     checks.guard_rule("a manager's store exists", stores_exist)
+
+    keys_match =
+      stores.all_changes(before.stores, (number, _, row) => (row else return true).number == number)
+    checks.guard_rule("a store is saved under its own number", keys_match)
 
     checks.guard_rule(
       "a store's letters are numbered from 1, with no gaps",
@@ -114,7 +140,15 @@ pub State is saved_state.Stored {
 }
 
 // This is true of the rows that a server starts with, and after every change.
-pub spec fn State.is_valid(self) -> Bool { has_no_gaps(@letters) and has_no_gaps(@acknowledgments) }
+pub spec fn State.is_valid(self) -> Bool {
+  has_no_gaps(@letters) and has_no_gaps(@acknowledgments) and are_under_own_numbers(@stores)
+}
+
+pub spec fn are_under_own_numbers(stores: Table<Int, Store>) -> Bool {
+  every number: Int {
+    if stores.row(number) is some(store) { store.number == number }
+  }
+}
 
 pub proof fn new_state_is_valid() { claim State {}.is_valid() }
 

@@ -85,6 +85,7 @@ test "each store holds its own version of each published memo" {
   expect not is_allowed("ann", db => db.publications.put("news", publication_of("Goodbye")))
   expect not is_allowed("ann", db => db.publications.put("more", publication_of(`Ring {Phone}`)))
   expect not is_allowed("ann", db => db.stores.put(each(1, 2), Store { number: 2, name: "Ayr" }))
+  expect not is_allowed("ann", db => db.stores.put(1, Store { number: 1, name: "Ayr" }))
   expect not is_allowed("ann", db => db.letters.put(("news", 1, 2), letter_to(1, "Hello Ayr")))
   expect not is_allowed("ann", db => db.letters.put(("news", 1, 2), letter_to(2, "Hello Leith")))
   expect not is_allowed("ann", db => db.letters.put(("draft", 1, 1), letter_to(1, "Hello Leith")))
@@ -146,4 +147,37 @@ test "a manager's acknowledgments are numbered from 1, with no gaps" {
   expect is_allowed("pat", db => acknowledge(edit db, "pat", "Hello Leith", number: 2))
   expect not is_allowed("pat", db => acknowledge(edit db, "pat", "Hello Leith", number: each(0, 3)))
   expect not is_allowed("mo", db => acknowledge(edit db, "mo", "Hello Leith", number: 2))
+}
+
+fn archived(text: Str) -> Publication { Publication { ..publication_of(text), is_archived: true } }
+
+test "an archived memo stays as it was published, and sends no more letters" {
+  expect is_allowed("ann", db => db.publications.put("news", archived(`Hello {Store name}`)))
+  expect not is_allowed("ann", db => db.publications.put(each("news", "more"), archived("Goodbye")))
+
+  var before = sample_state()
+  before.publications.put("news", archived(`Hello {Store name}`))
+  expect not is_allowed_from(before, "ann", db => db.publications.put("news", archived("Goodbye")))
+  expect not is_allowed_from(
+    before,
+    "ann",
+    db => db.letters.put(("news", 1, 2), letter_to(1, "Goodbye")),
+  )
+  expect is_allowed_from(before, "ann", db => {
+    db.stores.put(1, Store { number: 1, name: "Ayr" })
+    db.publications.put("news", publication_of(`Hello {Store name}`))
+    db.letters.put(("news", 1, 2), letter_to(1, "Hello Ayr"))
+  })
+}
+
+test "a letter is only sent to a store that exists" {
+  expect not is_allowed("ann", db => db.letters.put(("news", 2, 1), letter_to(2, "Hello Ayr")))
+  expect is_allowed("ann", db => {
+    db.stores.put(2, Store { number: 2, name: "Ayr" })
+    db.letters.put(("news", 2, 1), letter_to(2, "Hello Ayr"))
+  })
+}
+
+test "a store is saved under its own number" {
+  expect not is_allowed("ann", db => db.stores.put(1, Store { number: 2, name: "Leith" }))
 }
