@@ -20,6 +20,15 @@ pub fn Wording.is_filled(self) -> Bool {
 }
 
 pub fn wording_for(memo: Memo, store: Store) -> Wording {
+  // It's the lines of this store's passages, each once and in order, under the memo's own title.
+  claim result.lines
+    == memo.passages.filter(it => it.applies_to(store)).flat_map(it => lines_of(it, store))
+  claim if result.lines.is_empty() {
+    result == no_wording
+  } else {
+    result.title == tidy(blanks.fill(memo.title, store))
+  }
+
   // Every line comes from a passage that's for this store, and none of those lines is left out.
   claim every line in result.lines {
     any passage in memo.passages {

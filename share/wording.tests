@@ -17,6 +17,11 @@ test "a store gets the passages that apply to it, in order, with its own details
     == ["Thank you.", "Bread is delivered.", "Your refit starts soon."]
 }
 
+test "a line that's written twice is read twice, in its places" {
+  memo = memo_of("Checks", [("Sign.\nLock up.\nSign.", []), ("Go home.\nSign.", [])])
+  expect wording_for(memo, leith).lines == ["Sign.", "Lock up.", "Sign.", "Go home.", "Sign."]
+}
+
 test "a blank only counts where its passage applies" {
   memo =
     memo_of("Hours", [(`Close at {Closing time}.`, [only("Region", ["Scotland"])]), ("Hi", [])])
