@@ -41,6 +41,22 @@ pub fn Store.label(self) -> Text { "{@number} {@name}" }
 
 // Returns none if this store has no value for the detail, or there's no such detail.
 pub fn Store.value(self, detail: Str) -> Text? {
+  // It's this store's own value, and for that detail.
+  claim if is_same_name(detail, store_name) {
+    result == @name
+  } else if is_same_name(detail, store_number) {
+    result == "{@number}"
+  } else if result is some(value) {
+    not tidy(value).is_empty()
+      and any fact in @facts { is_same_name(fact.detail, detail) and fact.value == value }
+  } else {
+    @facts.all(fact => not is_same_name(fact.detail, detail)) or any fact in @facts {
+      is_same_name(fact.detail, detail) and tidy(fact.value).is_empty()
+    }
+  }
+
+  claim if result is some(value) { not has_bracket(value) }
+
   if is_same_name(detail, store_name) { return @name }
   if is_same_name(detail, store_number) { return "{@number}" }
   fact = try @facts.first_where(fact => is_same_name(fact.detail, detail))
