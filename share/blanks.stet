@@ -102,6 +102,7 @@ pub fn value(blank: Str, store: Store) -> Text? {
 
 // Whether the store has a value for every blank in the text.
 pub spec fn can_fill(text: Str, store: Store) -> Bool {
+  opaque
   every piece in pieces(text) {
     if piece is :blank(blank) { value(blank, store) is not none }
   }

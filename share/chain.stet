@@ -77,7 +77,15 @@ pub fn Store.with_details(self, details: [Detail]) -> Store {
 pub fn is_same_name(a: Str, b: Str) -> Bool { a.trim().equals_no_case_ascii(b.trim()) }
 
 // The text as a screen shows it, on one line and with single spaces.
-pub fn tidy(text: Str) -> Text { unicode.trim(text.words().list().join(" ")) }
+pub fn tidy(text: Str) -> Text {
+  claim has_bracket(result) == has_bracket(text)
+
+  proof words_keep_brackets(text, '{')
+  proof words_keep_brackets(text, '}')
+  proof joining_keeps_brackets(text.word_list(), '{')
+  proof joining_keeps_brackets(text.word_list(), '}')
+  unicode.trim(text.words().list().join(" "))
+}
 
 // Curly brackets mark a memo's blanks, so whatever fills a blank can't have any.
 fn fits_a_blank(text: Str, max_chars: Int) -> Bool {
@@ -85,3 +93,30 @@ fn fits_a_blank(text: Str, max_chars: Int) -> Bool {
 }
 
 pub fn has_bracket(text: Str) -> Bool { text.has('{') or text.has('}') }
+
+// ## Lemmas: changing the spacing neither hides a bracket nor adds one
+
+proof fn words_keep_brackets(text: [u8], bracket: u8) {
+  require bracket is '{' | '}'
+  claim text.word_list().any(word => word.has(bracket)) == text.has(bracket)
+
+  start = text.word_start(0)
+  if start < text.size {
+    words_keep_brackets(text[text.word_end(start + 1)..], bracket)
+  }
+}
+
+proof fn joining_keeps_brackets(words: [[u8]], bracket: u8) {
+  require bracket is '{' | '}'
+  claim words.join(" ").has(bracket) == words.any(word => word.has(bracket))
+
+  if words.size > 1 { joining_keeps_brackets(words[..words.size - 1], bracket) }
+}
+
+pub proof fn lines_keep_brackets(text: [u8], bracket: u8) {
+  require bracket is '{' | '}'
+  claim text.line_list().any(line => line.has(bracket)) == text.has(bracket)
+
+  end = text.find_or_end('\n')
+  if end < text.size { lines_keep_brackets(text[end + 1..], bracket) }
+}

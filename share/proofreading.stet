@@ -2,7 +2,7 @@
 import ./blanks
 import ./chain { Detail, Store, tidy }
 import ./memo { Condition, Memo, Passage }
-import ./wording { Wording, unfilled_blanks, wording_for }
+import ./wording { Wording, can_fill_passages, unfilled_blanks, wording_for }
 
 // ## Versions
 
@@ -90,6 +90,11 @@ pub type Obstacle =
 pub fn obstacle(memo: Memo, stores: [Store], details: [Detail]) -> Obstacle? {
   claim if result is none {
     every store in stores { wording_for(memo, store).is_filled() }
+  }
+
+  // No store is sent a passage that asks for a detail that it doesn't have.
+  claim if result is none {
+    every store in stores { can_fill_passages(memo.passages, store) }
   }
 
   // Nothing else holds a memo back.

@@ -45,8 +45,15 @@ pub fn wording_for(memo: Memo, store: Store) -> Wording {
   // A store that no passage is for learns nothing, not even the title.
   claim if every passage in memo.passages { not passage.applies_to(store) } { result == no_wording }
 
+  // A bracket is left exactly when this store has nothing to put in one of its blanks.
+  claim result.is_filled()
+    == (can_fill_passages(memo.passages, store)
+      and (result.is_empty() or blanks.can_fill(memo.title, store)))
+
   var lines = List<Text>()
-  for passage in memo.passages {
+  for at, passage in memo.passages {
+    invariant lines.any(line => has_bracket(line)) != can_fill_passages(memo.passages[..at], store)
+
     if passage.applies_to(store) { lines.append(lines_of(passage, store)) }
   }
 
@@ -54,8 +61,19 @@ pub fn wording_for(memo: Memo, store: Store) -> Wording {
   Wording { title: tidy(blanks.fill(memo.title, store)), lines }
 }
 
+pub spec fn can_fill_passages(passages: [Passage], store: Store) -> Bool {
+  every passage in passages {
+    if passage.applies_to(store) { blanks.can_fill(passage.text, store) }
+  }
+}
+
 fn lines_of(passage: Passage, store: Store) -> List<Text> {
+  claim result.any(line => has_bracket(line)) != blanks.can_fill(passage.text, store)
+
   filled = blanks.fill(passage.text, store)
+  proof chain.lines_keep_brackets(filled, '{')
+  proof chain.lines_keep_brackets(filled, '}')
+  prove filled.lines().any(line => has_bracket(line)) == has_bracket(filled)
   filled.lines().map(line => tidy(line)).filter(line => not line.is_empty())
 }
 
