@@ -102,6 +102,8 @@ pub fn memos_in_force(db: State, staff: Staff) -> Map<Text, Memo> {
 }
 
 pub fn latest_letter(db: State, staff: Staff, memo_id: Str, store: Int) -> Letter? {
+  claim (result?.wording else no_wording) == db.words_held(memo_id, store)
+
   stored = try db.latest_letter(memo_id, store)
   as_head_office(staff, stored)
 }
@@ -135,6 +137,8 @@ pub fn latest_acknowledgment(
   memo_id: Str,
   manager_id: Str,
 ) -> Acknowledgment? {
+  claim (result?.wording else no_wording) == db.words_acknowledged(memo_id, manager_id)
+
   stored = try db.latest_acknowledgment(memo_id, manager_id)
   as_head_office(staff, stored)
 }

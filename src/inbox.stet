@@ -37,9 +37,37 @@ pub data Inbox { store: Text? = none, rows: List<InboxRow> = [] }
 
 // The most recently sent comes first.
 export query list(user: User, db: State) -> Inbox {
+  claim if succeeds and db.is_valid() {
+    every row in result.rows {
+      row.standing.is_due() == db.has_new_words(row.memo_id, user.id)
+        and db.publications.row(row.memo_id)?.is_archived == row.is_archived
+    }
+  }
+
+  // Nothing that a manager has to acknowledge is missing from their inbox.
+  claim if succeeds
+      and db.is_valid()
+      and db.assignments.row(user.id) is some(number)
+      and db.stores.has(number) {
+    every id: Text {
+      if db.publications.has(id) and db.has_new_words(id, user.id) {
+        any row in result.rows { row.memo_id == id }
+      }
+    }
+  }
+
   store = access.own_store(db, user) else return Inbox {}
   var rows = List<InboxRow>()
-  for memo_id in db.publications.all().keys() {
+  memo_ids = db.publications.all().keys()
+  for at, memo_id in memo_ids {
+    invariant if db.is_valid() {
+      every id in memo_ids[..at] {
+        if db.has_new_words(id, user.id) {
+          any row in rows { row.memo_id == id }
+        }
+      }
+    }
+
     Reading { title, letter, standing, is_archived, .. } = reading(db, user, memo_id) else continue
 
     // Once a manager knows that a memo doesn't apply to them, they've no more use for it.
@@ -47,13 +75,21 @@ export query list(user: User, db: State) -> Inbox {
     rows.push(InboxRow { memo_id, title, standing, is_archived, sent_at: letter.sent_at })
   }
 
-  Inbox {
-    store: store.label(),
-    rows: rows.sorted_by(row => row.sent_at else Moment.epoch()).reversed(),
+  spec listed = rows
+  newest_first = rows.sorted_by(row => row.sent_at else Moment.epoch()).reversed()
+  prove every id: Text {
+    if db.publications.has(id) { memo_ids.has(id) }
   }
+
+  prove every row in listed { newest_first.has(row) }
+  Inbox { store: store.label(), rows: newest_first }
 }
 
 export query open(user: User, db: State, memo_id: Text) -> Reading {
+  claim if db.is_valid() and db.publications.has(memo_id) {
+    (succeeds and result.standing.is_due()) == db.has_new_words(memo_id, user.id)
+  }
+
   reading(db, user, memo_id) else fail no_such_memo()
 }
 
@@ -78,6 +114,13 @@ fn no_such_memo() -> calls.CallError { calls.not_found("Your store has no such m
 
 // Returns none if the memo has nothing for this manager.
 fn reading(db: State, user: User, memo_id: Str) -> Reading? {
+  claim if db.is_valid() {
+    (result is some(it) and it.standing.is_due())
+      == (db.publications.has(memo_id) and db.has_new_words(memo_id, user.id))
+  }
+
+  claim if result is some(it) { db.publications.row(memo_id)?.is_archived == it.is_archived }
+
   store = try access.own_store_number(db, user)
   is_archived = (try db.publications.get(memo_id)).is_archived
   id = LetterId { memo_id, store, edition: db.latest_edition(memo_id, store) }
@@ -108,7 +151,8 @@ fn former_title(db: State, user: User, memo_id: Str) -> Text {
 // Returns none if no screen can have shown that letter to this manager.
 fn letter(db: State, user: User, id: LetterId) -> ShownLetter? {
   if id.edition == 0 {
-    if not knew_memo_before_store(db, user, id.memo_id, id.store) { return none }
+    is_replaced = db.latest_edition(id.memo_id, id.store) > 0
+    if is_replaced and not knew_memo_before_store(db, user, id.memo_id, id.store) { return none }
     return ShownLetter { id, wording: no_wording, sent_at: none }
   }
 
@@ -124,7 +168,7 @@ fn knew_memo_before_store(db: State, user: User, memo_id: Str, store: Int) -> Bo
   first = access.own_acknowledgment(user, stored) else return false
   if first.store == store { return false }
 
-  first_letter = db.letters.get((memo_id, store, 1)) else return true
+  first_letter = db.letters.get((memo_id, store, 1)) else return false
   access.own_letter(db, user, first_letter) is some(sent) and first.at < sent.sent_at
 }
 

@@ -135,16 +135,52 @@ pub State is saved_state.Stored {
       numbering.counts_up(before.acknowledgments, acknowledgments),
     )
 
+    // A row with the wrong owner would be hidden from the manager who needs it.
+    checks.guard_rule("a letter belongs to its store", are_addressed_right(before.letters, letters))
+    owners_match =
+      acknowledgments.all_changes(before.acknowledgments, ((_, id, _), _, row) => row?.owner == id)
+    checks.guard_rule("an acknowledgment belongs to its manager", owners_match)
+
     proved require if before.is_valid() and checks.have_passed() { after.is_valid() }
   }
 }
 
 // This is true of the rows that a server starts with, and after every change.
 pub spec fn State.is_valid(self) -> Bool {
-  has_no_gaps(@letters) and has_no_gaps(@acknowledgments) and are_under_own_numbers(@stores)
+  has_no_gaps(@letters)
+    and has_no_gaps(@acknowledgments)
+    and are_under_own_numbers(@stores)
+    and belong_to_stores(@letters)
+    and belong_to_managers(@acknowledgments)
 }
 
-pub spec fn are_under_own_numbers(stores: Table<Int, Store>) -> Bool {
+spec fn belong_to_stores(letters: Table<(Text, Int, Int), Private<Letter>>) -> Bool {
+  every memo_id: Text, store: Int, edition: Int {
+    if letters.row((memo_id, store, edition)) is some(row) { row.owner == store_as_owner(store) }
+  }
+}
+
+// Tests the letters that have changed since `before`. At a start that's empty, and they all have.
+fn are_addressed_right(
+  before: Table<(Text, Int, Int), Private<Letter>>,
+  letters: Table<(Text, Int, Int), Private<Letter>>,
+) -> Bool {
+  claim if result and before.size() == 0 { belong_to_stores(letters) }
+
+  if before.size() == 0 {
+    return letters.all().keys().all(key => letters.get(key)?.owner == store_as_owner(key.1))
+  }
+
+  letters.all_changes(before, (key, _, row) => row?.owner == store_as_owner(key.1))
+}
+
+spec fn belong_to_managers(rows: Table<(Text, Text, Int), Private<Acknowledgment>>) -> Bool {
+  every memo_id: Text, manager_id: Text, number: Int {
+    if rows.row((memo_id, manager_id, number)) is some(row) { row.owner == manager_id }
+  }
+}
+
+spec fn are_under_own_numbers(stores: Table<Int, Store>) -> Bool {
   every number: Int {
     if stores.row(number) is some(store) { store.number == number }
   }
@@ -166,9 +202,13 @@ fn State.was_acknowledged_before(
   manager: Reader,
   reader: Reader,
 ) -> Bool {
+  if @latest_edition(memo_id, store) == 0 {
+    return @latest_acknowledgment(memo_id, manager.owner) is not none
+  }
+
   stored = @acknowledgments.get((memo_id, manager.owner, 1)) else return false
   first = stored.read(manager) else return false
-  letter = @letters.get((memo_id, store, 1)) else return first.store != store
+  letter = @letters.get((memo_id, store, 1)) else return false
   first.store != store and letter.read(reader) is some(sent) and first.at < sent.sent_at
 }
 

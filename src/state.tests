@@ -181,3 +181,13 @@ test "a letter is only sent to a store that exists" {
 test "a store is saved under its own number" {
   expect not is_allowed("ann", db => db.stores.put(1, Store { number: 2, name: "Leith" }))
 }
+
+test "a letter belongs to its store, even if it isn't the latest" {
+  owner = each(1, 2)
+  is_saved = is_allowed("ann", db => {
+    db.letters.put(("news", 1, 2), letter_to(owner, "Hello Leith"))
+    db.letters.put(("news", 1, 3), letter_to(1, "Hello Leith"))
+  })
+
+  expect is_saved == (owner == 1)
+}

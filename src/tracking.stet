@@ -48,8 +48,24 @@ pub fn current_recipients(
   memo_id: Str,
   stores: Map<Int, StaffedStore>,
 ) -> List<Recipient> {
+  // A manager is shown as waiting exactly when their text isn't what they last acknowledged.
+  claim every it in result {
+    it.status is :no_manager
+      or it.status.is_waiting()
+        == (db.words_held(memo_id, it.store_number)
+          != db.words_acknowledged(memo_id, it.manager_id))
+  }
+
+  // Nobody who has something to acknowledge is left off.
+  claim every number, it in stores { lists_all_waiting(db, memo_id, number, it.managers, result) }
+
   var found = List<Recipient>()
   for number, it in stores {
+    invariant every done, staffed in stores {
+      _rest.has(done) or lists_all_waiting(db, memo_id, done, staffed.managers, found)
+    }
+
+    spec earlier = found
     letter = access.latest_letter(db, staff, memo_id, number)
     wording = letter?.wording else no_wording
     vacancy = Recipient {
@@ -60,7 +76,10 @@ pub fn current_recipients(
     }
 
     if it.managers.is_empty() and not wording.is_empty() { found.push(vacancy) }
-    for manager in it.managers {
+    for at, manager in it.managers {
+      invariant earlier.is_prefix_of(found)
+      invariant lists_all_waiting(db, memo_id, number, it.managers[..at], found)
+
       last = access.latest_acknowledgment(db, staff, memo_id, manager.id)
       status = status_of(standing_of(wording, last?.wording), wording.is_empty()) else continue
       found.push(Recipient {
@@ -74,6 +93,19 @@ pub fn current_recipients(
   }
 
   found
+}
+
+spec fn lists_all_waiting(
+  db: State,
+  memo_id: Text,
+  store: Int,
+  team: [Manager],
+  listed: [Recipient],
+) -> Bool {
+  every manager in team {
+    db.words_held(memo_id, store) == db.words_acknowledged(memo_id, manager.id)
+      or any it in listed { it.manager_id == manager.id and it.status.is_waiting() }
+  }
 }
 
 // This is none for a manager who doesn't get the memo, and knows it.

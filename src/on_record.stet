@@ -1,0 +1,30 @@
+// What the saved rows say that a store was sent and a manager acknowledged. Only claims use these,
+// so they share no code with the lookups that they check. In a valid State, the row that's numbered
+// by the count is the latest.
+part of state
+
+pub spec fn State.words_sent(self, memo_id: Text, store: Int, edition: Int) -> Wording {
+  if not (0 <= edition <= Int.max_value()) { return no_wording }
+  stored = @letters.row((memo_id, store, edition)) else return no_wording
+  stored.read(private_rows.read_as(stored.owner))?.wording else no_wording
+}
+
+pub spec fn State.words_held(self, memo_id: Text, store: Int) -> Wording {
+  opaque
+  @words_sent(memo_id, store, @letters.count_in(:under((memo_id, store))))
+}
+
+pub spec fn State.words_acknowledged(self, memo_id: Text, manager_id: Text) -> Wording {
+  opaque
+  latest = @acknowledgments.count_in(:under((memo_id, manager_id)))
+  if latest > Int.max_value() { return no_wording }
+  stored = @acknowledgments.row((memo_id, manager_id, latest)) else return no_wording
+  stored.read(private_rows.read_as(stored.owner))?.wording else no_wording
+}
+
+// Whether the manager's text differs from what they last acknowledged.
+pub spec fn State.has_new_words(self, memo_id: Text, manager_id: Text) -> Bool {
+  opaque
+  @assignments.row(manager_id) is some(store)
+    and @words_held(memo_id, store) != @words_acknowledged(memo_id, manager_id)
+}
