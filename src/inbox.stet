@@ -90,12 +90,31 @@ export query open(user: User, db: State, memo_id: Text) -> Reading {
     (succeeds and result.standing.is_due()) == db.has_new_words(memo_id, user.id)
   }
 
+  // The words to show are the store's latest, and their id is the one that records them.
+  claim if succeeds and db.is_valid() {
+    ShownLetter { id, wording, .. } = result.letter
+    id.memo_id == memo_id
+      and db.assignments.row(user.id) == id.store
+      and wording == db.words_held(memo_id, id.store)
+      and wording == db.words_sent(memo_id, id.store, id.edition)
+  }
+
   reading(db, user, memo_id) else fail no_such_memo()
 }
 
 // This records the letter that was on the screen, even if a newer one has been sent since. The
 // manager then still has that one to acknowledge.
 export mutation acknowledge(user: User, edit db: State, edit tx: Tx, shown: LetterId) {
+  claim if succeeds and (old db).is_valid() {
+    db.words_acknowledged(shown.memo_id, user.id)
+      == (old db).words_sent(shown.memo_id, shown.store, shown.edition)
+  }
+
+  // None of their own store's letters is refused.
+  claim if (old db).is_valid() and (old db).assignments.row(user.id) == shown.store {
+    succeeds or (old db).letters.row((shown.memo_id, shown.store, shown.edition)) is none
+  }
+
   if access.own_store_number(db, user) != shown.store {
     fail calls.forbidden(
       "That wording is for a store that you don't manage now, so it wasn't recorded."
@@ -108,6 +127,7 @@ export mutation acknowledge(user: User, edit db: State, edit tx: Tx, shown: Lett
 
   row = Acknowledgment { store: shown.store, edition: shown.edition, wording, at: tx.now }
   numbering.add(edit db.acknowledgments, shown.memo_id, user.id, Private(user.id, row))
+  prove db.words_acknowledged(shown.memo_id, user.id) == wording
 }
 
 fn no_such_memo() -> calls.CallError { calls.not_found("Your store has no such memo.") }
