@@ -28,3 +28,10 @@ pub spec fn State.has_new_words(self, memo_id: Text, manager_id: Text) -> Bool {
   @assignments.row(manager_id) is some(store)
     and @words_held(memo_id, store) != @words_acknowledged(memo_id, manager_id)
 }
+
+// This is none unless the memo is published and not archived.
+pub spec fn State.memo_in_force(self, memo_id: Text) -> Memo? {
+  publication = try @publications.row(memo_id)
+  if publication.is_archived { return none }
+  publication.memo.read(private_rows.read_as(publication.memo.owner))
+}

@@ -25,6 +25,9 @@ export query changed_stores(staff: Staff, db: State, id: Text) -> List<Store> {
 
 // allow(mass-assignment): `seen` is only compared.
 export mutation publish(staff: Staff, edit db: State, edit tx: Tx, seen: Seen<SeenDraft>) {
+  // What goes out is the draft that the author was looking at.
+  claim if succeeds { db.memo_in_force(seen.value.id) == seen.value.draft }
+
   (id, memo) = (seen.value.id, memos.unchanged_draft(db, staff, seen))
   stores = access.stores(db, staff)
   if proofreading.obstacle(memo, stores, access.details(db, staff)) is some(obstacle) {
