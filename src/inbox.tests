@@ -4,8 +4,8 @@ import test_tabs { css }
 import server/scenarios { TestClient, becomes_true, kill, start, wait }
 import ../share/examples { memo_of }
 import ./fixtures {
-  acknowledge, hours_memo, manager_of, move, new_store, open_chain, publish, rewrite, set_detail,
-  write_memo,
+  acknowledge, archive, hours_memo, manager_of, move, new_store, open_chain, publish, rewrite,
+  set_detail, write_memo,
 }
 import ./main { play }
 import ./memos { SeenDraft }
@@ -120,6 +120,36 @@ test "when a memo stops applying, only those who had acknowledged it are told" {
     expect standing(yan) is :changed and lines(yan, id).is_empty() and standing(zoe) is :not_sent
     acknowledge(yan, id)
     expect standing(yan) is :not_sent
+  })
+}
+
+test "a store that's removed misses the edits, and catches up when it's added again" {
+  play(() => {
+    (ann, id) = with_hours_published()
+    (mo, mo_id) = manager_of(ann, 1, "mo")
+    acknowledge(mo, id)
+    leith = ann.send(Server.stores.one(1))
+    ann.send(Server.stores.remove(calls.Seen.of(leith)))
+    for ovens in ["Ovens on.", "Ovens low."] { republish(ann, id, ovens) }
+
+    ann.send(Server.stores.add(leith))
+    move(ann, mo_id, 1)
+    expect lines(mo, id) == ["Close at 9pm.", "Ovens low."] and standing(mo) is :changed
+    expect mo.send(Server.inbox.open(id)).letter.id.edition == 2
+  })
+}
+
+test "an archived memo reaches no new store, but takes an acknowledgment that was on its way" {
+  play(() => {
+    (ann, id) = with_hours_published()
+    (mo, _) = manager_of(ann, 1, "mo")
+    shown = mo.send(Server.inbox.open(id)).letter.id
+    archive(ann, id)
+    mo.send(Server.inbox.acknowledge(shown))
+    expect last_lines(mo, id) == ["Close at 9pm.", "Ovens off."]
+
+    ann.send(Server.stores.add(new_store(5, "Ayr", "Scotland", "Yes", "9pm")))
+    expect standing(manager_of(ann, 5, "al").0) is :not_sent
   })
 }
 
