@@ -80,6 +80,7 @@ pub fn is_same_name(a: Str, b: Str) -> Bool { a.trim().equals_no_case_ascii(b.tr
 pub fn tidy(text: Str) -> Text {
   claim has_bracket(result) == has_bracket(text)
 
+  // Each kind of bracket survives being split into words, and then joined again.
   proof words_keep_brackets(text, '{')
   proof words_keep_brackets(text, '}')
   proof joining_keeps_brackets(text.word_list(), '{')

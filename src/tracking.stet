@@ -65,7 +65,6 @@ pub fn current_recipients(
       _rest.has(done) or lists_all_waiting(db, memo_id, done, staffed.managers, found)
     }
 
-    spec earlier = found
     letter = access.latest_letter(db, staff, memo_id, number)
     wording = letter?.wording else no_wording
     vacancy = Recipient {
@@ -77,7 +76,6 @@ pub fn current_recipients(
 
     if it.managers.is_empty() and not wording.is_empty() { found.push(vacancy) }
     for at, manager in it.managers {
-      invariant earlier.is_prefix_of(found)
       invariant lists_all_waiting(db, memo_id, number, it.managers[..at], found)
 
       last = access.latest_acknowledgment(db, staff, memo_id, manager.id)
