@@ -68,6 +68,17 @@ test "only head office changes a memo" {
 }
 
 test "what was sent or acknowledged is never altered or erased" {
+  redated = Acknowledgment {
+    store: 1,
+    edition: 1,
+    wording: saying("Hello Leith"),
+    at: Moment.epoch() + 1h,
+  }
+
+  expect not is_allowed(
+    "pat",
+    db => db.acknowledgments.put(("news", "pat", 1), Private("pat", redated)),
+  )
   expect not is_allowed("ann", db => db.publications.remove("news"))
   expect not is_allowed(each("ann", "pat"), db => db.acknowledgments.remove(("news", "pat", 1)))
   expect not is_allowed("ann", db => {
@@ -127,6 +138,15 @@ test "only a manager who moved to a store without a memo acknowledges having no 
 
   // Leith's letter would only seem later if the clock had been set back.
   expect not may_acknowledge_nothing(1, first_letter_at: each(as_pat_acknowledged, later))
+}
+
+test "edition 0 has no words, even for a manager who may acknowledge it" {
+  var before = sample_state()
+  before.assignments.put("pat", 2)
+  row = Acknowledgment { store: 2, edition: 0, wording: saying("Go home"), at: Moment.epoch() }
+  expect not is_allowed_from(before, "pat", db => {
+    db.acknowledgments.put(("news", "pat", 2), Private("pat", row))
+  })
 }
 
 test "a manager's store exists" {
