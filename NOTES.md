@@ -13,7 +13,7 @@ Who may do what:
 
 Memos:
 1. A memo can't go out while any store's version has an unfilled blank. Nor can a store be added or edited in a way that would leave one in a published memo.
-2. Each store holds exactly its own version of each published memo: the passages that apply to it, in order, with the blanks filled from its details. An archived memo stays as it was.
+2. Each store holds exactly its own version of each published memo: the passages that apply to it, in order, with the blanks filled from its details. An archived memo stays as it was, and a store that has been removed is sent nothing.
 3. Editing a draft changes nothing for managers until it's published, and what's published is the draft that the author was looking at.
 4. Two stores are proofread together exactly when their wording is identical, and every passage that no store would receive is pointed out.
 
@@ -22,7 +22,7 @@ Acknowledgments:
 5. Until a memo is archived, a manager must acknowledge it exactly when their text differs from what they last acknowledged.
 6. An acknowledgment records the words on the manager's screen, even if newer ones have been published meanwhile. They are always words that were really sent to that manager's store. Only a manager who acknowledged a memo at another store, before this one was first sent it, can acknowledge having been sent nothing.
 7. Nobody acknowledges for someone else.
-8. What was sent and what was acknowledged are never altered or erased.
+8. What was sent and what was acknowledged are never altered or erased. A store's letters and a manager's acknowledgments of each memo are numbered from 1, with no gaps.
 
 ## Other rules that a user would notice
 Stores and details:
@@ -46,6 +46,6 @@ Acknowledging:
 - If an edit is undone, those who hadn't acknowledged it are no longer asked, and those who had are asked again.
 - If a memo stops applying to a store, managers who had acknowledged it are asked to acknowledge that. So is one who moves to a store that doesn't get it.
 - The words don't change while a manager has a memo open. They're told of newer ones, and may still acknowledge what they were reading, which leaves the newer ones to do.
-- An acknowledgment is refused if the manager has been moved off that store since they opened the memo.
+- An acknowledgment is refused if the manager no longer runs the store whose wording they opened. It's still recorded if the memo has been archived meanwhile.
 - A manager is emailed when new wording gives them a memo to acknowledge, unless it was already waiting. Being given a store sends no email.
 - A manager who is disabled or promoted loses their store, and their acknowledgments stay on record.

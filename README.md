@@ -21,21 +21,34 @@ Sign in at http://127.0.0.1:8080 and press "Try a sample chain". To see a manage
 share/ works out wordings and proofreading, for both the server in src/ and the page in site/. Start reading at share/wording.stet, src/state.stet and src/rules.stet.
 
 ## What's proved, and what's tested
-Proved of every change to the saved data:
+Proved of every change to the saved data (src/rules.stet):
 - Only head office changes the stores, who runs them, or a memo.
-- Nobody acknowledges for someone else, and the words that a manager acknowledges are ones that their own store was sent, or else none at all.
-- What was sent and what was acknowledged are never altered or erased.
+- Nobody acknowledges for someone else, and the words that a manager acknowledges are ones that their own store was sent. They can acknowledge having been sent nothing only if they had acknowledged the memo before their store had any letter of it.
+- What was sent and what was acknowledged are never altered or erased. Both are numbered from 1 with no gaps, so counting them finds the latest.
+- An archived memo stays as it was until it's published again. No letter is sent for it, or to a store that has been removed.
 
-Proved of the functions that decide:
-- A manager is due to acknowledge exactly when their store's wording differs from what they last acknowledged. Looking up those two is only tested.
-- A store's wording has every line of the passages whose conditions it meets, and no others. Their order, looking up a detail and filling the blanks are only tested.
-- The check before publishing passes exactly when no store's wording has a curly bracket left, the memo has a title, its conditions are finished, and some store gets it. That an unfilled blank always leaves a bracket is only tested.
+Proved of a store's wording (share/):
+- It's the lines of the passages whose conditions the store meets, each once and in order, under the memo's own title.
+- Each blank is replaced by this store's own value for that detail, or stays as it's written if there's none. Filling changes nothing else.
+- The check before publishing passes exactly when no store's version has an unfilled blank, the memo has a title, its conditions are finished, and some store gets it.
 - Proofreading puts stores together exactly when their wordings are the same, and finds exactly the passages whose conditions no store meets.
+
+Those claims share some helpers with the code. So it's only tested that a passage is split into lines and its spaces tidied as NOTES.md says, which spellings name the same detail, and what makes a condition finished. Splitting and tidying are proved not to hide an unfilled blank.
+
+Proved of the server's calls:
+- A manager's inbox, and the memo that they open, mark it as due exactly when their store's latest letter differs from what they last acknowledged. Both say whether it's archived. That the page then stops asking is only tested.
+- Head office's list shows a manager as waiting in just the same case, and leaves none of them off. Gathering each store's managers for it, adding the former ones, and the totals are only tested.
+- Opening a memo gives the store's latest words, with their id. Acknowledging an id leaves just its words as the manager's last acknowledged, whatever has been published since. No letter of their own store is refused. That the page draws the letter whose id it sends is only tested.
+- The memo that a publish puts in force is the draft that the author's page sent as seen.
 - A manager can open only their own store's letters and their own acknowledgments. That head office's queries refuse them, and that no reply hints at a draft or at another store, are only tested.
 
-Checked on every write, but not proved: each store holds its own version of each memo that's published and not archived, and no letter has a curly bracket in it.
+The server can't see a screen. So a manager who makes up a call can acknowledge an earlier state of their own store's memo, and is then asked for the current one again.
 
-Only tested: that the letter which is recorded is the one on the manager's screen, that an out-of-date screen can't publish or overwrite, the emails, the import, and all that the screens show. The tests include people acting at once, lost replies, crashes, and random histories that are compared with a plain model.
+Checked on every write, but not proved: each store holds its own version of each memo that's published and not archived, no letter has a curly bracket in it, a manager's store exists, and only head office sets someone else's name.
+
+Checked when a new release starts on saved data, since the proofs rest on it: the numbering, whose each letter and acknowledgment is, that each store is saved under its own number, and that a manager's store exists.
+
+Only tested: that an out-of-date screen can't overwrite, the emails, the import, and all that the screens show. The tests include people acting at once, lost replies, crashes, and random histories that are compared with a plain model.
 
 ## Size
 Every letter and acknowledgment is kept in memory, with its full text. So allow at least twice a memo's size for each store that gets it, and again for each edit that reaches it. test/large_chain.py runs 500 stores, for which publishing the longest memo takes about half a second. One change can send up to 60 MB of wording.
