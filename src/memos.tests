@@ -50,6 +50,24 @@ test "two authors who edit different passages both keep their work" with test_ta
   })
 }
 
+test "Remove takes the passage that was chosen, though another author removes one above it"
+    with test_tabs {
+  play(() => {
+    ann = open_chain()
+    id = write_memo(ann, memo_of("News", [("One", []), ("Two", []), ("Three", [])]))
+    tab = invited("al", :author).0.open_tab("/memos/{id}")
+    tab.click("Remove passage 2")
+    saved = ann.send(Server.memos.one(id)).draft
+    rewrite(ann, id, Memo { ..saved, passages: saved.passages[1..] })
+    expect becomes_true(10s, () => tab.count(css(".passage")) == 2)
+    wait(1s)
+    tab.click("Remove")
+    tab.click("Save draft")
+    tab.click("Save draft")
+    expect texts(ann.send(Server.memos.one(id)).draft) == ["Three"]
+  })
+}
+
 test "a save or a delete from a screen that's behind is refused" {
   play(() => {
     (ann, first) = (open_chain(), memo_of("News", [("One", [])]))
