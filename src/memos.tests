@@ -68,6 +68,51 @@ test "Remove takes the passage that was chosen, though another author removes on
   })
 }
 
+// Each way that another author can add, remove or move one passage.
+type Rearrangement = add_at(Int) | remove_at(Int) | swap_with_next(Int)
+
+fn rearranged(draft: Memo, change: Rearrangement) -> Memo {
+  var passages = copy draft.passages
+  match change {
+    :add_at(at) => passages.insert(at, Passage { id: 99, text: "New" })
+    :remove_at(at) => _ = passages.remove(at)
+    :swap_with_next(at) => passages.swap(at, at + 1)
+  }
+
+  Memo { ..draft, passages }
+}
+
+test "however the passages move while an author confirms, only the chosen one goes" with test_tabs {
+  set_time_limit(2m)
+  chosen = each(0..3)
+  change: Rearrangement = each(
+    :add_at(0),
+    :add_at(2),
+    :remove_at(0),
+    :remove_at(1),
+    :remove_at(2),
+    :swap_with_next(0),
+    :swap_with_next(1),
+  )
+
+  play(() => {
+    ann = open_chain()
+    first = memo_of("News", [("One", []), ("Two", []), ("Three", [])])
+    (id, theirs) = (write_memo(ann, first), rearranged(first, change))
+    tab = ann.open_tab("/memos/{id}")
+    tab.click("Remove passage {chosen + 1}")
+    rewrite(ann, id, theirs)
+    expect becomes_true(2s, () => tab.texts(css(".letter p")) == texts(theirs))
+    wait(1s)
+
+    // The question is withdrawn if its passage has gone.
+    if theirs.passages.has(first.passages[chosen]) { tab.click("Remove") }
+    for _ in 0..2 { tab.click("Save draft") }
+    expect texts(ann.send(Server.memos.one(id)).draft)
+      == texts(theirs).filter(text => text != first.passages[chosen].text)
+  })
+}
+
 test "a save or a delete from a screen that's behind is refused" {
   play(() => {
     (ann, first) = (open_chain(), memo_of("News", [("One", [])]))
