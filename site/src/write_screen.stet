@@ -63,6 +63,9 @@ view Passages(edit draft: Draft<Memo>, stores: [Store], details: [Detail]) {
     Window.focus("passage-{id}")
   }
 
+  // Another author may move the passages while this one is being asked to confirm.
+  fn remove(id: Int) { @draft.passages.retain(passage => passage.id.value() != id) }
+
   fn move(change: sortable.Move<Int>) {
     moved = @draft.passages.remove(change.from.index)
     @draft.passages.insert(change.to.index, moved)
@@ -84,7 +87,7 @@ view Passages(edit draft: Draft<Memo>, stores: [Store], details: [Detail]) {
         number={at + 1}
         stores={stores}
         details={details}
-        on.remove={_ = @draft.passages.remove(at)}
+        on.remove={remove(id)}
       />
     }
   </Sortable>
