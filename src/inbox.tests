@@ -191,6 +191,20 @@ test "a manager can't acknowledge another store's letter, or one that was never 
   })
 }
 
+test "a manager can't pile up acknowledgments by going back and forth between two letters" {
+  play(() => {
+    (ann, memo_id) = with_hours_published()
+    (mo, mo_id) = manager_of(ann, 1, "mo")
+    republish(ann, memo_id, "Ovens on.")
+    for edition in [1, 2, 1, 2, 1, 2] {
+      _ = mo.post_call(Server.inbox.acknowledge(LetterId { memo_id, store: 1, edition }))
+    }
+
+    expect ann.send(Server.tracking.record(memo_id, mo_id)).map(it => copy it.wording.lines[1])
+      == ["Ovens on.", "Ovens off."]
+  })
+}
+
 // Edition 0 says that the memo doesn't apply, to a manager who has moved to a store without it.
 fn acknowledge_nothing(manager: TestClient, memo_id: Str, store: Int) {
   manager.send(Server.inbox.acknowledge(LetterId { memo_id, store, edition: 0 }))
