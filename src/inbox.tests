@@ -436,3 +436,27 @@ test "whatever happens, Mo is asked exactly when the text differs from what was 
     }
   })
 }
+
+// Every acknowledgment is kept for ever with its words, so only head office may decide how many
+// there can be. A letter may need two: its own, and one to get back from it to the current words.
+test "whatever a manager sends, each letter goes on record, and the record stays small" {
+  seed = each(0..4)
+  play(() => {
+    (ann, memo_id) = with_hours_published()
+    (mo, mo_id) = manager_of(ann, 1, "mo")
+    var rng = random.new(u64(seed)), sent: List<Text> = ["Ovens off."], named = Set<Text>()
+    for step in 1..=60 {
+      if step % 15 == 0 {
+        sent.push("Ovens at {step}.")
+        republish(ann, memo_id, "Ovens at {step}.")
+      }
+
+      edition = 1 + rng.below(sent.size)
+      _ = mo.post_call(Server.inbox.acknowledge(LetterId { memo_id, store: 1, edition }))
+      _ = named.add(sent[edition - 1])
+      record = ann.send(Server.tracking.record(memo_id, mo_id)).map(it => copy it.wording.lines[1])
+      expect Set.of(record) == named and record.size <= 2 * sent.size
+      if edition == sent.size { expect standing(mo) is :acknowledged }
+    }
+  })
+}
