@@ -47,5 +47,6 @@ Acknowledging:
 - If a memo stops applying to a store, managers who had acknowledged it are asked to acknowledge that. So is one who moves to a store that doesn't get it.
 - The words don't change while a manager has a memo open. They're told of newer ones, and may still acknowledge what they were reading, which leaves the newer ones to do.
 - An acknowledgment is refused if the manager no longer runs the store whose wording they opened. It's still recorded if the memo has been archived meanwhile.
+- A manager can't go back to an out-of-date letter that they've already acknowledged, unless they've acknowledged the memo at another store since.
 - A manager is emailed when new wording gives them a memo to acknowledge, unless it was already waiting. Being given a store sends no email.
 - A manager who is disabled or promoted loses their store, and their acknowledgments stay on record.

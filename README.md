@@ -38,7 +38,7 @@ Those claims share some helpers with the code. So it's only tested that a passag
 Proved of the server's calls:
 - A manager's inbox, and the memo that they open, mark it as due exactly when their store's latest letter differs from what they last acknowledged. Both say whether it's archived. That the page then stops asking is only tested.
 - Head office's list shows a manager as waiting in just the same case, and leaves none of them off. Gathering each store's managers for it, adding the former ones, and the totals are only tested.
-- Opening a memo gives the store's latest words, with their id. Acknowledging an id leaves just its words as the manager's last acknowledged, whatever has been published since. No letter of their own store is refused. That the page draws the letter whose id it sends is only tested.
+- Opening a memo gives the store's latest words, with their id. Acknowledging an id leaves just its words as the manager's last acknowledged, whatever has been published since. No letter of their own store is refused, unless it's out of date and they've acknowledged it before. That the page draws the letter whose id it sends is only tested.
 - The memo that a publish puts in force is the draft that the author's page sent as seen.
 - A manager can open only their own store's letters and their own acknowledgments. That head office's queries refuse them, and that no reply hints at a draft or at another store, are only tested.
 

@@ -110,9 +110,12 @@ export mutation acknowledge(user: User, edit db: State, edit tx: Tx, shown: Lett
       == (old db).words_sent(shown.memo_id, shown.store, shown.edition)
   }
 
-  // None of their own store's letters is refused.
+  // None of their own store's letters is refused, unless it's out of date and already on record.
   claim if (old db).is_valid() and (old db).assignments.row(user.id) == shown.store {
-    succeeds or (old db).letters.row((shown.memo_id, shown.store, shown.edition)) is none
+    succeeds
+      or (old db).letters.row((shown.memo_id, shown.store, shown.edition)) is none
+      or (shown.edition < (old db).letters.count_in(:under((shown.memo_id, shown.store)))
+        and (old db).is_on_record(shown.memo_id, user.id, shown.store, shown.edition))
   }
 
   if access.own_store_number(db, user) != shown.store {
@@ -125,9 +128,13 @@ export mutation acknowledge(user: User, edit db: State, edit tx: Tx, shown: Lett
   wording = (letter(db, user, shown) else fail no_such_memo()).wording
   if not standing_of(wording, last).is_due() { return }
 
+  // Otherwise a manager could fill the server by going back and forth between two letters.
+  if is_stale_repeat(db, user, shown) {
+    fail calls.invalid("You've acknowledged these words before, and they've since been replaced.")
+  }
+
   row = Acknowledgment { store: shown.store, edition: shown.edition, wording, at: tx.now }
   numbering.add(edit db.acknowledgments, shown.memo_id, user.id, Private(user.id, row))
-  prove db.words_acknowledged(shown.memo_id, user.id) == wording
 }
 
 fn no_such_memo() -> calls.CallError { calls.not_found("Your store has no such memo.") }
@@ -184,6 +191,13 @@ fn letter(db: State, user: User, id: LetterId) -> ShownLetter? {
 // Whether the manager had acknowledged the memo elsewhere before this store was first sent it.
 // Nobody else is ever shown edition 0. It may still be on their screen after that first letter.
 fn knew_memo_before_store(db: State, user: User, memo_id: Str, store: Int) -> Bool {
+  claim if result
+      and db.assignments.row(user.id) == store
+      and db.latest_edition(memo_id, store) != 0 {
+    reader = private_rows.read_as(state.store_as_owner(store))
+    db.was_acknowledged_before(memo_id, store, private_rows.read_as(user.id), reader)
+  }
+
   stored = db.acknowledgments.get((memo_id, user.id, 1)) else return false
   first = access.own_acknowledgment(user, stored) else return false
   if first.store == store { return false }
@@ -192,7 +206,30 @@ fn knew_memo_before_store(db: State, user: User, memo_id: Str, store: Int) -> Bo
   access.own_letter(db, user, first_letter) is some(sent) and first.at < sent.sent_at
 }
 
+// Whether the letter has been replaced, and the manager has acknowledged it since coming here.
+fn is_stale_repeat(db: State, user: User, id: LetterId) -> Bool {
+  claim if result {
+    id.edition < db.letters.count_in(:under((id.memo_id, id.store)))
+      and db.is_on_record(id.memo_id, user.id, id.store, id.edition)
+  }
+
+  if id.edition >= db.latest_edition(id.memo_id, id.store) { return false }
+  for number in reverse 1..=db.acknowledgments.count_under((id.memo_id, user.id)) {
+    stored = db.acknowledgments.get((id.memo_id, user.id, number)) else panic("there are no gaps")
+    row = access.own_acknowledgment(user, stored) else panic("it's under their id")
+    if row.store != id.store { return false }
+    if row.edition == id.edition { return true }
+  }
+
+  false
+}
+
 fn last_receipt(db: State, user: User, memo_id: Str) -> Receipt? {
+  claim if result is not none { db.latest_acknowledgment(memo_id, user.id) is not none }
+  claim if db.is_valid() {
+    (result?.wording else no_wording) == db.words_acknowledged(memo_id, user.id)
+  }
+
   stored = try db.latest_acknowledgment(memo_id, user.id)
   row = try access.own_acknowledgment(user, stored)
   Receipt { wording: row.wording, at: row.at }

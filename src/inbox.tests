@@ -205,6 +205,22 @@ test "a manager can't pile up acknowledgments by going back and forth between tw
   })
 }
 
+test "a manager who has moved back can acknowledge their old letter, even as it's replaced" {
+  play(() => {
+    (ann, id) = with_hours_published()
+    (mo, mo_id) = manager_of(ann, 1, "mo")
+    for next_store in [2, 1] {
+      acknowledge(mo, id)
+      move(ann, mo_id, next_store)
+    }
+
+    shown = mo.send(Server.inbox.open(id)).letter.id
+    republish(ann, id, "Ovens on.")
+    mo.send(Server.inbox.acknowledge(shown))
+    expect last_lines(mo, id) == ["Close at 9pm.", "Ovens off."]
+  })
+}
+
 // Edition 0 says that the memo doesn't apply, to a manager who has moved to a store without it.
 fn acknowledge_nothing(manager: TestClient, memo_id: Str, store: Int) {
   manager.send(Server.inbox.acknowledge(LetterId { memo_id, store, edition: 0 }))

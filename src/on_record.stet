@@ -22,6 +22,23 @@ pub spec fn State.words_acknowledged(self, memo_id: Text, manager_id: Text) -> W
   stored.read(private_rows.read_as(stored.owner))?.wording else no_wording
 }
 
+// Whether the manager has ever acknowledged that letter.
+pub spec fn State.is_on_record(
+  self,
+  memo_id: Text,
+  manager_id: Text,
+  store: Int,
+  edition: Int,
+) -> Bool {
+  opaque
+  any number: Int {
+    @acknowledgments.row((memo_id, manager_id, number)) is some(stored)
+      and stored.read(private_rows.read_as(stored.owner)) is some(it)
+      and it.store == store
+      and it.edition == edition
+  }
+}
+
 // Whether the manager's text differs from what they last acknowledged.
 pub spec fn State.has_new_words(self, memo_id: Text, manager_id: Text) -> Bool {
   opaque

@@ -195,7 +195,7 @@ fn State.was_sent(self, memo_id: Str, it: Acknowledgment, reader: Reader) -> Boo
 }
 
 // Whether this manager first acknowledged the memo at another store, while `store` had no letter.
-fn State.was_acknowledged_before(
+pub fn State.was_acknowledged_before(
   self,
   memo_id: Str,
   store: Int,
