@@ -69,6 +69,16 @@ test "an edit asks again only where it changes the words, and undoing it stops a
   })
 }
 
+test "a no-break space that's pasted in doesn't ask anyone again" {
+  play(() => {
+    (ann, id) = with_hours_published()
+    (mo, _) = manager_of(ann, 1, "mo")
+    acknowledge(mo, id)
+    republish(ann, id, "Ovens\u{a0}off.")
+    expect standing(mo) is :acknowledged
+  })
+}
+
 test "going back to earlier words asks again of someone who has acknowledged later ones" {
   play(() => {
     (ann, id) = with_hours_published()

@@ -32,6 +32,15 @@ test "a memo can't go out until every store's blanks are filled" with test_tabs 
   })
 }
 
+test "a value that can't be seen doesn't fill a blank" {
+  play(() => {
+    ann = open_chain()
+    set_detail(ann, 4, "Closing time", "\u{200b}")
+    id = write_memo(ann, memo_of("Hours", [(`Close at {Closing time}.`, [])]))
+    expect publish(ann, id) fails e and e.message.contains("unfilled blank for Truro")
+  })
+}
+
 test "an author is told which stores an edit would reach" with test_tabs {
   play(() => {
     ann = open_chain()
