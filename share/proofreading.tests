@@ -57,8 +57,9 @@ test "a passage is unreached if no store meets its conditions together" {
 
 test "each obstacle is explained" {
   expect why_not(memo_of("News", [("Hello", [])])) is none
-  expect why_not(memo_of(" ", [("Hello", [])])) == "It has no title."
-  expect why_not(memo_of("News", [(" ", [])])) == "No store would receive any of it."
+  expect why_not(memo_of(each(" ", "\u{200b}"), [("Hello", [])])) == "It has no title."
+  expect why_not(memo_of("News", [(each(" ", "\u{200b}"), [])]))
+    == "No store would receive any of it."
   expect why_not(memo_of("News", [(`{Closing time} {Bakery}`, [])]))
     == "There's an unfilled blank for Store 3 and Store 4."
 

@@ -1,3 +1,4 @@
+import ./chain { Fact }
 import ./examples { DrawnPassages, DrawnStore, except, memo_of, only, store }
 
 const leith = store(1, "Scotland", bakery: "Yes", closing_time: "9pm")
@@ -38,6 +39,35 @@ test "a blank in the title counts, but only for a store that gets the memo" {
 test "spacing, and splitting a passage, make no difference to the wording" {
   expect wording_for(memo_of(" A  title", [("One  two \r\n\n three", [])]), leith)
     == wording_for(memo_of("A title", [("One two", []), ("", []), ("three\n", [])]), leith)
+}
+
+// All of Unicode's spaces, apart from the line feed, which ends a line.
+const spaces = "\t\u{b}\u{c}\r \u{85}\u{a0}\u{1680}\u{2000}\u{2001}\u{2002}\u{2003}\u{2004}\u{2005}"
+  + "\u{2006}\u{2007}\u{2008}\u{2009}\u{200a}\u{2028}\u{2029}\u{202f}\u{205f}\u{3000}"
+
+const zero_width_spaces = "\u{200b}\u{2060}\u{feff}"
+
+fn one_by_one(text: Str) -> List<Text> { text.chars.map(c => "{c}") }
+
+// Each _ is a gap between words, and each ~ is somewhere that has none.
+fn spaced(text: Str, gap: Str, no_gap: Str) -> Text { text.replace("_", gap).replace("~", no_gap) }
+
+test "no kind of space changes a wording, wherever it is" {
+  unseen = one_by_one(zero_width_spaces)[each(0..3)]
+  memo_text = "_Ov~ens_off__at~_\{~Closing_time_}.\n_~\nThanks_"
+  for space in one_by_one(spaces) {
+    memo = memo_of(spaced("_Late_ho~urs", space, unseen), [(spaced(memo_text, space, unseen), [])])
+    fact = Fact { detail: "Closing{space}time", value: spaced("9_p~m", space, unseen) }
+    expect wording_for(memo, Store { ..leith, facts: [fact] })
+      == Wording { title: "Late hours", lines: ["Ovens off at 9 pm.", "Thanks"] }
+  }
+}
+
+test "no kind of space fills a blank" {
+  memo = memo_of("Hours", [(`Close at {Closing time}.`, [])])
+  for space in one_by_one(spaces + zero_width_spaces) {
+    expect not wording_for(memo, store(1, "Wales", closing_time: space)).is_filled()
+  }
 }
 
 test "a version matches a plain model" (passages: DrawnPassages, drawn: DrawnStore) {

@@ -20,6 +20,13 @@ test "a new number adds a store" {
     == [StoreChange { before: none, after: store(3, "England") }]
 }
 
+test "no kind of space gets in the way of a heading, a number or a choice" {
+  gap = each("  ", "\u{a0}", "\u{200b} ")
+  text = "Store{gap}number,Region{gap},Closing{gap}time\n1{gap},{gap}England,9pm"
+  expect read(text, saved, details)
+    == [StoreChange { before: saved[0], after: store(1, "England", "Yes", "9pm") }]
+}
+
 test "a mistake is explained" {
   (text, explanation) = each(
     ("", "Paste a row of headings"),
