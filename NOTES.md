@@ -41,7 +41,7 @@ Writing:
 - A memo that has ever been published can be archived, but not deleted. Publishing it again brings it back.
 
 Acknowledging:
-- The title is part of the text. Spacing, empty lines and where one passage ends aren't.
+- The title is part of the text. Spacing, empty lines and where one passage ends aren't. No-break and zero-width spaces are spacing too, and a value that has nothing else doesn't fill a blank.
 - Acknowledgments belong to a person. Each of a store's managers acknowledges for themselves, and one who moves is asked again only where the new store's words differ.
 - If an edit is undone, those who hadn't acknowledged it are no longer asked, and those who had are asked again.
 - If a memo stops applying to a store, managers who had acknowledged it are asked to acknowledge that. So is one who moves to a store that doesn't get it.

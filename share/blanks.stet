@@ -83,7 +83,7 @@ pub fn found_in(text: Str) -> List<Text> {
 
 // The name between a blank's brackets, or none for a stray bracket.
 pub fn detail_name(blank: Str) -> Text? {
-  chain.tidy(try (try blank.strip_prefix("\{")).strip_suffix("}"))
+  chain.as_read(try (try blank.strip_prefix("\{")).strip_suffix("}"))
 }
 
 pub fn has_one_for(text: Str, detail: Str) -> Bool {
@@ -93,7 +93,10 @@ pub fn has_one_for(text: Str, detail: Str) -> Bool {
 pub fn for_detail(name: Str) -> Text { "\{{name}}" }
 
 pub fn value(blank: Str, store: Store) -> Text? {
-  claim if is_whole_blank(blank) { result == store.value(chain.tidy(blank[1..blank.size - 1])) }
+  claim if is_whole_blank(blank) {
+    result == store.value(chain.as_read(blank[1..blank.size - 1]))
+  }
+
   claim if blank.size == 1 { result is none }
   claim if result is some(found) { not has_bracket(found) }
 

@@ -47,11 +47,11 @@ pub fn Store.value(self, detail: Str) -> Text? {
   } else if is_same_name(detail, store_number) {
     result == "{@number}"
   } else if result is some(value) {
-    not tidy(value).is_empty()
+    not as_read(value).is_empty()
       and any fact in @facts { is_same_name(fact.detail, detail) and fact.value == value }
   } else {
     @facts.all(fact => not is_same_name(fact.detail, detail)) or any fact in @facts {
-      is_same_name(fact.detail, detail) and tidy(fact.value).is_empty()
+      is_same_name(fact.detail, detail) and as_read(fact.value).is_empty()
     }
   }
 
@@ -60,7 +60,7 @@ pub fn Store.value(self, detail: Str) -> Text? {
   if is_same_name(detail, store_name) { return @name }
   if is_same_name(detail, store_number) { return "{@number}" }
   fact = try @facts.first_where(fact => is_same_name(fact.detail, detail))
-  if tidy(fact.value).is_empty() { none } else { fact.value }
+  if as_read(fact.value).is_empty() { none } else { fact.value }
 }
 
 // The same store with one fact for each of `details`, in their order, as its form shows it.
@@ -74,9 +74,37 @@ pub fn Store.with_details(self, details: [Detail]) -> Store {
 }
 
 // Authors type details' names, so capitals and stray spaces don't count.
-pub fn is_same_name(a: Str, b: Str) -> Bool { a.trim().equals_no_case_ascii(b.trim()) }
+pub fn is_same_name(a: Str, b: Str) -> Bool {
+  // Every blank and condition comes through here, so the usual case copies nothing.
+  if is_plain(a) and is_plain(b) { return a.trim().equals_no_case_ascii(b.trim()) }
+  as_read(a).equals_no_case_ascii(as_read(b))
+}
 
-// The text as a screen shows it, on one line and with single spaces.
+// The text as someone reads it, to whom every kind of space looks alike.
+pub fn as_read(text: Str) -> Text {
+  claim has_bracket(result) == has_bracket(text)
+
+  if is_plain(text) { tidy(text) } else { tidy(with_plain_spaces(text)) }
+}
+
+fn is_plain(text: Str) -> Bool { text.bytes.all(byte => byte is ' '..='~') }
+
+// What's pasted from a document or an email often has no-break spaces, and some with no width.
+fn with_plain_spaces(text: Str) -> Text {
+  claim has_bracket(result) == has_bracket(text)
+
+  var plain = ""
+  for c in text.chars {
+    invariant has_bracket(text) == (has_bracket(plain) or has_bracket(_rest))
+
+    if c is '\u{200b}' | '\u{2060}' | '\u{feff}' { continue }
+    plain.push_char(if c.is_space() { ' ' } else { c })
+  }
+
+  plain
+}
+
+// The text as a name or a value is saved: on one line, with single spaces.
 pub fn tidy(text: Str) -> Text {
   claim has_bracket(result) == has_bracket(text)
 

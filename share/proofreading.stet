@@ -1,6 +1,6 @@
 // What an author needs to know about a memo before it goes out.
 import ./blanks
-import ./chain { Detail, Store, tidy }
+import ./chain { Detail, Store, as_read }
 import ./memo { Condition, Memo, Passage }
 import ./wording { Wording, can_fill_passages, unfilled_blanks, wording_for }
 
@@ -101,7 +101,7 @@ pub fn obstacle(memo: Memo, stores: [Store], details: [Detail]) -> Obstacle? {
   claim (result is none)
     == (stores.all(store => wording_for(memo, store).is_filled())
       and memo.passages.all(passage => is_finished(passage, details))
-      and not tidy(memo.title).is_empty()
+      and not as_read(memo.title).is_empty()
       and stores.any(store => not wording_for(memo, store).is_empty()))
 
   unfilled = stores.filter(store => not wording_for(memo, store).is_filled())
@@ -111,7 +111,7 @@ pub fn obstacle(memo: Memo, stores: [Store], details: [Detail]) -> Obstacle? {
     return :unfinished_condition(position)
   }
 
-  if tidy(memo.title).is_empty() { return :no_title }
+  if as_read(memo.title).is_empty() { return :no_title }
   if stores.all(store => wording_for(memo, store).is_empty()) { return :no_readers }
   none
 }

@@ -1,7 +1,7 @@
 // One store's version of a memo.
 import json { Json }
 import ./blanks
-import ./chain { Store, has_bracket, tidy }
+import ./chain { Store, as_read, has_bracket }
 import ./memo { Memo, Passage }
 
 // The words as a screen shows them. Spacing and the joins between passages don't show, so they
@@ -26,7 +26,7 @@ pub fn wording_for(memo: Memo, store: Store) -> Wording {
   claim if result.lines.is_empty() {
     result == no_wording
   } else {
-    result.title == tidy(blanks.fill(memo.title, store))
+    result.title == as_read(blanks.fill(memo.title, store))
   }
 
   // Every line comes from a passage that's for this store, and none of those lines is left out.
@@ -58,7 +58,7 @@ pub fn wording_for(memo: Memo, store: Store) -> Wording {
   }
 
   if lines.is_empty() { return no_wording }
-  Wording { title: tidy(blanks.fill(memo.title, store)), lines }
+  Wording { title: as_read(blanks.fill(memo.title, store)), lines }
 }
 
 pub spec fn can_fill_passages(passages: [Passage], store: Store) -> Bool {
@@ -74,7 +74,7 @@ fn lines_of(passage: Passage, store: Store) -> List<Text> {
   proof chain.lines_keep_brackets(filled, '{')
   proof chain.lines_keep_brackets(filled, '}')
   prove filled.lines().any(line => has_bracket(line)) == has_bracket(filled)
-  filled.lines().map(line => tidy(line)).filter(line => not line.is_empty())
+  filled.lines().map(line => as_read(line)).filter(line => not line.is_empty())
 }
 
 // The blanks in this store's version that its details can't fill, as they're written.

@@ -1,8 +1,9 @@
 // Which details head office keeps about its stores.
 import calls { Edit, Seen }
-import server/backend { Staff }
+import server/backend { Staff, Tx }
 import ../share/chain { Detail, DetailKind, Name, is_same_name, tidy }
 import ./access
+import ./letters
 import ./state { State }
 
 const max_details = 40
@@ -57,7 +58,7 @@ export mutation set_choices(
 }
 
 // allow(mass-assignment): `seen` is only compared.
-export mutation remove(staff: Staff, edit db: State, seen: Seen<Detail>) {
+export mutation remove(staff: Staff, edit db: State, edit tx: Tx, seen: Seen<Detail>) {
   detail = access.detail(db, staff, seen.value.name)
   seen.check_unchanged(detail)
   for _, memo in access.memos_in_force(db, staff) {
@@ -71,7 +72,7 @@ export mutation remove(staff: Staff, edit db: State, seen: Seen<Detail>) {
   db.details.remove(detail.name)
 
   // These have only the details that are left, so saving them erases the removed one's values.
-  for store in access.stores(db, staff) { db.stores.put(store.number, store) }
+  letters.save_stores(edit db, staff, edit tx, access.stores(db, staff))
 }
 
 fn checked_choices(typed: [Name]) -> List<Name> {

@@ -1,7 +1,7 @@
 // Reading stores from rows that were pasted from a spreadsheet.
 import calls
 import csv
-import ../share/chain { Detail, Name, Store, StoreNumber, Value, is_same_name }
+import ../share/chain { Detail, Name, Store, StoreNumber, Value, as_read, is_same_name }
 import ./stores
 
 // `before` is none for a new store.
@@ -44,7 +44,7 @@ fn read_headings(headings: [Text], details: [Detail]) -> List<Text> {
   known = chain.detail_names(details)
   var columns = List<Text>()
   for heading in headings {
-    name = known.first_where(it => is_same_name(it, heading))
+    name = known.first_where(it => is_same_name(it, as_read(heading)))
       else fail calls.invalid("“{heading}” isn't a detail. The headings can be {known.join(", ")}.")
     if columns.has(name) { fail calls.invalid("There are two columns for {name}.") }
     columns.push(name)
@@ -60,7 +60,7 @@ fn read_row(columns: [Text], cells: [Text], saved: [Store], details: [Detail]) -
   }
 
   row = Map.of(List.filled_by(cells.size, at => at), at => (copy columns[at], copy cells[at]))
-  number = StoreNumber.of(row[chain.store_number].trim().to_int() else 0)
+  number = StoreNumber.of(as_read(row[chain.store_number]).to_int() else 0)
     else fail calls.invalid("A store's number has to be from 1 to 99,999.")
   before = copy saved.first_where(store => store.number == number)
   name = Name.of(row.get(chain.store_name) else before?.name else "")

@@ -2,12 +2,13 @@
 // the reply is sent. rules.stet has what every change has to follow.
 part on_record
 part rules
+part upgrades
 
 import server/members
 import server/private_rows { Private, Reader }
 import server/saved_state
-import server/store { InMemory, Index, Indexes, Table, Tables }
-import ../share/chain { Detail, Store }
+import server/store { InMemory, Index, Indexes, Row, Table, Tables }
+import ../share/chain { Detail, Store, as_read }
 import ../share/memo { Memo }
 import ../share/wording { Wording, no_wording, wording_for }
 import ./numbering { has_no_gaps }

@@ -211,3 +211,12 @@ test "a letter belongs to its store, even if it isn't the latest" {
 
   expect is_saved == (owner == 1)
 }
+
+test "an earlier release's wording loses its odd spaces, but never all of its lines" {
+  saved = Wording { title: "News\u{200b}", lines: ["Hello\u{a0} Leith", "\u{200b}"] }
+  letter = LetterV1 { wording: saved, sent_at: Moment.epoch() }
+  row = AcknowledgmentV1 { store: 1, edition: 1, wording: saved, at: Moment.epoch() }
+  expect Letter.upgrade(letter).wording == saying("Hello Leith")
+  expect Acknowledgment.upgrade(row).wording == saying("Hello Leith")
+  expect respaced(saying("\u{200b}")) == saying("\u{200b}")
+}

@@ -1,7 +1,7 @@
 // Head office's list of stores.
 import calls { Edit, Seen }
 import server/backend { Staff, Tx }
-import ../share/chain { Detail, Fact, Store, Value, tidy }
+import ../share/chain { Detail, Fact, Store, Value, as_read, tidy }
 import ./access
 import ./details { tidy_name }
 import ./letters
@@ -56,7 +56,8 @@ pub fn checked(typed: Store, kept: [Detail]) -> Store {
 
 fn checked_fact(detail: Detail, typed: Value) -> Fact {
   value = Value.of(tidy(typed)) else panic("tidying only removes spaces")
-  if detail.kind is :text or value.is_empty() { return Fact { detail: detail.name, value } }
+  if as_read(value).is_empty() { return Fact { detail: detail.name, value: "" } }
+  if detail.kind is :text { return Fact { detail: detail.name, value } }
 
   choice = detail.choices.first_where(it => chain.is_same_name(it, value))
     else fail calls.invalid("“{value}” isn't one of the choices for {detail.name}.")
