@@ -196,3 +196,15 @@ test "a store's form shows what saving would do to the published memos" with tes
     expect tab.texts(css(".effect summary")) == ["Saving sends “Uniforms” to this store"]
   })
 }
+
+test "a store's form warns of a memo that it will send, even if a value has a stray space"
+    with test_tabs {
+  play(() => {
+    ann = open_chain()
+    late = memo_of("Late", [("Book a guard.", [only("Closing time", ["10pm"])])])
+    publish(ann, write_memo(ann, late))
+    tab = ann.open_tab("/stores/1")
+    tab.type("Closing time", "10pm ")
+    expect tab.texts(css(".effect summary")) == ["Saving sends “Late” to this store"]
+  })
+}
