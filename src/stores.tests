@@ -1,5 +1,7 @@
 import test_tabs { css }
 import server/scenarios { anonymous, becomes_true, wait }
+import ../share/examples { except, memo_of, only }
+import ../share/wording { wording_for }
 import ./fixtures { new_store, open_chain, set_detail }
 import ./main { play }
 import ./people { invited }
@@ -76,4 +78,21 @@ test "one author's edit of a store doesn't undo another's" with test_tabs {
     tab.click("Save")
     expect ann.send(Server.stores.one(1)) == new_store(1, "Leith", "Scotland", "No", "7pm")
   })
+}
+
+// The store's form previews what's typed, and the managers get what's saved.
+test "a store gets the same wording as it's typed and as it's saved" {
+  gaps: List<Text> = ["", " ", "  ", "\t", "\u{a0}", "\u{200b}"]
+  (edge, middle) = (gaps[each(0..6)], gaps[each(0..6)])
+  value = "{edge}{each("10{middle}pm", "")}{edge}"
+  fact = Fact { detail: "Closing time", value }
+  typed = Store { number: 1, name: "{edge}Leith{middle}Walk", facts: [fact] }
+  memo = memo_of(`Hours at {Store name}`, [
+    ("Book a guard.", [only("Closing time", ["10pm", "10 pm"])]),
+    (`Close at "{Closing time}".`, [except("Closing time", ["10pm"])]),
+    (`Well done, "{Store name}".`, []),
+  ])
+
+  saved = checked(typed, [Detail { name: "Closing time", kind: :text }])
+  expect wording_for(memo, typed) == wording_for(memo, saved)
 }
