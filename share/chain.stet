@@ -39,16 +39,20 @@ pub fn detail_names(details: [Detail]) -> List<Text> {
 
 pub fn Store.label(self) -> Text { "{@number} {@name}" }
 
-// Returns none if this store has no value for the detail, or there's no such detail.
+// Returns none if this store has no value for the detail, or there's no such detail. The value is
+// as it would be saved, so a store that's still being typed gets the wording that it will have.
 pub fn Store.value(self, detail: Str) -> Text? {
   // It's this store's own value, and for that detail.
   claim if is_same_name(detail, store_name) {
-    result == @name
+    result == tidy(@name)
   } else if is_same_name(detail, store_number) {
     result == "{@number}"
   } else if result is some(value) {
-    not as_read(value).is_empty()
-      and any fact in @facts { is_same_name(fact.detail, detail) and fact.value == value }
+    any fact in @facts {
+      is_same_name(fact.detail, detail)
+        and not as_read(fact.value).is_empty()
+        and tidy(fact.value) == value
+    }
   } else {
     @facts.all(fact => not is_same_name(fact.detail, detail)) or any fact in @facts {
       is_same_name(fact.detail, detail) and as_read(fact.value).is_empty()
@@ -57,10 +61,10 @@ pub fn Store.value(self, detail: Str) -> Text? {
 
   claim if result is some(value) { not has_bracket(value) }
 
-  if is_same_name(detail, store_name) { return @name }
+  if is_same_name(detail, store_name) { return tidy(@name) }
   if is_same_name(detail, store_number) { return "{@number}" }
   fact = try @facts.first_where(fact => is_same_name(fact.detail, detail))
-  if as_read(fact.value).is_empty() { none } else { fact.value }
+  if as_read(fact.value).is_empty() { none } else { tidy(fact.value) }
 }
 
 // The same store with one fact for each of `details`, in their order, as its form shows it.
