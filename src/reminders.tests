@@ -1,5 +1,5 @@
 import test_tabs
-import server/scenarios { Checkpoint, checkpoint, last_as_reply, wait }
+import server/scenarios { Checkpoint, checkpoint, last_as_reply, set_peer, wait }
 import ./fixtures {
   acknowledge, archive, hours_memo, manager_of, open_chain, publish, rewrite, write_memo,
 }
@@ -54,5 +54,35 @@ test "nobody is reminded of an archived memo" {
     publish(ann, id)
     archive(ann, id)
     expect ann.send(Server.reminders.remind_all(id)) fails e and e.message.contains("is archived")
+  })
+}
+
+test "a manager is emailed when a memo comes out of the archive with new wording" {
+  play(() => {
+    ann = open_chain()
+    id = write_memo(ann, hours_memo())
+    publish(ann, id)
+    archive(ann, id)
+    _ = manager_of(ann, 1, "mo")
+    since = checkpoint()
+    rewrite(ann, id, hours_memo(ovens: "Ovens on."))
+    publish(ann, id)
+    expect mails(since, ["mo"]) == [1]
+  })
+}
+
+test "an email that's held up doesn't go once the memo has been archived" {
+  play(() => {
+    ann = open_chain()
+    id = write_memo(ann, hours_memo())
+    _ = manager_of(ann, 1, "mo")
+    set_peer("smtp", :down)
+    publish(ann, id)
+    wait(1m)
+    archive(ann, id)
+    since = checkpoint()
+    set_peer("smtp", :ok)
+    wait(30m)
+    expect mails(since, ["mo"]) == [0]
   })
 }
