@@ -1,8 +1,10 @@
+import random
 import test_tabs
-import server/scenarios { Checkpoint, checkpoint, last_as_reply, set_peer, wait }
+import server/scenarios { Checkpoint, TestClient, checkpoint, last_as_reply, set_peer, wait }
 import ./fixtures {
   acknowledge, archive, hours_memo, manager_of, open_chain, publish, rewrite, write_memo,
 }
+import ./inbox
 import ./main { play }
 
 with scenarios
@@ -84,5 +86,46 @@ test "an email that's held up doesn't go once the memo has been archived" {
     set_peer("smtp", :ok)
     wait(30m)
     expect mails(since, ["mo"]) == [0]
+  })
+}
+
+fn is_asked(manager: TestClient) -> Bool {
+  manager.send(Server.inbox.list()).rows.any(row => row.standing.is_due() and not row.is_archived)
+}
+
+// York gets only the passage about ovens, so with that empty it doesn't get the memo.
+const oven_passages: List<Text> = ["Ovens off.", "Ovens on.", ""]
+
+test "whatever happens while mail is held up, it goes just to someone who is newly asked" {
+  set_time_limit(2m)
+  seed = each(0..3)
+  play(() => {
+    ann = open_chain()
+    id = write_memo(ann, hours_memo())
+    publish(ann, id)
+    (yan, _) = manager_of(ann, 3, "yan")
+    var rng = random.new(u64(seed))
+    for _ in 0..15 {
+      set_peer("smtp", :down, optional: true)
+      var is_news = false
+      for _ in 0..=rng.below(3) {
+        was_asked = is_asked(yan)
+        match rng.below(4) {
+          0 => archive(ann, id)
+          1 => if was_asked { acknowledge(yan, id) }
+          else => {
+            rewrite(ann, id, hours_memo(ovens: oven_passages[rng.below(3)]))
+            publish(ann, id)
+          }
+        }
+
+        is_news = is_asked(yan) and (is_news or not was_asked)
+      }
+
+      since = checkpoint()
+      set_peer("smtp", :ok)
+      wait(15m)
+      expect (mails(since, ["yan"])[0] > 0) == is_news
+    }
   })
 }
