@@ -6,6 +6,7 @@ import server/backend { Staff, User }
 import server/private_rows { Private }
 import ../share/chain { Detail, Store }
 import ../share/memo { Memo }
+import ../share/standing { standing_of }
 import ../share/wording { Wording, no_wording }
 import ./state { Acknowledgment, Letter, Publication, SavedDraft, State, store_as_owner }
 
@@ -34,10 +35,33 @@ pub fn own_store_number(db: State, user: User) -> Int? { db.assignments.get(user
 
 pub fn own_store(db: State, user: User) -> Store? { db.stores.get(try own_store_number(db, user)) }
 
+// ## Emails
+
+// Whether a manager has this memo to acknowledge. The job that asks has no caller, so this gives
+// none of the words.
+pub fn is_asked(db: State, memo_id: Str, manager_id: Str) -> Bool {
+  claim result
+    == (db.publications.row(memo_id)?.is_archived == false and db.has_new_words(memo_id, manager_id))
+
+  if db.publications.read(memo_id, it => it.is_archived) != false { return false }
+  store = db.assignments.get(manager_id) else return false
+  (letter, last) = (db.latest_letter(memo_id, store), db.latest_acknowledgment(memo_id, manager_id))
+  standing_of(
+    letter.map(it => copy unsealed(it).wording) else no_wording,
+    last.map(it => copy unsealed(it).wording),
+  ).is_due()
+}
+
 // ## Head office
 
 // Head office may read every private row.
 pub fn as_head_office<T>(_staff: Staff, stored: Private<T>) -> read T {
+  from stored
+
+  unsealed(stored)
+}
+
+fn unsealed<T>(stored: Private<T>) -> read T {
   from stored
 
   stored.read(private_rows.read_as(stored.owner)) else panic("that's its owner")

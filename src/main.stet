@@ -14,16 +14,21 @@ import server/private_rows
 import server/saved_state
 import ./access
 import ./people
+import ./reminders
 import ./routes
 import ./state { database }
 
 // Only these can look inside a private row. This doesn't cover a copy of what they return.
 claim never uses private_rows.read_as except [
   access.as_head_office,
+  access.is_asked,
   access.own_letter,
   access.own_acknowledgment,
   state.State.rules,
 ]
+
+// That one answers about any manager, so no export may use it.
+claim never uses access.is_asked except [reminders.send_all]
 
 fn main() {
   system.private_file_modes()  // so that this machine's other users can't read what it saves

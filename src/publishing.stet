@@ -9,6 +9,7 @@ import ../share/wording { wording_for }
 import ./access
 import ./letters
 import ./memos { SeenDraft }
+import ./reminders
 import ./state { Publication, State, head_office }
 
 export query in_force(staff: Staff, db: State) -> List<Memo> {
@@ -35,6 +36,12 @@ export mutation publish(staff: Staff, edit db: State, edit tx: Tx, seen: Seen<Se
   }
 
   letters.send_all(edit db, staff, edit tx, Map.of([copy memo], it => (copy id, copy it)), stores)
+
+  // Nobody was being asked while it was archived, even if their words haven't changed.
+  if db.publications.get(id)?.is_archived == true {
+    reminders.add_for_waiting(db, staff, edit tx, id)
+  }
+
   db.publications.put(id, Publication {
     memo: Private(head_office, memo),
     publisher_id: tx.user_id,

@@ -32,6 +32,11 @@ export mutation remind_all(staff: Staff, edit db: State, edit tx: Tx, id: Text) 
     fail calls.invalid("This memo is archived, so nobody has to acknowledge it.")
   }
 
+  add_for_waiting(db, staff, edit tx, id)
+}
+
+// Returns how many managers that is.
+pub fn add_for_waiting(db: State, staff: Staff, edit tx: Tx, id: Str) -> ignorable Int {
   // These take the place of any that haven't gone yet, so that nobody gets two at once.
   Reminders {}.remove_for(edit tx, id)
   everyone = tracking.current_recipients(db, staff, id, tracking.staffing(db, staff))
@@ -52,6 +57,9 @@ pub fn send_all() {
 
 // The email has none of the memo's words, since they may have changed by the time it's read.
 fn send(mailer: Mailer, site_url: Href, job: jobs.Job<Reminder>) {
+  // While this waited, they may have acknowledged the memo, or it may have been taken back.
+  if not access.is_asked(database.state(), job.value.memo_id, job.value.manager_id) { return }
+
   member = database.members().get(job.value.manager_id) else return
   if member.disabled { return }
 
