@@ -1,5 +1,5 @@
 #!/usr/bin/env python3
-"""Runs the built server with a chain of 500 stores, and publishes the longest memo that's allowed."""
+"""Runs the built server with the longest memo for 500 stores, and with an import of 2,000."""
 import json
 import os
 import subprocess
@@ -8,7 +8,7 @@ import time
 import urllib.error
 import urllib.request
 
-STORES, MEMOS = 500, 20
+STORES, MEMOS, MOST_STORES = 500, 20, 2000
 REGIONS = ["North", "South", "East", "West", "Wales"]
 opener = urllib.request.build_opener(urllib.request.HTTPCookieProcessor())
 
@@ -52,8 +52,24 @@ def publish(passage_count, passage_size):
     return memo_id
 
 
-def run():
-    call("account/sign_in", email="admin@example.com", password="a-password")
+def import_all(names, value):
+    rows = [[str(n), f"Store {n}"] + [value] * len(names) for n in range(1, MOST_STORES + 1)]
+    text = "\n".join("\t".join(row) for row in [["Store number", "Store name"] + names] + rows)
+    call("importing/apply", text=text, seen=call("importing/preview", text=text))
+    saved = call("stores/list")
+    assert len(saved) == MOST_STORES
+    assert {fact["value"] for store in saved for fact in store["facts"]} == {value}
+
+
+def largest_import():
+    names = [f"Store detail {n}" for n in range(10)]
+    for name in names:
+        call("details/add", name=name, kind="text", choices=[])
+    timed("add the most stores", lambda: import_all(names, "Scotland"))
+    timed("change them all", lambda: import_all(names, "Wales"))
+
+
+def many_memos():
     call("details/add", name="Region", kind="choice", choices=REGIONS)
     call("details/add", name="Closing time", kind="text", choices=[])
     timed("import the stores", lambda: import_stores("9pm"))
@@ -73,17 +89,23 @@ def run():
         raise AssertionError("every memo was rewritten at once, which is over the limit")
 
 
-with tempfile.TemporaryDirectory() as data:
-    settings = {"DATA": data, "ADMIN_EMAIL": "admin@example.com", "ADMIN_PASSWORD": "a-password"}
-    server = subprocess.Popen(
-        [os.environ["PROGRAM"]],
-        env=os.environ | settings,
-        stdout=subprocess.PIPE,
-        stderr=subprocess.DEVNULL,
-    )
-    try:
-        assert server.stdout.readline().startswith(b"ready"), "the server didn't start"
-        run()
-    finally:
-        server.terminate()
-        server.wait()
+def on_new_server(run):
+    admin = {"ADMIN_EMAIL": "admin@example.com", "ADMIN_PASSWORD": "a-password"}
+    with tempfile.TemporaryDirectory() as data:
+        server = subprocess.Popen(
+            [os.environ["PROGRAM"]],
+            env=os.environ | admin | {"DATA": data},
+            stdout=subprocess.PIPE,
+            stderr=subprocess.DEVNULL,
+        )
+        try:
+            assert server.stdout.readline().startswith(b"ready"), "the server didn't start"
+            call("account/sign_in", email="admin@example.com", password="a-password")
+            run()
+        finally:
+            server.terminate()
+            server.wait()
+
+
+on_new_server(many_memos)
+on_new_server(largest_import)
