@@ -62,11 +62,12 @@ def import_all(names, value):
 
 
 def largest_import():
-    names = [f"Store detail {n}" for n in range(10)]
+    """Has the most details, with the longest names and values."""
+    names = [f"Detail {n}".ljust(60, "x") for n in range(40)]
     for name in names:
         call("details/add", name=name, kind="text", choices=[])
-    timed("add the most stores", lambda: import_all(names, "Scotland"))
-    timed("change them all", lambda: import_all(names, "Wales"))
+    timed("add the most stores", lambda: import_all(names, "a" * 200))
+    timed("change them all", lambda: import_all(names, "b" * 200))
 
 
 def many_memos():
