@@ -41,7 +41,8 @@ pub fn own_store(db: State, user: User) -> Store? { db.stores.get(try own_store_
 // none of the words.
 pub fn is_asked(db: State, memo_id: Str, manager_id: Str) -> Bool {
   claim result
-    == (db.publications.row(memo_id)?.is_archived == false and db.has_new_words(memo_id, manager_id))
+    == (db.publications.row(memo_id)?.is_archived == false
+      and db.has_new_words(memo_id, manager_id))
 
   if db.publications.read(memo_id, it => it.is_archived) != false { return false }
   store = db.assignments.get(manager_id) else return false

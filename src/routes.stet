@@ -25,12 +25,16 @@ pub fn config() -> http.Config {
   }
 }
 
+// Saving an import sends its rows, and each store as it was and will be. That's 64 MB for the most
+// stores and details. Only someone who is signed in gets to send so much.
+const import_options = http.Options { max_body: 70_000_000 }
+
 // A file's add_routes serves its queries and mutations.
 pub fn add(edit router: backend.Router) {
   account.add_routes(edit router)
   details.add_routes(edit router)
   home.add_routes(edit router)
-  importing.add_routes(edit router)
+  router.with(import_options, group => importing.add_routes(edit group))
   inbox.add_routes(edit router)
   managers.add_routes(edit router)
   memos.add_routes(edit router)
