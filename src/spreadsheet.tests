@@ -27,6 +27,12 @@ test "no kind of space gets in the way of a heading, a number or a choice" {
     == [StoreChange { before: saved[0], after: store(1, "England", "Yes", "9pm") }]
 }
 
+test "a quotation mark in a pasted cell is just part of it" {
+  value = each(`9pm "sharp"`, `"Late" opening`, `12" sign says 9pm`)
+  expect read("Store number\tClosing time\n1\t{value}\n2\t8pm", saved, details)
+    == [StoreChange { before: saved[0], after: store(1, "Scotland", "Yes", value) }]
+}
+
 test "a mistake is explained" {
   (text, explanation) = each(
     ("", "Paste a row of headings"),
