@@ -12,7 +12,10 @@ const max_rows = 2_000
 // The first row names the columns. A detail that has no column keeps its value, and an empty cell
 // clears it. Stores that would stay as they are aren't returned.
 pub fn read(text: Str, saved: [Store], details: [Detail]) -> List<StoreChange> {
-  rows = csv.rows(text, csv.guess_separator(text)) catch e {
+  // A spreadsheet doesn't quote a copied cell just because it has a quotation mark.
+  separator = csv.guess_separator(text)
+  repaired = csv.repair(text, separator, csv.Leniency { quotes: :allow_stray })
+  rows = csv.rows(repaired, separator) catch e {
     fail calls.invalid("Line {e.line} can't be read. Check its quotation marks.")
   }
 
