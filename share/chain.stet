@@ -91,7 +91,9 @@ pub fn as_read(text: Str) -> Text {
   if is_plain(text) { tidy(text) } else { tidy(with_plain_spaces(text)) }
 }
 
-fn is_plain(text: Str) -> Bool { text.bytes.all(byte => byte is ' '..='~') }
+const printable = ascii_set_where(c => c is ' '..='~')
+
+fn is_plain(text: Str) -> Bool { text.bytes.skip(0, printable) == text.size }
 
 // What's pasted from a document or an email often has no-break spaces, and some with no width.
 fn with_plain_spaces(text: Str) -> Text {
