@@ -3,6 +3,10 @@
 ## Open questions
 - **Does a change to a store's details reach a memo that's already published?** The brief doesn't say. Here it does, at once, since a manager shouldn't be left holding an old closing time. The author is shown which memos it will change before they save. The other choice is to wait until each memo is published again.
 - **Does a memo ever stop asking?** The brief has no end to a memo's life. Here an author can archive one. It stays readable, but no longer follows the stores' details, and nobody is asked to acknowledge it.
+- **Must words that were taken back be unreadable?** Here a manager who makes up a call can acknowledge any earlier letter to their store, and so read it, even one that was withdrawn before they came. The other choice is to give each letter an id that can't be guessed, so that only someone who opened it can name it.
+- **Can a closed store's number go to a different store?** Here a number always means the same store, so the new store's managers would see the old one's archived memos. The other choice is to retire a number, or to ask whether it's the same store.
+- **Should a memo vanish from under its reader?** If it stops applying to a store, it does so at once for a manager who has never acknowledged it. The other choice is to keep the words up, and say that they've been withdrawn.
+- **Can a store's value make a bullet or a heading?** Here it can if its blank begins a line, so "- 18°C" is drawn as a bullet that says "18°C". The other choice is to draw only the author's own marks in that way.
 
 ## Rules that must always hold
 Who may do what:
@@ -35,6 +39,7 @@ Writing:
 - A blank is a detail's name in curly brackets, in the title or a passage. Spacing and the capitals A to Z don't count. A name that isn't a detail, or a bracket with no partner, is an unfilled blank.
 - A blank only counts for the stores that get its passage.
 - A passage goes to the stores that meet all of its conditions. A store with no value for a detail fails "is" and meets "is not", and proofreading warns of that.
+- A condition on free text needs the very same characters, so "10pm" isn't "10PM", and a no-break space isn't a plain one. The editor lists each spelling that a store has.
 - A passage that nobody would receive is a warning. A memo with no title, an unfinished condition or no readers at all can't be published.
 - A store that no passage applies to doesn't get the memo.
 - A memo has up to 50 passages of 2,000 characters, each with up to 8 conditions.
@@ -45,7 +50,7 @@ Acknowledging:
 - Acknowledgments belong to a person. Each of a store's managers acknowledges for themselves, and one who moves is asked again only where the new store's words differ.
 - If an edit is undone, those who hadn't acknowledged it are no longer asked, and those who had are asked again.
 - If a memo stops applying to a store, managers who had acknowledged it are asked to acknowledge that. So is one who moves to a store that doesn't get it.
-- The words don't change while a manager has a memo open. They're told of newer ones, and may still acknowledge what they were reading, which leaves the newer ones to do.
+- The words don't change while a manager has a memo open. They're told of newer ones, and may still acknowledge what they were reading, which leaves the newer ones to do. That's unless the edit leaves them nothing to acknowledge, in which case the button goes, or the whole memo if they had never acknowledged it.
 - An acknowledgment is refused if the manager no longer runs the store whose wording they opened. It's still recorded if the memo has been archived meanwhile.
 - A manager can't go back to an out-of-date letter that they've already acknowledged, unless they've acknowledged the memo at another store since.
 - A manager is emailed when new wording gives them a memo to acknowledge, unless it was already waiting. So is everyone who is asked when a memo comes out of the archive. Being given a store sends no email, and one that's held up is dropped if they're no longer asked.

@@ -29,7 +29,7 @@ Proved of every change to the saved data (src/rules.stet):
 
 Proved of a store's wording (share/):
 - It's the lines of the passages whose conditions the store meets, each once and in order, under the memo's own title.
-- Each blank is replaced by this store's own value for that detail, or stays as it's written if there's none. Filling changes nothing else.
+- Each blank is replaced by this store's own value for that detail, with its spaces tidied, or stays as it's written if there's none. Filling changes nothing else.
 - The check before publishing passes exactly when no store's version has an unfilled blank, the memo has a title, its conditions are finished, and some store gets it.
 - Proofreading puts stores together exactly when their wordings are the same, and finds exactly the passages whose conditions no store meets.
 
@@ -42,16 +42,18 @@ Proved of the server's calls:
 - The memo that a publish puts in force is the draft that the author's page sent as seen.
 - A manager can open only their own store's letters and their own acknowledgments. That head office's queries refuse them, and that no reply hints at a draft or at another store, are only tested.
 
-The server can't see a screen. So a manager who makes up a call can acknowledge an earlier state of their own store's memo, and is then asked for the current one again.
+The server can't see a screen. So a manager who makes up a call can acknowledge and read an earlier state of their own store's memo, even one that was withdrawn. They're then asked for the current one again.
 
 Checked on every write, but not proved: each store holds its own version of each memo that's published and not archived, no letter has a curly bracket in it, a manager's store exists, and only head office sets someone else's name.
 
 Checked when a new release starts on saved data, since the proofs rest on it: the numbering, whose each letter and acknowledgment is, that each store is saved under its own number, and that a manager's store exists.
 
-Only tested: that an out-of-date screen can't overwrite, the emails, the import, and all that the screens show. The tests include people acting at once, lost replies, crashes, and random histories that are compared with a plain model.
+Only tested: that an out-of-date screen can't overwrite, that a manager can't pile up acknowledgments, the emails, the import, and all that the screens show. The tests include people acting at once, lost replies, crashes, and random histories that are compared with a plain model.
 
 ## Size
 Every letter and acknowledgment is kept in memory, with its full text. So allow at least twice a memo's size for each store that gets it, and again for each edit that reaches it. test/large_chain.py runs 500 stores, for which publishing the longest memo takes about half a second. One change can send up to 60 MB of wording.
+
+An import works out each changed store's version of every memo that isn't archived, and other changes wait for it. Changing 1,000 stores under 200 memos takes over ten seconds in all, so archive the memos that are done with.
 
 ## Stet's parts
 The page uses Stet's look, data_table, sortable, diff_view, dialog, toasts, tabs, menus, combobox and relative_time. It leaves two that might have fitted. The editor and its preview aren't in extra/panes, since those fill a fixed height and a long memo should scroll with the page. The stores aren't edited in data_table's grid, since its columns have to be a type's fields, and here authors choose the details.
