@@ -35,6 +35,22 @@ pub fn new_store(number: Int, name: Str, region: Str, bakery: Str, closing_time:
   Store { number, name, facts }
 }
 
+// A chain of two stores, with Leith in the North and York in the South. Returns Ann.
+pub fn open_two_stores(leith_freezer: Str = "", york_freezer: Str = "") -> TestClient {
+  (ann, _) = invited("ann", :author)
+  ann.send(Server.details.add("Region", :choice, ["North", "South"]))
+  ann.send(Server.details.add("Freezer", :text, []))
+  ann.send(Server.stores.add(freezer_store(1, "Leith", "North", leith_freezer)))
+  ann.send(Server.stores.add(freezer_store(2, "York", "South", york_freezer)))
+  ann
+}
+
+fn freezer_store(number: Int, name: Str, region: Str, freezer: Str) -> Store {
+  facts: List<Fact> =
+    [Fact { detail: "Region", value: region }, Fact { detail: "Freezer", value: freezer }]
+  Store { number, name, facts }
+}
+
 pub fn set_detail(author: TestClient, number: Int, detail: Str, value: Str) {
   saved = author.send(Server.stores.one(number))
   facts = saved.facts.map(fact => if fact.detail == detail { Fact { ..fact, value } } else { fact })

@@ -2,10 +2,10 @@ import random
 import tasks
 import test_tabs { css }
 import server/scenarios { TestClient, becomes_true, kill, start, wait }
-import ../share/examples { memo_of }
+import ../share/examples { memo_of, only }
 import ./fixtures {
-  acknowledge, archive, hours_memo, manager_of, move, new_store, open_chain, publish, rewrite,
-  set_detail, write_memo,
+  acknowledge, archive, hours_memo, manager_of, move, new_store, open_chain, open_two_stores,
+  publish, rewrite, set_detail, write_memo,
 }
 import ./main { play }
 import ./memos { SeenDraft }
@@ -198,6 +198,54 @@ test "a manager can't acknowledge another store's letter, or one that was never 
     })) fails e and e.kind is :not_found
 
     expect standing(mo) is :unread
+  })
+}
+
+test "a manager can't acknowledge, and so read, words that were taken back before they came" {
+  play(() => {
+    ann = open_two_stores()
+    (stocktake, closure) = ("Stocktake on Monday.", "York closes in March.")
+    id = write_memo(ann, memo_of("News", [(stocktake, []), (closure, [])]))
+    publish(ann, id)
+    rewrite(ann, id, memo_of("News", [(stocktake, []), (closure, [only("Region", ["South"])])]))
+    publish(ann, id)
+
+    (nia, nia_id) = manager_of(ann, 1, "nia")
+    given = nia.send(Server.inbox.open(id)).letter.id
+    taken_back = nia.post_call(Server.inbox.acknowledge(LetterId { ..given, edition: 1 }))
+    never_sent = nia.post_call(Server.inbox.acknowledge(LetterId { ..given, edition: 9 }))
+    expect taken_back.status() == 404 and never_sent.status() == 404
+    expect taken_back.body == never_sent.body
+    expect ann.send(Server.tracking.record(id, nia_id)).is_empty()
+    for reply in [
+      taken_back,
+      nia.post_call(Server.inbox.open(id)),
+      nia.post_call(Server.inbox.list()),
+    ] {
+      expect not reply.contains("York closes")
+    }
+
+    nia.send(Server.inbox.acknowledge(given))
+    expect last_lines(nia, id) == [stocktake]
+  })
+}
+
+test "a letter that was opened can be acknowledged after newer words and a restart" {
+  play(() => {
+    ann = open_two_stores()
+    id = write_memo(ann, memo_of("Hours", [("Close at 9pm.", [])]))
+    publish(ann, id)
+    (mo, mo_id) = manager_of(ann, 1, "mo")
+    opened = mo.send(Server.inbox.open(id)).letter
+    rewrite(ann, id, memo_of("Hours", [("Close at 10pm.", [])]))
+    publish(ann, id)
+    kill()
+    start([])
+
+    mo.send(Server.inbox.acknowledge(opened.id))
+    expect ann.send(Server.tracking.record(id, mo_id)).size == 1
+    expect last_lines(mo, id) == ["Close at 9pm."]
+    expect standing(mo) is :changed and lines(mo, id) == ["Close at 10pm."]
   })
 }
 
