@@ -3,6 +3,7 @@ import tasks
 import test_tabs { css }
 import server/scenarios { TestClient, becomes_true, kill, start, wait }
 import ../share/examples { memo_of, only }
+import ../share/memo { Memo }
 import ./fixtures {
   acknowledge, archive, hours_memo, manager_of, move, new_store, open_chain, open_two_stores,
   publish, rewrite, set_detail, write_memo,
@@ -531,6 +532,71 @@ test "whatever a manager sends, each letter goes on record, and the record stays
       record = ann.send(Server.tracking.record(memo_id, mo_id)).map(it => copy it.wording.lines[1])
       expect Set.of(record) == named and record.size <= 2 * sent.size
       if edition == sent.size { expect standing(mo) is :acknowledged }
+    }
+  })
+}
+
+// A manager, with each letter that the server has shown them.
+data Snooper { client: TestClient, id: Text, store: Int = 1, shown: List<ShownLetter> = [] }
+
+fn Snooper.look(edit self, memo_id: Str) {
+  letter = @client.send(Server.inbox.open(memo_id)).letter
+  if not @shown.has(letter) { @shown.push(letter) }
+}
+
+fn Snooper.was_shown(self, memo_id: Str, wording: Wording) -> Bool {
+  @shown.any(letter => letter.id.memo_id == memo_id and letter.wording == wording)
+}
+
+fn news(day: Int) -> Memo { memo_of("News", [("Day {day} at \{Store name}.", [])]) }
+
+// No two letters have the same words. A call is made up from any id that either manager was given.
+test "whatever a manager makes up, they read and acknowledge only what they were shown" {
+  set_time_limit(2m)
+  seed = each(0..4)
+  play(() => {
+    ann = open_two_stores()
+    memo_ids = [write_memo(ann, news(-1)), write_memo(ann, news(0))]
+    for id in memo_ids { publish(ann, id) }
+    var rng = random.new(u64(seed)), team = List<Snooper>(), given = List<LetterId>()
+    for name in ["mo", "pat"] {
+      (client, id) = manager_of(ann, 1, name)
+      team.push(Snooper { client, id })
+    }
+
+    for step in 1..=70 {
+      memo_id = memo_ids[rng.below(2)]
+      edit it = team[rng.below(2)]
+      match if step <= 3 { 2 } else { rng.below(10) } {
+        0 | 1 => {
+          rewrite(ann, memo_id, news(step))
+          publish(ann, memo_id)
+        }
+        2 | 3 => {
+          it.look(memo_id)
+          given.append(it.shown.map(letter => copy letter.id).filter(id => not given.has(id)))
+        }
+        4 => {
+          it.store = 3 - it.store
+          move(ann, it.id, it.store)
+        }
+        else => {
+          var id = copy given[rng.below(given.size)]
+          if rng.below(2) == 0 { id.edition = rng.below(6) }
+          if rng.below(2) == 0 { id.memo_id = copy memo_id }
+          if rng.below(2) == 0 { id.store = it.store }
+          reply = it.client.post_call(Server.inbox.acknowledge(id))
+          never_sent = it.client.post_call(Server.inbox.acknowledge(LetterId { ..id, edition: 99 }))
+          is_turned_away = reply.status() == never_sent.status() and reply.body == never_sent.body
+          expect is_turned_away == (id.store != it.store or not it.shown.any(own => own.id == id))
+        }
+      }
+
+      for id in memo_ids {
+        for entry in ann.send(Server.tracking.record(id, it.id)) {
+          expect it.was_shown(id, entry.wording)
+        }
+      }
     }
   })
 }
