@@ -3,14 +3,13 @@
 ## Open questions
 - **Does a change to a store's details reach a memo that's already published?** The brief doesn't say. Here it does, at once, since a manager shouldn't be left holding an old closing time. The author is shown which memos it will change before they save. The other choice is to wait until each memo is published again.
 - **Does a memo ever stop asking?** The brief has no end to a memo's life. Here an author can archive one. It stays readable, but no longer follows the stores' details, and nobody is asked to acknowledge it.
-- **Must words that were taken back be unreadable?** Here a manager who makes up a call can acknowledge any earlier letter to their store, and so read it, even one that was withdrawn before they came. The other choice is to give each letter an id that can't be guessed, so that only someone who opened it can name it.
 - **Can a closed store's number go to a different store?** Here a number always means the same store, so the new store's managers would see the old one's archived memos. The other choice is to retire a number, or to ask whether it's the same store.
 - **Should a memo vanish from under its reader?** If it stops applying to a store, it does so at once for a manager who has never acknowledged it. The other choice is to keep the words up, and say that they've been withdrawn.
 - **Can a store's value make a bullet or a heading?** Here it can if its blank begins a line, so "- 18°C" is drawn as a bullet that says "18°C". The other choice is to draw only the author's own marks in that way.
 
 ## Rules that must always hold
 Who may do what:
-- A **manager** runs one store. They see that store's version of each published memo, and their own acknowledgments. They never see a draft, another store's wording or details, or anyone else's acknowledgments.
+- A **manager** runs one store. They see that store's version of each published memo, and their own acknowledgments. They never see a draft, another store's wording or details, or anyone else's acknowledgments. Whatever call they make up, they can read only what their store holds now, or what they were shown before.
 - An **author** works at head office. They keep the stores' details, write, publish and archive any memo, invite managers and give them stores, and see every acknowledgment. They can't acknowledge for anyone.
 - An **admin** is an author who also gives out roles.
 - Nobody else sees anything. People join only by invitation.
@@ -24,7 +23,7 @@ Memos:
 Acknowledgments:
 
 5. Until a memo is archived, a manager must acknowledge it exactly when their text differs from what they last acknowledged.
-6. An acknowledgment records the words on the manager's screen, even if newer ones have been published meanwhile. They are always words that were really sent to that manager's store. Only a manager who acknowledged a memo at another store, before this one was first sent it, can acknowledge having been sent nothing.
+6. An acknowledgment records the words on the manager's screen, even if newer ones have been published or the server has restarted meanwhile. They are always words that were really sent to that manager's store, and that this manager opened. A letter that they never opened is refused just as one that doesn't exist is, and nothing is recorded. Only a manager who acknowledged a memo at another store, before this one was first sent it, can acknowledge having been sent nothing.
 7. Nobody acknowledges for someone else.
 8. What was sent and what was acknowledged are never altered or erased. A store's letters and a manager's acknowledgments of each memo are numbered from 1, with no gaps.
 

@@ -26,6 +26,7 @@ Proved of every change to the saved data (src/rules.stet):
 - Nobody acknowledges for someone else, and the words that a manager acknowledges are ones that their own store was sent. They can acknowledge having been sent nothing only if they had acknowledged the memo before their store had any letter of it.
 - What was sent and what was acknowledged are never altered or erased. Both are numbered from 1 with no gaps, so counting them finds the latest.
 - An archived memo stays as it was until it's published again. No letter is sent for it, or to a store that has been removed.
+- The key that seals letters never changes.
 
 Proved of a store's wording (share/):
 - It's the lines of the passages whose conditions the store meets, each once and in order, under the memo's own title.
@@ -38,11 +39,12 @@ Those claims share some helpers with the code. So it's only tested that a passag
 Proved of the server's calls:
 - A manager's inbox, and the memo that they open, mark it as due exactly when their store's latest letter differs from what they last acknowledged. Both say whether it's archived. That the page then stops asking is only tested.
 - Head office's list shows a manager as waiting in just the same case, and leaves none of them off. Gathering each store's managers for it, adding the former ones, and the totals are only tested.
-- Opening a memo gives the store's latest words, with their id. Acknowledging an id leaves just its words as the manager's last acknowledged, whatever has been published since. No letter of their own store is refused, unless it's out of date and they've acknowledged it before. That the page draws the letter whose id it sends is only tested.
+- Opening a memo gives the store's latest words, with their id. Acknowledging an id leaves just its words as the manager's last acknowledged, whatever has been published since. No letter that they opened at their present store is refused, unless it's out of date and they've acknowledged it before. That the page draws the letter whose id it sends is only tested.
+- An id has a seal, which only opening a memo gives out. Without the seal for that manager and that letter, an acknowledgment is refused and changes nothing. It's only tested that one seal fits no other letter or manager, and that the refusal looks like that of a letter that doesn't exist.
 - The memo that a publish puts in force is the draft that the author's page sent as seen.
 - A manager can open only their own store's letters and their own acknowledgments. That head office's queries refuse them, and that no reply hints at a draft or at another store, are only tested.
 
-The server can't see a screen. So a manager who makes up a call can acknowledge and read an earlier state of their own store's memo, even one that was withdrawn. They're then asked for the current one again.
+The server can't see a screen, so a letter counts as opened once it has been sent to that manager's browser. A seal is an HMAC-SHA-256, whose key is made at the first start and saved with the data. Stet's code for that is experimental, and no cryptographer has read it.
 
 Checked on every write, but not proved: each store holds its own version of each memo that's published and not archived, no letter has a curly bracket in it, a manager's store exists, and only head office sets someone else's name.
 

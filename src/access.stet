@@ -2,12 +2,14 @@
 // test the user themselves. Only the server can make a `Staff`, and only for someone at head
 // office.
 import calls
+import sha256
 import server/backend { Staff, User }
 import server/private_rows { Private }
 import ../share/chain { Detail, Store }
 import ../share/memo { Memo }
 import ../share/standing { standing_of }
 import ../share/wording { Wording, no_wording }
+import ./inbox { LetterId }
 import ./state { Acknowledgment, Letter, Publication, SavedDraft, State, store_as_owner }
 
 // ## Managers
@@ -29,6 +31,13 @@ pub fn own_acknowledgment(user: User, stored: Private<Acknowledgment>) -> read A
   claim (result is not none) == (stored.owner == user.id)
 
   stored.read(private_rows.read_as(user.id))
+}
+
+// Whether this is an id that the user was given, when they opened that letter.
+pub fn was_shown(db: State, user: User, id: LetterId) -> Bool {
+  claim result == (id.seal == db.seal(user.id, id.memo_id, id.store, id.edition))
+
+  sha256.constant_time_eq(id.seal, db.seal(user.id, id.memo_id, id.store, id.edition))
 }
 
 pub fn own_store_number(db: State, user: User) -> Int? { db.assignments.get(user.id) }

@@ -46,8 +46,10 @@ pub fn open_two_stores(leith_freezer: Str = "", york_freezer: Str = "") -> TestC
 }
 
 fn freezer_store(number: Int, name: Str, region: Str, freezer: Str) -> Store {
-  facts: List<Fact> =
-    [Fact { detail: "Region", value: region }, Fact { detail: "Freezer", value: freezer }]
+  facts: List<Fact> = [
+    Fact { detail: "Region", value: region },
+    Fact { detail: "Freezer", value: freezer },
+  ]
   Store { number, name, facts }
 }
 

@@ -9,8 +9,9 @@ import ./numbering
 import ./state { Acknowledgment, State }
 
 // Names the words on a manager's screen. A letter never changes, so this always means the same
-// ones. Edition 0 is the nothing that a store has before its first letter.
-pub data LetterId { memo_id: Text, store: Int, edition: Int }
+// ones. Edition 0 is the nothing that a store has before its first letter. The rest can be
+// guessed, so an id only counts with the seal that `open` gave to that manager.
+pub data LetterId { memo_id: Text, store: Int, edition: Int, seal: Text = "" }
 
 pub data ShownLetter { id: LetterId, wording: Wording, sent_at: Moment? }
 
@@ -99,7 +100,12 @@ export query open(user: User, db: State, memo_id: Text) -> Reading {
       and wording == db.words_sent(memo_id, id.store, id.edition)
   }
 
-  reading(db, user, memo_id) else fail no_such_memo()
+  claim if succeeds { access.was_shown(db, user, result.letter.id) }
+
+  var found = reading(db, user, memo_id) else fail no_such_memo()
+  edit id = found.letter.id
+  id.seal = db.seal(user.id, memo_id, id.store, id.edition)
+  found
 }
 
 // This records the letter that was on the screen, even if a newer one has been sent since. The
@@ -110,8 +116,13 @@ export mutation acknowledge(user: User, edit db: State, edit tx: Tx, shown: Lett
       == (old db).words_sent(shown.memo_id, shown.store, shown.edition)
   }
 
-  // None of their own store's letters is refused, unless it's out of date and already on record.
-  claim if (old db).is_valid() and (old db).assignments.row(user.id) == shown.store {
+  // A letter that they never opened can't go on record, where they could read it.
+  claim access.was_shown(old db, user, shown) or (fails and identical(db, old db))
+
+  // None that they opened at their own store is refused, unless it's out of date and on record.
+  claim if (old db).is_valid()
+      and (old db).assignments.row(user.id) == shown.store
+      and access.was_shown(old db, user, shown) {
     succeeds
       or (old db).letters.row((shown.memo_id, shown.store, shown.edition)) is none
       or (shown.edition < (old db).letters.count_in(:under((shown.memo_id, shown.store)))
@@ -124,6 +135,8 @@ export mutation acknowledge(user: User, edit db: State, edit tx: Tx, shown: Lett
     )
   }
 
+  if not access.was_shown(db, user, shown) { fail no_such_memo() }
+
   last = last_receipt(db, user, shown.memo_id)?.wording
   wording = (letter(db, user, shown) else fail no_such_memo()).wording
   if not standing_of(wording, last).is_due() { return }
@@ -131,6 +144,12 @@ export mutation acknowledge(user: User, edit db: State, edit tx: Tx, shown: Lett
   // Otherwise a manager could fill the server by going back and forth between two letters.
   if is_stale_repeat(db, user, shown) {
     fail calls.invalid("You've acknowledged these words before, and they've since been replaced.")
+  }
+
+  // This is what the rule about edition 0 asks for.
+  prove if shown.edition == 0 {
+    reader = private_rows.read_as(state.store_as_owner(shown.store))
+    db.was_acknowledged_before(shown.memo_id, shown.store, private_rows.read_as(user.id), reader)
   }
 
   row = Acknowledgment { store: shown.store, edition: shown.edition, wording, at: tx.now }

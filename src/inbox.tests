@@ -39,6 +39,10 @@ fn lines(manager: TestClient, id: Str) -> List<Text> {
   manager.send(Server.inbox.open(id)).letter.wording.lines
 }
 
+fn opened_id(manager: TestClient, memo_id: Str) -> LetterId {
+  manager.send(Server.inbox.open(memo_id)).letter.id
+}
+
 test "each manager gets their own store's version, and nothing of a draft" {
   play(() => {
     ann = open_chain()
@@ -169,17 +173,17 @@ test "when two managers acknowledge as an author publishes, both records have th
     simulate(only: [], () => {
       (ann, id) = with_hours_published()
       readers = [manager_of(ann, 1, "mo").0, manager_of(ann, 1, "pat").0]
-      shown = readers[0].send(Server.inbox.open(id)).letter
+      shown = readers.map(reader => reader.send(Server.inbox.open(id)).letter)
       rewrite(ann, id, hours_memo(ovens: "Ovens on."))
       _ = tasks.map_index(3, i => if i == 2 {
         publish(ann, id)
       } else {
-        readers[i].send(Server.inbox.acknowledge(shown.id))
+        readers[i].send(Server.inbox.acknowledge(shown[i].id))
       })
 
       for reader in readers {
         now = reader.send(Server.inbox.open(id))
-        expect now.last_acknowledged?.wording == shown.wording and now.standing is :changed
+        expect now.last_acknowledged?.wording == shown[0].wording and now.standing is :changed
       }
     })
   })
@@ -254,9 +258,11 @@ test "a manager can't pile up acknowledgments by going back and forth between tw
   play(() => {
     (ann, memo_id) = with_hours_published()
     (mo, mo_id) = manager_of(ann, 1, "mo")
+    first = opened_id(mo, memo_id)
     republish(ann, memo_id, "Ovens on.")
-    for edition in [1, 2, 1, 2, 1, 2] {
-      _ = mo.post_call(Server.inbox.acknowledge(LetterId { memo_id, store: 1, edition }))
+    second = opened_id(mo, memo_id)
+    for _ in 0..3 {
+      for id in [copy first, copy second] { _ = mo.post_call(Server.inbox.acknowledge(id)) }
     }
 
     expect ann.send(Server.tracking.record(memo_id, mo_id)).map(it => copy it.wording.lines[1])
@@ -282,7 +288,11 @@ test "a manager who has moved back can acknowledge their old letter, even as it'
 
 // Edition 0 says that the memo doesn't apply, to a manager who has moved to a store without it.
 fn acknowledge_nothing(manager: TestClient, memo_id: Str, store: Int) {
-  manager.send(Server.inbox.acknowledge(LetterId { memo_id, store, edition: 0 }))
+  manager.send(Server.inbox.acknowledge(LetterId {
+    ..opened_id(manager, memo_id),
+    store,
+    edition: 0,
+  }))
 }
 
 test "a manager can't acknowledge that a memo doesn't apply to a store that has always had it" {
@@ -514,20 +524,22 @@ test "whatever happens, Mo is asked exactly when the text differs from what was 
 
 // Every acknowledgment is kept for ever with its words, so only head office may decide how many
 // there can be. A letter may need two: its own, and one to get back from it to the current words.
-test "whatever a manager sends, each letter goes on record, and the record stays small" {
+test "whatever a manager sends, each letter that they opened goes on record, and the record stays small" {
   seed = each(0..4)
   play(() => {
     (ann, memo_id) = with_hours_published()
     (mo, mo_id) = manager_of(ann, 1, "mo")
     var rng = random.new(u64(seed)), sent: List<Text> = ["Ovens off."], named = Set<Text>()
+    var opened: List<LetterId> = [opened_id(mo, memo_id)]
     for step in 1..=60 {
       if step % 15 == 0 {
         sent.push("Ovens at {step}.")
         republish(ann, memo_id, "Ovens at {step}.")
+        opened.push(opened_id(mo, memo_id))
       }
 
       edition = 1 + rng.below(sent.size)
-      _ = mo.post_call(Server.inbox.acknowledge(LetterId { memo_id, store: 1, edition }))
+      _ = mo.post_call(Server.inbox.acknowledge(opened[edition - 1]))
       _ = named.add(sent[edition - 1])
       record = ann.send(Server.tracking.record(memo_id, mo_id)).map(it => copy it.wording.lines[1])
       expect Set.of(record) == named and record.size <= 2 * sent.size

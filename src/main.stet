@@ -13,6 +13,7 @@ import server/http
 import server/private_rows
 import server/saved_state
 import ./access
+import ./inbox
 import ./people
 import ./reminders
 import ./routes
@@ -30,6 +31,9 @@ claim never uses private_rows.read_as except [
 // That one answers about any manager, so no export may use it.
 claim never uses access.is_asked except [reminders.send_all]
 
+// A manager gets a letter's seal only by opening it.
+claim never uses state.State.seal except [inbox.open, access.was_shown]
+
 fn main() {
   system.private_file_modes()  // so that this machine's other users can't read what it saves
   host = settings.host("HOST") else "127.0.0.1"
@@ -40,6 +44,7 @@ fn main() {
     // After a deploy, a returning visitor then downloads only what has changed in the scripts.
     earlier_pages.remember(edit page, database.upload_folder().path)
     people.add_first_admin()
+    state.add_seal_key()
 
     // Up to four cores serve requests. They share what's provided above, and each has its own
     // copy of anything that's created inside this call (stet doc SERVICE.cores).

@@ -9,8 +9,18 @@ pub State is saved_state.Stored {
 
   fn rules(before: State, after: State, edit tx: saved_state.Tx) {
     // A new table won't compile until it's listed here.
-    State { names, details, stores, assignments, drafts, publications, letters, acknowledgments } =
-      after
+    State {
+      names,
+      details,
+      stores,
+      assignments,
+      drafts,
+      publications,
+      letters,
+      acknowledgments,
+      seal_key,
+    } = after
+
     is_head_office = roles.is_head_office(tx.role)
 
     only_own_name = names.all_changes(before.names, (member_id, _, _) => member_id == tx.user_id)
@@ -93,6 +103,11 @@ pub State is saved_state.Stored {
     kept_in_force =
       tx.keeps_rule("a letter is only sent for a memo that's in force", memos_are_in_force)
     proved require kept_in_force
+
+    // With another key, nobody could acknowledge the letter that they had open.
+    key_is_fixed = before.seal_key is none or seal_key == before.seal_key
+    kept_key = tx.keeps_rule("the key that seals letters never changes", key_is_fixed)
+    proved require kept_key
 
     recipients_exist =
       letters.all_changes(before.letters, ((_, number, _), _, _) => stores.has(number))

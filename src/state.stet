@@ -2,10 +2,15 @@
 // the reply is sent. rules.stet has what every change has to follow.
 part on_record
 part rules
+part seals
 part upgrades
 
+import clock
+import codec
+import sha256
 import server/members
 import server/private_rows { Private, Reader }
+import server/rules
 import server/saved_state
 import server/store { InMemory, Index, Indexes, Row, Table, Tables }
 import ../share/chain { Detail, Store, as_read }
@@ -62,6 +67,9 @@ pub type State {
 
   // By memo id, manager's id and a count from 1. Each belongs to its manager.
   pub acknowledgments: Table<(Text, Text, Int), Private<Acknowledgment>> = Table(),
+
+  // Whoever has this can make up a seal, so it never leaves this module.
+  seal_key: [u8; 32]? = none,
 }
 
 pub State is Tables

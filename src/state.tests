@@ -212,6 +212,14 @@ test "a letter belongs to its store, even if it isn't the latest" {
   expect is_saved == (owner == 1)
 }
 
+test "the key that seals letters never changes" {
+  var before = sample_state()
+  expect is_allowed_from(before, "", db => { db.seal_key = [1; 32] })
+  before.seal_key = [1; 32]
+  expect not is_allowed_from(before, "ann", db => { db.seal_key = [2; 32] })
+  expect not is_allowed_from(before, "ann", db => { db.seal_key = none })
+}
+
 test "an earlier release's wording loses its odd spaces, but never all of its lines" {
   saved = Wording { title: "News\u{200b}", lines: ["Hello\u{a0} Leith", "\u{200b}"] }
   letter = LetterV1 { wording: saved, sent_at: Moment.epoch() }
