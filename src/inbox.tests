@@ -1,6 +1,6 @@
 import random
 import tasks
-import test_tabs { css }
+import test_tabs { BrowserTab, css }
 import server/scenarios { TestClient, becomes_true, kill, start, wait }
 import ../share/examples { memo_of, only }
 import ../share/memo { Memo }
@@ -409,6 +409,66 @@ test "an acknowledgment that's slow or sent twice still has the words that were 
     republish(ann, id, "Ovens on.")
     wait(45s)
     expect last_lines(mo, id) == ["Close at 9pm.", "Ovens off."] and standing(mo) is :changed
+  })
+}
+
+// Each block that's drawn in `within`, after its tag.
+fn drawn(tab: BrowserTab, within: Str) -> List<Text> {
+  tags: List<Text> = ["h3", "p", "li"]
+  tags.flat_map(tag => tab.texts(css("{within} .letter {tag}")).map(text => "{tag}: {text}"))
+}
+
+test "a store's value keeps its dash or its hash, wherever it's drawn" with test_tabs {
+  play(() => {
+    ann = open_two_stores(leith_freezer: "- 18°C", york_freezer: "# 2 freezer")
+    id = write_memo(ann, memo_of("Freezers", [(`{Freezer} is the limit.`, [])]))
+    publish(ann, id)
+    (store, line) = each((1, "p: - 18°C is the limit."), (2, "p: # 2 freezer is the limit."))
+    shop = manager_of(ann, store, "mo").0.open_tab("/read/{id}")
+    expect drawn(shop, "article") == [line]
+    shop.click("Acknowledge")
+
+    office = ann.open_tab("/memos/{id}")
+    office.type("Preview for", "{store}")
+    expect drawn(office, ".preview") == [line]
+    office.visit("/memos/{id}/proofread?store={store}")
+    expect drawn(office, ".versions") == [line]
+    office.visit("/memos/{id}/acknowledgments")
+    office.click("What mo acknowledged")
+    expect drawn(office, "dialog") == [line]
+  })
+}
+
+test "an author's dash before a value that has its own makes one bullet" with test_tabs {
+  play(() => {
+    ann = open_two_stores(leith_freezer: "- 18°C", york_freezer: "# 2 freezer")
+    id = write_memo(ann, memo_of("Freezers", [(`- {Freezer} is the limit.`, [])]))
+    publish(ann, id)
+    shop = manager_of(ann, 1, "mo").0.open_tab("/read/{id}")
+    expect drawn(shop, "article") == ["li: - 18°C is the limit."]
+  })
+}
+
+test "a bullet and a plain line that begins with a dash are different text" with test_tabs {
+  play(() => {
+    ann = open_two_stores(leith_freezer: "- 18°C", york_freezer: "- 18°C")
+    id = write_memo(ann, memo_of("Freezers", [("- 18°C", [])]))
+    publish(ann, id)
+    (mo, yan) = (manager_of(ann, 1, "mo").0, manager_of(ann, 2, "yan").0)
+    shop = mo.open_tab("/read/{id}")
+    expect drawn(shop, "article") == ["li: 18°C"]
+    for manager in [copy mo, copy yan] { acknowledge(manager, id) }
+
+    rewrite(ann, id, memo_of("Freezers", [
+      ("- 18°C", [only("Region", ["South"])]),
+      (`{Freezer}`, [only("Region", ["North"])]),
+    ]))
+    expect ann.open_tab("/memos/{id}/proofread").is_visible("2 versions for 2 stores")
+    publish(ann, id)
+    expect standing(mo) is :changed and standing(yan) is :acknowledged
+    shop.reload()
+    expect drawn(shop, "article") == ["p: - 18°C"]
+    expect shop.texts(css(".what-changed ins")).any(added => added.starts_with("-"))
   })
 }
 
