@@ -5,7 +5,6 @@
 - **Does a memo ever stop asking?** The brief has no end to a memo's life. Here an author can archive one. It stays readable, but no longer follows the stores' details, and nobody is asked to acknowledge it.
 - **Can a closed store's number go to a different store?** Here a number always means the same store, so the new store's managers would see the old one's archived memos. The other choice is to retire a number, or to ask whether it's the same store.
 - **Should a memo vanish from under its reader?** If it stops applying to a store, it does so at once for a manager who has never acknowledged it. The other choice is to keep the words up, and say that they've been withdrawn.
-- **Can a store's value make a bullet or a heading?** Here it can if its blank begins a line, so "- 18°C" is drawn as a bullet that says "18°C". The other choice is to draw only the author's own marks in that way.
 
 ## Rules that must always hold
 Who may do what:
@@ -16,7 +15,7 @@ Who may do what:
 
 Memos:
 1. A memo can't go out while any store's version has an unfilled blank. Nor can a store be added or edited in a way that would leave one in a published memo.
-2. Each store holds exactly its own version of each published memo: the passages that apply to it, in order, with the blanks filled from its details. An archived memo stays as it was, and a store that has been removed is sent nothing.
+2. Each store holds exactly its own version of each published memo: the passages that apply to it, in order, with the blanks filled from its details. An archived memo stays as it was, and a store that has been removed is sent nothing. The one exception is a letter in which an earlier release took a store's value for a mark (see Writing).
 3. Editing a draft changes nothing for managers until it's published, and what's published is the draft that the author was looking at.
 4. Two stores are proofread together exactly when their wording is identical, and every passage that no store would receive is pointed out.
 
@@ -36,6 +35,8 @@ Stores and details:
 
 Writing:
 - A blank is a detail's name in curly brackets, in the title or a passage. Spacing and the capitals A to Z don't count. A name that isn't a detail, or a bracket with no partner, is an unfilled blank.
+- Only a "- " or "# " that the author typed at the start of a line makes a bullet or a heading. A store's name or value keeps its own, wherever wording is drawn.
+- A letter or an acknowledgment in which an earlier release took a value for a mark is still drawn that way. The store gets the right wording, as a change, when the memo is next published, which needs no edit. If the memo isn't archived, saving the store or removing a detail sends it too, with no warning.
 - A blank only counts for the stores that get its passage.
 - A passage goes to the stores that meet all of its conditions. A store with no value for a detail fails "is" and meets "is not", and proofreading warns of that.
 - A condition on free text needs the very same characters, so "10pm" isn't "10PM", and a no-break space isn't a plain one. The editor lists each spelling that a store has.
@@ -45,7 +46,7 @@ Writing:
 - A memo that has ever been published can be archived, but not deleted. Publishing it again brings it back.
 
 Acknowledging:
-- The title is part of the text. Spacing, empty lines and where one passage ends aren't. No-break and zero-width spaces are spacing too, and a value that has nothing else doesn't fill a blank.
+- The title is part of the text, and so is being a bullet or a heading, so a bullet differs from a plain line that begins with a dash. Spacing, empty lines and where one passage ends aren't. No-break and zero-width spaces are spacing too, and a value that has nothing else doesn't fill a blank.
 - Acknowledgments belong to a person. Each of a store's managers acknowledges for themselves, and one who moves is asked again only where the new store's words differ.
 - If an edit is undone, those who hadn't acknowledged it are no longer asked, and those who had are asked again.
 - If a memo stops applying to a store, managers who had acknowledged it are asked to acknowledge that. So is one who moves to a store that doesn't get it.

@@ -31,10 +31,11 @@ Proved of every change to the saved data (src/rules.stet):
 Proved of a store's wording (share/):
 - It's the lines of the passages whose conditions the store meets, each once and in order, under the memo's own title.
 - Each blank is replaced by this store's own value for that detail, with its spaces tidied, or stays as it's written if there's none. Filling changes nothing else.
+- A line is a bullet or a heading only if the author typed its mark, and nothing but that mark is taken off it. That a typed mark does make one, and that the page draws each line as it's saved, are only tested.
 - The check before publishing passes exactly when no store's version has an unfilled blank, the memo has a title, its conditions are finished, and some store gets it.
 - Proofreading puts stores together exactly when their wordings are the same, and finds exactly the passages whose conditions no store meets.
 
-Those claims share some helpers with the code. So it's only tested that a passage is split into lines and its spaces tidied as NOTES.md says, which spellings name the same detail, and what makes a condition finished. Splitting and tidying are proved not to hide an unfilled blank.
+Those claims share some helpers with the code. So it's only tested that a passage is split into lines and its spaces tidied as NOTES.md says, which spellings name the same detail, and what makes a condition finished. Tidying a line and taking off its mark are proved not to hide an unfilled blank.
 
 Proved of the server's calls:
 - A manager's inbox, and the memo that they open, mark it as due exactly when their store's latest letter differs from what they last acknowledged. Both say whether it's archived. That the page then stops asking is only tested.
@@ -50,10 +51,10 @@ Checked on every write, but not proved: each store holds its own version of each
 
 Checked when a new release starts on saved data, since the proofs rest on it: the numbering, whose each letter and acknowledgment is, that each store is saved under its own number, and that a manager's store exists.
 
-Only tested: that an out-of-date screen can't overwrite, that a manager can't pile up acknowledgments, the emails, the import, and all that the screens show. The tests include people acting at once, lost replies, crashes, and random histories that are compared with a plain model.
+Only tested: that an out-of-date screen can't overwrite, that a manager can't pile up acknowledgments, the emails, the import, the upgrade of an earlier release's letters, and all that the screens show. The tests include people acting at once, lost replies, crashes, and random histories that are compared with a plain model.
 
 ## Size
-Every letter and acknowledgment is kept in memory, with its full text. So allow at least twice a memo's size for each store that gets it, and again for each edit that reaches it. test/large_chain.py runs 500 stores, for which publishing the longest memo takes about half a second. One change can send up to 60 MB of wording.
+Every letter and acknowledgment is kept in memory, with its full text. So allow at least twice a memo's size for each store that gets it, and again for each edit that reaches it. test/large_chain.py runs 500 stores, for which publishing the longest memo takes about half a second. One change can send up to 60 MB of wording, and may need 512 MB of memory for that if its lines are very short.
 
 An import works out each changed store's version of every memo that isn't archived, and other changes wait for it. Changing 1,000 stores under 200 memos takes over ten seconds in all, so archive the memos that are done with.
 

@@ -147,11 +147,3 @@ proof fn joining_keeps_brackets(words: [[u8]], bracket: u8) {
 
   if words.size > 1 { joining_keeps_brackets(words[..words.size - 1], bracket) }
 }
-
-pub proof fn lines_keep_brackets(text: [u8], bracket: u8) {
-  require bracket is '{' | '}'
-  claim text.line_list().any(line => line.has(bracket)) == text.has(bracket)
-
-  end = text.find_or_end('\n')
-  if end < text.size { lines_keep_brackets(text[end + 1..], bracket) }
-}

@@ -2,6 +2,7 @@
 // stores often share a version.
 import ./chain { Fact, Store }
 import ./memo { Condition, Memo, Passage }
+import ./wording { Line, Wording }
 
 pub fn store(number: Int, region: Str, bakery: Str = "", closing_time: Str = "") -> Store {
   facts: List<Fact> = [
@@ -23,6 +24,17 @@ pub fn memo_of(title: Str, parts: [(Text, List<Condition>)]) -> Memo {
   var passages = List<Passage>()
   for id, (text, conditions) in parts { passages.push(Passage { id, text, conditions }) }
   Memo { title, passages }
+}
+
+// A wording with no bullets or headings.
+pub fn plain_wording(title: Str, lines: [Text]) -> Wording {
+  Wording { title, lines: lines.map(text => Line { kind: :paragraph, text }) }
+}
+
+// The lines of a wording that has to have no bullets or headings.
+pub fn plain_lines(wording: Wording) -> List<Text> {
+  expect wording.lines.all(line => line.kind is :paragraph)
+  wording.lines.map(line => copy line.text)
 }
 
 pub data DrawnStore { is_scottish: Bool, has_bakery: Bool?, has_closing_time: Bool }

@@ -34,7 +34,9 @@ test "stores are grouped exactly when a plain model gives them the same lines" (
   found = versions(memo, all)
   for at, it in all {
     expected = examples.expected_lines(passages, drawn[at])
-    own = found.filter(version => version.stores.has(it)).map(version => copy version.wording.lines)
+    own = found
+      .filter(version => version.stores.has(it))
+      .map(version => examples.plain_lines(version.wording))
     expect if expected.is_empty() { own.is_empty() } else { own == [copy expected] }
     expect left_out(memo, all).has(it) == expected.is_empty()
   }

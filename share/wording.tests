@@ -1,5 +1,7 @@
 import ./chain { Fact }
-import ./examples { DrawnPassages, DrawnStore, except, memo_of, only, store }
+import ./examples {
+  DrawnPassages, DrawnStore, except, memo_of, only, plain_lines, plain_wording, store,
+}
 
 const leith = store(1, "Scotland", bakery: "Yes", closing_time: "9pm")
 const truro = store(4, "England")
@@ -13,14 +15,15 @@ test "a store gets the passages that apply to it, in order, with its own details
   ])
 
   expect wording_for(memo, leith)
-    == Wording { title: "Hours at Store 1", lines: ["Close at 9pm.", "Thank you."] }
-  expect wording_for(memo, truro).lines
+    == plain_wording("Hours at Store 1", ["Close at 9pm.", "Thank you."])
+  expect plain_lines(wording_for(memo, truro))
     == ["Thank you.", "Bread is delivered.", "Your refit starts soon."]
 }
 
 test "a line that's written twice is read twice, in its places" {
   memo = memo_of("Checks", [("Sign.\nLock up.\nSign.", []), ("Go home.\nSign.", [])])
-  expect wording_for(memo, leith).lines == ["Sign.", "Lock up.", "Sign.", "Go home.", "Sign."]
+  expect plain_lines(wording_for(memo, leith))
+    == ["Sign.", "Lock up.", "Sign.", "Go home.", "Sign."]
 }
 
 test "a blank only counts where its passage applies" {
@@ -41,6 +44,19 @@ test "spacing, and splitting a passage, make no difference to the wording" {
     == wording_for(memo_of("A title", [("One two", []), ("", []), ("three\n", [])]), leith)
 }
 
+test "a mark needs a space and some words after it, and only a line's first one counts" {
+  memo = memo_of("- News", [("-\n# \n-5°C\n## Two\n- # Three\n# - Four", [])])
+  expect wording_for(memo, leith).title == "- News"
+  expect wording_for(memo, leith).lines.map(line => "{line.kind.name}: {line.text}") == [
+    "paragraph: -",
+    "paragraph: #",
+    "paragraph: -5°C",
+    "paragraph: ## Two",
+    "bullet: # Three",
+    "heading: - Four",
+  ]
+}
+
 // All of Unicode's spaces, apart from the line feed, which ends a line.
 const spaces = "\t\u{b}\u{c}\r \u{85}\u{a0}\u{1680}\u{2000}\u{2001}\u{2002}\u{2003}\u{2004}\u{2005}"
   + "\u{2006}\u{2007}\u{2008}\u{2009}\u{200a}\u{2028}\u{2029}\u{202f}\u{205f}\u{3000}"
@@ -59,7 +75,7 @@ test "no kind of space changes a wording, wherever it is" {
     memo = memo_of(spaced("_Late_ho~urs", space, unseen), [(spaced(memo_text, space, unseen), [])])
     fact = Fact { detail: "Closing{space}time", value: spaced("9_p~m", space, unseen) }
     expect wording_for(memo, Store { ..leith, facts: [fact] })
-      == Wording { title: "Late hours", lines: ["Ovens off at 9 pm.", "Thanks"] }
+      == plain_wording("Late hours", ["Ovens off at 9 pm.", "Thanks"])
   }
 }
 
@@ -73,7 +89,7 @@ test "no kind of space fills a blank" {
 test "a version matches a plain model" (passages: DrawnPassages, drawn: DrawnStore) {
   (memo, its_store) = (examples.memo_from(passages), examples.stores_from([drawn])[0])
   (wording, expected) = (wording_for(memo, its_store), examples.expected_lines(passages, drawn))
-  expect wording.lines == expected
+  expect plain_lines(wording) == expected
   expect wording.is_filled() == expected.all(line => line is "Hello all" | "Close at 9pm")
   expect wording.is_filled() == unfilled_blanks(memo, its_store).is_empty()
 }

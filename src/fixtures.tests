@@ -1,5 +1,6 @@
 // A small chain that the scenes share.
 import calls { Edit, Seen }
+import test_tabs { BrowserTab, css }
 import server/scenarios { TestClient }
 import ../share/chain { Fact, Store }
 import ../share/examples { memo_of, only }
@@ -103,4 +104,10 @@ pub fn hours_memo(ovens: Str = "Ovens off.") -> Memo {
 // Acknowledges what the manager's store has now.
 pub fn acknowledge(manager: TestClient, memo_id: Str) {
   manager.send(Server.inbox.acknowledge(manager.send(Server.inbox.open(memo_id)).letter.id))
+}
+
+// Each block that's drawn in `within`, after its tag.
+pub fn drawn(tab: BrowserTab, within: Str) -> List<Text> {
+  tags: List<Text> = ["h3", "p", "li"]
+  tags.flat_map(tag => tab.texts(css("{within} .letter {tag}")).map(text => "{tag}: {text}"))
 }

@@ -1,11 +1,11 @@
 import random
 import tasks
-import test_tabs { BrowserTab, css }
+import test_tabs { css }
 import server/scenarios { TestClient, becomes_true, kill, start, wait }
-import ../share/examples { memo_of, only }
+import ../share/examples { memo_of, only, plain_lines }
 import ../share/memo { Memo }
 import ./fixtures {
-  acknowledge, archive, hours_memo, manager_of, move, new_store, open_chain, open_two_stores,
+  acknowledge, archive, drawn, hours_memo, manager_of, move, new_store, open_chain, open_two_stores,
   publish, rewrite, set_detail, write_memo,
 }
 import ./main { play }
@@ -36,7 +36,7 @@ fn standing(manager: TestClient) -> Standing {
 }
 
 fn lines(manager: TestClient, id: Str) -> List<Text> {
-  manager.send(Server.inbox.open(id)).letter.wording.lines
+  plain_lines(manager.send(Server.inbox.open(id)).letter.wording)
 }
 
 fn opened_id(manager: TestClient, memo_id: Str) -> LetterId {
@@ -265,7 +265,7 @@ test "a manager can't pile up acknowledgments by going back and forth between tw
       for id in [copy first, copy second] { _ = mo.post_call(Server.inbox.acknowledge(id)) }
     }
 
-    expect ann.send(Server.tracking.record(memo_id, mo_id)).map(it => copy it.wording.lines[1])
+    expect ann.send(Server.tracking.record(memo_id, mo_id)).map(it => copy it.wording.lines[1].text)
       == ["Ovens on.", "Ovens off."]
   })
 }
@@ -395,7 +395,7 @@ test "the words stay put while an author publishes, and those are what's recorde
 }
 
 fn last_lines(manager: TestClient, id: Str) -> List<Text> {
-  manager.send(Server.inbox.open(id)).last_acknowledged?.wording.lines else []
+  plain_lines(manager.send(Server.inbox.open(id)).last_acknowledged?.wording else no_wording)
 }
 
 test "an acknowledgment that's slow or sent twice still has the words that were read"
@@ -410,12 +410,6 @@ test "an acknowledgment that's slow or sent twice still has the words that were 
     wait(45s)
     expect last_lines(mo, id) == ["Close at 9pm.", "Ovens off."] and standing(mo) is :changed
   })
-}
-
-// Each block that's drawn in `within`, after its tag.
-fn drawn(tab: BrowserTab, within: Str) -> List<Text> {
-  tags: List<Text> = ["h3", "p", "li"]
-  tags.flat_map(tag => tab.texts(css("{within} .letter {tag}")).map(text => "{tag}: {text}"))
 }
 
 test "a store's value keeps its dash or its hash, wherever it's drawn" with test_tabs {
@@ -601,7 +595,8 @@ test "whatever a manager sends, each letter that they opened goes on record, and
       edition = 1 + rng.below(sent.size)
       _ = mo.post_call(Server.inbox.acknowledge(opened[edition - 1]))
       _ = named.add(sent[edition - 1])
-      record = ann.send(Server.tracking.record(memo_id, mo_id)).map(it => copy it.wording.lines[1])
+      record =
+        ann.send(Server.tracking.record(memo_id, mo_id)).map(it => copy it.wording.lines[1].text)
       expect Set.of(record) == named and record.size <= 2 * sent.size
       if edition == sent.size { expect standing(mo) is :acknowledged }
     }

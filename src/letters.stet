@@ -66,7 +66,7 @@ fn filled_wording(memo: Memo, store: Store) -> Wording {
 
 // This errs on the high side, to allow for the row's key and its other fields.
 fn saved_size(wording: Wording) -> Int {
-  500 + wording.title.size + wording.lines.sum(line => line.size + 8)
+  500 + wording.title.size + wording.lines.sum(line => line.text.size + 8)
 }
 
 fn add_letter(edit db: State, now: Moment, memo_id: Str, store: Int, wording: Wording) {

@@ -22,6 +22,7 @@ import ./tracking
 pub fn config() -> http.Config {
   http.Config {
     logged_params: ["id"],  // The log shows each mutation's id, so it mustn't be a secret.
+    memory: 512 << 20,  // One change may send 60 MB, which takes this much if its lines are short.
   }
 }
 

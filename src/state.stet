@@ -13,9 +13,9 @@ import server/private_rows { Private, Reader }
 import server/rules
 import server/saved_state
 import server/store { InMemory, Index, Indexes, Row, Table, Tables }
-import ../share/chain { Detail, Store, as_read }
+import ../share/chain { Detail, Store, as_read, has_bracket }
 import ../share/memo { Memo }
-import ../share/wording { Wording, no_wording, wording_for }
+import ../share/wording { Wording, no_wording, read_mark, wording_for }
 import ./numbering { has_no_gaps }
 import ./roles { Role }
 

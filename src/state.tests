@@ -1,7 +1,7 @@
 // These tests break each rule in `State.rules` on purpose. The mutations never do, so nothing else
 // would notice if a rule were weakened or removed.
 
-import ../share/examples { memo_of }
+import ../share/examples { memo_of, plain_wording }
 
 // Leith has been sent a memo that greets it by name. Mo and Pat manage it, and Pat has
 // acknowledged that.
@@ -25,7 +25,7 @@ fn publication_of(text: Str) -> Publication {
   Publication { memo, publisher_id: "ann", published_at: Moment.epoch() }
 }
 
-fn saying(line: Str) -> Wording { Wording { title: "News", lines: [line] } }
+fn saying(line: Str) -> Wording { plain_wording("News", [line]) }
 
 fn letter_to(store: Int, line: Str) -> Private<Letter> {
   Private(store_as_owner(store), Letter { wording: saying(line), sent_at: Moment.epoch() })
@@ -221,10 +221,24 @@ test "the key that seals letters never changes" {
 }
 
 test "an earlier release's wording loses its odd spaces, but never all of its lines" {
-  saved = Wording { title: "News\u{200b}", lines: ["Hello\u{a0} Leith", "\u{200b}"] }
+  saved = MarkedWording { title: "News\u{200b}", lines: ["Hello\u{a0} Leith", "\u{200b}"] }
   letter = LetterV1 { wording: saved, sent_at: Moment.epoch() }
   row = AcknowledgmentV1 { store: 1, edition: 1, wording: saved, at: Moment.epoch() }
-  expect Letter.upgrade(letter).wording == saying("Hello Leith")
-  expect Acknowledgment.upgrade(row).wording == saying("Hello Leith")
-  expect respaced(saying("\u{200b}")) == saying("\u{200b}")
+  expect Letter.upgrade(LetterV2.upgrade(letter)).wording == saying("Hello Leith")
+  expect Acknowledgment.upgrade(AcknowledgmentV2.upgrade(row)).wording == saying("Hello Leith")
+
+  unseen = MarkedWording { title: "News", lines: ["\u{200b}"] }
+  expect respaced(unseen) == unseen
+}
+
+test "an earlier release's wording is out of date only if a store's value was taken for a mark" {
+  (mark, name) = (each("", "- ", " #\u{a0}", "-"), each("Leith", "- 18°C", "# 2", "-", "-5"))
+  memo = memo_of("News", [("{mark}\{Store name} is it.", [])])
+  saved = MarkedWording { title: "News", lines: [as_read("{mark}{name} is it.")] }
+  letter = Letter.upgrade(LetterV2 { wording: saved, sent_at: Moment.epoch() })
+  row = AcknowledgmentV2 { store: 1, edition: 1, wording: saved, at: Moment.epoch() }
+  expect Acknowledgment.upgrade(row).wording == letter.wording
+
+  was_wrong = mark.is_empty() and name is "- 18°C" | "# 2" | "-"
+  expect (letter.wording != wording_for(memo, Store { number: 1, name })) == was_wrong
 }

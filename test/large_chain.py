@@ -10,6 +10,7 @@ import urllib.request
 
 STORES, MEMOS, MOST_STORES = 500, 20, 2000
 REGIONS = ["North", "South", "East", "West", "Wales"]
+PROSE = "{Store name} closes at {Closing time}. " + "Lorem ipsum. " * 200
 opener = urllib.request.build_opener(urllib.request.HTTPCookieProcessor())
 
 
@@ -42,8 +43,8 @@ def import_stores(closing_time):
     call("importing/apply", text=text, seen=call("importing/preview", text=text))
 
 
-def publish(passage_count, passage_size):
-    text = ("{Store name} closes at {Closing time}. " + "Lorem ipsum. " * 200)[:passage_size]
+def publish(passage_count, passage_size, words=PROSE):
+    text = words[:passage_size]
     passages = [{"id": n, "text": text, "conditions": []} for n in range(passage_count)]
     memo_id, draft = call("memos/create"), {"title": "Hours", "passages": passages}
     was = call("memos/one", id=memo_id)["draft"]
@@ -90,6 +91,13 @@ def many_memos():
         raise AssertionError("every memo was rewritten at once, which is over the limit")
 
 
+def most_lines():
+    """A line takes far more memory than its text, and this is as many as one change may send."""
+    text = "\n".join(["Store number,Store name"] + [f"{n},Store {n}" for n in range(1, 134)])
+    call("importing/apply", text=text, seen=call("importing/preview", text=text))
+    timed("publish the most lines", lambda: publish(50, 2000, "a\n" * 1000))
+
+
 def on_new_server(run):
     admin = {"ADMIN_EMAIL": "admin@example.com", "ADMIN_PASSWORD": "a-password"}
     with tempfile.TemporaryDirectory() as data:
@@ -110,3 +118,4 @@ def on_new_server(run):
 
 on_new_server(many_memos)
 on_new_server(largest_import)
+on_new_server(most_lines)

@@ -2,22 +2,13 @@
 import extra/diff_view
 import extra/prose_diff { Paragraph, Span }
 import ../../share/blanks
-import ../../share/wording { Wording }
-
-type LineKind = heading | bullet | paragraph
-
-// Returns the line without the mark that gives its kind.
-fn read_line(line: Str) -> (LineKind, Text) {
-  if line.strip_prefix("# ") is some(text) { return (:heading, text) }
-  if line.strip_prefix("- ") is some(text) { return (:bullet, text) }
-  (:paragraph, line)
-}
+import ../../share/wording { Line, LineKind, Wording }
 
 // Puts neighboring bullets together, and leaves every other line by itself.
-fn blocks(lines: [Text]) -> List<(LineKind, List<Text>)> {
+fn blocks(lines: [Line]) -> List<(LineKind, List<Text>)> {
   var found = List<(LineKind, List<Text>)>()
   for line in lines {
-    (kind, text) = read_line(line)
+    Line { kind, text } = line
     if kind is :bullet and found.last() is some((:bullet, _)) {
       found[found.size - 1].1.push(text)
     } else {
@@ -70,7 +61,7 @@ fn paragraphs(wording: Wording) -> List<Paragraph> {
     Paragraph { kind: :heading(2), spans: [Span { text: wording.title }] },
   ]
   for line in wording.lines {
-    (kind, text) = read_line(line)
+    Line { kind, text } = line
     found.push(Paragraph {
       kind: match kind {
         :heading => :heading(3)

@@ -8,10 +8,11 @@ import ../../share/proofreading { Obstacle, name_some }
 import ../../src/memos { OpenMemo, SeenDraft, Stage }
 import ../../src/publishing
 
-// `changed` has the stores whose wording publishing would change.
+// `changed` has the stores whose wording publishing would change. There can be some even if the
+// draft hasn't been edited, where an earlier release took a store's value for a mark.
 pub view PublishPanel(memo: OpenMemo, obstacle: Obstacle?, changed: [Store]) {
   live decision = calls.deciding_on(SeenDraft { id: memo.id, draft: memo.draft })
-  live is_out = memo.stage is :published
+  live is_out = memo.stage is :published and changed.is_empty()
   live effect = describe_effect(memo.stage, changed)
 
   action publish() {

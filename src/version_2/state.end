@@ -1,0 +1,2 @@
+
+2522540021 13346 30 2 5286
