@@ -1,11 +1,13 @@
 import calls { Seen }
 import test_tabs { css }
-import server/scenarios
-import ./fixtures { manager_of, move, open_chain }
-import ./account { signed_in }
+import server/scenarios { TestClient, checkpoint }
+import ../share/examples { memo_of }
+import ./fixtures { manager_of, move, open_chain, open_two_stores, publish, write_memo }
+import ./account { mailed_code, signed_in }
 import ./main { play }
 import ./people { invited }
 import ./stores
+import ./tracking
 
 with scenarios
 
@@ -27,6 +29,28 @@ test "an author invites a manager to one store, and moves them to another" with 
     expect tab.has_text(mo, "3 York")
     tab.click("Stores")
     expect tab.texts(css("td.managers")) == ["None", "None", "Mo", "None"]
+  })
+}
+
+test "inviting a manager again keeps their store, unless another is chosen" with test_tabs {
+  play(() => {
+    ann = open_two_stores()
+    id = write_memo(ann, memo_of("News", [("Stocktake on Monday.", [])]))
+    publish(ann, id)
+    tab = ann.open_tab("/people")
+    var links = Set<Text>()
+    for (chosen, expected) in [("1", "Leith"), ("", "Leith"), ("2", "York")] {
+      since = checkpoint()
+      tab.click("Invite someone")
+      tab.type("Their name", "Pat")
+      tab.type("Their email", "pat@example.com")
+      if not chosen.is_empty() { tab.type("Their store", chosen) }
+      tab.click("Invite")
+      expect links.add(mailed_code("pat", since))
+      expect tab.has_text(css("tr", showing: "pat@example.com"), expected)
+      waiting = ann.send(Server.tracking.recipients(id)).filter(it => it.status.is_waiting())
+      expect waiting.map(it => "{it.manager} at {it.store}") == ["Pat at {expected}"]
+    }
   })
 }
 
