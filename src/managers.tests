@@ -1,4 +1,5 @@
 import calls { Seen }
+import random
 import test_tabs { css }
 import server/scenarios { TestClient, checkpoint }
 import ../share/examples { memo_of }
@@ -6,6 +7,7 @@ import ./fixtures { manager_of, move, open_chain, open_two_stores, publish, writ
 import ./account { mailed_code, signed_in }
 import ./main { play }
 import ./people { invited }
+import ./roles { Role }
 import ./stores
 import ./tracking
 
@@ -75,5 +77,60 @@ test "a manager can't choose their own store" {
     (mo, id) = manager_of(open_chain(), 1, "mo")
     expect mo.send(Server.managers.set_store(id, Edit.of(some(1), some(2)))) fails e
       and e.kind is :forbidden
+  })
+}
+
+// Nobody here accepts their invitation, so it can be sent again at any step.
+test "whatever an admin does, someone's store changes only when that was asked for" {
+  set_time_limit(2m)
+  seed = each(0..3)
+  play(() => {
+    _ = open_two_stores()
+    admin = signed_in("admin")
+    var rng = random.new(u64(seed)), expected = Map<Text, Int>()
+    for _ in 0..80 {
+      name: Text = if rng.below(2) == 0 { "mo" } else { "pat" }
+      role = if rng.below(3) == 0 { Role.all[rng.below(Role.all.size)] } else { Role.manager }
+      chosen = if rng.below(2) == 0 { none } else { some(1 + rng.below(2)) }
+      person = copy admin.send(Server.people.list()).first_where(it => it.name == name)
+      match (person, rng.below(8)) {
+        (some(it), 0) => {
+          is_saved = admin.post_call(Server.managers.set_store(it.id, Edit.of(it.store, chosen)))
+              .status()
+            == 200
+          expect is_saved == (chosen is none or it.role is :manager)
+          if is_saved and chosen is some(number) {
+            expected[name] = number
+          } else {
+            _ = expected.swap_remove(name)
+          }
+        }
+        (some(it), 1) => {
+          admin.send(Server.people.set_role(it.id, role))
+          if role is not :manager { _ = expected.swap_remove(name) }
+        }
+        (some(it), 2) => {
+          admin.send(Server.people.withdraw(it.id))
+          _ = expected.swap_remove(name)
+        }
+        else => {
+          inviting = Server.people.invite(name, "{name}@example.com", role, chosen)
+          match (role, chosen) {
+            (:manager, some(number)) => {
+              admin.send(inviting)
+              expected[name] = number
+            }
+            (:manager, none) => admin.send(inviting)
+            (_, some(_)) => expect admin.send(inviting) fails e and e.kind is :invalid
+            (_, none) => {
+              admin.send(inviting)
+              _ = expected.swap_remove(name)
+            }
+          }
+        }
+      }
+
+      expect Map.of(admin.send(Server.managers.list()), it => (copy it.name, it.store)) == expected
+    }
   })
 }
