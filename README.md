@@ -42,6 +42,7 @@ Proved of the server's calls:
 - Head office's list shows a manager as waiting in just the same case, and leaves none of them off. Gathering each store's managers for it, adding the former ones, and the totals are only tested.
 - Opening a memo gives the store's latest words, with their id. Acknowledging an id leaves just its words as the manager's last acknowledged, whatever has been published since. No letter that they opened at their present store is refused, unless it's out of date and they've acknowledged it before. That the page draws the letter whose id it sends is only tested.
 - An id has a seal, which only opening a memo gives out. Without the seal for that manager and that letter, an acknowledgment is refused and changes nothing. It's only tested that one seal fits no other letter or manager, and that the refusal looks like that of a letter that doesn't exist.
+- Whoever had a store still has one after a manager is invited. Which store they then have is only tested.
 - The memo that a publish puts in force is the draft that the author's page sent as seen.
 - A manager can open only their own store's letters and their own acknowledgments. That head office's queries refuse them, and that no reply hints at a draft or at another store, are only tested.
 

@@ -68,10 +68,20 @@ data Invitation { name: UserName, email: Text, role: Role, store: Int? }
 
 Invitation is backend.Change {
   fn save(self, staff: Staff, edit db: State, edit tx: Tx) {
+    // Inviting a manager takes nobody's store away.
+    claim if @role is :manager {
+      every id: Text {
+        if (old db).assignments.has(id) { db.assignments.has(id) }
+      }
+    }
+
     if @role is not :manager { roles.check_at_least(staff.role, :admin) }
     member = password_reset.invite(edit tx, @email, members.as_staff(staff), database)
     members.set_role(edit tx, member.id, @role.rank(), members.as_staff(staff), database)
     db.names.put(member.id, @name)
+
+    // No store is the form's default, so it isn't a choice to take away the one that they have.
+    if @role is :manager and @store is none { return }
     managers.assign(edit db, staff, tx, member.id, @store)
   }
 }
