@@ -9,7 +9,6 @@ import ./reset
 // Starts the server and runs a scene.
 pub fn play(scene: fn()) { play_on([], scene) }
 
-// The disk starts with `files`.
 fn play_on(files: [(Str, [u8])], scene: fn()) {
   settings: [Str] = [
     "ADMIN_EMAIL=admin@example.com",
@@ -31,12 +30,11 @@ const state_0: [u8] = embed "version_2/state.0"
 const state_1: [u8] = embed "version_2/state.1"
 const state_end: [u8] = embed "version_2/state.end"
 
-fn play_on_version_2(scene: fn()) {
-  play_on(
-    [("data/state.0", state_0), ("data/state.1", state_1), ("data/state.end", state_end)],
-    scene,
-  )
-}
+const version_2: [(Str, [u8])] = [
+  ("data/state.0", state_0),
+  ("data/state.1", state_1),
+  ("data/state.end", state_end),
+]
 
 // A scene can't check a password that was hashed by the real server.
 fn with_new_password(name: Str) -> TestClient {
@@ -53,7 +51,7 @@ fn inbox_row(manager: TestClient, title: Str) -> inbox.InboxRow {
 
 test "an earlier release's letters can be acknowledged, but only once they're opened"
     with scenarios {
-  play_on_version_2(() => {
+  play_on(version_2, () => {
     mo = with_new_password("mo")
     given = mo.send(Server.inbox.open(inbox_row(mo, "News").memo_id)).letter.id
     expect mo.send(Server.inbox.acknowledge(LetterId { ..given, edition: 1 })) fails e
@@ -65,7 +63,7 @@ test "an earlier release's letters can be acknowledged, but only once they're op
 
 test "an earlier release's letters are drawn as they were, until publishing mends the wrong ones"
     with scenarios, test_tabs {
-  play_on_version_2(() => {
+  play_on(version_2, () => {
     (mo, yan) = (with_new_password("mo"), with_new_password("yan"))
     id = inbox_row(mo, "Freezers").memo_id
     as_sent: List<Text> = ["h3: Limits", "li: 18°C is the limit.", "li: Check it daily."]
