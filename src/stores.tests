@@ -1,8 +1,10 @@
 import test_tabs { css }
-import server/scenarios { anonymous, becomes_true, wait }
+import server/scenarios { TestClient, anonymous, becomes_true, wait }
 import ../share/examples { except, memo_of, only }
 import ../share/wording { wording_for }
-import ./fixtures { new_store, open_chain, set_detail }
+import ./fixtures {
+  archive, new_store, open_chain, open_two_stores, publish, set_detail, write_memo,
+}
 import ./main { play }
 import ./people { invited }
 
@@ -95,4 +97,68 @@ test "a store gets the same wording as it's typed and as it's saved" {
 
   saved = checked(typed, [Detail { name: "Closing time", kind: :text }])
   expect wording_for(memo, typed) == wording_for(memo, saved)
+}
+
+// ## A number that's used again
+
+const warning_of_2 = "Number 2 belonged to a removed store, so its managers will see the removed "
+  + "store's memos. A different store needs a new number."
+
+fn remove_store(author: TestClient, number: Int) {
+  author.send(Server.stores.remove(Seen.of(author.send(Server.stores.one(number)))))
+}
+
+// Returns Ann, once York has been sent a memo that's now archived.
+fn with_archived_memo() -> TestClient {
+  ann = open_two_stores()
+  id = write_memo(ann, memo_of("News", [("Stocktake on Monday.", [])]))
+  publish(ann, id)
+  archive(ann, id)
+  ann
+}
+
+fn store_names(author: TestClient) -> List<Text> {
+  author.send(Server.stores.list()).map(store => Text(store.name))
+}
+
+test "the form warns of a removed store's number, and the author may go ahead" with test_tabs {
+  play(() => {
+    ann = with_archived_memo()
+    remove_store(ann, 2)
+    tab = ann.open_tab("/stores/new")
+    tab.type("Store number", "2")
+    expect tab.texts(css(".reused")) == [warning_of_2]
+    tab.type("Store name", "Bath")
+    expect tab.texts(css(".reused")) == [warning_of_2] and store_names(ann) == ["Leith"]
+    tab.click("Add store")
+    expect store_names(ann) == ["Leith", "Bath"]
+  })
+}
+
+test "the import's check warns of a removed store's number alone, and saves every row"
+    with test_tabs {
+  play(() => {
+    ann = with_archived_memo()
+    remove_store(ann, 2)
+    tab = ann.open_tab("/stores/import")
+    tab.type("Rows", "Store number,Store name\n1,Leith Walk\n2,Bath\n3,Ayr")
+    tab.click("Check the rows")
+    expect tab.texts(css(".reused")) == [warning_of_2]
+    tab.click("Save 3 stores")
+    expect store_names(ann) == ["Leith Walk", "Bath", "Ayr"]
+  })
+}
+
+test "there's no warning for a removed store that was never sent a memo" with test_tabs {
+  play(() => {
+    ann = with_archived_memo()
+    ann.send(Server.stores.add(Store { number: 3, name: "Ayr" }))
+    remove_store(ann, 3)
+    tab = ann.open_tab("/stores/new")
+    tab.type("Store name", "Ayr")
+    tab.type("Store number", "3")
+    expect tab.count(css(".alert")) == 0
+    tab.click("Add store")
+    expect store_names(ann) == ["Leith", "York", "Ayr"]
+  })
 }
