@@ -1,9 +1,11 @@
-import test_tabs { css }
+import random
+import test_tabs { BrowserTab, css }
 import server/scenarios { TestClient, anonymous, becomes_true, wait }
 import ../share/examples { except, memo_of, only }
+import ../share/memo { Memo }
 import ../share/wording { wording_for }
 import ./fixtures {
-  archive, new_store, open_chain, open_two_stores, publish, set_detail, write_memo,
+  archive, new_store, open_chain, open_two_stores, publish, rewrite, set_detail, write_memo,
 }
 import ./main { play }
 import ./people { invited }
@@ -160,5 +162,55 @@ test "there's no warning for a removed store that was never sent a memo" with te
     expect tab.count(css(".alert")) == 0
     tab.click("Add store")
     expect store_names(ann) == ["Leith", "York", "Ayr"]
+  })
+}
+
+// The numbers that the screen's warning names.
+fn warned_of(tab: BrowserTab) -> List<Int> {
+  tab.texts(css(".reused"))
+    .join(" ")
+    .replace(",", "")
+    .words()
+    .list()
+    .filter_map(word => word.to_int())
+}
+
+// The memo is for one store at a time, so some are never sent it and others have it withdrawn.
+test "whatever has happened, just the numbers of removed stores that had a memo are warned of"
+    with test_tabs {
+  set_time_limit(2m)
+  seed = each(0..4)
+  play(() => {
+    (ann, _) = invited("ann", :author)
+    ids = [write_memo(ann, Memo {}), write_memo(ann, Memo {})]
+    var rng = random.new(u64(seed)), open = Set<Int>(), ever_sent = Set<Int>()
+    (numbers, tab) = ([1, 2, 3, 4, 5], ann.open_tab("/stores"))
+    for step in 1..=30 {
+      (number, id) = (numbers[rng.below(numbers.size)], ids[rng.below(2)])
+      if open.add(number) {
+        ann.send(Server.stores.add(Store { number, name: "Store" }))
+      } else if rng.below(2) == 0 {
+        remove_store(ann, number)
+        _ = open.swap_remove(number)
+      } else {
+        rewrite(ann, id, memo_of("News", [("Hello", [only("Store number", ["{number}"])])]))
+        publish(ann, id)
+        _ = ever_sent.add(number)
+        if rng.below(2) == 0 { archive(ann, id) }
+      }
+
+      if step % 10 != 0 { continue }
+      expected = numbers.filter(it => ever_sent.has(it) and not open.has(it))
+      tab.visit("/stores/new")
+      for it in numbers {
+        tab.type("Store number", "{it}")
+        expect warned_of(tab) == expected.filter(other => other == it)
+      }
+
+      tab.visit("/stores/import")
+      tab.type("Rows", "Store number,Store name\n{numbers.map(it => "{it},Renamed").join("\n")}")
+      tab.click("Check the rows")
+      expect warned_of(tab) == expected
+    }
   })
 }
