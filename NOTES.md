@@ -3,7 +3,6 @@
 ## Open questions
 - **Does a change to a store's details reach a memo that's already published?** The brief doesn't say. Here it does, at once, since a manager shouldn't be left holding an old closing time. The author is shown which memos it will change before they save. The other choice is to wait until each memo is published again.
 - **Does a memo ever stop asking?** The brief has no end to a memo's life. Here an author can archive one. It stays readable, but no longer follows the stores' details, and nobody is asked to acknowledge it.
-- **Can a closed store's number go to a different store?** Here a number always means the same store, so the new store's managers would see the old one's archived memos. The other choice is to retire a number, or to ask whether it's the same store.
 - **Should a memo vanish from under its reader?** If it stops applying to a store, it does so at once for a manager who has never acknowledged it. The other choice is to keep the words up, and say that they've been withdrawn.
 
 ## Rules that must always hold
@@ -29,6 +28,7 @@ Acknowledgments:
 ## Other rules that a user would notice
 Stores and details:
 - A store is known by its number, which can't be changed. If it's removed and added again, it takes up its old letters.
+- If a new store's number is that of a removed store that was ever sent a memo, the form and the import's check warn of that number before anything is saved. The author may go ahead. A save from a form or a check that was too old to have warned them is refused, and they can try again.
 - A detail is one of a list, yes or no, or free text. It can't be renamed, and it can't be removed while a published memo uses it. A choice can't be dropped while a store has it.
 - No name or value may have a curly bracket.
 - An import saves all of its rows or none. A detail with no column keeps its values, and an empty cell clears one.

@@ -5,7 +5,9 @@ A supermarket chain's head office writes one memo, and each store gets its own w
 - **Authors** keep each store's details, by hand or pasted from a spreadsheet. They limit a memo's passages to certain stores, and leave blanks such as `{Closing time}`. Proofreading groups the identical versions, and points out unfilled blanks and passages that nobody would receive. After publishing, they see who still hasn't acknowledged, and can remind them.
 - **Managers** read and acknowledge their own store's version. They're asked again only if its words change, and are shown what changed.
 
-NOTES.md has the rules, and the questions that the brief left open.
+**A store's number always means the same store.** The app can't tell a reopened store from a new one, so a store that's added under a removed store's number takes up its memos, and its managers can read them. If there are any, the author is warned before saving, and may go ahead. Give a different store a new number.
+
+NOTES.md has the rules.
 
 ## Starting it
 This needs Node 22.15 or later.
@@ -43,6 +45,7 @@ Proved of the server's calls:
 - Opening a memo gives the store's latest words, with their id. Acknowledging an id leaves just its words as the manager's last acknowledged, whatever has been published since. No letter that they opened at their present store is refused, unless it's out of date and they've acknowledged it before. That the page draws the letter whose id it sends is only tested.
 - An id has a seal, which only opening a memo gives out. Without the seal for that manager and that letter, an acknowledgment is refused and changes nothing. It's only tested that one seal fits no other letter or manager, and that the refusal looks like that of a letter that doesn't exist.
 - Whoever had a store still has one after a manager is invited. Which store they then have is only tested.
+- The numbers to warn of are exactly those of the removed stores that have a letter. That the form and the import's check show the warning is only tested.
 - The memo that a publish puts in force is the draft that the author's page sent as seen.
 - A manager can open only their own store's letters and their own acknowledgments. That head office's queries refuse them, and that no reply hints at a draft or at another store, are only tested.
 

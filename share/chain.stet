@@ -39,6 +39,22 @@ pub fn detail_names(details: [Detail]) -> List<Text> {
 
 pub fn Store.label(self) -> Text { "{@number} {@name}" }
 
+// What an author is told before they add stores under the numbers of removed ones that had memos.
+pub fn reuse_warning(numbers: [Int]) -> Text {
+  require not numbers.is_empty()
+
+  last = numbers[numbers.size - 1]
+  others = numbers[..numbers.size - 1].map(number => "{number}").join(", ")
+  effect = if others.is_empty() {
+    "Number {last} belonged to a removed store, so its managers will see the removed store's memos."
+  } else {
+    "Numbers {others} and {last} belonged to removed stores, so their managers will see the "
+      + "removed stores' memos."
+  }
+
+  "{effect} A different store needs a new number."
+}
+
 // Returns none if this store has no value for the detail, or there's no such detail. The value is
 // as it would be saved, so a store that's still being typed gets the wording that it will have.
 pub fn Store.value(self, detail: Str) -> Text? {

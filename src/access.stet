@@ -92,6 +92,30 @@ pub fn store(db: State, staff: Staff, number: Int) -> Store {
   saved.with_details(details(db, staff))
 }
 
+// The numbers of the removed stores that were ever sent a memo.
+pub fn former_numbers(db: State, _staff: Staff) -> Set<Int> {
+  claim every key, _ in db.letters.contents() { db.stores.has(key.1) or result.has(key.1) }
+  claim every number in result {
+    not db.stores.has(number) and any key, _ in db.letters.contents() { key.1 == number }
+  }
+
+  var found = Set<Int>()
+  for row in db.letters.all() {
+    invariant every key, _ in db.letters.contents() {
+      _rest.rows_left().has(key) or db.stores.has(key.1) or found.has(key.1)
+    }
+
+    invariant every it in found {
+      not db.stores.has(it) and any key, _ in db.letters.contents() { key.1 == it }
+    }
+
+    number = row.key().1
+    if not db.stores.has(number) { _ = found.add(number) }
+  }
+
+  found
+}
+
 // Those that are picked from a list come first.
 pub fn details(db: State, _staff: Staff) -> List<Detail> {
   db.details.all().values().sorted_by(detail => Int(detail.kind))

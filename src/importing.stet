@@ -8,7 +8,8 @@ import ./spreadsheet { StoreChange }
 import ./state { State }
 
 // `memos` has the titles of the published memos whose wording would change for any of the stores.
-pub data ImportPlan { changes: List<StoreChange>, memos: List<Text> }
+// `reused` has the numbers that would take up a removed store's memos.
+pub data ImportPlan { changes: List<StoreChange>, memos: List<Text>, reused: List<Int> = [] }
 
 export query preview(staff: Staff, db: State, text: Text) -> ImportPlan { plan(db, staff, text) }
 
@@ -33,5 +34,7 @@ fn plan(db: State, staff: Staff, text: Str) -> ImportPlan {
       != wording_for(memo, change.after)
   }))
 
-  ImportPlan { changes, memos: affected.map(memo => Text(memo.title)) }
+  former = access.former_numbers(db, staff)
+  reused = changes.map(change => Int(change.after.number)).filter(number => former.has(number))
+  ImportPlan { changes, memos: affected.map(memo => Text(memo.title)), reused }
 }

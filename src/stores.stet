@@ -11,10 +11,26 @@ export query list(staff: Staff, db: State) -> List<Store> { access.stores(db, st
 
 export query one(staff: Staff, db: State, number: Int) -> Store { access.store(db, staff, number) }
 
+// A store that's added under one of these takes up the removed store's memos.
+export query former_numbers(staff: Staff, db: State) -> Set<Int> {
+  access.former_numbers(db, staff)
+}
+
+// A form that has shown no warning of the number says `seems_unused`, since it may be out of date.
 // allow(mass-assignment): head office sets the whole of a store.
-export mutation add(staff: Staff, edit db: State, edit tx: Tx, typed: Store) {
+export mutation add(
+  staff: Staff,
+  edit db: State,
+  edit tx: Tx,
+  typed: Store,
+  seems_unused: Bool = false,
+) {
   if db.stores.get(typed.number) is some(other) {
     fail calls.invalid("{other.name} already has the number {other.number}.", field: "number")
+  }
+
+  if seems_unused and access.former_numbers(db, staff).has(typed.number) {
+    fail calls.invalid("{chain.reuse_warning([Int(typed.number)])} To go ahead, add it again.")
   }
 
   store = checked(typed, access.details(db, staff))

@@ -7,6 +7,7 @@ import ../share/wording { wording_for }
 import ./fixtures {
   archive, new_store, open_chain, open_two_stores, publish, rewrite, set_detail, write_memo,
 }
+import ./importing
 import ./main { play }
 import ./people { invited }
 
@@ -148,6 +149,30 @@ test "the import's check warns of a removed store's number alone, and saves ever
     expect tab.texts(css(".reused")) == [warning_of_2]
     tab.click("Save 3 stores")
     expect store_names(ann) == ["Leith Walk", "Bath", "Ayr"]
+  })
+}
+
+test "an author whose form or check is out of date is still told before anything is saved"
+    with test_tabs {
+  play(() => {
+    ann = with_archived_memo()
+    tab = ann.open_tab("/stores/new")
+    tab.type("Store name", "Bath")
+    tab.type("Store number", "2")
+    rows = "Store number,Store name\n2,Bath"
+    checked_before = Seen.of(ann.send(Server.importing.preview(rows)))
+    tab.set_network(:late_request(5s))
+    tab.click("Add store")
+    remove_store(ann, 2)
+    expect becomes_true(30s, () => tab.has_text(css("form"), "To go ahead"))
+    expect ann.send(Server.importing.apply(rows, checked_before)) fails e
+      and e.code == "changed_elsewhere"
+    expect tab.has_text(css("form"), warning_of_2) and store_names(ann) == ["Leith"]
+
+    tab.set_network(:ok)
+    wait(30s)
+    tab.click("Add store")
+    expect store_names(ann) == ["Leith", "Bath"]
   })
 }
 

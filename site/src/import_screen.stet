@@ -8,6 +8,7 @@ import ../../src/details
 import ../../src/importing { ImportPlan }
 import ../../src/spreadsheet { StoreChange }
 import ./layout { BackLink, Shell }
+import ./store_effects { ReuseWarning }
 
 view ImportScreen() at "/stores/import" in Shell {
   live kept = await Server.details.list()
@@ -63,6 +64,7 @@ view Plan(rows: Text, plan: ImportPlan) {
         <li><div>"{change.after.label()} " <small>{describe(change)}</small></div></li>
       }
     </ul>
+    <ReuseWarning numbers={plan.reused}/>
     if not plan.memos.is_empty() {
       <p class="alert warning">
         "Some of these stores will be sent new wording of "

@@ -39,7 +39,9 @@ pub view InviteDialog(stores: [Store], is_admin: Bool, on.close) {
       <fieldset name="store">
         if @role is :manager {
           <label>"Their store" <select name="store"><StoreOptions stores={stores}/></select></label>
-          <small class="muted">"If you're inviting them again, leave this to keep their store."</small>
+          <small class="muted">
+            "If you're inviting them again, leave this to keep their store."
+          </small>
         }
       </fieldset>
       if @role is :admin {

@@ -4,6 +4,11 @@ import ../../share/memo { Memo }
 import ../../share/wording { no_wording, unfilled_blanks, wording_for }
 import ./letter_view { Changes }
 
+pub view ReuseWarning(numbers: [Int]) {
+  if numbers.is_empty() { return }
+  <p class="reused alert warning" role="status">{chain.reuse_warning(numbers)}</p>
+}
+
 // `saved` is none for a new store, and `typed` is none while the form isn't filled in.
 pub view StoreEffects(saved: Store?, typed: Store?, in_force: [Memo]) {
   store = typed else return

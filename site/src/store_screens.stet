@@ -9,14 +9,21 @@ import ../../src/details
 import ../../src/publishing
 import ../../src/stores
 import ./layout { BackLink, Field, Shell }
-import ./store_effects { StoreEffects }
+import ./store_effects { ReuseWarning, StoreEffects }
 
 view NewStoreScreen() at "/stores/new" in Shell {
   live kept = await Server.details.list()
   live in_force = await Server.publishing.in_force()
+  live former = await Server.stores.former_numbers()
   var draft = Draft<Store>.blank().preset((edit new) => {
     new.facts.set(@kept.map(detail => Fact { detail: detail.name, value: "" }))
   })
+
+  live reused: List<Int> = if @draft.number.value() is some(number) and @former.has(number) {
+    [Int(number)]
+  } else {
+    []
+  }
 
   <title>"Add a store"</title>
   <BackLink href="/stores">"Stores"</BackLink>
@@ -26,7 +33,7 @@ view NewStoreScreen() at "/stores/new" in Shell {
     edits={edit @draft}
     key={1}
     on.submit={
-      await Server.stores.add(form)
+      await Server.stores.add(form, seems_unused: @reused.is_empty())
       form.reset()
       router.push("/stores")
     }
@@ -36,6 +43,7 @@ view NewStoreScreen() at "/stores/new" in Shell {
       <Field label="Store number" inputmode="numeric" value={edit @draft.number} required/>
       <FactFields draft={edit @draft} kept={@kept}/>
     </div>
+    <ReuseWarning numbers={@reused}/>
     <StoreEffects saved={none} typed={@draft.value()} in_force={@in_force}/>
     <footer><button class="primary">"Add store"</button></footer>
   </form>
