@@ -1,9 +1,7 @@
 # Notes
 
 ## Open questions
-- **Does a change to a store's details reach a memo that's already published?** The brief doesn't say. Here it does, at once, since a manager shouldn't be left holding an old closing time. The author is shown which memos it will change before they save. The other choice is to wait until each memo is published again.
-- **Does a memo ever stop asking?** The brief has no end to a memo's life. Here an author can archive one. It stays readable, but no longer follows the stores' details, and nobody is asked to acknowledge it.
-- **Should a memo vanish from under its reader?** If it stops applying to a store, it does so at once for a manager who has never acknowledged it. The other choice is to keep the words up, and say that they've been withdrawn.
+There are none.
 
 ## Rules that must always hold
 Who may do what:
@@ -29,6 +27,7 @@ Acknowledgments:
 Stores and details:
 - A store is known by its number, which can't be changed. If it's removed and added again, it takes up its old letters.
 - If a new store's number is that of a removed store that was ever sent a memo, the form and the import's check warn of that number before anything is saved. The author may go ahead. A save from a form or a check that was too old to have warned them is refused, and they can try again.
+- A change to a store's details reaches its published memos at once. The author is shown which memos it will change before they save.
 - A detail is one of a list, yes or no, or free text. It can't be renamed, and it can't be removed while a published memo uses it. A choice can't be dropped while a store has it.
 - No name or value may have a curly bracket.
 - An import saves all of its rows or none. A detail with no column keeps its values, and an empty cell clears one.
@@ -43,15 +42,15 @@ Writing:
 - A passage that nobody would receive is a warning. A memo with no title, an unfinished condition or no readers at all can't be published.
 - A store that no passage applies to doesn't get the memo.
 - A memo has up to 50 passages of 2,000 characters, each with up to 8 conditions.
-- A memo that has ever been published can be archived, but not deleted. Publishing it again brings it back.
+- A memo that has ever been published can be archived, but not deleted. It then stays readable, but no longer follows the stores' details, and nobody is asked to acknowledge it. Publishing it again brings it back.
 
 Acknowledging:
 - The title is part of the text, and so is being a bullet or a heading, so a bullet differs from a plain line that begins with a dash. Spacing, empty lines and where one passage ends aren't. No-break and zero-width spaces are spacing too, and a value that has nothing else doesn't fill a blank.
 - Acknowledgments belong to a person. Each of a store's managers acknowledges for themselves, and one who moves is asked again only where the new store's words differ.
 - If an edit is undone, those who hadn't acknowledged it are no longer asked, and those who had are asked again.
-- If a memo stops applying to a store, managers who had acknowledged it are asked to acknowledge that. So is one who moves to a store that doesn't get it.
-- The words don't change while a manager has a memo open. They're told of newer ones, and may still acknowledge what they were reading, which leaves the newer ones to do. That's unless the edit leaves them nothing to acknowledge, in which case the button goes, or the whole memo if they had never acknowledged it.
-- An acknowledgment is refused if the manager no longer runs the store whose wording they opened. It's still recorded if the memo has been archived meanwhile.
+- If a memo stops applying to a store, managers who had acknowledged it are asked to acknowledge that. So is one who moves to a store that doesn't get it. For a manager who never acknowledged it, the memo vanishes at once, even if they have it open.
+- The words don't change while a manager has a memo open. They're told of newer ones, and may still acknowledge what they were reading, which leaves the newer ones to do. That's unless the edit leaves them nothing to acknowledge, in which case the button goes.
+- An acknowledgment is refused if the manager no longer runs the store whose wording they opened. It's still recorded if the memo has been archived meanwhile, or if they've moved away and back.
 - A manager can't go back to an out-of-date letter that they've already acknowledged, unless they've acknowledged the memo at another store since.
 - A manager is emailed when new wording gives them a memo to acknowledge, unless it was already waiting. So is everyone who is asked when a memo comes out of the archive. Being given a store sends no email, and one that's held up is dropped if they're no longer asked.
 - Inviting a manager again without choosing a store keeps the one that they have, and choosing one moves them. The People screen can take it away. Someone who is invited again as an author or an admin has none.

@@ -482,6 +482,16 @@ test "a manager is told when a memo no longer applies" with test_tabs {
   })
 }
 
+test "a withdrawn memo vanishes at once for a reader who never acknowledged it" with test_tabs {
+  play(() => {
+    (ann, id) = with_hours_published()
+    tab = manager_of(ann, 3, "yan").0.open_tab("/read/{id}")
+    expect tab.is_visible("Ovens off.")
+    set_detail(ann, 3, "Bakery", "No")
+    expect becomes_true(2s, () => not tab.is_visible("Ovens off."))
+  })
+}
+
 test "someone with no store is told so, and an author is taken to the memos" with test_tabs {
   play(() => {
     expect invited("mo").0.open_tab("/").has_text(css("main"), "hasn't given you a store yet")
