@@ -87,6 +87,11 @@ spec fn can_fill_lines(passage: Passage, store: Store) -> Bool {
 fn lines_of(passage: Passage, store: Store) -> List<Line> {
   claim result.any(line => has_bracket(line.text)) != can_fill_lines(passage, store)
 
+  // Each comes from a line as the author typed it, before any store's value was put in.
+  claim every line in result {
+    any typed in passage.text.lines() { line == line_for(typed, store) }
+  }
+
   passage.text.lines().map(typed => line_for(typed, store)).filter(line => not line.text.is_empty())
 }
 
