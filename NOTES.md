@@ -5,8 +5,8 @@ There are none.
 
 ## Rules that must always hold
 Who may do what:
-- A **manager** runs one store. They see that store's version of each published memo, and their own acknowledgments. They never see a draft, another store's wording or details, or anyone else's acknowledgments. Whatever call they make up, they can read only what their store holds now, or what they were shown before.
-- An **author** works at head office. They keep the stores' details, write, publish and archive any memo, invite managers and give them stores, and see every acknowledgment. They can't acknowledge for anyone.
+- A **manager** runs one store. They see that store's version of each published memo, and their own deadlines and acknowledgments. They never see a draft, another store's wording or details, or anyone else's deadlines or acknowledgments. Whatever call they make up, they can read only what their store holds now, or what they were shown before.
+- An **author** works at head office. They keep the stores' details, write, publish and archive any memo, invite managers and give them stores, and see every deadline and acknowledgment. They can't acknowledge for anyone.
 - An **admin** is an author who also gives out roles.
 - Nobody else sees anything. People join only by invitation.
 
@@ -22,6 +22,13 @@ Acknowledgments:
 6. An acknowledgment records the words on the manager's screen, even if newer ones have been published or the server has restarted meanwhile. They are always words that were really sent to that manager's store, and that this manager opened. A letter that they never opened is refused just as one that doesn't exist is, and nothing is recorded. Only a manager who acknowledged a memo at another store, before this one was first sent it, can acknowledge having been sent nothing.
 7. Nobody acknowledges for someone else.
 8. What was sent and what was acknowledged are never altered or erased. A store's letters and a manager's acknowledgments of each memo are numbered from 1, with no gaps.
+
+Deadlines:
+
+9. A manager has a deadline exactly when they're asked to acknowledge a memo that was published with a time limit. It's the start of their own clock plus that limit, and they're overdue from that moment.
+10. Their clock starts whenever they go from not being asked to being asked. It starts afresh if they're moved to a different store, if they acknowledge replaced words, or if a publish sets the limit or changes its length. Nothing else restarts it, and so correcting the words doesn't.
+11. The limit is no part of the wording, so changing it asks nobody again.
+12. An acknowledgment is marked late exactly when it was made while its manager was overdue, and that never changes.
 
 ## Other rules that a user would notice
 Stores and details:
@@ -52,6 +59,18 @@ Acknowledging:
 - The words don't change while a manager has a memo open. They're told of newer ones, and may still acknowledge what they were reading, which leaves the newer ones to do. That's unless the edit leaves them nothing to acknowledge, in which case the button goes.
 - An acknowledgment is refused if the manager no longer runs the store whose wording they opened. It's still recorded if the memo has been archived meanwhile, or if they've moved away and back.
 - A manager can't go back to an out-of-date letter that they've already acknowledged, unless they've acknowledged the memo at another store since.
-- A manager is emailed when new wording gives them a memo to acknowledge, unless it was already waiting. So is everyone who is asked when a memo comes out of the archive. Being given a store sends no email, and one that's held up is dropped if they're no longer asked.
+- A manager is emailed when new wording gives them a memo to acknowledge, unless it was already waiting. So is everyone who is asked when a memo comes out of the archive, or when a publish sets or changes its time limit. Being given a store sends no email, and one that's held up is dropped if they're no longer asked.
+- Inviting someone again gives them the role that the form shows.
 - Inviting a manager again without choosing a store keeps the one that they have, and choosing one moves them. The People screen can take it away. Someone who is invited again as an author or an admin has none.
 - A manager who is disabled or promoted loses their store, and their acknowledgments stay on record.
+
+Time limits:
+- A limit is optional, and is a whole number of hours or days, from 1 hour to 90 days. It belongs to the draft, and a copy keeps it. A day is 24 hours, so going from one to the other changes no deadline.
+- The author is told before a publish restarts the clocks. A publish from a screen that was too old to have told them is refused, and they can try again.
+- Publishing with no limit takes the deadlines away, and emails nobody.
+- A manager who has been invited has a deadline, and is chased, even before they've chosen a password.
+- A manager sees their deadline in their local time, in their list and above the memo. What they have to acknowledge is listed by earliest deadline, then those with none, and otherwise the most recently sent comes first. They can still acknowledge when they're overdue.
+- The server's clock says who is overdue, and open screens show that within a minute.
+- Head office sees each deadline and late mark with a memo's acknowledgments, and the list of memos counts who is overdue on each.
+- The Overdue screen has a row for each manager and memo that's overdue, by deadline and then by store number, a page at a time. It shows the title as it was published, with any blanks unfilled. It can be narrowed to the stores that now have one value of a detail.
+- A manager gets one overdue email for each deadline, with the memo's link and none of its words. One that fell due while the server was down goes when it starts. One that's held up is tried until it goes, and is dropped once that deadline is no longer theirs. The Remind button neither replaces it nor moves a deadline.
