@@ -2,6 +2,7 @@
 import json { Json }
 import ./blanks
 import ./chain { Store }
+import ./time_limit { TimeLimit }
 
 pub const max_passages = 50
 pub const max_conditions = 8
@@ -18,8 +19,8 @@ pub data Condition { detail: Text, is_negated: Bool = false, values: List<Text> 
 pub data Passage { key id: Int, text: PassageText = "", conditions: List<Condition> = [] }
   where conditions.size <= max_conditions, "A passage can have up to 8 conditions."
 
-// The title and the passages may both have blanks.
-pub data Memo { title: Title = "", passages: List<Passage> = [] }
+// The title and the passages may both have blanks. The limit is no part of any wording.
+pub data Memo { title: Title = "", passages: List<Passage> = [], limit: TimeLimit? = none }
   where passages.size <= max_passages and have_own_ids(passages),
     "A memo can have up to 50 passages."
 

@@ -48,6 +48,8 @@ mark.gap { padding: 0 .2em; border-radius: .2em; color: var(--destructive); back
 .passage-tools { --gap: .25rem; color: var(--muted-foreground) }
 .condition { display: grid; gap: .5rem; grid-template-columns: 3rem minmax(0, 9rem) 5.5rem minmax(0, 1fr) auto; align-items: center }
 .add-passage { width: 100%; border: 1px dashed var(--input); background: none }
+.time-limit { display: grid; gap: .5rem }
+.time-limit > .row > :is(input, select) { width: 6.5rem }
 .save-bar { position: sticky; bottom: 0; padding-block: .75rem; border-top: 1px solid var(--border); background: var(--background) }
 .preview { position: sticky; top: 4.5rem; display: flex; flex-direction: column; gap: .75rem; max-height: calc(100dvh - 5.5rem) }
 .preview .paper { overflow: auto; font-size: .95rem }

@@ -1,6 +1,7 @@
 import test_tabs { css, role }
 import server/scenarios { becomes_true, wait }
 import ../share/examples { memo_of, only }
+import ../share/time_limit { TimeLimit }
 import ./fixtures { open_chain, rewrite, set_detail, write_memo }
 import ./main { play }
 import ./people { invited }
@@ -178,6 +179,70 @@ test "a blank is offered, filled in the preview, and marked where it can't be" w
     tab.click("Insert a blank in passage 1")
     tab.click(role(:menuitem, "Store name"))
     expect tab.texts(css(".letter p")) == ["Café Truro"]
+  })
+}
+
+// ## The time limit
+
+test "an author gives a draft a time limit, which a copy keeps, and takes it off" with test_tabs {
+  play(() => {
+    ann = open_chain()
+    id = write_memo(ann, memo_of("News", [("One", [])]))
+    tab = ann.open_tab("/memos/{id}")
+    tab.click("Give managers a time limit")
+    expect tab.texts(css(".letter p")) == ["One"]
+    tab.type("Time limit", "90")
+    tab.type("Hours or days", "days")
+    tab.click("Save draft")
+    expect ann.send(Server.memos.one(id)).draft.limit == TimeLimit { count: 90, unit: :days }
+
+    copy_id = ann.send(Server.memos.duplicate(id))
+    tab.click("Give managers a time limit")
+    tab.click("Save draft")
+    expect ann.send(Server.memos.one(id)).draft.limit is none
+    tab.visit("/memos/{copy_id}")
+    expect tab.value("Time limit") == "90" and tab.value("Hours or days") == "days"
+  })
+}
+
+test "the form refuses a limit that isn't a whole number from 1 hour to 90 days" with test_tabs {
+  play(() => {
+    ann = open_chain()
+    id = write_memo(ann, memo_of("News", [("One", [])]))
+    tab = ann.open_tab("/memos/{id}")
+    tab.click("Give managers a time limit")
+    for (count, unit, reason) in [
+      ("0", "hours", "from 1 hour to 90 days"),
+      ("1.5", "hours", "whole number"),
+      ("91", "days", "from 1 hour to 90 days"),
+    ] {
+      tab.type("Time limit", count)
+      tab.type("Hours or days", unit)
+      tab.click("Save draft")
+      expect tab.has_text(css("#memo"), reason)
+      expect ann.send(Server.memos.one(id)).draft.limit is none
+    }
+  })
+}
+
+test "the server refuses such a limit too" {
+  play(() => {
+    ann = open_chain()
+    id = write_memo(ann, Memo {})
+    for (count, unit, status) in [
+      ("0", "hours", 400),
+      ("-1", "days", 400),
+      ("1.5", "hours", 400),
+      ("91", "days", 400),
+      ("2161", "hours", 400),
+      ("9223372036854775807", "days", 400),
+      ("1", "weeks", 400),
+      ("2160", "hours", 200),
+    ] {
+      typed = "\{\"limit\": \{\"count\": {count}, \"unit\": \"{unit}\"}}"
+      body = "\{\"id\": \"{id}\", \"change\": \{\"was\": \{}, \"now\": {typed}}}"
+      expect ann.post("/_calls/memos/save", body).status() == status
+    }
   })
 }
 

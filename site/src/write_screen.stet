@@ -7,6 +7,7 @@ import router
 import extra/sortable { Sortable }
 import ../../share/chain { Detail, Store }
 import ../../share/memo { Memo, max_passages }
+import ../../share/time_limit { TimeLimit, Unit }
 import ../../src/details
 import ../../src/memos
 import ../../src/stores
@@ -41,6 +42,7 @@ view WriteScreen(id: Text) at "/memos/{id}" in MemoFrame {
       <drafts.Autosave name="memo"/>
       <Field label="Title" value={edit @draft.title} autocomplete="off"/>
       <Passages draft={edit @draft} stores={@all_stores} details={@kept}/>
+      <LimitEditor limit={edit @draft.limit}/>
       <div class="save-bar row">
         <span class="muted" role="status">
           if form_state.is_dirty("memo") { "Not saved yet" } else { "Saved" }
@@ -49,7 +51,27 @@ view WriteScreen(id: Text) at "/memos/{id}" in MemoFrame {
         <button class="primary" on.click={@is_going_on = true}>"Save and proofread"</button>
       </div>
     </form>
-    <Preview memo={@draft.value()} stores={@all_stores}/>
+    <Preview memo={words_of(@draft)} stores={@all_stores}/>
+  </div>
+}
+
+// A limit that's half typed doesn't stop the preview.
+fn words_of(draft: Draft<Memo>) -> Memo? {
+  Memo { title: try draft.title.value(), passages: try draft.passages.value() }
+}
+
+view LimitEditor(edit limit: Draft<TimeLimit?>) {
+  <div class="time-limit">
+    <label><input type="checkbox" checked={edit @limit}/> "Give managers a time limit"</label>
+    if @limit.is_on() {
+      <div class="row">
+        <input aria-label="Time limit" inputmode="numeric" value={edit @limit.count}/>
+        <select aria-label="Hours or days" value={edit @limit.unit}>
+          for unit in Unit.all { <option value={unit.name}>{unit.name}</option> }
+        </select>
+      </div>
+      <small class="muted">"Each manager's time runs from when they're asked."</small>
+    }
   </div>
 }
 

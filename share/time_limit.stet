@@ -1,0 +1,17 @@
+// How long a memo gives its managers to acknowledge it.
+import json { Json }
+
+pub table Unit | one: Str | length: Duration {
+  hours        | "hour"   | 1h
+  days         | "day"    | 24h
+}
+
+// This is kept as the author typed it, so compare two by their lengths.
+pub data TimeLimit { count: Int, unit: Unit = :hours }
+  where 1h <= unit.length * count <= 90 * 24h, "Enter a time limit from 1 hour to 90 days."
+
+pub TimeLimit is Json
+
+pub fn TimeLimit.length(self) -> Duration { @unit.length * @count }
+
+pub fn TimeLimit.label(self) -> Text { @count.with_noun(@unit.one, @unit.name) }
