@@ -54,6 +54,8 @@ pub fn Passage.asks_about(self, detail: Str) -> Bool {
   @conditions.any(condition => condition.detail == detail)
 }
 
+pub fn Memo.length_of_limit(self) -> Duration? { @limit.map(it => it.length()) }
+
 pub fn Memo.uses_detail(self, detail: Str) -> Bool {
   blanks.has_one_for(@title, detail)
     or @passages.any(

@@ -10,7 +10,7 @@ import ../share/memo { Memo }
 import ../share/standing { standing_of }
 import ../share/wording { Wording, no_wording }
 import ./inbox { LetterId }
-import ./state { Acknowledgment, Letter, Publication, SavedDraft, State, store_as_owner }
+import ./state { Acknowledgment, Deadline, Letter, Publication, SavedDraft, State, store_as_owner }
 
 // ## Managers
 
@@ -33,6 +33,11 @@ pub fn own_acknowledgment(user: User, stored: Private<Acknowledgment>) -> read A
   stored.read(private_rows.read_as(user.id))
 }
 
+pub fn own_deadline(db: State, user: User, memo_id: Str) -> Deadline? {
+  stored = try db.deadlines.get((memo_id, user.id))
+  stored.read(private_rows.read_as(user.id))
+}
+
 // Whether this is an id that the user was given, when they opened that letter.
 pub fn was_shown(db: State, user: User, id: LetterId) -> Bool {
   claim result == (id.seal == db.seal(user.id, id.memo_id, id.store, id.edition))
@@ -44,7 +49,7 @@ pub fn own_store_number(db: State, user: User) -> Int? { db.assignments.get(user
 
 pub fn own_store(db: State, user: User) -> Store? { db.stores.get(try own_store_number(db, user)) }
 
-// ## Emails
+// ## Clocks and emails
 
 // Whether a manager has this memo to acknowledge. The job that asks has no caller, so this gives
 // none of the words.
@@ -60,6 +65,13 @@ pub fn is_asked(db: State, memo_id: Str, manager_id: Str) -> Bool {
     letter.map(it => copy unsealed(it).wording) else no_wording,
     last.map(it => copy unsealed(it).wording),
   ).is_due()
+}
+
+// Returns none unless the memo was published with a time limit, and isn't archived.
+pub fn limit_in_force(db: State, memo_id: Str) -> Duration? {
+  try db.publications.read(memo_id, it => {
+    if it.is_archived { none } else { unsealed(it.memo).length_of_limit() }
+  })
 }
 
 // ## Head office

@@ -1,10 +1,12 @@
 // A small chain that the scenes share.
 import calls { Edit, Seen }
+import time
 import test_tabs { BrowserTab, css }
-import server/scenarios { TestClient }
+import server/scenarios { TestClient, checkpoint, wait }
 import ../share/chain { Fact, Store }
 import ../share/examples { memo_of, only }
 import ../share/memo { Memo }
+import ../share/time_limit { TimeLimit }
 import ./details
 import ./inbox
 import ./managers
@@ -110,4 +112,51 @@ pub fn acknowledge(manager: TestClient, memo_id: Str) {
 pub fn drawn(tab: BrowserTab, within: Str) -> List<Text> {
   tags: List<Text> = ["h3", "p", "li"]
   tags.flat_map(tag => tab.texts(css("{within} .letter {tag}")).map(text => "{tag}: {text}"))
+}
+
+// ## Time limits
+
+pub fn hours(count: Int) -> TimeLimit { TimeLimit { count, unit: :hours } }
+
+pub fn days(count: Int) -> TimeLimit { TimeLimit { count, unit: :days } }
+
+pub fn timed_memo(title: Str, limit: TimeLimit?, text: Str = `Close at {Closing time}.`) -> Memo {
+  Memo { ..memo_of(title, [(text, [])]), limit }
+}
+
+pub fn set_limit(author: TestClient, id: Str, limit: TimeLimit?) {
+  rewrite(author, id, Memo { ..author.send(Server.memos.one(id)).draft, limit })
+}
+
+// Mo runs Leith in the North, and Yan runs York in the South. Ann publishes "Hours" to both at 09:00
+// on Monday, with a limit of 2 hours. Returns Ann, Mo, Yan and the memo's id.
+pub fn hours_on_monday() -> (TestClient, TestClient, TestClient, Text) {
+  (ann, _) = invited("ann", :author)
+  ann.send(Server.details.add("Region", :choice, ["North", "South"]))
+  ann.send(Server.details.add("Closing time", :text, []))
+  ann.send(Server.stores.add(new_store(1, "Leith", "North", "", "9pm")))
+  ann.send(Server.stores.add(new_store(2, "York", "South", "", "9pm")))
+  (mo, yan) = (manager_of(ann, 1, "mo").0, manager_of(ann, 2, "yan").0)
+  id = write_memo(ann, timed_memo("Hours", hours(2)))
+  publish(ann, id)
+  (ann, mo, yan, id)
+}
+
+pub fn server_time() -> Moment { Moment.epoch() + Duration.from_ms(checkpoint().at) }
+
+const weekdays: List<Text> = ["Mon", "Tue", "Wed", "Thu", "Fri", "Sat", "Sun"]
+
+fn monday() -> Moment { time.parse("2027-03-01T00:00:00Z") else panic("it's a time") }
+
+// A time in a scene's first week, such as "Mon 09:30".
+pub fn clock_face(at: Moment) -> Text {
+  minutes = (at - monday()) / 1m
+  "{weekdays[minutes / 1_440]} {(minutes / 60 % 24).zero_pad(2)}:{(minutes % 60).zero_pad(2)}"
+}
+
+pub fn wait_until(face: Str) {
+  day = weekdays.find(face[..3]) else panic("it begins with a day")
+  until = time.parse("2027-03-0{day + 1}T{face[4..]}:00Z") else panic("it ends with a time")
+  expect until > server_time()
+  wait(until - server_time())
 }

@@ -1,6 +1,6 @@
 // What a manager reads and acknowledges.
 import calls
-import server/backend { Tx, User }
+import server/backend { Now, Tx, User }
 import server/private_rows { Private }
 import ../share/standing { Standing, standing_of }
 import ../share/wording { Wording, no_wording }
@@ -23,6 +23,8 @@ pub data Reading {
   standing: Standing,
   is_archived: Bool,
   last_acknowledged: Receipt?,
+  deadline: Moment?,
+  is_overdue: Bool,
 }
 
 pub data InboxRow {
@@ -31,13 +33,15 @@ pub data InboxRow {
   standing: Standing,
   is_archived: Bool,
   sent_at: Moment?,
+  deadline: Moment?,
+  is_overdue: Bool,
 }
 
 // `store` is none for someone who hasn't been given one.
 pub data Inbox { store: Text? = none, rows: List<InboxRow> = [] }
 
-// The most recently sent comes first.
-export query list(user: User, db: State) -> Inbox {
+// The earliest deadline comes first, and otherwise the most recently sent.
+export query list(user: User, db: State, now: Now) -> Inbox {
   claim if succeeds and db.is_valid() {
     every row in result.rows {
       row.standing.is_due() == db.has_new_words(row.memo_id, user.id)
@@ -69,11 +73,20 @@ export query list(user: User, db: State) -> Inbox {
       }
     }
 
-    Reading { title, letter, standing, is_archived, .. } = reading(db, user, memo_id) else continue
+    Reading { title, letter, standing, is_archived, deadline, is_overdue, .. } =
+      reading(db, user, memo_id, now) else continue
 
     // Once a manager knows that a memo doesn't apply to them, they've no more use for it.
     if letter.wording.is_empty() and not standing.is_due() { continue }
-    rows.push(InboxRow { memo_id, title, standing, is_archived, sent_at: letter.sent_at })
+    rows.push(InboxRow {
+      memo_id,
+      title,
+      standing,
+      is_archived,
+      sent_at: letter.sent_at,
+      deadline,
+      is_overdue,
+    })
   }
 
   spec listed = rows
@@ -83,10 +96,11 @@ export query list(user: User, db: State) -> Inbox {
   }
 
   prove every row in listed { newest_first.has(row) }
-  Inbox { store: store.label(), rows: newest_first }
+  in_order = newest_first.sorted_by(row => (row.deadline is none, row.deadline else Moment.epoch()))
+  Inbox { store: store.label(), rows: in_order }
 }
 
-export query open(user: User, db: State, memo_id: Text) -> Reading {
+export query open(user: User, db: State, now: Now, memo_id: Text) -> Reading {
   claim if db.is_valid() and db.publications.has(memo_id) {
     (succeeds and result.standing.is_due()) == db.has_new_words(memo_id, user.id)
   }
@@ -102,7 +116,7 @@ export query open(user: User, db: State, memo_id: Text) -> Reading {
 
   claim if succeeds { access.was_shown(db, user, result.letter.id) }
 
-  var found = reading(db, user, memo_id) else fail no_such_memo()
+  var found = reading(db, user, memo_id, now) else fail no_such_memo()
   edit id = found.letter.id
   id.seal = db.seal(user.id, memo_id, id.store, id.edition)
   found
@@ -159,7 +173,7 @@ export mutation acknowledge(user: User, edit db: State, edit tx: Tx, shown: Lett
 fn no_such_memo() -> calls.CallError { calls.not_found("Your store has no such memo.") }
 
 // Returns none if the memo has nothing for this manager.
-fn reading(db: State, user: User, memo_id: Str) -> Reading? {
+fn reading(db: State, user: User, memo_id: Str, now: Moment) -> Reading? {
   claim if db.is_valid() {
     (result is some(it) and it.standing.is_due())
       == (db.publications.has(memo_id) and db.has_new_words(memo_id, user.id))
@@ -181,7 +195,16 @@ fn reading(db: State, user: User, memo_id: Str) -> Reading? {
     current.wording.title
   }
 
-  Reading { title, letter: current, standing, is_archived, last_acknowledged: last }
+  deadline = access.own_deadline(db, user, memo_id)
+  Reading {
+    title,
+    letter: current,
+    standing,
+    is_archived,
+    last_acknowledged: last,
+    deadline: deadline?.at,
+    is_overdue: deadline is some(it) and it.has_passed(now),
+  }
 }
 
 // A memo that has stopped applying has no title, so it goes by the last one that they acknowledged.

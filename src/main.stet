@@ -23,13 +23,21 @@ import ./state { database }
 claim never uses private_rows.read_as except [
   access.as_head_office,
   access.is_asked,
+  access.limit_in_force,
+  access.own_deadline,
   access.own_letter,
   access.own_acknowledgment,
   state.State.rules,
 ]
 
-// That one answers about any manager, so no export may use it.
-claim never uses access.is_asked except [reminders.send_all]
+// These answer about any manager or memo, so no export may use them.
+claim never uses access.is_asked except [
+  reminders.send_all,
+  state.State.add_to_change,
+  state.State.invariants,
+]
+
+claim never uses access.limit_in_force except [state.State.add_to_change, state.State.invariants]
 
 // A manager gets a letter's seal only by opening it.
 claim never uses state.State.seal except [inbox.open, access.was_shown]

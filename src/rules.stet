@@ -7,6 +7,10 @@ pub State is saved_state.Stored {
   keeps_jobs = true
   staff_role = Role.author.rank()  // The lowest rank for an export that takes `Staff`.
 
+  fn add_to_change(before: State, edit after: State, edit tx: saved_state.Tx) {
+    update_clocks(before, edit after, tx.now)
+  }
+
   fn rules(before: State, after: State, edit tx: saved_state.Tx) {
     // A new table won't compile until it's listed here.
     State {
@@ -18,6 +22,7 @@ pub State is saved_state.Stored {
       publications,
       letters,
       acknowledgments,
+      deadlines,
       seal_key,
     } = after
 
@@ -86,6 +91,15 @@ pub State is saved_state.Stored {
       only_after_a_move,
     )
     proved require kept_after_a_move
+
+    no_extensions = deadlines.all_changes(before.deadlines, (clock, was, row) => {
+      manager = private_rows.read_as(clock.1)
+      is_head_office
+        or was?.read(manager)?.at == row?.read(manager)?.at
+        or acknowledgments.count_under(clock) > before.acknowledgments.count_under(clock)
+    })
+
+    tx.guard_rule("only head office or their own acknowledgment moves a deadline", no_extensions)
 
     archive_is_fixed = publications.all_changes(before.publications, (_, was, row) => {
       it = row else return true
@@ -156,6 +170,11 @@ pub State is saved_state.Stored {
       acknowledgments.all_changes(before.acknowledgments, ((_, id, _), _, row) => row?.owner == id)
     checks.guard_rule("an acknowledgment belongs to its manager", owners_match)
 
+    checks.guard_rule(
+      "a manager has a deadline of their own just while they're asked under a limit",
+      clocks_are_right(before, after),
+    )
+
     proved require if before.is_valid() and checks.have_passed() { after.is_valid() }
   }
 }
@@ -225,6 +244,13 @@ pub fn State.was_acknowledged_before(
   first = stored.read(manager) else return false
   letter = @letters.get((memo_id, store, 1)) else return false
   first.store != store and letter.read(reader) is some(sent) and first.at < sent.sent_at
+}
+
+fn clocks_are_right(before: State, after: State) -> Bool {
+  affected_clocks(before, after).all(((memo_id, id)) => {
+    owner = after.deadlines.read((memo_id, id), it => copy it.owner)
+    if limit_for(after, memo_id, id) is none { owner is none } else { owner == id }
+  })
 }
 
 // Each memo's id and store's number whose wording a change may have affected.

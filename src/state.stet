@@ -1,5 +1,6 @@
 // What the server saves. Rows are held in memory, and each change is synced to a log on disk before
 // the reply is sent. rules.stet has what every change has to follow.
+part clocks
 part on_record
 part rules
 part seals
@@ -16,6 +17,7 @@ import server/store { InMemory, Index, Indexes, Row, Table, Tables }
 import ../share/chain { Detail, Store, as_read, has_bracket }
 import ../share/memo { Memo }
 import ../share/wording { Wording, no_wording, read_mark, wording_for }
+import ./access
 import ./numbering { has_no_gaps }
 import ./roles { Role }
 
@@ -45,6 +47,11 @@ pub fn store_as_owner(number: Int) -> Text { "store {number}" }
 // The words that a manager acknowledged, and which of their store's letters had them.
 pub data Acknowledgment { store: Int, edition: Int, wording: Wording, at: Moment }
 
+// When a manager's time to acknowledge a memo runs out.
+pub data Deadline { at: Moment }
+
+pub fn Deadline.has_passed(self, now: Moment) -> Bool { now >= @at }
+
 pub data AssignmentIndexes { store: Index<Int> }
 
 pub AssignmentIndexes is Indexes<Text, Int> {
@@ -67,6 +74,9 @@ pub type State {
 
   // By memo id, manager's id and a count from 1. Each belongs to its manager.
   pub acknowledgments: Table<(Text, Text, Int), Private<Acknowledgment>> = Table(),
+
+  // By memo id and manager's id. Each belongs to its manager, and clocks.stet keeps them.
+  pub deadlines: Table<(Text, Text), Private<Deadline>> = Table(),
 
   // Whoever has this can make up a seal, so it never leaves this module.
   seal_key: [u8; 32]? = none,

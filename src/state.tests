@@ -2,6 +2,7 @@
 // would notice if a rule were weakened or removed.
 
 import ../share/examples { memo_of, plain_wording }
+import ../share/time_limit { TimeLimit }
 
 // Leith has been sent a memo that greets it by name. Mo and Pat manage it, and Pat has
 // acknowledged that.
@@ -218,6 +219,59 @@ test "the key that seals letters never changes" {
   before.seal_key = [1; 32]
   expect not is_allowed_from(before, "ann", db => { db.seal_key = [2; 32] })
   expect not is_allowed_from(before, "ann", db => { db.seal_key = none })
+}
+
+// The memo has a limit of an hour, and Mo's deadline is `at`.
+fn timed_state(at: Moment) -> State {
+  var sample = sample_state()
+  memo = Memo { ..memo_of("News", [("Hello Leith", [])]), limit: TimeLimit { count: 1 } }
+  timed = Publication { ..publication_of(""), memo: Private(head_office, memo) }
+  sample.publications.put("news", timed)
+  set_deadline(edit sample, "mo", at)
+  sample
+}
+
+fn set_deadline(edit db: State, manager_id: Str, at: Moment, owner: Str? = none) {
+  db.deadlines.put(("news", manager_id), Private(owner else manager_id, Deadline { at }))
+}
+
+// `run_rules` would update the clocks first, as every change does, and so mend what a test broke.
+fn leaves_clocks_right(make_edit: fn(edit State)) -> Bool {
+  before = timed_state(Moment.epoch())
+  var after = copy before
+  make_edit(edit after)
+  clocks_are_right(before, after)
+}
+
+test "a manager has a deadline of their own just while they're asked under a limit" {
+  at = Moment.epoch() + 1h
+  expect leaves_clocks_right(db => {
+    db.assignments.put("sam", 1)
+    set_deadline(edit db, "sam", at)
+  })
+
+  expect not leaves_clocks_right(db => db.assignments.put("sam", 1))
+  expect not leaves_clocks_right(db => db.assignments.remove("mo"))
+  expect not leaves_clocks_right(db => db.deadlines.remove(("news", "mo")))
+  expect not leaves_clocks_right(db => set_deadline(edit db, each("pat", "sam"), at))
+  expect not leaves_clocks_right(db => set_deadline(edit db, "mo", at, owner: "pat"))
+  expect not leaves_clocks_right(db => acknowledge(edit db, "mo", "Hello Leith"))
+  expect not leaves_clocks_right(db => db.letters.put(("news", 1, 2), letter_to(1, "Goodbye")))
+  expect not leaves_clocks_right(db => db.publications.put("news", publication_of("Hello Leith")))
+}
+
+test "only head office or their own acknowledgment moves a deadline" {
+  (before, later) = (timed_state(Moment.epoch() + 1h), Moment.epoch() + 2h)
+  expect is_allowed_from(before, "ann", db => set_deadline(edit db, "mo", later))
+  expect not is_allowed_from(
+    before,
+    each("mo", "pat", ""),
+    db => set_deadline(edit db, "mo", later),
+  )
+  expect is_allowed_from(before, "mo", db => {
+    acknowledge(edit db, "mo", "Hello Leith")
+    db.deadlines.remove(("news", "mo"))
+  })
 }
 
 test "an earlier release's wording loses its odd spaces, but never all of its lines" {
