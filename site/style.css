@@ -108,6 +108,8 @@ main > .memo-group { margin-top: 1.75rem }
 .memo-card strong { font-size: 1rem; font-weight: 600 }
 .memo-card small { color: var(--muted-foreground) }
 .due .memo-card { border-inline-start: 3px solid var(--primary) }
+.due .memo-card.overdue { border-inline-start-color: var(--destructive) }
+.memo-card .deadline { color: var(--foreground) }
 .what-changed { padding: .25rem 1rem; border: 1px solid var(--border); border-inline-start: 3px solid var(--warning); border-radius: var(--radius); background: var(--card) }
 .what-changed .letter { margin-bottom: .75rem; font-family: inherit; font-size: 1em }
 .newer, .sign-off { display: flex; flex-wrap: wrap; gap: .75rem; align-items: center; justify-content: space-between }

@@ -1,12 +1,13 @@
 import random
 import tasks
-import test_tabs { css }
+import test_tabs { css, open_blank_tab }
 import server/scenarios { TestClient, becomes_true, kill, start, wait }
 import ../share/examples { memo_of, only, plain_lines }
 import ../share/memo { Memo }
+import ./account { sign_in_by_form }
 import ./fixtures {
   acknowledge, archive, drawn, hours_memo, manager_of, move, new_store, open_chain, open_two_stores,
-  publish, rewrite, set_detail, write_memo,
+  publish, rewrite, set_detail, write_memo, hours, hours_on_monday, timed_memo, wait_until,
 }
 import ./main { play }
 import ./memos { SeenDraft }
@@ -496,6 +497,55 @@ test "someone with no store is told so, and an author is taken to the memos" wit
   play(() => {
     expect invited("mo").0.open_tab("/").has_text(css("main"), "hasn't given you a store yet")
     expect invited("ann", :author).0.open_tab("/").address() == "/memos"
+  })
+}
+
+// ## Deadlines
+
+test "a manager sees their deadline in their own time, and then that it has passed" with test_tabs {
+  play(() => {
+    (_, mo, _, id) = hours_on_monday()
+    wait_until("Mon 10:59")
+    (list, page) = (mo.open_tab("/"), open_blank_tab())
+    expect list.texts(css(".deadline")) == ["Due by Mar 1, 2027, 11:00 AM"]
+    expect list.texts(css(".due .badge")) == ["New"]
+    page.set_time_zone("Asia/Tokyo")
+    page.visit("/read/{id}")
+    sign_in_by_form(page, "mo", "a-password")
+    expect page.texts(css(".deadline")) == ["Please acknowledge this by Mar 1, 2027, 8:00 PM."]
+
+    wait_until("Mon 11:01")
+    expect list.texts(css(".due .badge")) == ["Overdue", "New"]
+    expect page.texts(css(".deadline"))
+      == ["Overdue. This was due by Mar 1, 2027, 8:00 PM, and you can still acknowledge it."]
+    expect page.texts(css("article p")) == ["Close at 9pm."]
+    page.click("Acknowledge")
+    expect page.count(css(".deadline")) == 0
+    expect becomes_true(5s, () => list.count(css(".deadline, .badge")) == 0)
+  })
+}
+
+test "the earliest deadline is listed first, and otherwise the most recently sent" with test_tabs {
+  play(() => {
+    (ann, mo, _, _) = hours_on_monday()
+    for (time, title, limit) in [
+      ("Mon 09:30", "Recall", some(hours(1))),
+      ("Mon 09:45", "News", none),
+      ("Mon 09:50", "Rota", some(hours(2))),
+      ("Mon 09:55", "Menu", none),
+    ] {
+      wait_until(time)
+      publish(ann, write_memo(ann, timed_memo(title, limit)))
+    }
+
+    tab = mo.open_tab("/")
+    expect tab.texts(css(".due strong")) == ["Recall", "Hours", "Rota", "Menu", "News"]
+    expect tab.texts(css(".deadline")).map(text => Text(text[text.size - 8..]))
+      == ["10:30 AM", "11:00 AM", "11:50 AM"]
+
+    // A newcomer's clocks all start together, so two of her deadlines are the same.
+    expect manager_of(ann, 1, "pat").0.open_tab("/").texts(css(".due strong"))
+      == ["Recall", "Rota", "Hours", "Menu", "News"]
   })
 }
 

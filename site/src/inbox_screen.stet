@@ -1,5 +1,6 @@
 // A manager's first screen, with their store's memos.
 import icons { Icon }
+import locale
 import router
 import widgets/relative_time { RelativeTime }
 import ../../src/account
@@ -55,13 +56,19 @@ view Group(name: Literal, heading: Str, rows: [InboxRow]) {
 }
 
 view MemoLink(row: InboxRow) {
-  <a class="memo-card" href="/read/{row.memo_id}" aria-label="Read {row.title}">
+  <a class="memo-card" class.overdue={row.is_overdue} href="/read/{row.memo_id}" aria-label="Read {row.title}" aria-describedby={if row.deadline is not none { "deadline-{row.memo_id}" }}>
     <div>
       <strong>{row.title}</strong>
       if row.sent_at is some(at) {
         <small>"Sent " <RelativeTime at={at} is_past={true}/></small>
       }
+      if row.deadline is some(at) {
+        <small id="deadline-{row.memo_id}" class="deadline">
+          "{if row.is_overdue { "Was due" } else { "Due" }} by {locale.date_time(at)}"
+        </small>
+      }
     </div>
+    if row.is_overdue { <span class="badge danger">"Overdue"</span> }
     match row.standing {
       :unread if not row.is_archived => <span class="badge primary">"New"</span>
       :changed if not row.is_archived => <span class="badge warning">"Changed"</span>

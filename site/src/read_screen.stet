@@ -16,6 +16,7 @@ view ReadScreen(id: Text) at "/read/{id}" in Shell {
   <title>{@reading.title}</title>
   <div id="top" class="reading">
     <BackLink href="/">"Your memos"</BackLink>
+    if @reading.deadline is some(at) { <DeadlineNote at={at} is_overdue={@reading.is_overdue}/> }
     if @reading.is_archived {
       <p class="alert">"This memo has been archived, and may be out of date."</p>
     } else if @reading.standing is :changed and not @is_behind {
@@ -46,6 +47,17 @@ view ReadScreen(id: Text) at "/read/{id}" in Shell {
     }
     <SignOff reading={@reading} shown={@shown}/>
   </div>
+}
+
+view DeadlineNote(at: Moment, is_overdue: Bool) {
+  <p class="deadline alert" class.danger={is_overdue} role="status">
+    <Icon name={icons.clock}/>
+    if is_overdue {
+      "Overdue. This was due by {locale.date_time(at)}, and you can still acknowledge it."
+    } else {
+      "Please acknowledge this by {locale.date_time(at)}."
+    }
+  </p>
 }
 
 view WhatChanged(reading: Reading) {
