@@ -56,6 +56,11 @@ pub fn Passage.asks_about(self, detail: Str) -> Bool {
 
 pub fn Memo.length_of_limit(self) -> Duration? { @limit.map(it => it.length()) }
 
+// Whether publishing this, in place of a memo that's in force, sets or changes the limit.
+pub fn Memo.restarts_clocks(self, in_force: Memo) -> Bool {
+  @limit is not none and @length_of_limit() != in_force.length_of_limit()
+}
+
 pub fn Memo.uses_detail(self, detail: Str) -> Bool {
   blanks.has_one_for(@title, detail)
     or @passages.any(

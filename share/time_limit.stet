@@ -15,3 +15,9 @@ pub TimeLimit is Json
 pub fn TimeLimit.length(self) -> Duration { @unit.length * @count }
 
 pub fn TimeLimit.label(self) -> Text { @count.with_noun(@unit.one, @unit.name) }
+
+// What an author is told before they publish a different limit.
+pub fn TimeLimit.restart_warning(self) -> Text {
+  "The time limit becomes {@label()}. That restarts the clock of everyone who's waiting, and each "
+    + "of them is emailed."
+}

@@ -24,8 +24,16 @@ export query changed_stores(staff: Staff, db: State, id: Text) -> List<Store> {
   })
 }
 
+// A screen that has given no warning of a restart says `seems_to_keep_clocks`, since it may be out
+// of date.
 // allow(mass-assignment): `seen` is only compared.
-export mutation publish(staff: Staff, edit db: State, edit tx: Tx, seen: Seen<SeenDraft>) {
+export mutation publish(
+  staff: Staff,
+  edit db: State,
+  edit tx: Tx,
+  seen: Seen<SeenDraft>,
+  seems_to_keep_clocks: Bool = false,
+) {
   // What goes out is the draft that the author was looking at.
   claim if succeeds { db.memo_in_force(seen.value.id) == seen.value.draft }
 
@@ -35,10 +43,18 @@ export mutation publish(staff: Staff, edit db: State, edit tx: Tx, seen: Seen<Se
     fail calls.invalid("This memo can't go out yet. {obstacle.explanation()}")
   }
 
+  earlier = db.publications.get(id)
+  is_restart = earlier is some(it)
+    and not it.is_archived
+    and memo.restarts_clocks(access.as_head_office(staff, it.memo))
+  if is_restart and seems_to_keep_clocks and memo.limit is some(limit) {
+    fail calls.invalid("{limit.restart_warning()} To go ahead, publish it again.")
+  }
+
   letters.send_all(edit db, staff, edit tx, Map.of([copy memo], it => (copy id, copy it)), stores)
 
-  // Nobody was being asked while it was archived, even if their words haven't changed.
-  if db.publications.get(id)?.is_archived == true {
+  // Even if their words haven't changed, they've a new deadline or weren't being asked before.
+  if is_restart or earlier?.is_archived == true {
     reminders.add_for_waiting(db, staff, edit tx, id)
   }
 

@@ -5,7 +5,8 @@ import server/scenarios
 import ../share/examples { memo_of, only }
 import ./details
 import ./fixtures {
-  hours_memo, manager_of, new_store, open_chain, publish, rewrite, set_detail, write_memo,
+  hours_memo, manager_of, new_store, open_chain, publish, rewrite, set_detail, write_memo, archive,
+  days, hours, hours_on_monday, set_limit, timed_memo,
 }
 import ./main { play }
 import ./stores
@@ -74,6 +75,61 @@ test "an author can't publish a draft that has changed since they proofread it" 
     behind = Seen.of(SeenDraft { id, draft: hours_memo() })
     expect ann.send(Server.publishing.publish(behind)) fails e and e.code == "changed_elsewhere"
     expect ann.send(Server.memos.one(id)).published is none
+  })
+}
+
+test "an author is told what a publish would do to the clocks" with test_tabs {
+  play(() => {
+    (ann, _, _, id) = hours_on_monday()
+    tab = ann.open_tab("/memos/{id}/proofread")
+    same_words = "No store's wording changes, so nobody is asked again."
+    restart = "That restarts the clock of everyone who's waiting, and each of them is emailed."
+    for (limit, expected) in [
+      (some(days(1)), "{same_words} The time limit becomes 1 day. {restart}"),
+      (some(hours(24)), Text(same_words)),
+      (none, "{same_words} The time limit goes, so nobody has a deadline."),
+      (some(hours(3)), "{same_words} The time limit becomes 3 hours. {restart}"),
+    ] {
+      set_limit(ann, id, limit)
+      tab.reload()
+      tab.click("Publish")
+      expect tab.texts(css(".publish-panel p")) == [copy expected]
+      expect tab.has_text(css("dialog"), expected)
+      tab.click("Publish now")
+      expect ann.send(Server.memos.one(id)).published?.memo.limit == limit
+    }
+
+    archive(ann, id)
+    for memo_id in [id, write_memo(ann, timed_memo("New", hours(3)))] {
+      tab.visit("/memos/{memo_id}/proofread")
+      expect tab.texts(css(".publish-panel p"))[0].ends_with("They have 3 hours to do so.")
+    }
+  })
+}
+
+test "a publish from a screen that was too old to warn of a restart is refused once"
+    with test_tabs {
+  play(() => {
+    (ann, _, _, id) = hours_on_monday()
+    corrected = timed_memo("Opening hours", hours(2))
+    rewrite(ann, id, corrected)
+    tab = ann.open_tab("/memos/{id}/proofread")
+    tab.click("Publish")
+
+    // Another limit goes out, and the draft is put back as the screen had it.
+    tab.set_network(:offline)
+    set_limit(ann, id, days(1))
+    publish(ann, id)
+    rewrite(ann, id, corrected)
+    tab.set_network(:ok)
+    scenarios.wait(20s)
+    tab.click("Publish now")
+    expect tab.has_text(css("body"), "To go ahead, publish it again.")
+    expect ann.send(Server.memos.one(id)).stage is :edited
+
+    tab.click("Publish")
+    tab.click("Publish now")
+    expect ann.send(Server.memos.one(id)).stage is :published
   })
 }
 

@@ -2,7 +2,8 @@ import random
 import test_tabs
 import server/scenarios { Checkpoint, TestClient, checkpoint, last_as_reply, set_peer, wait }
 import ./fixtures {
-  acknowledge, archive, hours_memo, manager_of, open_chain, publish, rewrite, write_memo,
+  acknowledge, archive, hours_memo, manager_of, open_chain, publish, rewrite, write_memo, days,
+  hours, hours_on_monday, timed_memo,
 }
 import ./inbox
 import ./main { play }
@@ -70,6 +71,28 @@ test "a manager is emailed when a memo comes out of the archive with new wording
     rewrite(ann, id, hours_memo(ovens: "Ovens on."))
     publish(ann, id)
     expect mails(since, ["mo"]) == [1]
+  })
+}
+
+test "a publish that sets or changes the limit sends one email to each manager who is waiting" {
+  play(() => {
+    (ann, _, yan, id) = hours_on_monday()
+    expect mails(Checkpoint {}, ["mo", "yan"]) == [2, 2]  // The first was their invitation.
+    acknowledge(yan, id)
+    for (draft, expected) in [
+      (timed_memo("Hours", days(1)), [1, 0]),
+      (timed_memo("Hours", hours(24)), [0, 0]),
+      (timed_memo("Hours", none), [0, 0]),
+      (timed_memo("Hours", hours(24)), [1, 0]),
+      (timed_memo("New hours", hours(3)), [1, 1]),
+      (timed_memo("Newer hours", hours(3)), [0, 0]),
+    ] {
+      since = checkpoint()
+      rewrite(ann, id, draft)
+      publish(ann, id)
+      expect mails(since, ["mo", "yan"]) == expected
+      expect since.outgoing_calls("MAIL").all(it => it.contains("You have a memo to acknowledge"))
+    }
   })
 }
 

@@ -4,6 +4,7 @@ import icons { Icon }
 import widgets/dialog
 import widgets/toasts
 import ../../share/chain { Store }
+import ../../share/memo { Memo }
 import ../../share/proofreading { Obstacle, name_some }
 import ../../src/memos { OpenMemo, SeenDraft, Stage }
 import ../../src/publishing
@@ -13,13 +14,15 @@ import ../../src/publishing
 pub view PublishPanel(memo: OpenMemo, obstacle: Obstacle?, changed: [Store]) {
   live decision = calls.deciding_on(SeenDraft { id: memo.id, draft: memo.draft })
   live is_out = memo.stage is :published and changed.is_empty()
-  live effect = describe_effect(memo.stage, changed)
+  live in_force = if memo.stage is :published | :edited { memo.published?.memo } else { none }
+  live effect = describe_effect(memo.stage, changed) + describe_limit(memo.draft, @in_force)
 
   action publish() {
     skip if running
 
+    is_warned = @in_force is some(it) and memo.draft.restarts_clocks(it)
     if await dialog.confirm("Publish this memo?", detail: @effect, accept: "Publish now") {
-      await Server.publishing.publish(@decision.seen)
+      await Server.publishing.publish(@decision.seen, seems_to_keep_clocks: not is_warned)
       toasts.show("The memo has been published.", kind: :success)
     }
   }
@@ -57,5 +60,15 @@ fn describe_effect(stage: Stage, changed: [Store]) -> Text {
     (:archived, false) => "{revival} {change}"
     (_, true) => "No store's wording changes, so nobody is asked again."
     (_, false) => "{change} No other store is asked again."
+  }
+}
+
+// This follows the sentences above, and is empty if there's nothing to say.
+fn describe_limit(draft: Memo, in_force: Memo?) -> Text {
+  match (draft.limit, in_force) {
+    (some(limit), none) => " They have {limit.label()} to do so."
+    (some(limit), some(it)) if draft.restarts_clocks(it) => " {limit.restart_warning()}"
+    (none, some(it)) if it.limit is not none => " The time limit goes, so nobody has a deadline."
+    else => ""
   }
 }
