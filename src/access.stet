@@ -213,6 +213,12 @@ pub fn latest_acknowledgment(
   as_head_office(staff, stored)
 }
 
+// Each manager's deadline for a memo, by their id.
+pub fn deadlines(db: State, staff: Staff, memo_id: Str) -> Map<Text, Deadline> {
+  rows = db.deadlines.all().under(memo_id).to_list()
+  Map.of(rows, ((key, stored)) => (copy key.1, copy as_head_office(staff, stored)))
+}
+
 pub fn is_unused(db: State, _staff: Staff) -> Bool {
   db.details.size() == 0 and db.stores.size() == 0 and db.drafts.size() == 0
 }

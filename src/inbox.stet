@@ -166,7 +166,8 @@ export mutation acknowledge(user: User, edit db: State, edit tx: Tx, shown: Lett
     db.was_acknowledged_before(shown.memo_id, shown.store, private_rows.read_as(user.id), reader)
   }
 
-  row = Acknowledgment { store: shown.store, edition: shown.edition, wording, at: tx.now }
+  is_late = access.own_deadline(db, user, shown.memo_id) is some(it) and it.has_passed(tx.now)
+  row = Acknowledgment { store: shown.store, edition: shown.edition, wording, at: tx.now, is_late }
   numbering.add(edit db.acknowledgments, shown.memo_id, user.id, Private(user.id, row))
 }
 

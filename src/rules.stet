@@ -92,6 +92,24 @@ pub State is saved_state.Stored {
     )
     proved require kept_after_a_move
 
+    marks_are_right = acknowledgments.all_changes(
+      before.acknowledgments,
+      ((memo_id, manager_id, _), _, row) => {
+        stored = row else return true
+        manager = private_rows.read_as(manager_id)
+        was_overdue = before.deadlines.get((memo_id, manager_id)) is some(deadline)
+          and deadline.read(manager) is some(it)
+          and it.at <= tx.now
+        stored.read(manager)?.is_late == was_overdue
+      },
+    )
+
+    kept_marks = tx.keeps_rule(
+      "an acknowledgment is marked late exactly when its manager was overdue",
+      marks_are_right,
+    )
+    proved require kept_marks
+
     no_extensions = deadlines.all_changes(before.deadlines, (clock, was, row) => {
       manager = private_rows.read_as(clock.1)
       is_head_office

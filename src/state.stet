@@ -45,7 +45,13 @@ pub data Letter { wording: Wording, sent_at: Moment } where wording.is_filled()
 pub fn store_as_owner(number: Int) -> Text { "store {number}" }
 
 // The words that a manager acknowledged, and which of their store's letters had them.
-pub data Acknowledgment { store: Int, edition: Int, wording: Wording, at: Moment }
+pub data Acknowledgment {
+  store: Int,
+  edition: Int,
+  wording: Wording,
+  at: Moment,
+  is_late: Bool = false,
+}
 
 // When a manager's time to acknowledge a memo runs out.
 pub data Deadline { at: Moment }

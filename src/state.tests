@@ -260,6 +260,18 @@ test "a manager has a deadline of their own just while they're asked under a lim
   expect not leaves_clocks_right(db => db.publications.put("news", publication_of("Hello Leith")))
 }
 
+test "an acknowledgment is marked late exactly when its manager was overdue" {
+  (now, time_left, is_late) = (Moment.epoch(), each(-1us, 0us, 1us), each(false, true))
+  row = Acknowledgment { store: 1, edition: 1, wording: saying("Hello Leith"), at: now, is_late }
+  is_saved = is_allowed_from(timed_state(now + time_left), "mo", db => {
+    db.acknowledgments.put(("news", "mo", 1), Private("mo", row))
+  })
+
+  expect is_saved == (is_late == (time_left != 1us))
+  expect is_allowed("mo", db => db.acknowledgments.put(("news", "mo", 1), Private("mo", row)))
+    != is_late
+}
+
 test "only head office or their own acknowledgment moves a deadline" {
   (before, later) = (timed_state(Moment.epoch() + 1h), Moment.epoch() + 2h)
   expect is_allowed_from(before, "ann", db => set_deadline(edit db, "mo", later))

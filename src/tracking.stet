@@ -1,6 +1,6 @@
 // Who has acknowledged a memo, and who still hasn't.
 import fields
-import server/backend { Staff }
+import server/backend { Now, Staff }
 import ../share/chain { Store }
 import ../share/standing { Standing, standing_of }
 import ../share/wording { Wording, no_wording }
@@ -22,13 +22,21 @@ pub data Recipient {
   manager: Text = "",
   status: Status,
   sent_at: Moment? = none,
+  deadline: Moment? = none,
+  is_overdue: Bool = false,
   acknowledged_at: Moment? = none,
+  was_late: Bool = false,
 }
 
 pub Recipient is fields.Fields
 
-export query recipients(staff: Staff, db: State, id: Text) -> List<Recipient> {
-  current = current_recipients(db, staff, id, staffing(db, staff))
+export query recipients(staff: Staff, db: State, now: Now, id: Text) -> List<Recipient> {
+  deadlines = access.deadlines(db, staff, id)
+  current = current_recipients(db, staff, id, staffing(db, staff)).map(it => {
+    deadline = deadlines.get(it.manager_id) else return copy it
+    Recipient { ..it, deadline: deadline.at, is_overdue: deadline.has_passed(now) }
+  })
+
   current + former_recipients(db, staff, id, Set.of(current.map(it => copy it.manager_id)))
 }
 
@@ -86,6 +94,7 @@ pub fn current_recipients(
         manager: manager.name,
         status,
         acknowledged_at: last?.at,
+        was_late: last?.is_late == true,
       })
     }
   }
@@ -125,6 +134,7 @@ fn former_recipients(db: State, staff: Staff, memo_id: Str, current: Set<Text>) 
       manager: account.name_of(db, manager_id),
       status: :former,
       acknowledged_at: row.at,
+      was_late: row.is_late,
     }
   }
 
@@ -133,12 +143,17 @@ fn former_recipients(db: State, staff: Staff, memo_id: Str, current: Set<Text>) 
 
 fn store_name(db: State, number: Int) -> Text { db.stores.get(number)?.name else "Removed store" }
 
-pub data Entry { store: Text, wording: Wording, at: Moment }
+pub data Entry { store: Text, wording: Wording, at: Moment, is_late: Bool }
 
 // Everything that one manager has acknowledged of a memo, newest first.
 export query record(staff: Staff, db: State, id: Text, manager_id: Text) -> List<Entry> {
   access.acknowledgments_by(db, staff, id, manager_id).reversed().map(row => {
-    Entry { store: store_name(db, row.store), wording: row.wording, at: row.at }
+    Entry {
+      store: store_name(db, row.store),
+      wording: row.wording,
+      at: row.at,
+      is_late: row.is_late,
+    }
   })
 }
 

@@ -1,9 +1,11 @@
-import test_tabs { css }
+import test_tabs { BrowserTab, css }
 import server/scenarios { TestClient, becomes_true }
 import ../share/examples { memo_of }
 import ./fixtures {
   acknowledge, archive, hours_memo, manager_of, new_store, open_chain, publish, rewrite, write_memo,
+  days, hours_on_monday, set_detail, set_limit, wait_until,
 }
+import ./inbox
 import ./main { play }
 import ./people
 import ./stores
@@ -91,5 +93,57 @@ test "the list puts each memo under its stage" with test_tabs {
       it => tab.texts(css("[aria-label={it}] strong")).join(", ")
     ) == ["Draft", "Edited, Out", "Old"]
     expect tab.count(css(".progress")) == 2 and tab.count(css(".memo-card .badge")) == 1
+  })
+}
+
+// ## Deadlines
+
+// Each manager, their deadline and their last acknowledgment.
+fn times(tab: BrowserTab) -> List<Text> {
+  tab.texts(css("tbody td")).chunks(6).map(row => "{row[1]} | {row[3]} | {row[5]}")
+}
+
+test "an author sees each deadline, who is overdue, and who was late" with test_tabs {
+  play(() => {
+    (ann, mo, yan, id) = hours_on_monday()
+    wait_until("Mon 10:00")
+    acknowledge(yan, id)
+    wait_until("Mon 10:59")
+    tab = ann.open_tab("/memos/{id}/acknowledgments")
+    expect times(tab) == ["mo | Mar 1, 2027, 11:00 AM | ", "yan |  | Mar 1, 2027, 10:00 AM"]
+    expect tab.texts(css(".stats dd")) == ["1", "1", "0", "0", "0"]
+    wait_until("Mon 11:01")
+    expect times(tab)[0] == "mo | Mar 1, 2027, 11:00 AM Overdue | "
+    expect tab.texts(css(".stats dd")) == ["1", "1", "0", "0", "1"]
+
+    acknowledge(mo, id)
+    set_limit(ann, id, days(90))
+    publish(ann, id)
+    tab.reload()
+    expect times(tab) == ["mo |  | Mar 1, 2027, 11:01 AM Late", "yan |  | Mar 1, 2027, 10:00 AM"]
+    for (name, marks) in [("mo", 1), ("yan", 0)] {
+      tab.click("What {name} acknowledged")
+      expect tab.count(css("dialog .badge", text: "Late")) == marks
+      tab.click("Close")
+    }
+  })
+}
+
+test "each acknowledgment keeps its own mark, even once its manager has left" {
+  play(() => {
+    (ann, mo, _, id) = hours_on_monday()
+    (mo_id, opened) = (people.id_of(ann, "mo"), mo.send(Server.inbox.open(id)).letter.id)
+    set_detail(ann, 1, "Closing time", "10pm")
+    (first, second, marks) =
+      each(("Mon 10:30", "Mon 12:31", [true, false]), ("Mon 11:30", "Mon 13:29", [false, true]))
+
+    wait_until(first)
+    mo.send(Server.inbox.acknowledge(opened))
+    wait_until(second)
+    acknowledge(mo, id)
+    ann.send(Server.people.set_disabled(mo_id, true))
+    expect ann.send(Server.tracking.record(id, mo_id)).map(it => it.is_late) == marks
+    former = ann.send(Server.tracking.recipients(id)).filter(it => it.status is :former)
+    expect former.map(it => it.was_late) == [marks[0]]
   })
 }

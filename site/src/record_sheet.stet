@@ -17,7 +17,10 @@ pub view RecordSheet(memo_id: Text, manager_id: Text, name: Str, on.close) {
         </button>
       </div>
       for at, entry in @entries else [] key at {
-        <p class="muted">"{locale.date_time(entry.at)}, at {entry.store}"</p>
+        <p class="muted row">
+          "{locale.date_time(entry.at)}, at {entry.store}"
+          if entry.is_late { <span class="badge warning">"Late"</span> }
+        </p>
         <div class="paper">
           if entry.wording.is_empty() {
             <p>"This memo no longer applies to your store."</p>

@@ -30,6 +30,7 @@ view TrackingScreen(id: Text) at "/memos/{id}/acknowledgments" in MemoFrame {
   live memo = await Server.memos.one(id)
   live everyone = await Server.tracking.recipients(id)
   live waiting = @everyone.count(it => it.status is :unread | :changed)
+  live is_timed = @memo.stage is not :archived and @memo.published?.memo.limit is not none
 
   if @memo.stage is :draft {
     <p class="empty">"Once this memo is published, you'll see who has acknowledged it here."</p>
@@ -38,15 +39,15 @@ view TrackingScreen(id: Text) at "/memos/{id}/acknowledgments" in MemoFrame {
   if @memo.stage is :archived {
     <p class="alert">"This memo is archived, so nobody is being asked to acknowledge it."</p>
   }
-  <Totals everyone={@everyone}/>
-  <RecipientTable memo_id={id} everyone={@everyone}>
+  <Totals everyone={@everyone} is_timed={@is_timed}/>
+  <RecipientTable memo_id={id} everyone={@everyone} is_timed={@is_timed}>
     if @waiting > 0 and @memo.stage is not :archived {
       <RemindButton memo_id={id} count={@waiting}/>
     }
   </RecipientTable>
 }
 
-view Totals(everyone: [Recipient]) {
+view Totals(everyone: [Recipient], is_timed: Bool) {
   <dl class="stats">
     for (status, label) in [
       (Status.acknowledged, "Acknowledged"),
@@ -57,6 +58,7 @@ view Totals(everyone: [Recipient]) {
         key status {
       <div><dt>{label}</dt><dd>"{everyone.count(it => it.status == status)}"</dd></div>
     }
+    if is_timed { <div><dt>"Overdue"</dt><dd>"{everyone.count(it => it.is_overdue)}"</dd></div> }
   </dl>
 }
 
@@ -76,15 +78,16 @@ view RemindButton(memo_id: Text, count: Int) {
 }
 
 // The children go in its toolbar.
-view RecipientTable(memo_id: Text, everyone: List<Recipient>, children: view()) {
+view RecipientTable(memo_id: Text, everyone: List<Recipient>, is_timed: Bool, children: view()) {
   live statuses = Status.all.map(it => FilterOption { value: it.name, label: status_label(it) })
   live columns = [
     data_table.column("store", "Store"),
     data_table.column("manager", "Manager"),
     data_table.column("status", "Status", options: @statuses),
+    data_table.column("deadline", "Deadline"),
     data_table.column("sent_at", "Wording sent"),
     data_table.column("acknowledged_at", "Last acknowledged"),
-  ]
+  ].filter(column => is_timed or column.field != "deadline")
   live table = data_table.table(
     everyone,
     it => "{it.store_number} {it.manager_id}",
@@ -99,11 +102,16 @@ view RecipientTable(memo_id: Text, everyone: List<Recipient>, children: view()) 
       match field {
         "status" => <span class="status {status_tone(it.status)}">{status_label(it.status)}</span>
         "manager" if it.status is :no_manager => <a href="/people">"Invite one"</a>
+        "deadline" => if it.deadline is some(at) {
+          "{locale.date_time(at)}"
+          if it.is_overdue { " " <span class="badge danger">"Overdue"</span> }
+        }
         "sent_at" => if it.sent_at is some(at) { <RelativeTime at={at} is_past={true}/> }
         "acknowledged_at" => if it.acknowledged_at is some(at) {
           <button class="link" aria-label="What {it.manager} acknowledged" on.click={@opened = it}>
             {locale.date_time(at)}
           </button>
+          if it.was_late { " " <span class="badge warning">"Late"</span> }
         }
         else => "{@table.cell_text(it, field)}"
       }
