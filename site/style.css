@@ -122,6 +122,7 @@ main > .memo-group { margin-top: 1.75rem }
 .progress progress { width: 100% }
 .step .stats { gap: .75rem }
 .step .stats > div { padding: .875rem 1rem; border: 1px solid var(--border); border-radius: var(--radius); background: var(--card) }
+.narrowing select { width: auto; max-width: min(100%, 20rem) }
 dialog.record { width: min(38rem, 100vw); background: var(--background) }
 dialog.record .stack > * { margin: 0 }
 

@@ -219,6 +219,17 @@ pub fn deadlines(db: State, staff: Staff, memo_id: Str) -> Map<Text, Deadline> {
   Map.of(rows, ((key, stored)) => (copy key.1, copy as_head_office(staff, stored)))
 }
 
+// The memo's id, the manager's id and the deadline, for everyone who is overdue.
+pub fn passed_deadlines(db: State, staff: Staff, now: Moment) -> List<(Text, Text, Moment)> {
+  var found = List<(Text, Text, Moment)>()
+  for ((memo_id, manager_id), stored) in db.deadlines.all().to_list() {
+    deadline = as_head_office(staff, stored)
+    if deadline.has_passed(now) { found.push((memo_id, manager_id, deadline.at)) }
+  }
+
+  found
+}
+
 pub fn is_unused(db: State, _staff: Staff) -> Bool {
   db.details.size() == 0 and db.stores.size() == 0 and db.drafts.size() == 0
 }

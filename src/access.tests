@@ -43,6 +43,7 @@ const head_office_routes: List<Text> = [
   "/_calls/importing/*",
   "/_calls/managers/*",
   "/_calls/memos/*",
+  "/_calls/overdue/*",
   "/_calls/people/*",
   "/_calls/publishing/*",
   "/_calls/reminders/*",

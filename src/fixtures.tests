@@ -1,7 +1,7 @@
 // A small chain that the scenes share.
 import calls { Edit, Seen }
-import time
 import test_tabs { BrowserTab, css }
+import time
 import server/scenarios { TestClient, checkpoint, wait }
 import ../share/chain { Fact, Store }
 import ../share/examples { memo_of, only }
@@ -128,8 +128,8 @@ pub fn set_limit(author: TestClient, id: Str, limit: TimeLimit?) {
   rewrite(author, id, Memo { ..author.send(Server.memos.one(id)).draft, limit })
 }
 
-// Mo runs Leith in the North, and Yan runs York in the South. Ann publishes "Hours" to both at 09:00
-// on Monday, with a limit of 2 hours. Returns Ann, Mo, Yan and the memo's id.
+// Mo runs Leith in the North, and Yan runs York in the South. Ann publishes "Hours" to both at
+// 09:00 on Monday, with a limit of 2 hours. Returns Ann, Mo, Yan and the memo's id.
 pub fn hours_on_monday() -> (TestClient, TestClient, TestClient, Text) {
   (ann, _) = invited("ann", :author)
   ann.send(Server.details.add("Region", :choice, ["North", "South"]))

@@ -9,6 +9,7 @@ import ./importing
 import ./inbox
 import ./managers
 import ./memos
+import ./overdue
 import ./people
 import ./publishing
 import ./reminders
@@ -39,6 +40,7 @@ pub fn add(edit router: backend.Router) {
   inbox.add_routes(edit router)
   managers.add_routes(edit router)
   memos.add_routes(edit router)
+  overdue.add_routes(edit router)
   people.add_routes(edit router)
   publishing.add_routes(edit router)
   reminders.add_routes(edit router)

@@ -7,6 +7,7 @@ import ./import_screen
 import ./inbox_screen
 import ./layout { Layout, Welcome }
 import ./memo_list
+import ./overdue_screen
 import ./people_screen
 import ./proofread_screen
 import ./read_screen

@@ -61,7 +61,7 @@ pub view ConditionEditor(
   </div>
 }
 
-fn options_for(name: Str, stores: [Store], details: [Detail]) -> List<Option> {
+pub fn options_for(name: Str, stores: [Store], details: [Detail]) -> List<Option> {
   if name == chain.store_number {
     return stores.map(store => Option { value: "{store.number}", label: store.label() })
   }

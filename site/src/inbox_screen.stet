@@ -56,7 +56,13 @@ view Group(name: Literal, heading: Str, rows: [InboxRow]) {
 }
 
 view MemoLink(row: InboxRow) {
-  <a class="memo-card" class.overdue={row.is_overdue} href="/read/{row.memo_id}" aria-label="Read {row.title}" aria-describedby={if row.deadline is not none { "deadline-{row.memo_id}" }}>
+  <a
+    class="memo-card"
+    class.overdue={row.is_overdue}
+    href="/read/{row.memo_id}"
+    aria-label="Read {row.title}"
+    aria-describedby={if row.deadline is not none { "deadline-{row.memo_id}" }}
+  >
     <div>
       <strong>{row.title}</strong>
       if row.sent_at is some(at) {

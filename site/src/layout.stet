@@ -63,6 +63,10 @@ view HeadOfficeNav() {
       <Icon name={icons.file_text}/>
       "Memos"
     </a>
+    <a href="/overdue" aria-current={if @section == "overdue" { "page" }}>
+      <Icon name={icons.clock}/>
+      "Overdue"
+    </a>
     <a href="/stores" aria-current={if @section == "stores" { "page" }}>
       <Icon name={icons.store}/>
       "Stores"

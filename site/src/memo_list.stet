@@ -3,6 +3,7 @@ import icons { Icon }
 import router
 import ../../src/home { ListedMemo }
 import ../../src/memos
+import ../../src/overdue
 import ../../src/tracking { Progress }
 import ./getting_started { GettingStarted }
 import ./layout { Shell }
@@ -10,6 +11,7 @@ import ./memo_frame { Byline, StageBadge, title_or_untitled }
 
 view MemoList() at "/memos" in Shell {
   live listed = await Server.home.memo_list()
+  live counts = await Server.overdue.counts()
 
   <title>"Memos"</title>
   <header>
@@ -23,21 +25,27 @@ view MemoList() at "/memos" in Shell {
     <GettingStarted may_load_sample={@listed.may_load_sample}/>
   }
   <Group heading="Drafts" memos={@listed.memos.filter(it => it.stage is :draft)}/>
-  <Group heading="Published" memos={@listed.memos.filter(it => it.stage is :published | :edited)}/>
+  <Group
+    heading="Published"
+    memos={@listed.memos.filter(it => it.stage is :published | :edited)}
+    overdue_counts={@counts}
+  />
   <Group heading="Archived" memos={@listed.memos.filter(it => it.stage is :archived)}/>
 }
 
-view Group(heading: Str, memos: [ListedMemo]) {
+view Group(heading: Str, memos: [ListedMemo], overdue_counts: Map<Text, Int> = Map()) {
   if memos.is_empty() { return }
   <section class="memo-group" aria-label={heading}>
     <h2>{heading} <span class="muted">" {memos.size}"</span></h2>
     <ul>
-      for memo in memos { <li><MemoLink memo={memo}/></li> }
+      for memo in memos {
+        <li><MemoLink memo={memo} overdue_count={overdue_counts.get(memo.id) else 0}/></li>
+      }
     </ul>
   </section>
 }
 
-view MemoLink(memo: ListedMemo) {
+view MemoLink(memo: ListedMemo, overdue_count: Int) {
   live address: Href = if memo.stage is :draft | :edited {
     "/memos/{memo.id}"
   } else {
@@ -49,6 +57,9 @@ view MemoLink(memo: ListedMemo) {
       <span class="row">
         <strong>{title_or_untitled(memo.title)}</strong>
         if memo.stage is :edited { <StageBadge stage={memo.stage}/> }
+        if overdue_count > 0 {
+          <span class="overdue badge danger">"{overdue_count} overdue"</span>
+        }
       </span>
       <small><Byline edited={memo.edited} published={memo.published}/></small>
     </div>

@@ -58,7 +58,9 @@ view Totals(everyone: [Recipient], is_timed: Bool) {
         key status {
       <div><dt>{label}</dt><dd>"{everyone.count(it => it.status == status)}"</dd></div>
     }
-    if is_timed { <div><dt>"Overdue"</dt><dd>"{everyone.count(it => it.is_overdue)}"</dd></div> }
+    if is_timed {
+      <div><dt>"Overdue"</dt><dd>"{everyone.count(it => it.is_overdue)}"</dd></div>
+    }
   </dl>
 }
 

@@ -1,0 +1,99 @@
+import test_tabs { BrowserTab, css }
+import server/scenarios { TestClient, becomes_true }
+import ./fixtures {
+  acknowledge, hours, hours_on_monday, manager_of, move, new_store, publish, rewrite, set_detail,
+  timed_memo, wait_until, write_memo,
+}
+import ./main { play }
+import ./people
+import ./stores
+
+with scenarios
+
+fn listed(tab: BrowserTab) -> List<Text> {
+  tab.texts(css("tbody td")).chunks(5).map(row => row.join(" | "))
+}
+
+test "the Overdue screen and the list of memos keep up with the time" with test_tabs {
+  play(() => {
+    (ann, mo, yan, id) = hours_on_monday()
+    acknowledge(yan, id)
+    wait_until("Mon 10:59")
+    (screen, memos) = (ann.open_tab("/memos"), ann.open_tab("/memos"))
+    screen.click("Overdue")
+    expect screen.is_visible("Nobody is overdue.") and memos.count(css(".overdue")) == 0
+
+    wait_until("Mon 11:01")
+    expect listed(screen) == ["1 | Leith | mo | Hours | Mar 1, 2027, 11:00 AM"]
+    expect memos.texts(css(".overdue")) == ["1 overdue"]
+    acknowledge(mo, id)
+    expect becomes_true(5s, () => screen.is_visible("Nobody is overdue."))
+    expect becomes_true(5s, () => memos.count(css(".overdue")) == 0)
+  })
+}
+
+// Returns Ann and Mo at noon. Mo and Yan are overdue on "Recall" and "Hours", and "News" has no
+// limit.
+fn three_memos_at_noon() -> (TestClient, TestClient) {
+  (ann, mo, _, id) = hours_on_monday()
+  wait_until("Mon 09:30")
+  publish(ann, write_memo(ann, timed_memo("Recall", hours(1))))
+  wait_until("Mon 09:45")
+  publish(ann, write_memo(ann, timed_memo("News", none)))
+  rewrite(ann, id, timed_memo("Unpublished", hours(2)))
+  wait_until("Mon 12:00")
+  (ann, mo)
+}
+
+test "the earliest deadline comes first, and the screen can be narrowed to a region"
+    with test_tabs {
+  play(() => {
+    (ann, mo) = three_memos_at_noon()
+    everyone: List<Text> = [
+      "1 | Leith | mo | Recall | Mar 1, 2027, 10:30 AM",
+      "2 | York | yan | Recall | Mar 1, 2027, 10:30 AM",
+      "1 | Leith | mo | Hours | Mar 1, 2027, 11:00 AM",
+      "2 | York | yan | Hours | Mar 1, 2027, 11:00 AM",
+    ]
+
+    tab = ann.open_tab("/overdue")
+    expect listed(tab) == everyone
+    tab.type("Narrow by", "Region")
+    tab.type("Value", "South")
+    expect listed(tab) == [copy everyone[1], copy everyone[3]]
+    tab.reload()
+    expect listed(tab) == [copy everyone[1], copy everyone[3]] and tab.value("Value") == "South"
+
+    set_detail(ann, 2, "Region", "North")
+    expect becomes_true(5s, () => tab.is_visible("Nobody is overdue there."))
+    tab.type("Narrow by", "Closing time")
+    expect listed(tab) == everyone
+    tab.type("Value", "9pm")
+    expect listed(tab) == everyone
+
+    tab.click("Memos")
+    expect tab.texts(css(".memo-card strong, .overdue"))
+      == ["News", "Recall", "2 overdue", "Unpublished", "2 overdue"]
+    expect mo.send(Server.overdue.rows()) fails e and e.kind is :forbidden
+    expect mo.send(Server.overdue.counts()) fails e and e.kind is :forbidden
+  })
+}
+
+test "ties go by store number, and the order runs on over the pages" with test_tabs {
+  play(() => {
+    (ann, _, _, _) = hours_on_monday()
+    ann.send(Server.stores.add(new_store(10, "Ayr", "North", "", "9pm")))
+    move(ann, people.id_of(ann, "mo"), 10)
+    _ = (manager_of(ann, 1, "pat"), manager_of(ann, 1, "pia"))
+    publish(ann, write_memo(ann, timed_memo("Recall", hours(1))))
+    wait_until("Mon 10:30")
+
+    tab = ann.open_tab("/overdue?page_size=3")
+    expect tab.texts(css("tbody td:first-child")) == ["1", "1", "2"]
+    tab.click("Next page")
+    expect tab.texts(css("tbody td:first-child")) == ["10"]
+    tab.type("Narrow by", "Region")
+    tab.type("Value", "North")
+    expect tab.texts(css("tbody td:first-child")) == ["1", "1", "10"]
+  })
+}
