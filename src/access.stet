@@ -67,6 +67,10 @@ pub fn is_asked(db: State, memo_id: Str, manager_id: Str) -> Bool {
   ).is_due()
 }
 
+pub fn deadline_of(db: State, memo_id: Str, manager_id: Str) -> Deadline? {
+  db.deadlines.read((memo_id, manager_id), stored => copy unsealed(stored))
+}
+
 // Returns none unless the memo was published with a time limit, and isn't archived.
 pub fn limit_in_force(db: State, memo_id: Str) -> Duration? {
   try db.publications.read(memo_id, it => {

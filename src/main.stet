@@ -13,6 +13,7 @@ import server/http
 import server/private_rows
 import server/saved_state
 import ./access
+import ./chasing
 import ./inbox
 import ./people
 import ./reminders
@@ -22,6 +23,7 @@ import ./state { database }
 // Only these can look inside a private row. This doesn't cover a copy of what they return.
 claim never uses private_rows.read_as except [
   access.as_head_office,
+  access.deadline_of,
   access.is_asked,
   access.limit_in_force,
   access.own_deadline,
@@ -37,6 +39,7 @@ claim never uses access.is_asked except [
   state.State.invariants,
 ]
 
+claim never uses access.deadline_of except [chasing.watch_deadlines, chasing.send_all]
 claim never uses access.limit_in_force except [state.State.add_to_change, state.State.invariants]
 
 // A manager gets a letter's seal only by opening it.

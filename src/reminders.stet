@@ -55,23 +55,43 @@ pub fn send_all() {
   Reminders {}.run_calls(database, :one_peer, job => send(mailer, site_url, job))
 }
 
-// The email has none of the memo's words, since they may have changed by the time it's read.
 fn send(mailer: Mailer, site_url: Href, job: jobs.Job<Reminder>) {
   // While this waited, they may have acknowledged the memo, or it may have been taken back.
   if not access.is_asked(database.state(), job.value.memo_id, job.value.manager_id) { return }
 
-  member = database.members().get(job.value.manager_id) else return
+  mail_link(
+    mailer,
+    site_url,
+    job.value.manager_id,
+    job.value.memo_id,
+    subject: "You have a memo to acknowledge",
+    lead: "Please read your store's version of this memo, and acknowledge it:",
+    key: job.idempotency_key,
+  )
+}
+
+// The email has none of the memo's words, since they may have changed by the time it's read.
+pub fn mail_link(
+  mailer: Mailer,
+  site_url: Href,
+  manager_id: Str,
+  memo_id: Str,
+  subject: Literal,
+  lead: Literal,
+  key: Str,
+) {
+  member = database.members().get(manager_id) else return
   if member.disabled { return }
 
   address = smtp.Address.parse_international(member.name)
     else fail jobs.give_up(error.other("a manager's email address can't be used"))
-  link: Href = "{site_url}/read/{job.value.memo_id}"
+  link: Href = "{site_url}/read/{memo_id}"
   message = smtp.Mail {
     sender: smtp.Mailbox { name: "Head office", address: mailer.sender },
     to: [smtp.Mailbox { name: "", address }],
-    subject: "You have a memo to acknowledge",
-    text: "Please read your store's version of this memo, and acknowledge it:\n\n{link}\n",
+    subject,
+    text: "{lead}\n\n{link}\n",
   }
 
-  jobs.require_sent(mail.try_send_smtp(mailer.relay, job.idempotency_key, message))
+  jobs.require_sent(mail.try_send_smtp(mailer.relay, key, message))
 }

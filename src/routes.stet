@@ -3,6 +3,7 @@ import server/backend
 import server/http
 import ./account
 import ./account_mail
+import ./chasing
 import ./details
 import ./home
 import ./importing
@@ -52,6 +53,8 @@ pub fn add(edit router: backend.Router) {
   router.background(() => account_mail.send_codes(database))
   router.background(() => account_mail.send_links(database))
   router.background(() => reminders.send_all())
+  router.background(() => chasing.watch_deadlines())
+  router.background(() => chasing.send_all())
 }
 
 // Says who sent each request.

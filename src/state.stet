@@ -13,7 +13,7 @@ import server/members
 import server/private_rows { Private, Reader }
 import server/rules
 import server/saved_state
-import server/store { InMemory, Index, Indexes, Row, Table, Tables }
+import server/store { Due, InMemory, Index, Indexes, Row, Table, Tables }
 import ../share/chain { Detail, Store, as_read, has_bracket }
 import ../share/memo { Memo }
 import ../share/wording { Wording, no_wording, read_mark, wording_for }
@@ -53,10 +53,19 @@ pub data Acknowledgment {
   is_late: Bool = false,
 }
 
-// When a manager's time to acknowledge a memo runs out.
-pub data Deadline { at: Moment }
+// When a manager's time to acknowledge a memo runs out, and whether its email has been queued.
+pub data Deadline { at: Moment, is_chased: Bool = false }
 
 pub fn Deadline.has_passed(self, now: Moment) -> Bool { now >= @at }
+
+pub data DeadlineIndexes { unchased: Due }
+
+pub DeadlineIndexes is Indexes<(Text, Text), Private<Deadline>> {
+  fn add_keys(edit self, _clock: (Text, Text), stored: Private<Deadline>) {
+    deadline = stored.read_for_index(@unchased)
+    if not deadline.is_chased { @unchased.add(deadline.at) }
+  }
+}
 
 pub data AssignmentIndexes { store: Index<Int> }
 
@@ -82,7 +91,7 @@ pub type State {
   pub acknowledgments: Table<(Text, Text, Int), Private<Acknowledgment>> = Table(),
 
   // By memo id and manager's id. Each belongs to its manager, and clocks.stet keeps them.
-  pub deadlines: Table<(Text, Text), Private<Deadline>> = Table(),
+  pub deadlines: Table<(Text, Text), Private<Deadline>, InMemory, DeadlineIndexes> = Table(),
 
   // Whoever has this can make up a seal, so it never leaves this module.
   seal_key: [u8; 32]? = none,
