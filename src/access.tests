@@ -4,11 +4,12 @@ import server/scenarios { TestClient, anonymous }
 import server/two_worlds
 import ../share/chain { Detail, Store }
 import ../share/examples { memo_of, only }
-import ../share/memo { Condition }
+import ../share/memo { Condition, Memo }
 import ./account { signed_in }
 import ./details
 import ./fixtures {
-  acknowledge, hours_memo, manager_of, open_chain, publish, rewrite, set_detail, write_memo,
+  acknowledge, days, hours, hours_memo, hours_on_monday, manager_of, move, open_chain, publish,
+  rewrite, set_detail, set_limit, write_memo,
 }
 import ./importing { ImportPlan }
 import ./main { play }
@@ -57,7 +58,8 @@ fn set_up_store(name: Str) -> Customer {
   (admin, number) = (signed_in("admin"), 7_000 + Int(name[0]))
   admin.send(Server.stores.add(Store { number, name }))
   only_there: List<Condition> = [only("Store number", ["{number}"])]
-  memo_id = write_memo(admin, memo_of("News of {name}", [("For {name}", only_there), ("", [])]))
+  news = memo_of("News of {name}", [("For {name}", only_there), ("", [])])
+  memo_id = write_memo(admin, Memo { ..news, limit: hours(1) })
   publish(admin, memo_id)
 
   ((manager, _), (signed_out, _)) = (manager_of(admin, number, name), invited("old-{name}"))
@@ -116,6 +118,23 @@ test "a manager can't tell what a draft says, or what another store has or ackno
 
     acknowledge(perth, id)
     try_remaining_writes(perth, id)
+  })
+}
+
+test "a manager can't tell a draft's limit, or anyone else's deadline" with scenarios {
+  set_time_limit(5m)
+  two_worlds.run(play, worlds => {
+    (ann, mo, yan, id) = hours_on_monday()
+    (pat, pat_id) = manager_of(ann, 2, "pat")
+    _ = worlds.secretly(owner: ann, outsiders: [copy yan, anonymous()], () => {
+      move(ann, pat_id, 1)
+      acknowledge(mo, id)
+      set_limit(ann, id, days(3))
+      pat.post_call(Server.inbox.open(id))
+    })
+
+    acknowledge(yan, id)
+    try_remaining_writes(yan, id)
   })
 }
 

@@ -83,6 +83,24 @@ test "an email that fell due while the server was down goes when it starts, and 
   })
 }
 
+test "whatever fails as a deadline passes, the email still goes, and any repeat is the same one" {
+  play(() => {
+    _ = hours_on_monday()
+    wait_until("Mon 10:59")
+    since = checkpoint()
+    simulate(() => wait(2m))
+    kill()
+    start([])
+    wait(1h)
+    for name in ["mo", "yan"] {
+      mails = since.outgoing_calls("MAIL {name}@")
+      expect mails.all(it => it.contains("A memo is overdue"))
+      expect Set.of(mails.map(it => it.header("message-id"))).size == 1
+      expect not mails[0].header("message-id").is_empty()
+    }
+  })
+}
+
 test "an email that's held up goes only if that deadline still stands" {
   play(() => {
     (ann, mo, _, id) = hours_on_monday()

@@ -6,8 +6,8 @@ import ../share/examples { memo_of, only, plain_lines }
 import ../share/memo { Memo }
 import ./account { sign_in_by_form }
 import ./fixtures {
-  acknowledge, archive, drawn, hours_memo, manager_of, move, new_store, open_chain, open_two_stores,
-  publish, rewrite, set_detail, write_memo, hours, hours_on_monday, timed_memo, wait_until,
+  acknowledge, archive, drawn, hours, hours_memo, hours_on_monday, manager_of, move, new_store,
+  open_chain, open_two_stores, publish, rewrite, set_detail, timed_memo, wait_until, write_memo,
 }
 import ./main { play }
 import ./memos { SeenDraft }

@@ -1,10 +1,12 @@
 // Scenes run the real main on a simulated network, disk and clock.
 import test_tabs
-import server/scenarios { TestClient, anonymous, checkpoint }
+import server/scenarios { TestClient, anonymous, checkpoint, wait }
 import ./account { mailed_code, signed_in }
-import ./fixtures { drawn, open_chain }  // stet eval needs open_chain.
+import ./fixtures { drawn, hours, open_chain, publish, set_limit }  // stet eval needs open_chain.
 import ./inbox { LetterId }
+import ./overdue
 import ./reset
+import ./memos
 
 // Starts the server and runs a scene.
 pub fn play(scene: fn()) { play_on([], scene) }
@@ -86,5 +88,22 @@ test "an earlier release's letters are drawn as they were, until publishing mend
     office.visit("/memos/{id}/acknowledgments")
     office.click("What mo acknowledged")
     expect drawn(office, "dialog") == as_sent
+  })
+}
+
+test "an earlier release's memos have no limit, and setting one times just those who are waiting"
+    with scenarios {
+  play_on(version_2, () => {
+    (admin, mo) = (with_new_password("admin"), with_new_password("mo"))
+    expect mo.send(Server.inbox.list()).rows.all(row => row.deadline is none)
+    id = inbox_row(mo, "News").memo_id
+    expect admin.send(Server.memos.one(id)).stage is :published
+
+    set_limit(admin, id, hours(1))
+    publish(admin, id)
+    expect admin.send(Server.overdue.rows()).total == 0
+    wait(1h)
+    expect admin.send(Server.overdue.rows()).rows.map(row => "{row.store}: {row.title}")
+      == ["Leith: News", "York: News"]
   })
 }

@@ -5,8 +5,8 @@ import server/scenarios
 import ../share/examples { memo_of, only }
 import ./details
 import ./fixtures {
-  hours_memo, manager_of, new_store, open_chain, publish, rewrite, set_detail, write_memo, archive,
-  days, hours, hours_on_monday, set_limit, timed_memo,
+  archive, days, hours, hours_memo, hours_on_monday, manager_of, new_store, open_chain, publish,
+  rewrite, set_detail, set_limit, timed_memo, write_memo,
 }
 import ./main { play }
 import ./stores

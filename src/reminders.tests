@@ -2,8 +2,8 @@ import random
 import test_tabs
 import server/scenarios { Checkpoint, TestClient, checkpoint, last_as_reply, set_peer, wait }
 import ./fixtures {
-  acknowledge, archive, hours_memo, manager_of, open_chain, publish, rewrite, write_memo, days,
-  hours, hours_on_monday, timed_memo,
+  acknowledge, archive, days, hours, hours_memo, hours_on_monday, manager_of, open_chain, publish,
+  rewrite, timed_memo, write_memo,
 }
 import ./inbox
 import ./main { play }

@@ -2,8 +2,8 @@ import test_tabs { BrowserTab, css }
 import server/scenarios { TestClient, becomes_true }
 import ../share/examples { memo_of }
 import ./fixtures {
-  acknowledge, archive, hours_memo, manager_of, new_store, open_chain, publish, rewrite, write_memo,
-  days, hours_on_monday, set_detail, set_limit, wait_until,
+  acknowledge, archive, days, hours_memo, hours_on_monday, manager_of, new_store, open_chain,
+  publish, rewrite, set_detail, set_limit, wait_until, write_memo,
 }
 import ./inbox
 import ./main { play }
