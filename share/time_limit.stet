@@ -12,7 +12,11 @@ pub data TimeLimit { count: Int, unit: Unit = :hours }
 
 pub TimeLimit is Json
 
-pub fn TimeLimit.length(self) -> Duration { @unit.length * @count }
+pub fn TimeLimit.length(self) -> Duration {
+  claim 1h <= result <= 2_160h
+
+  @unit.length * @count
+}
 
 pub fn TimeLimit.label(self) -> Text { @count.with_noun(@unit.one, @unit.name) }
 

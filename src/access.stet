@@ -34,6 +34,8 @@ pub fn own_acknowledgment(user: User, stored: Private<Acknowledgment>) -> read A
 }
 
 pub fn own_deadline(db: State, user: User, memo_id: Str) -> Deadline? {
+  claim result?.at == db.deadline_saved(memo_id, user.id)
+
   stored = try db.deadlines.get((memo_id, user.id))
   stored.read(private_rows.read_as(user.id))
 }
@@ -73,6 +75,8 @@ pub fn deadline_of(db: State, memo_id: Str, manager_id: Str) -> Deadline? {
 
 // Returns none unless the memo was published with a time limit, and isn't archived.
 pub fn limit_in_force(db: State, memo_id: Str) -> Duration? {
+  claim result == db.limit_published(memo_id)
+
   try db.publications.read(memo_id, it => {
     if it.is_archived { none } else { unsealed(it.memo).length_of_limit() }
   })
@@ -225,6 +229,14 @@ pub fn deadlines(db: State, staff: Staff, memo_id: Str) -> Map<Text, Deadline> {
 
 // The memo's id, the manager's id and the deadline, for everyone who is overdue.
 pub fn passed_deadlines(db: State, staff: Staff, now: Moment) -> List<(Text, Text, Moment)> {
+  claim every key, stored in db.deadlines.contents() {
+    result.has((key.0, key.1, unsealed(stored).at)) == (unsealed(stored).at <= now)
+  }
+
+  claim every it in result {
+    db.deadlines.row((it.0, it.1)) is some(stored) and unsealed(stored).at == it.2
+  }
+
   var found = List<(Text, Text, Moment)>()
   for ((memo_id, manager_id), stored) in db.deadlines.all().to_list() {
     deadline = as_head_office(staff, stored)

@@ -49,6 +49,22 @@ export query list(user: User, db: State, now: Now) -> Inbox {
     }
   }
 
+  // Each deadline is their own, and they're overdue from that moment.
+  claim if succeeds {
+    every row in result.rows {
+      row.deadline == db.deadline_saved(row.memo_id, user.id)
+        and row.is_overdue == (row.deadline is some(at) and at <= now)
+    }
+  }
+
+  claim if succeeds {
+    every i in 1..result.rows.size {
+      if result.rows[i].deadline is some(at) {
+        result.rows[i - 1].deadline is some(prior) and prior <= at
+      }
+    }
+  }
+
   // Nothing that a manager has to acknowledge is missing from their inbox.
   claim if succeeds
       and db.is_valid()
@@ -116,6 +132,11 @@ export query open(user: User, db: State, now: Now, memo_id: Text) -> Reading {
 
   claim if succeeds { access.was_shown(db, user, result.letter.id) }
 
+  claim if succeeds {
+    result.deadline == db.deadline_saved(memo_id, user.id)
+      and result.is_overdue == (result.deadline is some(at) and at <= now)
+  }
+
   var found = reading(db, user, memo_id, now) else fail no_such_memo()
   edit id = found.letter.id
   id.seal = db.seal(user.id, memo_id, id.store, id.edition)
@@ -181,6 +202,10 @@ fn reading(db: State, user: User, memo_id: Str, now: Moment) -> Reading? {
   }
 
   claim if result is some(it) { db.publications.row(memo_id)?.is_archived == it.is_archived }
+  claim if result is some(it) {
+    it.deadline == db.deadline_saved(memo_id, user.id)
+      and it.is_overdue == (it.deadline is some(at) and at <= now)
+  }
 
   store = try access.own_store_number(db, user)
   is_archived = (try db.publications.get(memo_id)).is_archived

@@ -34,9 +34,15 @@ pub fn send_all(
   memos: Map<Text, Memo>,
   stores: [Store],
 ) {
+  claim db.only_adds_letters_to(old db)
+
   var bytes = 0
   for memo_id, memo in memos {
+    invariant db.only_adds_letters_to(old db)
+
     for store in stores {
+      invariant db.only_adds_letters_to(old db)
+
       wording = filled_wording(memo, store)
       previous = access.current_wording(db, staff, memo_id, store.number)
       if wording == previous { continue }

@@ -49,3 +49,16 @@ fn is_counted<K: SavedKey, V: Row + Copy + Owned>(
   count = rows.count_under((memo_id, whose))
   1 <= number <= count and rows.has((memo_id, whose, count))
 }
+
+pub proof fn same_rows_same_count<K: SavedKey, V: Row + Copy + Owned + Equal>(
+  a: Table<(Text, K, Int), V>,
+  b: Table<(Text, K, Int), V>,
+  memo_id: Text,
+  whose: K,
+) {
+  claim if has_no_gaps(a) and has_no_gaps(b) and every number: Int {
+    a.row((memo_id, whose, number)) == b.row((memo_id, whose, number))
+  } {
+    a.count_in(:under((memo_id, whose))) == b.count_in(:under((memo_id, whose)))
+  }
+}

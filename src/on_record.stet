@@ -52,3 +52,18 @@ pub spec fn State.memo_in_force(self, memo_id: Text) -> Memo? {
   if publication.is_archived { return none }
   publication.memo.read(private_rows.read_as(publication.memo.owner))
 }
+
+// This is none unless the memo is in force, and was published with a time limit.
+pub spec fn State.limit_published(self, memo_id: Text) -> Duration? {
+  limit = try (try @memo_in_force(memo_id)).limit
+  if limit.unit is :days { 24h * limit.count } else { 1h * limit.count }
+}
+
+pub spec fn State.is_on_the_clock(self, memo_id: Text, manager_id: Text) -> Bool {
+  @limit_published(memo_id) is not none and @has_new_words(memo_id, manager_id)
+}
+
+pub spec fn State.deadline_saved(self, memo_id: Text, manager_id: Text) -> Moment? {
+  stored = try @deadlines.row((memo_id, manager_id))
+  stored.read(private_rows.read_as(manager_id))?.at
+}

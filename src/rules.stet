@@ -157,6 +157,7 @@ pub State is saved_state.Stored {
     if not tx.skips_proof {
       proved require if before.is_valid() { recipients_exist }
       proved require if before.is_valid() { after.is_valid() }
+      proved require if before.is_valid() { follows_the_rules(before, after, tx.now) }
     }
   }
 
@@ -204,6 +205,15 @@ pub spec fn State.is_valid(self) -> Bool {
     and are_under_own_numbers(@stores)
     and belong_to_stores(@letters)
     and belong_to_managers(@acknowledgments)
+    and @keeps_time()
+}
+
+// What the proof of the clocks has to know about a loop that sends letters.
+pub spec fn State.only_adds_letters_to(self, was: State) -> Bool {
+  identical(self, State { ..was, letters: @letters })
+    and @letters.has_same_origin(was.letters)
+    and (not has_no_gaps(was.letters) or has_no_gaps(@letters))
+    and (not belong_to_stores(was.letters) or belong_to_stores(@letters))
 }
 
 spec fn belong_to_stores(letters: Table<(Text, Int, Int), Private<Letter>>) -> Bool {
@@ -265,8 +275,19 @@ pub fn State.was_acknowledged_before(
 }
 
 fn clocks_are_right(before: State, after: State) -> Bool {
-  affected_clocks(before, after).all(((memo_id, id)) => {
-    owner = after.deadlines.read((memo_id, id), it => copy it.owner)
+  claim if result and can_compare(before, after) and before.keeps_time() { after.keeps_time() }
+
+  clocks = affected_clocks(before, after)
+  prove every memo_id: Text, id: Text {
+    if can_compare(before, after) and before.keeps_time() and not clocks.has((memo_id, id)) {
+      after.has_right_deadline(memo_id, id)
+    }
+  } by {
+    untouched_clock_stands(before, after, Moment.epoch(), memo_id, id)
+  }
+
+  clocks.all(((memo_id, id)) => {
+    owner = after.deadlines.get((memo_id, id))?.owner
     if limit_for(after, memo_id, id) is none { owner is none } else { owner == id }
   })
 }

@@ -1,5 +1,6 @@
 // What the server saves. Rows are held in memory, and each change is synced to a log on disk before
 // the reply is sent. rules.stet has what every change has to follow.
+part clock_claims
 part clocks
 part on_record
 part rules
@@ -13,7 +14,7 @@ import server/members
 import server/private_rows { Private, Reader }
 import server/rules
 import server/saved_state
-import server/store { Due, InMemory, Index, Indexes, Row, Table, Tables }
+import server/store { Due, InMemory, Index, Indexes, Row, SavedKey, Table, Tables }
 import ../share/chain { Detail, Store, as_read, has_bracket }
 import ../share/memo { Memo }
 import ../share/wording { Wording, no_wording, read_mark, wording_for }
