@@ -76,7 +76,7 @@ spec fn is_untouched(before: State, after: State, memo_id: Text, id: Text) -> Bo
         == after.acknowledgments.row((memo_id, id, number))
     })
     and every edition: Int {
-      if after.assignments.row(id) is some(store) {
+      if after.limit_published(memo_id) is not none and after.assignments.row(id) is some(store) {
         before.letters.row((memo_id, store, edition))
           == after.letters.row((memo_id, store, edition))
       }

@@ -131,9 +131,14 @@ fn affected_clocks(before: State, after: State) -> List<(Text, Text)> {
     }
   }
 
-  by_letter = readers_of(after, changed_keys(before.letters, after.letters))
+  // There can be 100,000 of these, so a memo with no limit is left out at once.
+  letters = changed_keys(before.letters, after.letters)
+    .filter(key => access.limit_in_force(after, key.0) is not none)
+  by_letter = readers_of(after, letters)
   prove every memo_id: Text, id: Text, edition: Int {
-    if can_compare(before, after) and after.assignments.row(id) is some(store) {
+    if can_compare(before, after)
+        and after.limit_published(memo_id) is not none
+        and after.assignments.row(id) is some(store) {
       by_letter.has((memo_id, id))
         or before.letters.row((memo_id, store, edition))
           == after.letters.row((memo_id, store, edition))

@@ -1,10 +1,12 @@
+import calls { Seen }
 import test_tabs { BrowserTab, css }
-import server/scenarios { TestClient, becomes_true }
+import server/scenarios { TestClient, becomes_true, wait }
 import ./fixtures {
   acknowledge, hours, hours_on_monday, manager_of, move, new_store, publish, rewrite, set_detail,
   timed_memo, wait_until, write_memo,
 }
 import ./main { play }
+import ./importing
 import ./people
 import ./stores
 
@@ -95,5 +97,32 @@ test "ties go by store number, and the order runs on over the pages" with test_t
     tab.type("Narrow by", "Region")
     tab.type("Value", "North")
     expect tab.texts(css("tbody td:first-child")) == ["1", "1", "10"]
+  })
+}
+
+test "the screen has one page at a time of 500 stores that are overdue on 20 memos" with test_tabs {
+  set_time_limit(10m)
+  play(() => {
+    (ann, _, _, _) = hours_on_monday()
+    var text = "Store number,Store name,Region,Closing time"
+    for n in 3..=500 {
+      text.add("\n{n},Store {n},{if n % 2 == 0 { "South" } else { "North" }},9pm")
+    }
+
+    ann.send(Server.importing.apply(text, Seen.of(ann.send(Server.importing.preview(text)))))
+    for n in 3..=500 {
+      ann.send(Server.people.invite("m{n}", "m{n}@example.com", :manager, n))
+    }
+
+    scenarios.set_peer("smtp", :down)
+    for n in 1..20 {
+      publish(ann, write_memo(ann, timed_memo("Memo {n}", hours(3))))
+    }
+
+    wait(4h)
+    expect ann.send(Server.overdue.rows()).total == 10_000
+    tab = ann.open_tab("/overdue?detail=Region&only=South&page=100")
+    expect listed(tab).size == 50
+      and listed(tab)[49].starts_with("500 | Store 500 | m500 | Memo 19")
   })
 }

@@ -1,5 +1,6 @@
 #!/usr/bin/env python3
-"""Runs the built server with the longest memo for 500 stores, and with an import of 2,000."""
+"""Runs the built server with the longest memo for 500 stores, with 10,000 deadlines, and with an
+import of 2,000."""
 import json
 import os
 import subprocess
@@ -43,10 +44,12 @@ def import_stores(closing_time):
     call("importing/apply", text=text, seen=call("importing/preview", text=text))
 
 
-def publish(passage_count, passage_size, words=PROSE):
+def publish(passage_count, passage_size, words=PROSE, limit=None):
     text = words[:passage_size]
     passages = [{"id": n, "text": text, "conditions": []} for n in range(passage_count)]
     memo_id, draft = call("memos/create"), {"title": "Hours", "passages": passages}
+    if limit:
+        draft["limit"] = limit
     was = call("memos/one", id=memo_id)["draft"]
     call("memos/save", id=memo_id, change={"was": was, "now": draft})
     call("publishing/publish", seen={"id": memo_id, "draft": draft})
@@ -91,6 +94,26 @@ def many_memos():
         raise AssertionError("every memo was rewritten at once, which is over the limit")
 
 
+def many_deadlines():
+    """The shortest limit is an hour, so src/overdue.tests has these once they've passed."""
+    call("details/add", name="Region", kind="choice", choices=REGIONS)
+    call("details/add", name="Closing time", kind="text", choices=[])
+    import_stores("9pm")
+    for n in range(1, STORES + 1):
+        call("people/invite", name=f"Manager {n}", email=f"{n}@example.com", role="manager", store=n)
+
+    limit = {"count": 1, "unit": "hours"}
+    ids = timed("publish timed memos", lambda: [publish(10, 300, limit=limit) for _ in range(MEMOS)])
+    deadlines = lambda: [it["deadline"] for it in call("tracking/recipients", id=ids[0])]
+    first = timed("track one", deadlines)
+    assert len(first) == STORES and len(set(first)) == 1 and all(first)
+
+    timed("change every timed wording", lambda: import_stores("10pm"))
+    assert deadlines() == first
+    assert timed("look for the overdue", lambda: call("overdue/rows"))["total"] == 0
+    timed("publish the longest memo, timed", lambda: publish(50, 2000, limit=limit))
+
+
 def most_lines():
     """A line takes far more memory than its text, and this is as many as one change may send."""
     text = "\n".join(["Store number,Store name"] + [f"{n},Store {n}" for n in range(1, 134)])
@@ -103,7 +126,7 @@ def on_new_server(run):
     with tempfile.TemporaryDirectory() as data:
         server = subprocess.Popen(
             [os.environ["PROGRAM"]],
-            env=os.environ | admin | {"DATA": data},
+            env=os.environ | admin | {"DATA": data, "SMTP": "log"},
             stdout=subprocess.PIPE,
             stderr=subprocess.DEVNULL,
         )
@@ -117,5 +140,6 @@ def on_new_server(run):
 
 
 on_new_server(many_memos)
+on_new_server(many_deadlines)
 on_new_server(largest_import)
 on_new_server(most_lines)
