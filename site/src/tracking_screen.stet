@@ -105,7 +105,7 @@ view RecipientTable(memo_id: Text, everyone: List<Recipient>, is_timed: Bool, ch
         "status" => <span class="status {status_tone(it.status)}">{status_label(it.status)}</span>
         "manager" if it.status is :no_manager => <a href="/people">"Invite one"</a>
         "deadline" => if it.deadline is some(at) {
-          "{locale.date_time(at)}"
+          <span>{locale.date_time(at)}</span>
           if it.is_overdue { " " <span class="badge danger">"Overdue"</span> }
         }
         "sent_at" => if it.sent_at is some(at) { <RelativeTime at={at} is_past={true}/> }
