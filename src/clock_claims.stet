@@ -54,6 +54,13 @@ spec fn deadline_by_the_rules(
   }
 }
 
+// No change leaves a manager with less than an hour, unless that was their deadline already.
+pub proof fn nobody_is_caught_out(before: State, after: State, now: Now, memo_id: Text, id: Text) {
+  claim if follows_the_rules(before, after, now) and after.deadline_saved(memo_id, id) is some(at) {
+    at >= now + 1h or at == before.deadline_saved(memo_id, id)
+  }
+}
+
 spec fn holds(row: Private<Deadline>?, id: Text, deadline: Moment?) -> Bool {
   stored = row else return deadline is none
   deadline is not none and stored.read(private_rows.read_as(id))?.at == deadline

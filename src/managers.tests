@@ -56,6 +56,16 @@ test "inviting a manager again keeps their store, unless another is chosen" with
   })
 }
 
+test "inviting someone again gives them the role that the form shows" {
+  play(() => {
+    admin = signed_in("admin")
+    for role in [Role.author, Role.manager] {
+      admin.send(Server.people.invite("Pat", "pat@example.com", role))
+      expect admin.send(Server.people.list()).first_where(it => it.name == "Pat")?.role == role
+    }
+  })
+}
+
 test "a manager loses their store if it's removed, or they're disabled or promoted" {
   play(() => {
     (ann, admin) = (open_chain(), signed_in("admin"))

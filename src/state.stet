@@ -10,6 +10,7 @@ part upgrades
 import clock
 import codec
 import sha256
+import server/backend { Now }
 import server/members
 import server/private_rows { Private, Reader }
 import server/rules
