@@ -2,8 +2,8 @@
 
 A supermarket chain's head office writes one memo, and each store gets its own wording.
 
-- **Authors** keep each store's details, by hand or pasted from a spreadsheet. They limit a memo's passages to certain stores, and leave blanks such as `{Closing time}`. Proofreading groups the identical versions, and points out unfilled blanks and passages that nobody would receive. After publishing, they see who still hasn't acknowledged, and can remind them.
-- **Managers** read and acknowledge their own store's version. They're asked again only if its words change, and are shown what changed.
+- **Authors** keep each store's details, by hand or pasted from a spreadsheet. They limit a memo's passages to certain stores, and leave blanks such as `{Closing time}`. Proofreading groups the identical versions, and points out unfilled blanks and passages that nobody would receive. After publishing, they see who still hasn't acknowledged, and can remind them. A memo may have a time limit, and the Overdue screen lists whoever has run out of time on any memo.
+- **Managers** read and acknowledge their own store's version. They're asked again only if its words change, and are shown what changed. Under a time limit, each has their own deadline, and is emailed when it passes.
 
 **A store's number always means the same store.** The app can't tell a reopened store from a new one, so a store that's added under a removed store's number takes up its memos, and its managers can read them. If there are any, the author is warned before saving, and may go ahead. Give a different store a new number.
 
@@ -28,6 +28,8 @@ Proved of every change to the saved data (src/rules.stet):
 - Nobody acknowledges for someone else, and the words that a manager acknowledges are ones that their own store was sent. They can acknowledge having been sent nothing only if they had acknowledged the memo before their store had any letter of it.
 - What was sent and what was acknowledged are never altered or erased. Both are numbered from 1 with no gaps, so counting them finds the latest.
 - An archived memo stays as it was until it's published again. No letter is sent for it, or to a store that has been removed.
+- A manager has a deadline exactly while they're asked to acknowledge a memo that was published with a limit. It's set to the time plus that limit when they come to be asked, move to another store, acknowledge words that leave newer ones to do, or the limit's length changes. Nothing else moves it, and a new one is never less than an hour away. That the search for a change's edited rows misses none is checked on every write.
+- An acknowledgment is marked late exactly when it's made at or after its manager's deadline.
 - The key that seals letters never changes.
 
 Proved of a store's wording (share/):
@@ -41,26 +43,32 @@ Those claims share some helpers with the code. So it's only tested that a passag
 
 Proved of the server's calls:
 - A manager's inbox, and the memo that they open, mark it as due exactly when their store's latest letter differs from what they last acknowledged. Both say whether it's archived. That the page then stops asking is only tested.
-- Head office's list shows a manager as waiting in just the same case, and leaves none of them off. Gathering each store's managers for it, adding the former ones, and the totals are only tested.
+- The inbox and an opened memo give the manager's own deadline, and say that they're overdue exactly from that moment. The inbox has the earliest deadline first, and those with none last. The order of ties is only tested.
+- The Overdue screen and the counts in the list of memos start from exactly the deadlines that have passed. Counting, narrowing, ordering and paging those are only tested, and so are the deadlines and marks with a memo's acknowledgments.
+- Head office's list shows a manager as waiting exactly when their memo is marked as due, and leaves none of them off. Gathering each store's managers for it, adding the former ones, and the totals are only tested.
 - Opening a memo gives the store's latest words, with their id. Acknowledging an id leaves just its words as the manager's last acknowledged, whatever has been published since. No letter that they opened at their present store is refused, unless it's out of date and they've acknowledged it before. That the page draws the letter whose id it sends is only tested.
 - An id has a seal, which only opening a memo gives out. Without the seal for that manager and that letter, an acknowledgment is refused and changes nothing. It's only tested that one seal fits no other letter or manager, and that the refusal looks like that of a letter that doesn't exist.
 - Whoever had a store still has one after a manager is invited. Which store they then have is only tested.
 - The numbers to warn of are exactly those of the removed stores that have a letter. That the form and the import's check show the warning is only tested.
 - The memo that a publish puts in force is the draft that the author's page sent as seen.
-- A manager can open only their own store's letters and their own acknowledgments. That head office's queries refuse them, and that no reply hints at a draft or at another store, are only tested.
+- A manager can open only their own store's letters, and their own deadlines and acknowledgments. That head office's queries refuse them, and that no reply hints at a draft, another store or anyone else's deadline, are only tested.
 
 The server can't see a screen, so a letter counts as opened once it has been sent to that manager's browser. A seal is an HMAC-SHA-256, whose key is made at the first start and saved with the data. Stet's code for that is experimental, and no cryptographer has read it.
 
 Checked on every write, but not proved: each store holds its own version of each memo that's published and not archived, no letter has a curly bracket in it, a manager's store exists, and only head office sets someone else's name.
 
-Checked when a new release starts on saved data, since the proofs rest on it: the numbering, whose each letter and acknowledgment is, that each store is saved under its own number, and that a manager's store exists.
+Checked when a new release starts on saved data, since the proofs rest on it: the numbering, whose each letter and acknowledgment is, that each store is saved under its own number, that a manager's store exists, and that just the right managers have deadlines.
 
-Only tested: that an out-of-date screen can't overwrite, that a manager can't pile up acknowledgments, the emails, the import, the upgrade of an earlier release's letters, and all that the screens show. The tests include people acting at once, lost replies, crashes, and random histories that are compared with a plain model.
+Only tested: that an out-of-date screen can't overwrite, that a manager can't pile up acknowledgments, the warning before clocks restart, the emails, the import, the upgrade of an earlier release's letters, and all that the screens show. The tests include people acting at once, lost replies, crashes, and random histories that are compared with a plain model.
 
 ## Size
 Every letter and acknowledgment is kept in memory, with its full text. So allow at least twice a memo's size for each store that gets it, and again for each edit that reaches it. test/large_chain.py runs 500 stores, for which publishing the longest memo takes about half a second. One change can send up to 60 MB of wording, and may need 512 MB of memory for that if its lines are very short.
 
 An import works out each changed store's version of every memo that isn't archived, and other changes wait for it. Changing 1,000 stores under 200 memos takes over ten seconds in all, so archive the memos that are done with.
+
+With 500 stores overdue on 20 memos, the server takes about 10 ms for a page of the Overdue screen, and a few seconds to queue the emails. An open screen that shows who is overdue has that worked out again every 2 seconds.
+
+An email can arrive twice if the server stops just as the relay takes it. Both copies have the same Message-ID.
 
 ## Stet's parts
 The page uses Stet's look, data_table, sortable, diff_view, dialog, toasts, tabs, menus, combobox and relative_time. It leaves two that might have fitted. The editor and its preview aren't in extra/panes, since those fill a fixed height and a long memo should scroll with the page. The stores aren't edited in data_table's grid, since its columns have to be a type's fields, and here authors choose the details.
