@@ -70,7 +70,10 @@ pub fn is_asked(db: State, memo_id: Str, manager_id: Str) -> Bool {
 }
 
 pub fn deadline_of(db: State, memo_id: Str, manager_id: Str) -> Deadline? {
-  db.deadlines.read((memo_id, manager_id), stored => copy unsealed(stored))
+  claim result?.at == db.deadline_saved(memo_id, manager_id)
+
+  stored = try db.deadlines.get((memo_id, manager_id))
+  stored.read(private_rows.read_as(manager_id))
 }
 
 // Returns none unless the memo was published with a time limit, and isn't archived.

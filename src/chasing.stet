@@ -25,6 +25,8 @@ pub fn watch_deadlines() {
 }
 
 fn chase(edit db: State, edit tx: Tx, clock: (Text, Text)) {
+  claim state.have_same_deadlines(old db, db)
+
   (memo_id, manager_id) = clock
   deadline = access.deadline_of(db, memo_id, manager_id) else panic("a row that's due is there")
   db.deadlines.put(clock, Private(manager_id, Deadline { ..deadline, is_chased: true }))

@@ -66,7 +66,7 @@ spec fn holds(row: Private<Deadline>?, id: Text, deadline: Moment?) -> Bool {
   deadline is not none and stored.read(private_rows.read_as(id))?.at == deadline
 }
 
-spec fn have_same_deadlines(before: State, after: State) -> Bool {
+pub spec fn have_same_deadlines(before: State, after: State) -> Bool {
   every memo_id: Text, id: Text {
     after.deadline_saved(memo_id, id) == before.deadline_saved(memo_id, id)
   }

@@ -145,8 +145,7 @@ fn affected_clocks(before: State, after: State) -> List<(Text, Text)> {
     }
   }
 
-  by_record =
-    changed_keys(before.acknowledgments, after.acknowledgments).map(key => (copy key.0, copy key.1))
+  by_record = signers_of(changed_keys(before.acknowledgments, after.acknowledgments))
   prove every memo_id: Text, id: Text, number: Int {
     if can_compare(before, after) {
       by_record.has((memo_id, id))
@@ -171,6 +170,14 @@ fn each_pair(memo_ids: [Text], manager_ids: [Text]) -> List<(Text, Text)> {
   }
 
   memo_ids.flat_map(memo_id => manager_ids.map(id => (copy memo_id, copy id)))
+}
+
+fn signers_of(acknowledgments: [(Text, Text, Int)]) -> List<(Text, Text)> {
+  claim every memo_id: Text, id: Text, number: Int {
+    if acknowledgments.has((memo_id, id, number)) { result.has((memo_id, id)) }
+  }
+
+  acknowledgments.map(key => (copy key.0, copy key.1))
 }
 
 fn readers_of(db: State, letters: [(Text, Int, Int)]) -> List<(Text, Text)> {
