@@ -174,6 +174,10 @@ export mutation acknowledge(user: User, edit db: State, edit tx: Tx, shown: Lett
 
   last = last_receipt(db, user, shown.memo_id)?.wording
   wording = (letter(db, user, shown) else fail no_such_memo()).wording
+  prove if db.is_valid() {
+    wording == db.words_sent(shown.memo_id, shown.store, shown.edition)
+  }
+
   if not standing_of(wording, last).is_due() { return }
 
   // Otherwise a manager could fill the server by going back and forth between two letters.
@@ -189,7 +193,14 @@ export mutation acknowledge(user: User, edit db: State, edit tx: Tx, shown: Lett
 
   is_late = access.own_deadline(db, user, shown.memo_id) is some(it) and it.has_passed(tx.now)
   row = Acknowledgment { store: shown.store, edition: shown.edition, wording, at: tx.now, is_late }
-  numbering.add(edit db.acknowledgments, shown.memo_id, user.id, Private(user.id, row))
+  prove db.was_sent(shown.memo_id, row, private_rows.read_as(state.store_as_owner(shown.store)))
+  put_on_record(edit db, shown.memo_id, user.id, row)
+}
+
+fn put_on_record(edit db: State, memo_id: Str, manager_id: Str, row: Acknowledgment) {
+  claim db.words_acknowledged(memo_id, manager_id) == row.wording
+
+  numbering.add(edit db.acknowledgments, memo_id, manager_id, Private(manager_id, row))
 }
 
 fn no_such_memo() -> calls.CallError { calls.not_found("Your store has no such memo.") }

@@ -250,7 +250,7 @@ spec fn are_under_own_numbers(stores: Table<Int, Store>) -> Bool {
 
 pub proof fn new_state_is_valid() { claim State {}.is_valid() }
 
-fn State.was_sent(self, memo_id: Str, it: Acknowledgment, reader: Reader) -> Bool {
+pub fn State.was_sent(self, memo_id: Str, it: Acknowledgment, reader: Reader) -> Bool {
   if it.edition == 0 { return it.wording == no_wording }
   letter = @letters.get((memo_id, it.store, it.edition)) else return false
   letter.read(reader)?.wording == it.wording
