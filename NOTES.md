@@ -30,6 +30,10 @@ Deadlines:
 11. The limit is no part of the wording, so changing it asks nobody again.
 12. An acknowledgment is marked late exactly when it was made while its manager was overdue, and that never changes.
 
+Emails:
+
+13. Every email about a memo has a subject that names the memo that its link opens, by the title that this manager would see there as the email goes. It has none of the passages.
+
 ## Other rules that a user would notice
 Stores and details:
 - A store is known by its number, which can't be changed. If it's removed and added again, it takes up its old letters.
@@ -73,4 +77,9 @@ Time limits:
 - The server's clock says who is overdue, and open screens show that within a minute.
 - Head office sees each deadline and late mark with a memo's acknowledgments, and the list of memos counts who is overdue on each.
 - The Overdue screen has a row for each manager and memo that's overdue, by deadline and then by store number, a page at a time. It shows the title as it was published, with any blanks unfilled. It can be narrowed to the stores that now have one value of a detail.
-- A manager gets one overdue email for each deadline, with the memo's link and none of its words. One that fell due while the server was down goes when it starts. One that's held up is tried until it goes, and is dropped once that deadline is no longer theirs. The Remind button neither replaces it nor moves a deadline.
+- A manager gets one overdue email for each deadline, with the memo's link. One that fell due while the server was down goes when it starts. One that's held up is tried until it goes, and is dropped once that deadline is no longer theirs. The Remind button neither replaces it nor moves a deadline.
+
+Emails' subjects:
+- The overdue email's subject is "Overdue: " and then the title. Any other email about a memo has "Please acknowledge: " and then the title, whatever caused it.
+- The title is that of the manager's own store's version, with its blanks filled and its spacing tidied, and is never cut short. If the memo has stopped applying to their store, it's the title that they last acknowledged.
+- An email that's held up takes the title as it is when it goes. A new title is an edit like any other, so it doesn't email someone who was already waiting.
