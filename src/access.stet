@@ -69,6 +69,21 @@ pub fn is_asked(db: State, memo_id: Str, manager_id: Str) -> Bool {
   ).is_due()
 }
 
+// The title that a manager's emails give a memo, or none if they aren't asked to acknowledge it.
+// The published title won't do, since it has blanks, and may be only for other stores to see.
+pub fn title_if_asked(db: State, memo_id: Str, manager_id: Str) -> Text? {
+  if not is_asked(db, memo_id, manager_id) { return none }
+
+  store = db.assignments.get(manager_id) else panic("only someone with a store is asked")
+  if db.latest_letter(memo_id, store) is some(letter) and not unsealed(letter).wording.is_empty() {
+    return unsealed(letter).wording.title
+  }
+
+  last = db.latest_acknowledgment(memo_id, manager_id)
+    else panic("a memo that doesn't apply only asks those who had acknowledged it")
+  unsealed(last).wording.title
+}
+
 pub fn deadline_of(db: State, memo_id: Str, manager_id: Str) -> Deadline? {
   claim result?.at == db.deadline_saved(memo_id, manager_id)
 

@@ -53,7 +53,7 @@ fn send(mailer: Mailer, site_url: Href, job: jobs.Job<Chaser>) {
     site_url,
     manager_id,
     memo_id,
-    subject: "A memo is overdue",
+    prefix: "Overdue: ",
     lead: "Your deadline for this memo has passed. Please read your store's version, and acknowledge it:",
     key: job.idempotency_key,
   )

@@ -1,4 +1,4 @@
-import server/scenarios { Checkpoint, checkpoint, kill, last_as_reply, set_peer, start, wait }
+import server/scenarios { Checkpoint, checkpoint, kill, set_peer, start, wait }
 import ./fixtures {
   acknowledge, archive, clock_face, days, hours, hours_on_monday, move, publish, rewrite,
   server_time, set_limit, timed_memo, wait_until,
@@ -13,12 +13,12 @@ with scenarios
 fn chased(since: Checkpoint = Checkpoint {}) -> List<List<Text>> {
   wait(10s)
   ["mo", "yan"].map(name => {
-    mails = since.outgoing_calls("MAIL {name}@").filter(it => it.contains("A memo is overdue"))
+    mails = since.outgoing_calls("MAIL {name}@").filter(it => it.contains("Overdue: "))
     mails.map(it => clock_face(server_time() - Duration.from_ms(scenarios.now() - it.at)))
   })
 }
 
-test "a manager is emailed once when their deadline passes, with a link and none of the words" {
+test "a manager is emailed once when their deadline passes, with its title and no passages" {
   play(() => {
     (ann, _, yan, id) = hours_on_monday()
     wait_until("Mon 10:00")
@@ -26,9 +26,10 @@ test "a manager is emailed once when their deadline passes, with a link and none
     wait_until("Mon 10:59")
     since = checkpoint()
     wait_until("Mon 11:01")
-    mail = last_as_reply(since.outgoing_calls("MAIL mo@"))
-    expect mail.contains("https://app.example/read/{id}")
-    expect not mail.contains("Hours") and not mail.contains("9pm")
+    [mail] = since.outgoing_calls("MAIL mo@") else panic("he gets one")
+    expect mail.header("subject") == "Overdue: Hours"
+    expect mail.body.contains("https://app.example/read/{id}")
+    expect not mail.body.contains("Hours") and not mail.contains("9pm")
 
     // A correction leaves Mo's deadline as it was, and Yan's goes when that's undone.
     rewrite(ann, id, timed_memo("Hours", hours(2), "Close early."))
@@ -94,7 +95,7 @@ test "whatever fails as a deadline passes, the email still goes, and any repeat 
     wait(1h)
     for name in ["mo", "yan"] {
       mails = since.outgoing_calls("MAIL {name}@")
-      expect mails.all(it => it.contains("A memo is overdue"))
+      expect mails.all(it => it.header("subject") == "Overdue: Hours")
       expect Set.of(mails.map(it => it.header("message-id"))).size == 1
       expect not mails[0].header("message-id").is_empty()
     }

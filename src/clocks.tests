@@ -326,7 +326,7 @@ fn Model.check(self, ann: TestClient, id: Str) {
     expect overdue_rows.any(row => row.manager_id == it.id) == expected.1
     expect ann.send(Server.tracking.record(id, it.id)).map(entry => entry.is_late) == it.late_marks
     mails = Checkpoint {}.outgoing_calls("MAIL {it.name}@")
-    expect mails.count(mail => mail.contains("A memo is overdue")) == it.overdue_emails
+    expect mails.count(mail => mail.header("subject") == "Overdue: Hours") == it.overdue_emails
   }
 }
 

@@ -29,16 +29,18 @@ claim never uses private_rows.read_as except [
   access.own_deadline,
   access.own_letter,
   access.own_acknowledgment,
+  access.title_if_asked,
   state.State.rules,
 ]
 
 // These answer about any manager or memo, so no export may use them.
 claim never uses access.is_asked except [
-  reminders.send_all,
+  access.title_if_asked,
   state.State.add_to_change,
   state.State.invariants,
 ]
 
+claim never uses access.title_if_asked except [reminders.send_all, chasing.send_all]
 claim never uses access.deadline_of except [chasing.watch_deadlines, chasing.send_all]
 claim never uses access.limit_in_force except [state.State.add_to_change, state.State.invariants]
 

@@ -56,30 +56,31 @@ pub fn send_all() {
 }
 
 fn send(mailer: Mailer, site_url: Href, job: jobs.Job<Reminder>) {
-  // While this waited, they may have acknowledged the memo, or it may have been taken back.
-  if not access.is_asked(database.state(), job.value.memo_id, job.value.manager_id) { return }
-
   mail_link(
     mailer,
     site_url,
     job.value.manager_id,
     job.value.memo_id,
-    subject: "You have a memo to acknowledge",
+    prefix: "Please acknowledge: ",
     lead: "Please read your store's version of this memo, and acknowledge it:",
     key: job.idempotency_key,
   )
 }
 
-// The email has none of the memo's words, since they may have changed by the time it's read.
+// The subject is `prefix` and the memo's title. The email has none of the passages, since they may
+// have changed by the time it's read. A retry keeps its `key` even if the title has changed, so
+// that a mailbox that has had the email hides the repeat.
 pub fn mail_link(
   mailer: Mailer,
   site_url: Href,
   manager_id: Str,
   memo_id: Str,
-  subject: Literal,
+  prefix: Literal,
   lead: Literal,
   key: Str,
 ) {
+  // While this waited, they may have acknowledged the memo, or it may have been taken back.
+  title = access.title_if_asked(database.state(), memo_id, manager_id) else return
   member = database.members().get(manager_id) else return
   if member.disabled { return }
 
@@ -89,7 +90,7 @@ pub fn mail_link(
   message = smtp.Mail {
     sender: smtp.Mailbox { name: "Head office", address: mailer.sender },
     to: [smtp.Mailbox { name: "", address }],
-    subject,
+    subject: "{prefix}{title}",
     text: "{lead}\n\n{link}\n",
   }
 

@@ -1,9 +1,11 @@
 import random
 import test_tabs
-import server/scenarios { Checkpoint, TestClient, checkpoint, last_as_reply, set_peer, wait }
+import server/scenarios {
+  Checkpoint, OutgoingCall, TestClient, checkpoint, last_as_reply, set_peer, wait,
+}
 import ./fixtures {
   acknowledge, archive, days, hours, hours_memo, hours_on_monday, manager_of, open_chain, publish,
-  rewrite, timed_memo, write_memo,
+  rewrite, set_limit, timed_memo, wait_until, write_memo,
 }
 import ./inbox
 import ./main { play }
@@ -91,7 +93,9 @@ test "a publish that sets or changes the limit sends one email to each manager w
       rewrite(ann, id, draft)
       publish(ann, id)
       expect mails(since, ["mo", "yan"]) == expected
-      expect since.outgoing_calls("MAIL").all(it => it.contains("You have a memo to acknowledge"))
+      for mail in since.outgoing_calls("MAIL") {
+        expect mail.header("subject") == "Please acknowledge: {draft.title}"
+      }
     }
   })
 }
@@ -149,6 +153,117 @@ test "whatever happens while mail is held up, it goes just to someone who is new
       set_peer("smtp", :ok)
       wait(15m)
       expect (mails(since, ["yan"])[0] > 0) == is_news
+    }
+  })
+}
+
+// ## Subjects
+
+// The subjects of someone's emails about memos, in the order that they came.
+fn subjects(name: Str, since: Checkpoint = Checkpoint {}) -> List<Text> {
+  wait(10s)
+  since.outgoing_calls("MAIL {name}@")
+    .map(it => it.header("subject"))
+    .filter(it => it != "You're invited")
+}
+
+// The id of the memo that an email's link opens.
+fn linked_memo(mail: OutgoingCall) -> Text {
+  (_, some(id)) = mail.body.cut_text("https://app.example/read/") else panic("it has a link")
+  id.trim()
+}
+
+test "an email has the memo's title in its subject, and its link but no passages in its body" {
+  play(() => {
+    (_, _, _, id) = hours_on_monday()
+    for name in ["mo", "yan"] {
+      expect subjects(name) == ["Please acknowledge: Hours"]
+      [_, mail] = Checkpoint {}.outgoing_calls("MAIL {name}@") else panic("one is the invitation")
+      expect mail.body.lines() == [
+        "Please read your store's version of this memo, and acknowledge it:",
+        "",
+        "https://app.example/read/{id}",
+      ]
+      expect not mail.contains("Close at") and not mail.contains("9pm")
+    }
+  })
+}
+
+test "a reminder and an overdue email name the memo, to just the manager who is waiting" {
+  play(() => {
+    (ann, _, yan, id) = hours_on_monday()
+    wait_until("Mon 10:00")
+    acknowledge(yan, id)
+    wait_until("Mon 10:15")
+    since = checkpoint()
+    expect ann.send(Server.reminders.remind_all(id)) == 1
+    expect subjects("mo", since) == ["Please acknowledge: Hours"]
+    wait_until("Mon 10:59")
+    expect subjects("mo", since) == ["Please acknowledge: Hours"]
+    wait_until("Mon 11:01")
+    expect subjects("mo", since) == ["Please acknowledge: Hours", "Overdue: Hours"]
+    expect subjects("yan", since) == []
+  })
+}
+
+test "with two memos waiting, each link opens the one that its subject names" {
+  play(() => {
+    (ann, _, _, hours_id) = hours_on_monday()
+    wait_until("Mon 09:30")
+    recall_id = write_memo(ann, timed_memo("Recall", hours(1)))
+    publish(ann, recall_id)
+    wait_until("Mon 12:00")
+    expect subjects("mo") == [
+      "Please acknowledge: Hours",
+      "Please acknowledge: Recall",
+      "Overdue: Recall",
+      "Overdue: Hours",
+    ]
+    expect Checkpoint {}.outgoing_calls("MAIL mo@")[1..].map(linked_memo)
+      == [hours_id, recall_id, recall_id, hours_id]
+  })
+}
+
+test "a new title is in each later email, but sends none to a manager who was already waiting" {
+  play(() => {
+    (ann, _, yan, id) = hours_on_monday()
+    wait_until("Mon 09:30")
+    acknowledge(yan, id)
+    wait_until("Mon 10:00")
+    since = checkpoint()
+    rewrite(ann, id, timed_memo("Winter hours", hours(2)))
+    publish(ann, id)
+    expect subjects("yan", since) == ["Please acknowledge: Winter hours"]
+    wait_until("Mon 10:59")
+    expect subjects("mo", since) == []
+    wait_until("Mon 11:01")
+    expect subjects("mo", since) == ["Overdue: Winter hours"]
+  })
+}
+
+test "a new limit's email names the memo" {
+  play(() => {
+    (ann, _, _, id) = hours_on_monday()
+    wait_until("Mon 10:00")
+    set_limit(ann, id, days(1))
+    publish(ann, id)
+    for name in ["mo", "yan"] {
+      expect subjects(name) == ["Please acknowledge: Hours", "Please acknowledge: Hours"]
+    }
+  })
+}
+
+test "a title arrives whole, and as it was typed" {
+  play(() => {
+    (ann, _, yan, id) = hours_on_monday()
+    acknowledge(yan, id)
+    for title in [Text(`Crème fraîche: "£2 off" ends`), "é".repeat(120), "=?utf-8?q?Hours?="] {
+      wait(1m)
+      since = checkpoint()
+      rewrite(ann, id, timed_memo(title, none))
+      publish(ann, id)
+      expect subjects("yan", since) == ["Please acknowledge: {title}"]
+      acknowledge(yan, id)
     }
   })
 }
