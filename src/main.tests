@@ -5,6 +5,7 @@ import ./account { mailed_code, signed_in }
 import ./fixtures { drawn, hours, open_chain, publish, set_limit }  // stet eval needs open_chain.
 import ./inbox { LetterId }
 import ./overdue
+import ./reminders
 import ./reset
 import ./memos
 
@@ -105,5 +106,17 @@ test "an earlier release's memos have no limit, and setting one times just those
     wait(1h)
     expect admin.send(Server.overdue.rows()).rows.map(row => "{row.store}: {row.title}")
       == ["Leith: News", "York: News"]
+  })
+}
+
+test "an earlier release's memo is named in a reminder, without being published again"
+    with scenarios {
+  play_on(version_2, () => {
+    (admin, mo) = (with_new_password("admin"), with_new_password("mo"))
+    since = checkpoint()
+    expect admin.send(Server.reminders.remind_all(inbox_row(mo, "News").memo_id)) == 2
+    wait(10s)
+    expect since.outgoing_calls("MAIL").map(it => it.header("subject"))
+      == ["Please acknowledge: News", "Please acknowledge: News"]
   })
 }

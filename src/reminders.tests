@@ -3,9 +3,12 @@ import test_tabs
 import server/scenarios {
   Checkpoint, OutgoingCall, TestClient, checkpoint, last_as_reply, set_peer, wait,
 }
+import ../share/examples { memo_of, only }
+import ../share/memo { Memo }
+import ./details
 import ./fixtures {
-  acknowledge, archive, days, hours, hours_memo, hours_on_monday, manager_of, open_chain, publish,
-  rewrite, set_limit, timed_memo, wait_until, write_memo,
+  acknowledge, archive, days, hours, hours_memo, hours_on_monday, manager_of, move, open_chain,
+  publish, rewrite, set_detail, set_limit, timed_memo, wait_until, write_memo,
 }
 import ./inbox
 import ./main { play }
@@ -265,5 +268,85 @@ test "a title arrives whole, and as it was typed" {
       expect subjects("yan", since) == ["Please acknowledge: {title}"]
       acknowledge(yan, id)
     }
+  })
+}
+
+test "each manager's subject has their own store's published title, and never the draft's" {
+  play(() => {
+    ann = open_chain()
+    _ = (manager_of(ann, 1, "mo"), manager_of(ann, 3, "yan"))
+    title = `{Store name}  closes at {Closing time}`
+    id = write_memo(ann, Memo { ..hours_memo(), title, limit: hours(1) })
+    publish(ann, id)
+    rewrite(ann, id, Memo { ..hours_memo(), title: "Not ready" })
+    wait(1m)
+    set_detail(ann, 3, "Closing time", "11pm")
+    wait(1h)
+    expect subjects("mo")
+      == ["Please acknowledge: Leith closes at 9pm", "Overdue: Leith closes at 9pm"]
+    expect subjects("yan")
+      == ["Please acknowledge: York closes at 10pm", "Overdue: York closes at 11pm"]
+  })
+}
+
+test "a memo that has stopped applying goes by the title that the manager last acknowledged" {
+  play(() => {
+    ann = open_chain()
+    (yan, _) = manager_of(ann, 3, "yan")
+    id = write_memo(ann, hours_memo())
+    for title in ["Hours", "Winter hours"] {
+      rewrite(ann, id, Memo { ..hours_memo(), title })
+      publish(ann, id)
+      wait(1m)
+      acknowledge(yan, id)
+    }
+
+    // York is sent a title that Yan doesn't acknowledge, and then none of the memo.
+    rewrite(ann, id, Memo { ..hours_memo(), title: "Spring hours" })
+    publish(ann, id)
+    wait(1m)
+    since = checkpoint()
+    rewrite(ann, id, Memo { ..hours_memo(ovens: ""), title: "Scotland only", limit: hours(1) })
+    publish(ann, id)
+    wait(1h)
+    expect subjects("yan", since) == ["Please acknowledge: Winter hours", "Overdue: Winter hours"]
+    expect yan.send(Server.inbox.open(id)).title == "Winter hours"
+  })
+}
+
+test "an email that's held up has the title that the manager would see when it goes" {
+  (store, title) = each((3, "York hours"), (1, "Leith hours"), (4, "Hours"))
+  play(() => {
+    ann = open_chain()
+    (yan, yan_id) = manager_of(ann, 3, "yan")
+    id = write_memo(ann, hours_memo())
+    publish(ann, id)
+    wait(1m)
+    acknowledge(yan, id)
+    set_peer("smtp", :down)
+    for typed in ["Winter hours", `{Store name} hours`] {
+      rewrite(ann, id, Memo { ..hours_memo(), title: typed })
+      publish(ann, id)
+      wait(1m)
+    }
+
+    move(ann, yan_id, store)
+    since = checkpoint()
+    set_peer("smtp", :ok)
+    wait(30m)
+    expect subjects("yan", since) == ["Please acknowledge: {title}"]
+    expect yan.send(Server.inbox.open(id)).title == title
+  })
+}
+
+test "blanks can make a title of 8,000 characters, and that arrives whole too" {
+  value = each("é", "a", "🥐").repeat(200)
+  play(() => {
+    ann = open_chain()
+    _ = manager_of(ann, 1, "mo")
+    ann.send(Server.details.add("X", :text, []))
+    set_detail(ann, 1, "X", value)
+    publish(ann, write_memo(ann, memo_of(`{X}`.repeat(40), [("Hello", [only("X", [value])])])))
+    expect subjects("mo") == ["Please acknowledge: {value.repeat(40)}"]
   })
 }
