@@ -50,6 +50,7 @@ mark.gap { padding: 0 .2em; border-radius: .2em; color: var(--destructive); back
 .add-passage { width: 100%; border: 1px dashed var(--input); background: none }
 .time-limit { display: grid; gap: .5rem }
 .time-limit > .row > :is(input, select) { width: 6.5rem }
+.time-limit > .row > .field-error { order: 1 }
 .save-bar { position: sticky; bottom: 0; padding-block: .75rem; border-top: 1px solid var(--border); background: var(--background) }
 .preview { position: sticky; top: 4.5rem; display: flex; flex-direction: column; gap: .75rem; max-height: calc(100dvh - 5.5rem) }
 .preview .paper { overflow: auto; font-size: .95rem }

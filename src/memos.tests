@@ -212,16 +212,25 @@ test "the form refuses a limit that isn't a whole number from 1 hour to 90 days"
     tab = ann.open_tab("/memos/{id}")
     tab.click("Give managers a time limit")
     for (count, unit, reason) in [
-      ("0", "hours", "from 1 hour to 90 days"),
-      ("1.5", "hours", "whole number"),
-      ("91", "days", "from 1 hour to 90 days"),
+      ("0", "hours", "Enter a time limit from 1 hour to 90 days."),
+      ("1.5", "hours", "Enter a whole number."),
+      ("2161", "hours", "Enter a time limit from 1 hour to 90 days."),
+      ("91", "days", "Enter a time limit from 1 hour to 90 days."),
     ] {
       tab.type("Time limit", count)
       tab.type("Hours or days", unit)
       tab.click("Save draft")
-      expect tab.has_text(css("#memo"), reason)
+      expect tab.texts(css("#memo .field-error")) == [reason]
+      expect tab.attribute("Time limit", "aria-invalid") == "true" and tab.is_focused("Time limit")
+      expect tab.attribute("Hours or days", "aria-invalid") is none
       expect ann.send(Server.memos.one(id)).draft.limit is none
     }
+
+    // Changing just the unit can put it right.
+    tab.type("Hours or days", "hours")
+    tab.click("Save draft")
+    expect tab.count(css("#memo .field-error, #memo [aria-invalid]")) == 0
+    expect ann.send(Server.memos.one(id)).draft.limit == TimeLimit { count: 91 }
   })
 }
 

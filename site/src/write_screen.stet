@@ -61,11 +61,19 @@ fn words_of(draft: Draft<Memo>) -> Memo? {
 }
 
 view LimitEditor(edit limit: Draft<TimeLimit?>) {
+  // Left to itself, the form would mark the unit, which is TimeLimit's last field.
+  live is_out_of_range = @limit.count.value() is not none and @limit.value() is none
+
   <div class="time-limit">
     <label><input type="checkbox" checked={edit @limit}/> "Give managers a time limit"</label>
     if @limit.is_on() {
       <div class="row">
-        <input aria-label="Time limit" inputmode="numeric" value={edit @limit.count}/>
+        <input
+          aria-label="Time limit"
+          inputmode="numeric"
+          value={edit @limit.count}
+          form-problem={if @is_out_of_range { "Enter a time limit from 1 hour to 90 days." }}
+        />
         <select aria-label="Hours or days" value={edit @limit.unit}>
           for unit in Unit.all { <option value={unit.name}>{unit.name}</option> }
         </select>
