@@ -100,6 +100,7 @@ mark.gap { padding: 0 .2em; border-radius: .2em; color: var(--destructive); back
 /* A manager's screens */
 .reading { display: grid; gap: 1.25rem; grid-template-columns: minmax(0, 1fr); width: 100%; max-width: 44rem; margin-inline: auto; scroll-margin-top: 6rem }
 .reading > *, .reading > .back-link + * { margin: 0 }
+.reading > .deadline { max-width: none }
 .memo-group, .memo-group > ul { display: grid; gap: .5rem; margin: 0; padding: 0; border: 0; list-style: none }
 main > .memo-group { margin-top: 1.75rem }
 .memo-group > h2, .memo-group li { margin: 0 }

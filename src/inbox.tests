@@ -525,6 +525,18 @@ test "a manager sees their deadline in their own time, and then that it has pass
   })
 }
 
+test "the notice of a deadline lines up with the memo, on any screen" with test_tabs {
+  play(() => {
+    (_, mo, _, id) = hours_on_monday()
+    tab = mo.open_tab("/read/{id}")
+    for width in [390, 1_600] {
+      tab.resize(width, 800)
+      (notice, paper) = (tab.bounding_box(css(".deadline")), tab.bounding_box(css(".paper")))
+      expect (notice.x, notice.width) == (paper.x, paper.width)
+    }
+  })
+}
+
 test "the earliest deadline is listed first, and otherwise the most recently sent" with test_tabs {
   play(() => {
     (ann, mo, _, _) = hours_on_monday()
