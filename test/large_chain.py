@@ -1,10 +1,15 @@
 #!/usr/bin/env python3
-"""Runs the built server with the longest memo for 500 stores, with 10,000 deadlines, and with an
-import of 2,000."""
+"""Runs the built server with the longest memo for 500 stores, with 10,000 deadlines, with the
+longest subjects, and with an import of 2,000."""
+import email
+import email.policy
 import json
 import os
+import queue
+import socketserver
 import subprocess
 import tempfile
+import threading
 import time
 import urllib.error
 import urllib.request
@@ -44,10 +49,10 @@ def import_stores(closing_time):
     call("importing/apply", text=text, seen=call("importing/preview", text=text))
 
 
-def publish(passage_count, passage_size, words=PROSE, limit=None):
+def publish(passage_count, passage_size, words=PROSE, limit=None, title="Hours"):
     text = words[:passage_size]
     passages = [{"id": n, "text": text, "conditions": []} for n in range(passage_count)]
-    memo_id, draft = call("memos/create"), {"title": "Hours", "passages": passages}
+    memo_id, draft = call("memos/create"), {"title": title, "passages": passages}
     if limit:
         draft["limit"] = limit
     was = call("memos/one", id=memo_id)["draft"]
@@ -121,12 +126,63 @@ def most_lines():
     timed("publish the most lines", lambda: publish(50, 2000, "a\n" * 1000))
 
 
-def on_new_server(run):
+class Relay(socketserver.StreamRequestHandler):
+    """Takes any email, and keeps those about memos."""
+
+    mails = queue.Queue()
+
+    def handle(self):
+        self.wfile.write(b"220 ready\r\n")
+        for command in self.rfile:
+            if command.startswith(b"QUIT"):
+                return
+            if command.startswith(b"DATA"):
+                self.wfile.write(b"354 go on\r\n")
+                mail = b""
+                for line in self.rfile:
+                    if line == b".\r\n":
+                        break
+                    mail += line
+                if b"/read/" in mail:
+                    self.mails.put(mail)
+            self.wfile.write(b"250 ok\r\n")
+
+
+def expect_subjects(titles):
+    """Python's parser stands for a mail program. `titles` is by store number."""
+    arrived = {}
+    for _ in titles:
+        raw = Relay.mails.get(timeout=60)
+        assert raw.isascii() and max(map(len, raw.splitlines())) <= 998
+        mail = email.message_from_bytes(raw, policy=email.policy.default)
+        arrived[int(mail["to"].addresses[0].username)] = mail["subject"]
+    for n, title in titles.items():
+        assert arrived[n] == f"Please acknowledge: {title}", (title, arrived[n])
+
+
+def longest_subjects():
+    """Each store's X fills the title, and 40 blanks of 200 characters make the longest."""
+    odd = ['Crème fraîche: "£2 off" ends', "é" * 120, "=?utf-8?q?Hours?=", "a" * 200, "🥐" * 200]
+    values = {n: odd[n - 1] if n <= len(odd) else f"Aisle {n}" for n in range(1, STORES + 1)}
+    call("details/add", name="X", kind="text", choices=[])
+    rows = [f"{n}\tStore {n}\t{value}" for n, value in values.items()]
+    text = "\n".join(["Store number\tStore name\tX"] + rows)
+    call("importing/apply", text=text, seen=call("importing/preview", text=text))
+    for n in values:
+        call("people/invite", name=f"Manager {n}", email=f"{n}@example.com", role="manager", store=n)
+
+    for blanks in [1, 40]:
+        publish(50, 2000, "Lorem ipsum. " * 200, title="{X}" * blanks)
+        titles = {n: value * blanks for n, value in values.items()}
+        timed(f"email every manager a title of {blanks} × X", lambda: expect_subjects(titles))
+
+
+def on_new_server(run, mail={"SMTP": "log"}):
     admin = {"ADMIN_EMAIL": "admin@example.com", "ADMIN_PASSWORD": "a-password"}
     with tempfile.TemporaryDirectory() as data:
         server = subprocess.Popen(
             [os.environ["PROGRAM"]],
-            env=os.environ | admin | {"DATA": data, "SMTP": "log"},
+            env=os.environ | admin | mail | {"DATA": data},
             stdout=subprocess.PIPE,
             stderr=subprocess.DEVNULL,
         )
@@ -143,3 +199,9 @@ on_new_server(many_memos)
 on_new_server(many_deadlines)
 on_new_server(largest_import)
 on_new_server(most_lines)
+
+with socketserver.ThreadingTCPServer(("127.0.0.1", 0), Relay) as relay:
+    threading.Thread(target=relay.serve_forever, daemon=True).start()
+    sender = {"MAIL_FROM": "app@example.com", "SITE_URL": os.environ["URL"]}
+    on_new_server(longest_subjects, sender | {"SMTP": f"127.0.0.1:{relay.server_address[1]}"})
+    relay.shutdown()
