@@ -72,6 +72,11 @@ pub fn is_asked(db: State, memo_id: Str, manager_id: Str) -> Bool {
 // The title that a manager's emails give a memo, or none if they aren't asked to acknowledge it.
 // The published title won't do, since it has blanks, and may be only for other stores to see.
 pub fn title_if_asked(db: State, memo_id: Str, manager_id: Str) -> Text? {
+  claim (result is not none)
+    == (db.publications.row(memo_id)?.is_archived == false
+      and db.has_new_words(memo_id, manager_id))
+  claim if result is some(title) { title == db.words_known_by(memo_id, manager_id).title }
+
   if not is_asked(db, memo_id, manager_id) { return none }
 
   store = db.assignments.get(manager_id) else panic("only someone with a store is asked")

@@ -132,6 +132,10 @@ export query open(user: User, db: State, now: Now, memo_id: Text) -> Reading {
 
   claim if succeeds { access.was_shown(db, user, result.letter.id) }
 
+  // It has the title that their emails give it.
+  spec known_by = db.words_known_by(memo_id, user.id)
+  claim if succeeds and db.is_valid() and not known_by.is_empty() { result.title == known_by.title }
+
   claim if succeeds {
     result.deadline == db.deadline_saved(memo_id, user.id)
       and result.is_overdue == (result.deadline is some(at) and at <= now)
@@ -246,7 +250,14 @@ fn reading(db: State, user: User, memo_id: Str, now: Moment) -> Reading? {
 
 // A memo that has stopped applying has no title, so it goes by the last one that they acknowledged.
 fn former_title(db: State, user: User, memo_id: Str) -> Text {
-  for stored in db.acknowledgments.all().under((memo_id, user.id)).reversed().values() {
+  spec last = db.words_acknowledged(memo_id, user.id)
+  claim if db.is_valid() and not last.is_empty() { result == last.title }
+
+  count = db.acknowledgments.count_under((memo_id, user.id))
+  for number in reverse 1..=count {
+    invariant if db.is_valid() and not last.is_empty() { number == count }
+
+    stored = db.acknowledgments.get((memo_id, user.id, number)) else panic("there are no gaps")
     row = access.own_acknowledgment(user, stored) else continue
     if not row.wording.is_empty() { return row.wording.title }
   }

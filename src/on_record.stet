@@ -46,6 +46,15 @@ pub spec fn State.has_new_words(self, memo_id: Text, manager_id: Text) -> Bool {
     and @words_held(memo_id, store) != @words_acknowledged(memo_id, manager_id)
 }
 
+// The words whose title a manager knows a memo by: their store's, or if it has none, those that
+// they last acknowledged.
+pub spec fn State.words_known_by(self, memo_id: Text, manager_id: Text) -> Wording {
+  opaque
+  store = @assignments.row(manager_id) else return no_wording
+  held = @words_held(memo_id, store)
+  if held.lines.is_empty() { @words_acknowledged(memo_id, manager_id) } else { held }
+}
+
 // This is none unless the memo is published and not archived.
 pub spec fn State.memo_in_force(self, memo_id: Text) -> Memo? {
   publication = try @publications.row(memo_id)
