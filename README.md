@@ -3,7 +3,7 @@
 A supermarket chain's head office writes one memo, and each store gets its own wording.
 
 - **Authors** keep each store's details, by hand or pasted from a spreadsheet. They limit a memo's passages to certain stores, and leave blanks such as `{Closing time}`. Proofreading groups the identical versions, and points out unfilled blanks and passages that nobody would receive. After publishing, they see who still hasn't acknowledged, and can remind them. A memo may have a time limit, and the Overdue screen lists whoever has run out of time on any memo.
-- **Managers** read and acknowledge their own store's version. They're asked again only if its words change, and are shown what changed. Under a time limit, each has their own deadline, and is emailed when it passes.
+- **Managers** read and acknowledge their own store's version. They're asked again only if its words change, and are shown what changed. Under a time limit, each has their own deadline, and is emailed when it passes. Each email about a memo has their store's title for it in its subject.
 
 **A store's number always means the same store.** The app can't tell a reopened store from a new one, so a store that's added under a removed store's number takes up its memos, and its managers can read them. If there are any, the author is warned before saving, and may go ahead. Give a different store a new number.
 
@@ -53,13 +53,17 @@ Proved of the server's calls:
 - The memo that a publish puts in force is the draft that the author's page sent as seen.
 - A manager can open only their own store's letters, and their own deadlines and acknowledgments. That head office's queries refuse them, and that no reply hints at a draft, another store or anyone else's deadline, are only tested.
 
+Proved of the emails about a memo:
+- The subject ends with the whole title of the memo that's linked to, and the body has nothing of that memo but the link. That title is the one in the store's latest letter, or if the memo has stopped applying, in what the manager last acknowledged. Opening the memo gives them the same one.
+- The words before the title, the email's address, the link's form, and that a mail program shows the subject as it was written are only tested.
+
 The server can't see a screen, so a letter counts as opened once it has been sent to that manager's browser. A seal is an HMAC-SHA-256, whose key is made at the first start and saved with the data. Stet's code for that is experimental, and no cryptographer has read it.
 
 Checked on every write, but not proved: each store holds its own version of each memo that's published and not archived, no letter has a curly bracket in it, a manager's store exists, and only head office sets someone else's name.
 
 Checked when a new release starts on saved data, since the proofs rest on it: the numbering, whose each letter and acknowledgment is, that each store is saved under its own number, that a manager's store exists, and that just the right managers have deadlines.
 
-Only tested: that an out-of-date screen can't overwrite, that a manager can't pile up acknowledgments, the warning before clocks restart, the emails, the import, the upgrade of an earlier release's letters, and all that the screens show. The tests include people acting at once, lost replies, crashes, and random histories that are compared with a plain model.
+Only tested: that an out-of-date screen can't overwrite, that a manager can't pile up acknowledgments, the warning before clocks restart, who is emailed and when, the import, the upgrade of an earlier release's letters, and all that the screens show. The tests include people acting at once, lost replies, crashes, and random histories that are compared with a plain model.
 
 ## Size
 Every letter and acknowledgment is kept in memory, with its full text. So allow at least twice a memo's size for each store that gets it, and again for each edit that reaches it. test/large_chain.py runs 500 stores, for which publishing the longest memo takes about half a second. One change can send up to 60 MB of wording, and may need 512 MB of memory for that if its lines are very short.
@@ -68,7 +72,7 @@ An import works out each changed store's version of every memo that isn't archiv
 
 With 500 stores overdue on 20 memos, the server takes about 10 ms for a page of the Overdue screen, and a few seconds to queue the emails. An open screen that shows who is overdue has that worked out again every 2 seconds.
 
-An email can arrive twice if the server stops just as the relay takes it. Both copies have the same Message-ID.
+An email can arrive twice if the server stops just as the relay takes it. Both copies have the same Message-ID, even if the memo's title has changed in between.
 
 ## Stet's parts
 The page uses Stet's look, data_table, sortable, diff_view, dialog, toasts, tabs, menus, combobox and relative_time. It leaves two that might have fitted. The editor and its preview aren't in extra/panes, since those fill a fixed height and a long memo should scroll with the page. The stores aren't edited in data_table's grid, since its columns have to be a type's fields, and here authors choose the details.
