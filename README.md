@@ -23,47 +23,54 @@ Sign in at http://127.0.0.1:8080 and press "Try a sample chain". To see a manage
 share/ works out wordings and proofreading, for both the server in src/ and the page in site/. Start reading at share/wording.stet, src/state.stet and src/rules.stet.
 
 ## What's proved, and what's tested
+A *letter* is the wording of a memo that one store was sent. The store gets a new one whenever its words change. The proofs cover what the server saves and answers, so all that the screens show and send is only tested. REVIEWS.md lists the known bugs.
+
 Proved of every change to the saved data (src/rules.stet):
-- Only head office changes the stores, who runs them, or a memo.
-- Nobody acknowledges for someone else, and the words that a manager acknowledges are ones that their own store was sent. They can acknowledge having been sent nothing only if they had acknowledged the memo before their store had any letter of it.
-- What was sent and what was acknowledged are never altered or erased. Both are numbered from 1 with no gaps, so counting them finds the latest.
+- Only head office changes the stores, who runs them, or a memo. Who may invite people and give out roles is only tested.
+- Nobody acknowledges for someone else, and a manager acknowledges only words that their own store was sent. They can acknowledge having been sent nothing only if they had acknowledged the memo before their store had any letter of it.
+- Letters and acknowledgments are never altered or erased. Both are numbered from 1, with no gaps.
 - An archived memo stays as it was until it's published again. No letter is sent for it, or to a store that has been removed.
-- A manager has a deadline exactly while they're asked to acknowledge a memo that was published with a limit. It's set to the time plus that limit when they come to be asked, move to another store, acknowledge words that leave newer ones to do, or the limit's length changes. Nothing else moves it, and a new one is never less than an hour away. That the search for a change's edited rows misses none is checked on every write.
+- A manager has a deadline exactly while they're asked to acknowledge a memo that was published with a time limit.
+- They get the whole limit from when they're asked. They get it afresh if they move store, if they acknowledge replaced words, or if the limit's length changes. Nothing else moves a deadline, and a new one is at least an hour away.
 - An acknowledgment is marked late exactly when it's made at or after its manager's deadline.
-- The key that seals letters never changes.
 
 Proved of a store's wording (share/):
-- It's the lines of the passages whose conditions the store meets, each once and in order, under the memo's own title.
-- Each blank is replaced by this store's own value for that detail, with its spaces tidied, or stays as it's written if there's none. Filling changes nothing else.
-- A line is a bullet or a heading only if the author typed its mark, and nothing but that mark is taken off it. That a typed mark does make one, and that the page draws each line as it's saved, are only tested.
-- The check before publishing passes exactly when no store's version has an unfilled blank, the memo has a title, its conditions are finished, and some store gets it.
+- It has the memo's title, and then the passages whose conditions the store meets, each once and in order.
+- Every line comes from one that the author typed. That a passage keeps all of its lines, each once and in order, is only tested.
+- Each blank gets this store's own value for that detail, or stays as it's written if there's none. Filling blanks changes nothing else.
+- A line is a bullet or a heading only if the author typed its "- " or "# ", and only that mark is taken off. That typing a mark always makes one is only tested.
+- The check before publishing passes exactly when no store's version has an unfilled blank, the memo has a title, its conditions are finished, and some store gets it. That publishing runs this check is only tested.
 - Proofreading puts stores together exactly when their wordings are the same, and finds exactly the passages whose conditions no store meets.
 
-Those claims share some helpers with the code. So it's only tested that a passage is split into lines and its spaces tidied as NOTES.md says, which spellings name the same detail, and what makes a condition finished. Tidying a line and taking off its mark are proved not to hide an unfilled blank.
+Those proofs take three things on trust, which are only tested: that tidying a text's spaces changes nothing else, which spellings name the same detail, and what makes a condition finished. Tidying is proved never to hide an unfilled blank.
 
-Proved of the server's calls:
-- A manager's inbox, and the memo that they open, mark it as due exactly when their store's latest letter differs from what they last acknowledged. Both say whether it's archived. That the page then stops asking is only tested.
-- The inbox and an opened memo give the manager's own deadline, and say that they're overdue exactly from that moment. The inbox has the earliest deadline first, and those with none last. The order of ties is only tested.
-- The Overdue screen and the counts in the list of memos start from exactly the deadlines that have passed. Counting, narrowing, ordering and paging those are only tested, and so are the deadlines and marks with a memo's acknowledgments.
-- Head office's list shows a manager as waiting exactly when their memo is marked as due, and leaves none of them off. Gathering each store's managers for it, adding the former ones, and the totals are only tested.
-- Opening a memo gives the store's latest words, with their id. Acknowledging an id leaves just its words as the manager's last acknowledged, whatever has been published since. No letter that they opened at their present store is refused, unless it's out of date and they've acknowledged it before. That the page draws the letter whose id it sends is only tested.
-- An id has a seal, which only opening a memo gives out. Without the seal for that manager and that letter, an acknowledgment is refused and changes nothing. It's only tested that one seal fits no other letter or manager, and that the refusal looks like that of a letter that doesn't exist.
-- Whoever had a store still has one after a manager is invited. Which store they then have is only tested.
-- The numbers to warn of are exactly those of the removed stores that have a letter. That the form and the import's check show the warning is only tested.
-- The memo that a publish puts in force is the draft that the author's page sent as seen.
-- A manager can open only their own store's letters, and their own deadlines and acknowledgments. That head office's queries refuse them, and that no reply hints at a draft, another store or anyone else's deadline, are only tested.
+Proved of what a manager reads and acknowledges:
+- Their inbox has every memo whose words differ from what they last acknowledged. It and the opened memo mark just those as due. That nobody is asked for an archived one is only tested.
+- Both give their own deadline, and say that they're overdue exactly from that moment. The inbox has the earliest deadline first, and those with none last. The order of ties is only tested.
+- Opening a memo gives their store's latest letter. Acknowledging that letter records just its words, whatever has been published since.
+- They can always acknowledge a letter that they opened at their present store, unless it has been replaced and they've acknowledged it before.
+- They can't acknowledge a letter without its *seal*, a code that only opening it gives out. It's only tested that a seal fits no other letter or manager, and that the refusal doesn't give away that the letter exists.
+- They can read only their own store's letters, and their own deadlines and acknowledgments. It's only tested that they can't use head office's calls, and that no reply hints at a draft, another store or anyone else's deadline.
+
+Proved of head office's work:
+- What's published is the saved draft that the author's screen had. Edits that haven't been saved are no part of it.
+- A memo's list of managers shows someone as waiting exactly when their words differ from what they last acknowledged, and leaves none of them off. Finding each store's managers is only tested, and so are the list's former managers, totals, deadlines and late marks.
+- The search for who is overdue finds exactly the deadlines that have passed. How the Overdue screen and the list of memos then count, narrow and order them is only tested.
+- Inviting a manager leaves everyone who had a store with one. Which store they then have is only tested.
+- The store numbers to warn of are exactly those of the removed stores that were ever sent a letter.
 
 Proved of the emails about a memo:
-- The subject ends with the whole title of the memo that's linked to, and the body has nothing of that memo but the link. That title is the one in the store's latest letter, or if the memo has stopped applying, in what the manager last acknowledged. Opening the memo gives them the same one.
-- The words before the title, the email's address, the link's form, and that a mail program shows the subject as it was written are only tested.
+- The subject ends with the whole title that the manager would see if they opened the memo as the email goes. That's their store's title for it, or if it has stopped applying, the one that they last acknowledged.
+- The body has nothing of the memo but a link.
+- It's only tested that the link opens that memo, that the email goes to the right address with the right words before the title, and that a mail program shows the subject as it was written.
 
-The server can't see a screen, so a letter counts as opened once it has been sent to that manager's browser. A seal is an HMAC-SHA-256, whose key is made at the first start and saved with the data. Stet's code for that is experimental, and no cryptographer has read it.
+The server can't see a screen, so a letter counts as opened once it has been sent to that manager's browser. A seal is an HMAC-SHA-256, whose key is made at the first start, saved with the data, and proved never to change. Stet's code for that is experimental, and no cryptographer has read it.
 
-Checked on every write, but not proved: each store holds its own version of each memo that's published and not archived, no letter has a curly bracket in it, a manager's store exists, and only head office sets someone else's name.
+Checked on every write, but not proved: each store holds its own version of each memo that's published and not archived, no letter has an unfilled blank, a manager's store exists, and only head office sets someone else's name. The proof of the deadlines also rests on a check that none of a change's edits was overlooked.
 
 Checked when a new release starts on saved data, since the proofs rest on it: the numbering, whose each letter and acknowledgment is, that each store is saved under its own number, that a manager's store exists, and that just the right managers have deadlines.
 
-Only tested: that an out-of-date screen can't overwrite, that a manager can't pile up acknowledgments, the warning before clocks restart, who is emailed and when, the import, the upgrade of an earlier release's letters, and all that the screens show. The tests include people acting at once, lost replies, crashes, and random histories that are compared with a plain model.
+Also only tested: that an out-of-date screen can't overwrite, that a manager can't pile up acknowledgments, the warning before clocks restart, who is emailed and when, the import, and the upgrade of an earlier release's letters. The tests include people acting at once, lost replies, crashes, and random histories that are compared with a plain model.
 
 ## Size
 Every letter and acknowledgment is kept in memory, with its full text. So allow at least twice a memo's size for each store that gets it, and again for each edit that reaches it. test/large_chain.py runs 500 stores, for which publishing the longest memo takes about half a second. One change can send up to 60 MB of wording, and may need 512 MB of memory for that if its lines are very short.
