@@ -48,3 +48,45 @@ I saw each of these. Most are as NOTES.md or README.md says, but could hurt some
 - **Should titles be emailed to someone who hasn't accepted their invitation?** A mistyped address got "Please acknowledge: Leith closes for good".
 - **Should a publish be refused if the memo was archived while its question was open?** It brought the memo back, though the question said nothing of the archive.
 - **Is the warning about a reused store number enough?** The new store's manager could read the removed store's archived memo.
+
+## 2027-01-09, a second look, at e6217f7
+The code hasn't changed, so the five bugs above stand. I tried the built server, and the page in Chromium, where that review didn't:
+- Overdue emails through a real relay, after waiting out a limit of an hour, for 120 managers and three memos. The relay refused two addresses in three (550, 552 or 450), and the rest still got theirs within 2 seconds. After `kill -9`, each mailbox that had recovered got just one for each memo.
+- Restoring older data, a data file that's cut short, two servers on one folder, and an ADMIN_EMAIL that's already someone's.
+- Two managers on one computer, an author who is demoted with a draft open, a changed password, and the links of withdrawn or disabled invitations.
+- Double clicks, taps and keys on "Show the new wording", the Back button, dragging passages, and completing blanks.
+- Unsaved typing that's restored after another author's save, or whose memo or passage is deleted.
+- Odd names for details, and 400 random passages full of odd spaces, which proofreading drew just as they were sent. All of 1,500 random imports with properly quoted cells were read correctly.
+- 1,000 stores with 23 details and 60 timed memos. No screen that I opened took over a second.
+
+### Bugs, worst first
+6. **After a backup is restored, an acknowledgment can record words that the manager never saw.**
+   - Input: publish "Withdraw batch 41." and back up the data. Publish "Withdraw batch 42.", which Mo opens and leaves open. Restore the backup, and publish "Withdraw batches 42 and 43." Mo presses Acknowledge, with "Withdraw batch 42." still on his screen.
+   - Right: it's refused, or it records the words on his screen, and either way he's still asked for the new ones. SPEC.md and rule 6 of NOTES.md say that what's recorded is what was on the screen.
+   - Seen: his record says "Withdraw batches 42 and 43.", and head office sees him as acknowledged. His screen said that the memo had changed, as it does for any edit, but never showed batch 43. It's the same if the restore ends his session, and he signs in again on that screen.
+   - This copy of Stet can't make out/backup, so my backup was a copy of the data folder, taken while the server was stopped.
+7. **"Add a store" has no box for a detail that was added after the typing began, so the store may be impossible to add.**
+   - Input: begin filling in a new store. Another author adds the detail "Phone", fills it in for the other stores, and publishes "Call {Phone}." Press "Add store".
+   - Right: a box for Phone appears, as it does on the form of a store that's being edited.
+   - Seen: there's none, and each press is refused with "Hull would have nothing to fill its {Phone}". Nothing says to start the form again. If no memo needs the detail, the store is saved without it.
+8. **An import's mistake is given the wrong row if the text has empty lines.**
+   - Input: check these six lines.
+
+         Store number,Store name,Region
+         1,Leith,Scotland
+
+         2,York,England
+
+         3,Tenby,Whales
+
+   - Right: "Row 6", as it says when the empty rows are pasted with their tabs.
+   - Seen: "Row 4: “Whales” isn't one of the choices for Region." The fourth line is York's, which is fine.
+
+### For the owner to decide
+I saw each of these, and none breaks a rule as it's written.
+- **Should proofreading point out a condition on a choice that no longer exists?** I replaced the choice Wales with Cymru. A draft's passage for "Region is not Wales" would then go to Tenby too, and proofreading said "Ready to publish" with no warning. Any copy of an old memo could have such a condition.
+- **Should a publish be refused if the stores change while its question is open?** It said "It goes to 1 store". York's region was changed meanwhile, and the memo went to 2.
+- **Should head office be able to read what an archived memo said?** Once its draft is edited, Write and Proofread show only the new words, and nothing offers to compare them or to discard the edit. Managers still read the old ones, which head office can find only in someone's acknowledgment.
+- **Should a change that can't be seen ask a manager again?** Each of these did: a soft hyphen, a left-to-right mark (U+200E), and "è" pasted as an "e" and an accent. A value that's only U+200E is also imported as if it were set.
+- **Should "Discard unpublished changes" clear the editor too?** If a passage has unsaved typing, it keeps that and the discarded edit, marked "Not saved yet". Saving then asks the author to choose between "mine" and "theirs", though nobody else was editing.
+- **Should a choice be allowed a comma?** Typing "Under 1,000 sq m" makes the two choices "Under 1" and "000 sq m".
