@@ -1,8 +1,9 @@
 import test_tabs { css, role }
-import server/scenarios { becomes_true, wait }
+import server/scenarios { TestClient, becomes_true, wait }
 import ../share/examples { memo_of, only }
 import ../share/time_limit { TimeLimit }
-import ./fixtures { open_chain, rewrite, set_detail, write_memo }
+import ./fixtures { hours, manager_of, open_chain, rewrite, set_detail, write_memo }
+import ./home
 import ./main { play }
 import ./people { invited }
 
@@ -252,6 +253,56 @@ test "the server refuses such a limit too" {
       body = "\{\"id\": \"{id}\", \"change\": \{\"was\": \{}, \"now\": {typed}}}"
       expect ann.post("/_calls/memos/save", body).status() == status
     }
+  })
+}
+
+// ## Leaving the editor
+
+const warning = "Leave without saving this memo?"
+
+fn memo_count(author: TestClient) -> Int { author.send(Server.home.memo_list()).memos.size }
+
+test "the tab for proofreading warns of an unsaved edit, which is there to save after staying"
+    with test_tabs {
+  play(() => {
+    (ann, both) = (open_chain(), "Withdraw batch 41. And batch 42.")
+    id = write_memo(ann, memo_of("Recall", [("Withdraw batch 41.", [])]))
+    tab = ann.open_tab("/memos/{id}")
+    tab.type("Text of passage 1", both)
+    tab.click("Proofread and publish")
+    expect tab.browser_messages() == [warning]
+    expect tab.value("Text of passage 1") == both and tab.is_visible("Not saved yet")
+    expect tab.texts(css("[role=tab][aria-selected=true]")) == ["Write"]
+    expect texts(ann.send(Server.memos.one(id)).draft) == ["Withdraw batch 41."]
+
+    tab.click("Save and proofread")
+    tab.click("Publish")
+    tab.click("Publish now")
+    expect tab.browser_messages() == [warning]
+    expect manager_of(ann, 1, "mo").0.open_tab("/read/{id}").texts(css("article p")) == [both]
+  })
+}
+
+test "an unsaved time limit is warned of, and staying makes no copy" with test_tabs {
+  play(() => {
+    ann = open_chain()
+    id = write_memo(ann, Memo { ..memo_of("News", [("One", [])]), limit: hours(2) })
+    tab = ann.open_tab("/memos/{id}")
+    tab.type("Time limit", "5")
+    tab.click("Acknowledgments")
+    tab.click("More")
+    tab.click("Copy to a new memo")
+    expect tab.browser_messages() == [warning, warning]
+    expect tab.address() == "/memos/{id}" and memo_count(ann) == 1
+
+    tab.click("Save draft")
+    tab.click("Acknowledgments")
+    expect tab.address() == "/memos/{id}/acknowledgments"
+    tab.click("Write")
+    tab.click("More")
+    tab.click("Copy to a new memo")
+    expect tab.browser_messages().size == 2 and memo_count(ann) == 2
+    expect tab.address() != "/memos/{id}" and tab.value("Time limit") == "5"
   })
 }
 
