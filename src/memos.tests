@@ -1,8 +1,8 @@
-import test_tabs { css, role }
+import test_tabs { BrowserTab, css, role }
 import server/scenarios { TestClient, becomes_true, wait }
 import ../share/examples { memo_of, only }
 import ../share/time_limit { TimeLimit }
-import ./fixtures { hours, manager_of, open_chain, rewrite, set_detail, write_memo }
+import ./fixtures { hours, manager_of, open_chain, publish, rewrite, set_detail, write_memo }
 import ./home
 import ./main { play }
 import ./people { invited }
@@ -303,6 +303,92 @@ test "an unsaved time limit is warned of, and staying makes no copy" with test_t
     tab.click("Copy to a new memo")
     expect tab.browser_messages().size == 2 and memo_count(ann) == 2
     expect tab.address() != "/memos/{id}" and tab.value("Time limit") == "5"
+  })
+}
+
+type UnsavedEdit = title | passage | condition | limit
+
+fn make_edit(tab: BrowserTab, kind: UnsavedEdit) {
+  match kind {
+    :title => tab.type("Title", "Unsaved")
+    :passage => tab.type("Text of passage 1", "Unsaved")
+    :condition => tab.click("Add a condition to passage 1")
+    :limit => tab.click("Give managers a time limit")
+  }
+}
+
+// The clicks that reach each link, tab and menu item around the editor. They're read from the
+// screen, so that one that's added later is tried too.
+fn controls_around(tab: BrowserTab) -> List<List<Text>> {
+  var found = List<List<Text>>()
+  for selector in ["nav a", "a:not(nav a)", "[role=tab]"] {
+    for text in tab.texts(css(selector)) { found.push([css(selector, text: text)]) }
+  }
+
+  for menu in ["More", "Account of ann"] {
+    tab.click(menu)
+    for text in tab.texts(role(:menuitem)) { found.push([menu, role(:menuitem, text)]) }
+    tab.press("escape")
+  }
+
+  found
+}
+
+// The author stays if they're told of their edit, and agrees to anything else.
+test "whatever is pressed around the editor, an author who heeds the warnings keeps their edit"
+    with test_tabs {
+  set_time_limit(2m)
+  (kind, is_published) = (each(UnsavedEdit.all), each(false, true))
+  play(() => {
+    (ann, saved) = (open_chain(), memo_of("News", [("One", [])]))
+    id = write_memo(ann, saved)
+    if is_published { publish(ann, id) }
+    tab = ann.open_tab("/memos/{id}")
+    make_edit(tab, kind)
+    for clicks in controls_around(tab) {
+      for target in clicks { tab.click(target) }
+      if tab.is_visible(css("dialog")) {
+        is_warned = tab.has_text(css("dialog"), "unsaved edits")
+        tab.click(if is_warned { "Cancel" } else { css("dialog button:last-child") })
+      }
+
+      wait(1s)
+      expect tab.address() == "/memos/{id}" and tab.is_visible("Not saved yet")
+      expect memo_count(ann) == 1 and ann.send(Server.memos.one(id)).draft == saved
+    }
+
+    for key in ["right", "end"] { tab.press_in("Write", key) }
+    expect tab.address() == "/memos/{id}" and tab.is_visible("Not saved yet")
+  })
+}
+
+test "an edit that's begun while a copy is being made is warned of too" with test_tabs {
+  play(() => {
+    ann = open_chain()
+    id = write_memo(ann, memo_of("News", [("One", [])]))
+    tab = ann.open_tab("/memos/{id}")
+    tab.set_network(:late_request(3s))
+    tab.click("More")
+    tab.click("Copy to a new memo")
+    make_edit(tab, each(UnsavedEdit.all))
+    wait(5s)
+    expect tab.browser_messages() == [warning]
+    expect tab.address() == "/memos/{id}" and tab.is_visible("Not saved yet")
+  })
+}
+
+test "the editor takes no edit while a slow screen is on its way to replace it" with test_tabs {
+  play(() => {
+    ann = open_chain()
+    id = write_memo(ann, memo_of("News", [("One", [])]))
+    tab = ann.open_tab("/memos/{id}")
+    tab.set_network(:late_request(3s), only: "changed_stores")
+    tab.click("Proofread and publish")
+    expect tab.attribute(css("#memo"), "inert") is not none
+    tab.click("Write")
+    wait(5s)
+    make_edit(tab, :limit)
+    expect tab.address() == "/memos/{id}" and tab.is_visible("Not saved yet")
   })
 }
 
