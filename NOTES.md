@@ -13,7 +13,7 @@ Who may do what:
 Memos:
 1. A memo can't go out while any store's version has an unfilled blank. Nor can a store be added or edited in a way that would leave one in a published memo.
 2. Each store holds exactly its own version of each published memo: the passages that apply to it, in order, with the blanks filled from its details. An archived memo stays as it was, and a store that has been removed is sent nothing. The one exception is a letter in which an earlier release took a store's value for a mark (see Writing).
-3. Editing a draft changes nothing for managers until it's published, and what's published is the draft that the author was looking at.
+3. Editing a draft changes nothing for managers until it's published, and what's published is the draft that the author was looking at. An author never leaves unsaved edits behind in a memo without being warned.
 4. Two stores are proofread together exactly when their wording is identical, and every passage that no store would receive is pointed out.
 
 Acknowledgments:
@@ -52,6 +52,8 @@ Writing:
 - A condition on free text needs the very same characters, so "10pm" isn't "10PM", and a no-break space isn't a plain one. The editor lists each spelling that a store has.
 - A passage that nobody would receive is a warning. A memo with no title, an unfinished condition or no readers at all can't be published.
 - A store that no passage applies to doesn't get the memo.
+- Every way out of the editor with unsaved edits asks first, and staying keeps the typing and makes no copy. Nothing is saved unasked, so proofreading and a copy have only what was saved. "Delete draft" gives the warning in its own question.
+- An edit that's begun while a copy is being made is warned of once the copy is there. The editor takes no edits while another screen is loading.
 - A memo has up to 50 passages of 2,000 characters, each with up to 8 conditions.
 - A memo that has ever been published can be archived, but not deleted. It then stays readable, but no longer follows the stores' details, and nobody is asked to acknowledge it. Publishing it again brings it back.
 

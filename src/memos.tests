@@ -362,6 +362,28 @@ test "whatever is pressed around the editor, an author who heeds the warnings ke
   })
 }
 
+test "an author who agrees to leave is asked once, and nothing is saved" with test_tabs {
+  play(() => {
+    (ann, saved) = (open_chain(), memo_of("News", [("One", [])]))
+    id = write_memo(ann, saved)
+    tab = ann.open_tab("/memos/{id}")
+    tab.set_allowed(:dialogs, true)
+    make_edit(tab, :passage)
+    tab.click("Write")
+    clicks: List<Text> = each(["Proofread and publish"], ["More", "Copy to a new memo"])
+    for target in clicks { tab.click(target) }
+    expect tab.browser_messages() == [warning] and tab.address() != "/memos/{id}"
+    expect not tab.has_text(css("main"), "Unsaved")
+      and ann.send(Server.memos.one(id)).draft == saved
+
+    // The edit is still on the device, and coming back to it brings the warning back too.
+    tab.back()
+    expect tab.value("Text of passage 1") == "Unsaved"
+    tab.click("Acknowledgments")
+    expect tab.browser_messages() == [warning, warning]
+  })
+}
+
 test "an edit that's begun while a copy is being made is warned of too" with test_tabs {
   play(() => {
     ann = open_chain()

@@ -4,6 +4,7 @@ import widgets/relative_time { RelativeTime }
 import widgets/tabs
 import ../../src/memos { Signature, Stage }
 import ./layout { BackLink, Shell }
+import ./leaving
 import ./memo_menu { MemoMenu }
 
 pub fn title_or_untitled(title: Str) -> Text {
@@ -41,7 +42,7 @@ pub view MemoFrame(id: Text, children: view()) at "/memos/{id}" in Shell {
     aria-label="Steps"
     items={Step.all}
     selected={@step}
-    on.select={router.push(address_of(value, id))}
+    on.select={if value == @step or leaving.may_leave() { router.push(address_of(value, id)) }}
   >
     view label(it) { "{it.label}" }
   </tabs.Tabs>

@@ -6,6 +6,7 @@ import widgets/dialog
 import widgets/menus
 import ../../src/memos { OpenMemo, SeenDraft }
 import ../../src/publishing
+import ./leaving
 
 pub view MemoMenu(memo: OpenMemo) {
   live decision = calls.deciding_on(SeenDraft { id: memo.id, draft: memo.draft })
@@ -14,13 +15,23 @@ pub view MemoMenu(memo: OpenMemo) {
   action duplicate() {
     skip if running
 
-    router.push("/memos/{await Server.memos.duplicate(memo.id)}")
+    is_warned = leaving.has_unsaved_edits()
+    if not leaving.may_leave() { return }
+    copy_id = await Server.memos.duplicate(memo.id)
+
+    // They may have begun an edit while it was being made.
+    if is_warned or leaving.may_leave() { router.push("/memos/{copy_id}") }
   }
 
   action delete() {
     skip if running
 
-    if await dialog.confirm("Delete this draft?", accept: "Delete", is_destructive: true) {
+    if await dialog.confirm(
+      "Delete this draft?",
+      detail: if leaving.has_unsaved_edits() { "Your unsaved edits go with it." } else { "" },
+      accept: "Delete",
+      is_destructive: true,
+    ) {
       await Server.memos.delete(@decision.seen)
       router.push("/memos")
     }

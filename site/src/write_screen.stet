@@ -1,7 +1,6 @@
 // Where an author writes a memo.
 import drafts
 import editing { Draft }
-import form_state
 import icons { Icon }
 import router
 import extra/sortable { Sortable }
@@ -12,6 +11,7 @@ import ../../src/details
 import ../../src/memos
 import ../../src/stores
 import ./layout { Field }
+import ./leaving
 import ./memo_frame { MemoFrame }
 import ./passage_editor { PassageEditor }
 import ./preview { Preview }
@@ -24,14 +24,16 @@ view WriteScreen(id: Text) at "/memos/{id}" in MemoFrame {
   var is_going_on = false
 
   task guard_typing {
-    run while form_state.is_dirty("memo")
+    run while leaving.has_unsaved_edits()
 
-    await router.ask_before_leaving("Leave without saving this memo?")
+    await router.ask_before_leaving(leaving.question)
   }
 
   <div class="writing">
+    // Once another screen is loading, it's too late to warn of a new edit, so none is taken.
     <form
       id="memo"
+      inert={router.shown_url() != router.url}
       edits={edit @draft}
       key={id}
       on.submit={
@@ -45,7 +47,7 @@ view WriteScreen(id: Text) at "/memos/{id}" in MemoFrame {
       <LimitEditor limit={edit @draft.limit}/>
       <div class="save-bar row">
         <span class="muted" role="status">
-          if form_state.is_dirty("memo") { "Not saved yet" } else { "Saved" }
+          if leaving.has_unsaved_edits() { "Not saved yet" } else { "Saved" }
         </span>
         <button class="end" on.click={@is_going_on = false}>"Save draft"</button>
         <button class="primary" on.click={@is_going_on = true}>"Save and proofread"</button>
