@@ -36,3 +36,19 @@ test "no row is saved if one would leave a blank, or the stores have changed" {
     expect ann.send(applying) fails e and e.code == "changed_elsewhere"
   })
 }
+
+test "rows with ditto marks are refused by their line, and no store changes" with test_tabs {
+  play(() => {
+    ann = open_chain()
+    before = ann.send(Server.stores.list())
+    text = "Store number\tStore name\tClosing time\n1\tLeith\t7pm\n2\tPerth\t\"\n3\tYork\t\""
+    tab = ann.open_tab("/stores/import")
+    tab.paste("Rows", text)
+    tab.click("Check the rows")
+    expect tab.has_text(css("form"), "Line 3 ") and tab.count(css(".import-plan")) == 0
+
+    applying = Server.importing.apply(text, Seen.of(ImportPlan { changes: [], memos: [] }))
+    expect ann.send(applying) fails e and e.message.starts_with("Line 3 ")
+    expect ann.send(Server.stores.list()) == before
+  })
+}

@@ -50,3 +50,44 @@ test "a mistake is explained" {
 
   expect read(text, saved, details) fails e and e.message.starts_with(explanation)
 }
+
+// ## Quotation marks that run over a line's end
+
+const at_eight = [
+  Store { ..store(1, "", closing_time: "8pm"), name: "Leith" },
+  Store { ..store(2, "", closing_time: "8pm"), name: "York" },
+  Store { ..store(3, "", closing_time: "8pm"), name: "Perth" },
+]
+
+fn is_refused_at(text: Str, line: Int) -> Bool {
+  read(text, at_eight, details) fails e and e.message.starts_with("Line {line} ")
+}
+
+test "marks that would swallow a row are refused, at the line where the cell begins" {
+  (leith, york, perth, line) = each(
+    ("9pm", `"`, `"`, 3),
+    (`"Fresh`, "9pm", `Pizza 12"`, 2),
+    (`"`, `"`, `"`, 2),
+    ("9pm", `"`, `"Late" opening`, 3),
+  )
+
+  text = "Store number→Store name→Closing time\n1→Leith→{leith}\n2→York→{york}\n3→Perth→{perth}"
+  expect is_refused_at(
+    text.replace("→", each("\t", ",")).replace("\n", each("\n", "\r\n", "\r")),
+    line,
+  )
+}
+
+test "the line is named even if the swallowed rows look as if they had another separator" {
+  text = "Store number\tClosing time\n1\t\"\n2\t9pm, or 8pm\n3\t9pm, or 7pm\n4\t6pm, or 5pm\n5\t\""
+  expect is_refused_at(text, 2)
+}
+
+test "a quoted cell may have a line break or the separator" {
+  text = "Store number\tClosing time\n1\t\"9pm\n(8pm on Sundays)\"\n2\tPizza 12\"\n3\tPizza 14\""
+  expect read(text, at_eight, details).map(it => it.after.value("Closing time") else "")
+    == ["9pm (8pm on Sundays)", `Pizza 12"`, `Pizza 14"`]
+  expect read("Store number,Store name\n1,\"Leith, Shore\"", at_eight, details)
+      .map(it => it.after.label())
+    == ["1 Leith, Shore"]
+}
