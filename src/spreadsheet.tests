@@ -91,3 +91,82 @@ test "a quoted cell may have a line break or the separator" {
       .map(it => it.after.label())
     == ["1 Leith, Shore"]
 }
+
+table Dialect | separator: Str {
+  tabs        | "\t"
+  commas      | ","
+  semicolons  | ";"
+}
+
+// Cells as someone types them into a spreadsheet, which copies them without adding quotes.
+table TypedCell | text: Str {
+  plain         | "9pm"
+  ditto         | `"`
+  two_marks     | `""`
+  opened        | `"Fresh`
+  inches        | `Pizza 12"`
+  phrase        | `"Late" opening`
+  quoted        | `"9pm"`
+}
+
+type TypedRows = List<(TypedCell, TypedCell)> where 1 <= it.size <= 5
+type Column = Int where 0 <= it <= 2
+
+test "whatever marks its cells have, an import reads every store's row or is refused" (
+  rows: TypedRows,
+  dialect: Dialect,
+  number_column: Column,
+) {
+  var lines: List<List<Text>> = [["Store name", "Closing time"]]
+  for (name, time) in rows { lines.push([name.text, time.text]) }
+  for at in 0..lines.size {
+    lines[at].insert(number_column, if at == 0 { "Store number" } else { "{at}" })
+  }
+
+  changes = read(lines.map(it => it.join(dialect.separator)).join("\n"), [], details) catch _ {
+    return
+  }
+
+  expect changes.map(it => Int(it.after.number)) == List.filled_by(rows.size, at => at + 1)
+}
+
+// A cell that's quoted properly, and what it has between its words.
+data QuotedCell { has_break: Bool, has_separator: Bool, has_mark: Bool }
+data QuotedRow { follows_empty_line: Bool, name: QuotedCell, time: QuotedCell }
+type QuotedRows = List<QuotedRow> where 1 <= it.size <= 4
+
+fn QuotedCell.text(self, separator: Str) -> Text {
+  var text = "a"
+  if @has_break { text += "\nb" }
+  if @has_mark { text += `"c` }
+  if @has_separator { text += "{separator}d" }
+  text
+}
+
+test "just a cell with both a line break and the separator is refused, by the first one's line" (
+  rows: QuotedRows,
+  dialect: Dialect,
+) {
+  separator = dialect.separator
+  var text = "Store number{separator}Store name{separator}Closing time", refused_at: Int? = none
+  for at, row in rows {
+    text += "{if row.follows_empty_line { "\n\n" } else { "\n" }}{at + 1}"
+    for cell in [row.name, row.time] {
+      if cell.has_break and cell.has_separator and refused_at is none {
+        refused_at = text.lines().size
+      }
+
+      text += "{separator}\"{cell.text(separator).replace(`"`, `""`)}\""
+    }
+  }
+
+  if refused_at is some(line) {
+    expect is_refused_at(text, line)
+  } else {
+    expect read(text, [], details)
+        .map(it => (it.after.value("Store name"), it.after.value("Closing time")))
+      == rows.map(
+        it => (some(chain.tidy(it.name.text(separator))), some(chain.tidy(it.time.text(separator))))
+      )
+  }
+}
