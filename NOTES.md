@@ -34,6 +34,10 @@ Emails:
 
 13. Every email about a memo has a subject that names the memo that its link opens, by the title that this manager would see there as the email goes. It has none of the passages.
 
+Imports:
+
+14. An import reads every store's row or is refused.
+
 ## Other rules that a user would notice
 Stores and details:
 - A store is known by its number, which can't be changed. If it's removed and added again, it takes up its old letters.

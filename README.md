@@ -7,6 +7,8 @@ A supermarket chain's head office writes one memo, and each store gets its own w
 
 **A store's number always means the same store.** The app can't tell a reopened store from a new one, so a store that's added under a removed store's number takes up its memos, and its managers can read them. If there are any, the author is warned before saving, and may go ahead. Give a different store a new number.
 
+**An imported cell can't have both a line break and the character that separates the columns.** Two stray quotation marks, such as ditto marks, look just like a quoted cell that has both, and would swallow the rows between them. So the whole import is refused, naming the line where that cell begins. A quoted cell may have either one.
+
 NOTES.md has the rules.
 
 ## Starting it

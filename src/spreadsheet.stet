@@ -13,8 +13,15 @@ const max_rows = 2_000
 // clears it. Stores that would stay as they are aren't returned.
 pub fn read(text: Str, saved: [Store], details: [Detail]) -> List<StoreChange> {
   // A spreadsheet doesn't quote a copied cell just because it has a quotation mark.
-  separator = csv.guess_separator(text)
+  separator = separator_of(text)
   repaired = csv.repair(text, separator, csv.Leniency { quotes: :allow_stray })
+  if line_of_runaway_cell(repaired, separator) is some(line) {
+    fail calls.invalid(
+      "Line {line} begins a quoted cell that may have swallowed a row. Check its quotation marks, "
+        + "or put the cell on one line."
+    )
+  }
+
   rows = csv.rows(repaired, separator) catch e {
     fail calls.invalid("Line {e.line} can't be read. Check its quotation marks.")
   }
@@ -40,6 +47,37 @@ pub fn read(text: Str, saved: [Store], details: [Detail]) -> List<StoreChange> {
   }
 
   changes
+}
+
+const separators: List<csv.Separator> = ['\t', ',', ';', '|']
+
+// Stray quotation marks can hide rows from the guess, so it's checked against the headings.
+fn separator_of(text: Str) -> csv.Separator {
+  guess = csv.guess_separator(text)
+  headings = text.trim().cut('\n').0.replace(`"`, "")
+  for separator in [guess] + separators {
+    if headings.split(separator).any(it => is_same_name(it, chain.store_number)) {
+      return separator
+    }
+  }
+
+  guess
+}
+
+// The line on which the first quoted cell begins that has both a line break and the separator. Two
+// stray marks in different rows make such a cell, and nothing tells it from one that was meant.
+fn line_of_runaway_cell(repaired: Str, separator: csv.Separator) -> Int? {
+  // Once its doubled marks are gone, every other piece is a quoted cell. The last is never closed.
+  undoubled = repaired.replace(`""`, "")
+  pieces = undoubled.split('"').list()
+  var line = 1
+  for at, piece in pieces {
+    is_quoted = at % 2 == 1 and at < pieces.size - 1
+    if is_quoted and piece.has(separator) and (piece.has('\n') or piece.has('\r')) { return line }
+    line += piece.bytes.count(c => c == '\n')
+  }
+
+  none
 }
 
 // Returns the name of each column's detail.

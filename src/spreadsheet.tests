@@ -33,6 +33,12 @@ test "a quotation mark in a pasted cell is just part of it" {
     == [StoreChange { before: saved[0], after: store(1, "Scotland", "Yes", value) }]
 }
 
+test "commas in a heading and its cells aren't taken for the separator" {
+  hours = [Detail { name: "Hours (Mon, Tue, Wed)", kind: :text }]
+  changes = read("Store number\tHours (Mon, Tue, Wed)\n1\t9pm, 9pm, 8pm", saved, hours)
+  expect changes.map(it => it.after.value(hours[0].name)) == [some("9pm, 9pm, 8pm")]
+}
+
 test "a mistake is explained" {
   (text, explanation) = each(
     ("", "Paste a row of headings"),
