@@ -1,7 +1,7 @@
 import random
 import tasks
-import test_tabs { css, open_blank_tab }
-import server/scenarios { TestClient, becomes_true, kill, start, wait }
+import test_tabs { css, open_blank_tab, role }
+import server/scenarios { TestClient, becomes_true, kill, send_sigterm, start, wait }
 import ../share/examples { memo_of, only, plain_lines }
 import ../share/memo { Memo }
 import ./account { sign_in_by_form }
@@ -497,6 +497,72 @@ test "someone with no store is told so, and an author is taken to the memos" wit
   play(() => {
     expect invited("mo").0.open_tab("/").has_text(css("main"), "hasn't given you a store yet")
     expect invited("ann", :author).0.open_tab("/").address() == "/memos"
+  })
+}
+
+// ## Restoring a backup
+
+const data_files: List<Text> = ["data/state.0", "data/state.1", "data/state.end"]
+
+data Backup { files: List<List<u8>> }
+
+fn back_up() -> Backup {
+  send_sigterm()
+  files = data_files.map(path => scenarios.read_file_bytes(path) else panic("the store has it"))
+  start([])
+  Backup { files }
+}
+
+fn Backup.restore(self) {
+  send_sigterm()
+  for at, path in data_files { scenarios.write_file(path, @files[at]) }
+  start([])
+}
+
+fn recall(words: Str) -> Memo { memo_of("Recall", [(words, [])]) }
+
+fn publish_recall(author: TestClient, id: Str, words: Str) {
+  rewrite(author, id, recall(words))
+  publish(author, id)
+}
+
+// The oldest comes first.
+fn on_record(author: TestClient, id: Str, manager_id: Str) -> List<Text> {
+  author.send(Server.tracking.record(id, manager_id))
+    .reversed()
+    .flat_map(it => plain_lines(it.wording))
+}
+
+fn is_anyone_waiting(author: TestClient, id: Str) -> Bool {
+  author.send(Server.tracking.recipients(id)).any(it => it.status.is_waiting())
+}
+
+test "words that a restore has lost can't be acknowledged, though they can after a restart"
+    with test_tabs {
+  is_restored = each(true, false)
+  play(() => {
+    ann = open_two_stores()
+    ((mo, mo_id), id) = (manager_of(ann, 1, "mo"), write_memo(ann, recall("Withdraw batch 41.")))
+    publish(ann, id)
+    backup = back_up()
+    (lost, current) = ("Withdraw batch 42.", "Withdraw batches 42 and 43.")
+    publish_recall(ann, id, lost)
+    tab = mo.open_tab("/read/{id}")
+    if is_restored { backup.restore() } else { start([]) }
+    publish_recall(ann, id, current)
+    expect becomes_true(1m, () => tab.is_visible("Show the new wording"))
+    expect tab.texts(css("article p")) == [lost]
+    wait(1s)
+    tab.click("Acknowledge")
+    earlier: List<Text> = if is_restored { [] } else { [lost] }
+    expect on_record(ann, id, mo_id) == earlier and is_anyone_waiting(ann, id)
+    expect tab.has_text(role(:alert), "nothing was recorded") == is_restored
+
+    tab.click("Show the new wording")
+    expect tab.texts(css("article p")) == [current]
+    wait(1s)
+    tab.click("Acknowledge")
+    expect on_record(ann, id, mo_id) == earlier + [current] and not is_anyone_waiting(ann, id)
   })
 }
 
