@@ -566,6 +566,60 @@ test "words that a restore has lost can't be acknowledged, though they can after
   })
 }
 
+// The words differ from each other in just the title, a line's kind or its text.
+const recalls = [
+  memo_of("Recall", [("Batch 41", [])]),
+  memo_of("Urgent", [("Batch 41", [])]),
+  memo_of("Recall", [("- Batch 41", [])]),
+  memo_of("Recall", [("Batch 42", [])]),
+]
+
+// What the saved data should have: each wording that Leith has been sent, and Mo's record.
+data Saved { sent: List<Wording>, record: List<Wording> = [] }
+
+test "whatever is published or restored, the record gets the words on the screen or nothing" {
+  set_time_limit(2m)
+  seed = each(0..6)
+  play(() => {
+    ann = open_two_stores()
+    ((mo, mo_id), id) = (manager_of(ann, 1, "mo"), write_memo(ann, recalls[0]))
+    publish(ann, id)
+    var rng = random.new(u64(seed)), screen = mo.send(Server.inbox.open(id)).letter
+    var saved = Saved { sent: [copy screen.wording] }, is_restored_since = false
+    var backups: List<(Backup, Saved)> = [(back_up(), copy saved)]
+    for _ in 0..60 {
+      match rng.below(10) {
+        0..=2 => {
+          rewrite(ann, id, recalls[rng.below(recalls.size)])
+          publish(ann, id)
+          saved.sent.push(mo.send(Server.inbox.open(id)).letter.wording)
+        }
+        3 => backups.push((back_up(), copy saved))
+        4 | 5 => {
+          (backup, then) = backups[rng.below(backups.size)]
+          backup.restore()
+          saved = copy then
+          is_restored_since = true
+        }
+        6 => {
+          screen = mo.send(Server.inbox.open(id)).letter
+          is_restored_since = false
+        }
+        else => if mo.send(Server.inbox.acknowledge(screen.id)) fails _ {
+          expect is_restored_since
+        } else {
+          expect saved.sent.has(screen.wording)
+          if saved.record.last() != screen.wording { saved.record.push(screen.wording) }
+        }
+      }
+
+      expect ann.send(Server.tracking.record(id, mo_id)).reversed().map(it => copy it.wording)
+        == saved.record
+      expect is_anyone_waiting(ann, id) == (saved.record.last() != saved.sent.last())
+    }
+  })
+}
+
 // ## Deadlines
 
 test "a manager sees their deadline in their own time, and then that it has passed" with test_tabs {
