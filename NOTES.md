@@ -19,7 +19,7 @@ Memos:
 Acknowledgments:
 
 5. Until a memo is archived, a manager must acknowledge it exactly when their text differs from what they last acknowledged.
-6. An acknowledgment records the words on the manager's screen, even if newer ones have been published or the server has restarted meanwhile. They are always words that were really sent to that manager's store, and that this manager opened. A letter that they never opened is refused just as one that doesn't exist is, and nothing is recorded. Only a manager who acknowledged a memo at another store, before this one was first sent it, can acknowledge having been sent nothing.
+6. An acknowledgment records the words on the manager's screen, even if newer ones have been published or the server has restarted meanwhile. They are always words that were really sent to that manager's store, and that this manager opened. A letter that they never opened is refused just as one that doesn't exist is, and nothing is recorded. So is one whose words a restored backup has lost, and they're still asked for the current ones. Only a manager who acknowledged a memo at another store, before this one was first sent it, can acknowledge having been sent nothing.
 7. Nobody acknowledges for someone else.
 8. What was sent and what was acknowledged are never altered or erased. A store's letters and a manager's acknowledgments of each memo are numbered from 1, with no gaps.
 

@@ -49,9 +49,9 @@ Those proofs take three things on trust, which are only tested: that tidying a t
 Proved of what a manager reads and acknowledges:
 - Their inbox has every memo whose words differ from what they last acknowledged. It and the opened memo mark just those as due. That nobody is asked for an archived one is only tested.
 - Both give their own deadline, and say that they're overdue exactly from that moment. The inbox has the earliest deadline first, and those with none last. The order of ties is only tested.
-- Opening a memo gives their store's latest letter. Acknowledging that letter records just its words, whatever has been published since.
-- They can always acknowledge a letter that they opened at their present store, unless it has been replaced and they've acknowledged it before.
-- They can't acknowledge a letter without its *seal*, a code that only opening it gives out. It's only tested that a seal fits no other letter or manager, and that the refusal doesn't give away that the letter exists.
+- Opening a memo gives their store's latest letter. Acknowledging that letter records just its words, whatever has been published since, for as long as the saved data has it.
+- They can always acknowledge a letter that they opened at their present store, unless it has been replaced and they've acknowledged it before, or a restored backup has lost it.
+- They can't acknowledge a letter without its *seal*, a code that only opening it gives out. A seal is made from the words that were shown, and has to fit the words that go on record, even after a restore. It's only tested that a seal fits no other words, letter or manager, and that the refusal doesn't give away that the letter exists.
 - They can read only their own store's letters, and their own deadlines and acknowledgments. It's only tested that they can't use head office's calls, and that no reply hints at a draft, another store or anyone else's deadline.
 
 Proved of head office's work:

@@ -40,11 +40,11 @@ pub fn own_deadline(db: State, user: User, memo_id: Str) -> Deadline? {
   stored.read(private_rows.read_as(user.id))
 }
 
-// Whether this is an id that the user was given, when they opened that letter.
-pub fn was_shown(db: State, user: User, id: LetterId) -> Bool {
-  claim result == (id.seal == db.seal(user.id, id.memo_id, id.store, id.edition))
+// Whether this is an id that the user was given, when they opened a letter that had these words.
+pub fn was_shown(db: State, user: User, id: LetterId, wording: Wording) -> Bool {
+  claim result == (id.seal == db.seal(user.id, id.memo_id, id.store, id.edition, wording))
 
-  sha256.constant_time_eq(id.seal, db.seal(user.id, id.memo_id, id.store, id.edition))
+  sha256.constant_time_eq(id.seal, db.seal(user.id, id.memo_id, id.store, id.edition, wording))
 }
 
 pub fn own_store_number(db: State, user: User) -> Int? { db.assignments.get(user.id) }

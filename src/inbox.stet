@@ -8,9 +8,9 @@ import ./access
 import ./numbering
 import ./state { Acknowledgment, State }
 
-// Names the words on a manager's screen. A letter never changes, so this always means the same
-// ones. Edition 0 is the nothing that a store has before its first letter. The rest can be
-// guessed, so an id only counts with the seal that `open` gave to that manager.
+// Names the words on a manager's screen. Edition 0 is the nothing that a store has before its first
+// letter. The rest can be guessed, and a restored backup can give an edition other words, so an id
+// only counts with the seal that `open` gave to that manager for those words.
 pub data LetterId { memo_id: Text, store: Int, edition: Int, seal: Text = "" }
 
 pub data ShownLetter { id: LetterId, wording: Wording, sent_at: Moment? }
@@ -130,7 +130,9 @@ export query open(user: User, db: State, now: Now, memo_id: Text) -> Reading {
       and wording == db.words_sent(memo_id, id.store, id.edition)
   }
 
-  claim if succeeds { access.was_shown(db, user, result.letter.id) }
+  claim if succeeds {
+    access.was_shown(db, user, result.letter.id, result.letter.wording)
+  }
 
   // It has the title that their emails give it.
   spec known_by = db.words_known_by(memo_id, user.id)
@@ -143,25 +145,29 @@ export query open(user: User, db: State, now: Now, memo_id: Text) -> Reading {
 
   var found = reading(db, user, memo_id, now) else fail no_such_memo()
   edit id = found.letter.id
-  id.seal = db.seal(user.id, memo_id, id.store, id.edition)
+  id.seal = db.seal(user.id, memo_id, id.store, id.edition, found.letter.wording)
   found
 }
 
 // This records the letter that was on the screen, even if a newer one has been sent since. The
 // manager then still has that one to acknowledge.
 export mutation acknowledge(user: User, edit db: State, edit tx: Tx, shown: LetterId) {
+  spec sent = (old db).words_sent(shown.memo_id, shown.store, shown.edition)
   claim if succeeds and (old db).is_valid() {
-    db.words_acknowledged(shown.memo_id, user.id)
-      == (old db).words_sent(shown.memo_id, shown.store, shown.edition)
+    db.words_acknowledged(shown.memo_id, user.id) == sent
   }
 
   // A letter that they never opened can't go on record, where they could read it.
-  claim access.was_shown(old db, user, shown) or (fails and identical(db, old db))
+  claim (fails and identical(db, old db))
+    or any words: Wording { access.was_shown(old db, user, shown, words) }
+
+  // What goes on record is what they were shown, whatever has become of the data since.
+  claim if succeeds and (old db).is_valid() { access.was_shown(old db, user, shown, sent) }
 
   // None that they opened at their own store is refused, unless it's out of date and on record.
   claim if (old db).is_valid()
       and (old db).assignments.row(user.id) == shown.store
-      and access.was_shown(old db, user, shown) {
+      and access.was_shown(old db, user, shown, sent) {
     succeeds
       or (old db).letters.row((shown.memo_id, shown.store, shown.edition)) is none
       or (shown.edition < (old db).letters.count_in(:under((shown.memo_id, shown.store)))
@@ -174,14 +180,14 @@ export mutation acknowledge(user: User, edit db: State, edit tx: Tx, shown: Lett
     )
   }
 
-  if not access.was_shown(db, user, shown) { fail no_such_memo() }
-
-  last = last_receipt(db, user, shown.memo_id)?.wording
-  wording = (letter(db, user, shown) else fail no_such_memo()).wording
+  wording = (letter(db, user, shown) else fail no_such_words()).wording
   prove if db.is_valid() {
     wording == db.words_sent(shown.memo_id, shown.store, shown.edition)
   }
 
+  if not access.was_shown(db, user, shown, wording) { fail no_such_words() }
+
+  last = last_receipt(db, user, shown.memo_id)?.wording
   if not standing_of(wording, last).is_due() { return }
 
   // Otherwise a manager could fill the server by going back and forth between two letters.
@@ -208,6 +214,10 @@ fn put_on_record(edit db: State, memo_id: Str, manager_id: Str, row: Acknowledgm
 }
 
 fn no_such_memo() -> calls.CallError { calls.not_found("Your store has no such memo.") }
+
+fn no_such_words() -> calls.CallError {
+  calls.not_found("Your store has no such wording, so nothing was recorded. Open the memo again.")
+}
 
 // Returns none if the memo has nothing for this manager.
 fn reading(db: State, user: User, memo_id: Str, now: Moment) -> Reading? {

@@ -556,7 +556,8 @@ test "words that a restore has lost can't be acknowledged, though they can after
     tab.click("Acknowledge")
     earlier: List<Text> = if is_restored { [] } else { [lost] }
     expect on_record(ann, id, mo_id) == earlier and is_anyone_waiting(ann, id)
-    expect tab.has_text(role(:alert), "nothing was recorded") == is_restored
+    expect tab.count(role(:alert), showing: "nothing was recorded")
+      == if is_restored { 1 } else { 0 }
 
     tab.click("Show the new wording")
     expect tab.texts(css("article p")) == [current]

@@ -9,6 +9,7 @@ part upgrades
 
 import clock
 import codec
+import json
 import sha256
 import server/backend { Now }
 import server/members
