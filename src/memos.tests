@@ -1,11 +1,17 @@
 import test_tabs { BrowserTab, css, role }
 import server/scenarios { TestClient, becomes_true, wait }
-import ../share/examples { memo_of, only }
+import ../share/chain { Name }
+import ../share/examples { except, memo_of, only, plain_lines }
 import ../share/time_limit { TimeLimit }
-import ./fixtures { hours, manager_of, open_chain, publish, rewrite, set_detail, write_memo }
+import ./details
+import ./fixtures {
+  hours, manager_of, new_store, open_chain, publish, rewrite, set_detail, write_memo,
+}
 import ./home
+import ./inbox
 import ./main { play }
 import ./people { invited }
+import ./stores
 
 with scenarios
 
@@ -455,5 +461,42 @@ test "proofreading points out unfilled blanks, unreached passages and stores lef
       "A condition asks about Bakery, which isn't set for York.",
       "No passage applies to Perth, so the memo won't go there.",
     ]
+  })
+}
+
+fn set_regions(author: TestClient, choices: List<Name>) {
+  region = author.send(Server.details.list()).first_where(it => it.name == "Region")
+  _ = author.send(Server.details.set_choices("Region", Edit.of(region?.choices else [], choices)))
+}
+
+test "proofreading warns of each condition on a choice that's gone, and the memo can still go out"
+    with test_tabs {
+  play(() => {
+    (ann, _) = invited("ann", :author)
+    ann.send(Server.details.add("Region", :choice, ["England", "Scotland", "Wales"]))
+    ann.send(Server.stores.add(new_store(1, "York", "England", "", "")))
+    ann.send(Server.stores.add(new_store(2, "Tenby", "Wales", "", "")))
+    id = write_memo(ann, memo_of("News", [
+      ("One", [except("Region", ["Wales"])]),
+      ("Two", [only("Region", ["England", "Wales"])]),
+      ("Three", [except("Region", ["Scotland"])]),
+    ]))
+
+    set_regions(ann, ["England", "Scotland", "Wales", "Cymru"])
+    set_detail(ann, 2, "Region", "Cymru")
+    tab = ann.open_tab("/memos/{id}/proofread")
+    expect tab.count(css(".findings li")) == 0
+    set_regions(ann, ["England", "Scotland", "Cymru"])
+    wait(2s)
+    expect tab.texts(css(".findings .warning")) == [
+      "Passage 1 has a condition on “Wales”, which is no longer a choice for Region.",
+      "Passage 2 has a condition on “Wales”, which is no longer a choice for Region.",
+    ]
+
+    tab.click("Publish")
+    tab.click("Publish now")
+    (york, tenby) = (manager_of(ann, 1, "yan").0, manager_of(ann, 2, "tim").0)
+    expect plain_lines(york.send(Server.inbox.open(id)).letter.wording) == ["One", "Two", "Three"]
+    expect plain_lines(tenby.send(Server.inbox.open(id)).letter.wording) == ["One", "Three"]
   })
 }
