@@ -1,7 +1,9 @@
+import random
 import test_tabs { BrowserTab, css, role }
 import server/scenarios { TestClient, becomes_true, wait }
-import ../share/chain { Name }
+import ../share/chain { Detail, Name, Store }
 import ../share/examples { except, memo_of, only, plain_lines }
+import ../share/memo { Condition }
 import ../share/time_limit { TimeLimit }
 import ./details
 import ./fixtures {
@@ -498,5 +500,53 @@ test "proofreading warns of each condition on a choice that's gone, and the memo
     (york, tenby) = (manager_of(ann, 1, "yan").0, manager_of(ann, 2, "tim").0)
     expect plain_lines(york.send(Server.inbox.open(id)).letter.wording) == ["One", "Two", "Three"]
     expect plain_lines(tenby.send(Server.inbox.open(id)).letter.wording) == ["One", "Three"]
+  })
+}
+
+// Nobody has a value for Zone, so it's free to change. It can come back as another kind of detail.
+test "however a detail's choices change, just the conditions' values that it lacks are warned of"
+    with test_tabs {
+  set_time_limit(2m)
+  seed = each(0..3)
+  play(() => {
+    (ann, _) = invited("ann", :author)
+    ann.send(Server.stores.add(Store { number: 1, name: "Leith" }))
+    values: List<Name> = ["North", "north", "South", "Yes"]
+    var rng = random.new(u64(seed)), parts = List<(Text, List<Condition>)>()
+    for _ in 0..3 {
+      parts.push(
+        (
+          "Hello",
+          List.filled_by(rng.below(4), _ => Condition {
+            detail: if rng.below(4) == 0 { "Store number" } else { "Zone" },
+            is_negated: rng.below(2) == 0,
+            values: values.filter(_ => rng.below(2) == 0).map(it => Text(it)),
+          }),
+        )
+      )
+    }
+
+    tab = ann.open_tab("/memos/{write_memo(ann, memo_of("News", parts))}/proofread")
+    for zone in [
+      Detail { name: "Zone", kind: :choice, choices: ["North", "South", "Yes"] },
+      Detail { name: "Zone", kind: :choice, choices: ["north"] },
+      Detail { name: "Zone", kind: :yes_no, choices: ["Yes", "No"] },
+      Detail { name: "Zone", kind: :text },
+    ] {
+      ann.send(Server.details.add(zone.name, zone.kind, zone.choices))
+      var expected = List<Text>()
+      for at, (_, conditions) in parts {
+        for value in conditions.filter(it => it.detail == "Zone").flat_map(it => copy it.values) {
+          if zone.kind is :text or zone.choices.any(it => it == value) { continue }
+          expected.push(
+            "Passage {at + 1} has a condition on “{value}”, which is no longer a choice for Zone."
+          )
+        }
+      }
+
+      wait(2s)
+      expect tab.texts(css(".findings li", showing: "a choice")) == expected
+      ann.send(Server.details.remove(Seen.of(zone)))
+    }
   })
 }
