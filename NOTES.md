@@ -54,6 +54,7 @@ Writing:
 - A blank only counts for the stores that get its passage.
 - A passage goes to the stores that meet all of its conditions. A store with no value for a detail fails "is" and meets "is not", and proofreading warns of that.
 - A condition on free text needs the very same characters, so "10pm" isn't "10PM", and a no-break space isn't a plain one. The editor lists each spelling that a store has.
+- Proofreading warns of each value in a condition, "is" or "is not", that its detail no longer has as a choice, and gives the passage, the detail and the choice. That holds nothing back, and changes nobody's wording. Free text gets no such warning, and nor does a choice that no store has.
 - A passage that nobody would receive is a warning. A memo with no title, an unfinished condition or no readers at all can't be published.
 - A store that no passage applies to doesn't get the memo.
 - Every way out of the editor with unsaved edits asks first, and staying keeps the typing and makes no copy. Nothing is saved unasked, so proofreading and a copy have only what was saved. "Delete draft" gives the warning in its own question.

@@ -2,7 +2,7 @@
 
 A supermarket chain's head office writes one memo, and each store gets its own wording.
 
-- **Authors** keep each store's details, by hand or pasted from a spreadsheet. They limit a memo's passages to certain stores, and leave blanks such as `{Closing time}`. Proofreading groups the identical versions, and points out unfilled blanks and passages that nobody would receive. After publishing, they see who still hasn't acknowledged, and can remind them. A memo may have a time limit, and the Overdue screen lists whoever has run out of time on any memo.
+- **Authors** keep each store's details, by hand or pasted from a spreadsheet. They limit a memo's passages to certain stores, and leave blanks such as `{Closing time}`. Proofreading groups the identical versions, and points out unfilled blanks, passages that nobody would receive and conditions on choices that have gone. After publishing, they see who still hasn't acknowledged, and can remind them. A memo may have a time limit, and the Overdue screen lists whoever has run out of time on any memo.
 - **Managers** read and acknowledge their own store's version. They're asked again only if its words change, and are shown what changed. Under a time limit, each has their own deadline, and is emailed when it passes. Each email about a memo has their store's title for it in its subject.
 
 **A store's number always means the same store.** The app can't tell a reopened store from a new one, so a store that's added under a removed store's number takes up its memos, and its managers can read them. If there are any, the author is warned before saving, and may go ahead. Give a different store a new number.
@@ -43,6 +43,7 @@ Proved of a store's wording (share/):
 - A line is a bullet or a heading only if the author typed its "- " or "# ", and only that mark is taken off. That typing a mark always makes one is only tested.
 - The check before publishing passes exactly when no store's version has an unfilled blank, the memo has a title, its conditions are finished, and some store gets it. That publishing runs this check is only tested.
 - Proofreading puts stores together exactly when their wordings are the same, and finds exactly the passages whose conditions no store meets.
+- Given a condition, it finds exactly the values that its detail no longer has as choices. That each is then shown, under its passage's number, is only tested.
 
 Those proofs take three things on trust, which are only tested: that tidying a text's spaces changes nothing else, which spellings name the same detail, and what makes a condition finished. Tidying is proved never to hide an unfilled blank.
 

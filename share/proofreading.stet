@@ -79,6 +79,22 @@ pub fn undecided(memo: Memo, stores: [Store], details: [Detail]) -> Map<Text, Li
   found
 }
 
+// The values that a condition names, and that its detail no longer has as choices. No store can
+// have one, so "is not" may now let in the stores that it was meant to keep out.
+pub fn lost_choices(condition: Condition, details: [Detail]) -> List<Text> {
+  claim every value in result { condition.values.has(value) }
+  claim every value in condition.values {
+    result.has(value) == any detail in details {
+      detail.name == condition.detail
+        and detail.kind is :choice | :yes_no
+        and every choice in detail.choices { choice != value }
+    }
+  }
+
+  asked = details.filter(detail => detail.name == condition.detail and detail.kind is not :text)
+  condition.values.filter(value => asked.any(detail => not detail.choices.any(it => it == value)))
+}
+
 // ## What stops a memo from going out
 
 pub type Obstacle =

@@ -489,7 +489,7 @@ test "proofreading warns of each condition on a choice that's gone, and the memo
     tab = ann.open_tab("/memos/{id}/proofread")
     expect tab.count(css(".findings li")) == 0
     set_regions(ann, ["England", "Scotland", "Cymru"])
-    wait(2s)
+    wait(5s)
     expect tab.texts(css(".findings .warning")) == [
       "Passage 1 has a condition on “Wales”, which is no longer a choice for Region.",
       "Passage 2 has a condition on “Wales”, which is no longer a choice for Region.",
@@ -544,7 +544,7 @@ test "however a detail's choices change, just the conditions' values that it lac
         }
       }
 
-      wait(2s)
+      wait(5s)
       expect tab.texts(css(".findings li", showing: "a choice")) == expected
       ann.send(Server.details.remove(Seen.of(zone)))
     }

@@ -24,6 +24,19 @@ pub view Findings(memo_id: Str, memo: Memo, stores: [Store], details: [Detail]) 
         <p>"Nobody would receive passage {at + 1}: " <q>{opening(memo.passages[at].text)}</q></p>
       </li>
     }
+    for at, passage in memo.passages {
+      for i, condition in passage.conditions key i {
+        for j, choice in proofreading.lost_choices(condition, details) key j {
+          <li class="warning">
+            <Icon name={icons.triangle_alert}/>
+            <p>
+              "Passage {at + 1} has a condition on “{choice}”, "
+              "which is no longer a choice for {condition.detail}."
+            </p>
+          </li>
+        }
+      }
+    }
     for detail, lacking in @undecided key detail {
       <li class="warning">
         <Icon name={icons.triangle_alert}/>
