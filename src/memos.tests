@@ -172,6 +172,21 @@ test "conditions choose a passage's stores, and the preview follows" with test_t
   })
 }
 
+test "a double click removes one condition, and a later click removes the next" with test_tabs {
+  play(() => {
+    ann = open_chain()
+    (bakery, closing) = (only("Bakery", ["Yes"]), only("Closing time", ["9pm"]))
+    id = write_memo(ann, memo_of("News", [("Ovens", [bakery, closing])]))
+    tab = ann.open_tab("/memos/{id}")
+    tab.double_click("Remove condition 1 of passage 1")
+    expect tab.count(css(".condition")) == 1
+    expect tab.value("Detail for condition 1 of passage 1") == "Closing time"
+    wait(2s)
+    tab.click("Remove condition 1 of passage 1")
+    expect tab.count(css(".condition")) == 0
+  })
+}
+
 test "a blank is offered, filled in the preview, and marked where it can't be" with test_tabs {
   play(() => {
     ann = open_chain()
