@@ -187,6 +187,49 @@ test "a double click removes one condition, and a later click removes the next" 
   })
 }
 
+type Press = click | double_click | double_tap
+
+// Saves a new copy of `draft` after pressing one of its buttons, and returns what was saved.
+fn after_pressing(author: TestClient, draft: Memo, button: Str, press: Press) -> Memo {
+  id = write_memo(author, draft)
+  tab = author.open_tab("/memos/{id}")
+  match press {
+    :click => tab.click(button)
+    :double_click => tab.double_click(button)
+    :double_tap => for _ in 0..2 {
+      if tab.is_visible(button) { tab.tap(button) }
+    }
+  }
+
+  wait(2s)
+  tab.click("Save draft")
+  tab.close()
+  author.send(Server.memos.one(id)).draft
+}
+
+// The passages are empty, so that they go with no question. Two of the conditions are the same.
+test "whatever is removed from a memo, a double click or tap does just what a click does"
+    with test_tabs {
+  set_time_limit(2m)
+  (region, bakery) = (only("Region", ["Scotland", "Wales", "England"]), only("Bakery", ["Yes"]))
+  draft =
+    memo_of("News", [("", [region, copy bakery, bakery, except("Store number", ["1"])]), ("", [])])
+  button: Text = each(
+    "Remove condition {each(1..=4)} of passage 1",
+    "Remove: {each("Scotland", "Wales", "England")}",
+    "Remove passage {each(1, 2)}",
+  )
+
+  play(() => {
+    ann = open_chain()
+    once = after_pressing(ann, draft, button, :click)
+    expect once != draft and after_pressing(ann, draft, button, :double_click) == once
+    if button.starts_with("Remove condition") {
+      expect after_pressing(ann, draft, button, :double_tap) == once
+    }
+  })
+}
+
 test "a blank is offered, filled in the preview, and marked where it can't be" with test_tabs {
   play(() => {
     ann = open_chain()
