@@ -59,6 +59,7 @@ Writing:
 - A store that no passage applies to doesn't get the memo.
 - Every way out of the editor with unsaved edits asks first, and staying keeps the typing and makes no copy. Nothing is saved unasked, so proofreading and a copy have only what was saved. "Delete draft" gives the warning in its own question.
 - An edit that's begun while a copy is being made is warned of once the copy is there. The editor takes no edits while another screen is loading.
+- A double click on a condition's × removes just that condition. A separate click then removes the next.
 - A memo has up to 50 passages of 2,000 characters, each with up to 8 conditions.
 - A memo that has ever been published can be archived, but not deleted. It then stays readable, but no longer follows the stores' details, and nobody is asked to acknowledge it. Publishing it again brings it back.
 

@@ -187,6 +187,18 @@ test "a double click removes one condition, and a later click removes the next" 
   })
 }
 
+test "removing a condition by a key leaves the focus on the next one's button" with test_tabs {
+  play(() => {
+    ann = open_chain()
+    id = write_memo(ann, memo_of("News", [
+      ("Ovens", [only("Bakery", ["Yes"]), only("Region", ["Wales"])]),
+    ]))
+    tab = ann.open_tab("/memos/{id}")
+    tab.press_in("Remove condition 1 of passage 1", "enter")
+    expect tab.count(css(".condition")) == 1 and tab.is_focused("Remove condition 1 of passage 1")
+  })
+}
+
 type Press = click | double_click | double_tap
 
 // Saves a new copy of `draft` after pressing one of its buttons, and returns what was saved.

@@ -16,6 +16,10 @@ pub view ConditionEditor(
   on.remove,
 ) {
   var search = ""
+
+  // Conditions are drawn by position, so the next takes over a removed one's button. A click makes
+  // it a new button, which Stet keeps from the rest of a double click. A key leaves it the focus.
+  var clicks = 0
   live detail = Text(@condition.detail.text())
   live offered = options_for(@detail, stores, details)
   live chosen = (@condition.values.value() else []).map(value => option_for(value, @offered))
@@ -54,7 +58,11 @@ pub view ConditionEditor(
       type="button"
       class="ghost icon small"
       aria-label="Remove {name}"
-      on.click={on.remove()}
+      key={@clicks}
+      on.click={
+        if event.click_count > 0 { @clicks += 1 }
+        on.remove()
+      }
     >
       <Icon name={icons.x}/>
     </button>
