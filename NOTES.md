@@ -72,6 +72,7 @@ Acknowledging:
 - An acknowledgment is refused if the manager no longer runs the store whose wording they opened. It's still recorded if the memo has been archived meanwhile, or if they've moved away and back.
 - A manager can't go back to an out-of-date letter that they've already acknowledged, unless they've acknowledged the memo at another store since.
 - A manager is emailed when new wording gives them a memo to acknowledge, unless it was already waiting. So is everyone who is asked when a memo comes out of the archive, or when a publish sets or changes its time limit. Being given a store sends no email, and one that's held up is dropped if they're no longer asked.
+- A "Please acknowledge" email is given up three days after its first failed try, or at once if the relay refuses the address or the message for good, as it may for a full mailbox. Only the server's log says so. The manager is still asked in the app, and Remind sends another.
 - Inviting someone again gives them the role that the form shows.
 - Inviting a manager again without choosing a store keeps the one that they have, and choosing one moves them. The People screen can take it away. Someone who is invited again as an author or an admin has none.
 - A manager who is disabled or promoted loses their store, and their acknowledgments stay on record.

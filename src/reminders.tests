@@ -1,7 +1,7 @@
 import random
 import test_tabs
 import server/scenarios {
-  Checkpoint, OutgoingCall, TestClient, checkpoint, last_as_reply, set_peer, wait,
+  Checkpoint, OutgoingCall, PeerResponse, TestClient, checkpoint, last_as_reply, set_peer, wait,
 }
 import ../share/examples { memo_of, only }
 import ../share/memo { Memo }
@@ -116,6 +116,30 @@ test "an email that's held up doesn't go once the memo has been archived" {
     set_peer("smtp", :ok)
     wait(30m)
     expect mails(since, ["mo"]) == [0]
+  })
+}
+
+test "an email is given up after three days without a relay, or at once if the relay refuses it" {
+  set_time_limit(2m)
+  (fault, lasts, expected): (PeerResponse, Duration, Int) = each(
+    (:down, 71h, 1),
+    (:down, 73h, 0),
+    (:status(450), 1m, 1),
+    (:status(550), 1m, 0),
+    (:status(552), 1m, 0),
+  )
+  play(() => {
+    ann = open_chain()
+    id = write_memo(ann, hours_memo())
+    _ = manager_of(ann, 1, "mo")
+    wait(10s)
+    set_peer("smtp", fault)
+    publish(ann, id)
+    wait(lasts)
+    since = checkpoint()
+    set_peer("smtp", :ok)
+    wait(30m)
+    expect mails(since, ["mo"]) == [expected]
   })
 }
 
