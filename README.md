@@ -73,7 +73,7 @@ Checked on every write, but not proved: each store holds its own version of each
 
 Checked when a new release starts on saved data, since the proofs rest on it: the numbering, whose each letter and acknowledgment is, that each store is saved under its own number, that a manager's store exists, and that just the right managers have deadlines.
 
-Also only tested: that an out-of-date screen can't overwrite, that a manager can't pile up acknowledgments, the warning before clocks restart, who is emailed and when, the import, and the upgrade of an earlier release's letters. The tests include people acting at once, lost replies, crashes, and random histories that are compared with a plain model.
+Also only tested: that an out-of-date screen can't overwrite, that a manager can't pile up acknowledgments, the warnings before clocks restart and before unsaved edits are left, who is emailed and when, the import, including that it reads every store's row or is refused, and the upgrade of an earlier release's letters. The tests include people acting at once, lost replies, crashes, restored backups, and random histories that are compared with a plain model.
 
 ## Size
 Every letter and acknowledgment is kept in memory, with its full text. So allow at least twice a memo's size for each store that gets it, and again for each edit that reaches it. test/large_chain.py runs 500 stores, for which publishing the longest memo takes about half a second. One change can send up to 60 MB of wording, and may need 512 MB of memory for that if its lines are very short.
