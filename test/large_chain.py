@@ -1,11 +1,12 @@
 #!/usr/bin/env python3
 """Runs the built server with the longest memo for 500 stores, with 10,000 deadlines, with the
-longest subjects, and with an import of 2,000."""
+longest subjects and wording, and with an import of 2,000."""
 import email
 import email.policy
 import json
 import os
 import queue
+import re
 import socketserver
 import subprocess
 import tempfile
@@ -78,6 +79,16 @@ def largest_import():
     timed("add the most stores", lambda: import_all(names, "a" * 200))
     timed("change them all", lambda: import_all(names, "b" * 200))
 
+    rows = [f"{n}\t" + "\t".join(['"%s"' % ("c" * 200)] * 40) for n in range(1, MOST_STORES - 1)]
+    dittos = [f"{n}\t" + "c\t" * 39 + '"' for n in (MOST_STORES - 1, MOST_STORES)]
+    text = "\n".join(["\t".join(["Store number"] + names)] + rows + dittos)
+    try:
+        call("importing/preview", text=text)
+    except Refused as refusal:
+        assert f"Line {MOST_STORES} " in str(refusal), refusal
+    else:
+        raise AssertionError("ditto marks swallowed the last row")
+
 
 def many_memos():
     call("details/add", name="Region", kind="choice", choices=REGIONS)
@@ -127,9 +138,9 @@ def most_lines():
 
 
 class Relay(socketserver.StreamRequestHandler):
-    """Takes any email, and keeps those about memos."""
+    """Takes any email, and keeps those about memos, and the code that invites Mo."""
 
-    mails = queue.Queue()
+    mails, codes = queue.Queue(), queue.Queue()
 
     def handle(self):
         self.wfile.write(b"220 ready\r\n")
@@ -145,6 +156,9 @@ class Relay(socketserver.StreamRequestHandler):
                     mail += line
                 if b"/read/" in mail:
                     self.mails.put(mail)
+                elif b"mo@example.com" in mail:
+                    text = email.message_from_bytes(mail, policy=email.policy.default).get_content()
+                    self.codes.put(re.search(r"/reset#(\S+)", text)[1])
             self.wfile.write(b"250 ok\r\n")
 
 
@@ -177,6 +191,21 @@ def longest_subjects():
         timed(f"email every manager a title of {blanks} × X", lambda: expect_subjects(titles))
 
 
+def longest_wording():
+    """Every passage is all blanks, of 200 characters each, and the seal covers the lot."""
+    call("details/add", name="X", kind="text", choices=[])
+    text = "Store number,Store name,X\n1,Leith," + "🥐" * 200
+    call("importing/apply", text=text, seen=call("importing/preview", text=text))
+    memo_id = publish(50, 1998, "{X}" * 666)
+    call("people/invite", name="Mo", email="mo@example.com", role="manager", store=1)
+    call("reset/set_password", code=Relay.codes.get(timeout=60), password="a-password")
+    call("account/sign_in", email="mo@example.com", password="a-password")
+
+    letter = timed("open the longest wording", lambda: call("inbox/open", memo_id=memo_id))["letter"]
+    timed("acknowledge it", lambda: call("inbox/acknowledge", shown=letter["id"]))
+    assert call("inbox/open", memo_id=memo_id)["last_acknowledged"]["wording"] == letter["wording"]
+
+
 def on_new_server(run, mail={"SMTP": "log"}):
     admin = {"ADMIN_EMAIL": "admin@example.com", "ADMIN_PASSWORD": "a-password"}
     with tempfile.TemporaryDirectory() as data:
@@ -203,5 +232,6 @@ on_new_server(most_lines)
 with socketserver.ThreadingTCPServer(("127.0.0.1", 0), Relay) as relay:
     threading.Thread(target=relay.serve_forever, daemon=True).start()
     sender = {"MAIL_FROM": "app@example.com", "SITE_URL": os.environ["URL"]}
-    on_new_server(longest_subjects, sender | {"SMTP": f"127.0.0.1:{relay.server_address[1]}"})
+    for run in [longest_subjects, longest_wording]:
+        on_new_server(run, sender | {"SMTP": f"127.0.0.1:{relay.server_address[1]}"})
     relay.shutdown()
