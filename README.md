@@ -3,9 +3,9 @@
 A supermarket chain's head office writes one memo, and each store gets its own wording.
 
 - **Authors** keep each store's details, by hand or pasted from a spreadsheet. They limit a memo's passages to certain stores, and leave blanks such as `{Closing time}`. Proofreading groups the identical versions, and points out unfilled blanks, passages that nobody would receive and conditions on choices that have gone. After publishing, they see who still hasn't acknowledged, and can remind them. A memo may have a time limit, and the Overdue screen lists whoever has run out of time on any memo.
-- **Managers** read and acknowledge their own store's version. They're asked again only if its words change, and are shown what changed. Under a time limit, each has their own deadline, and is emailed when it passes. Each email about a memo has their store's title for it in its subject.
+- **Managers** read and acknowledge their own store's version. They're asked again only if its words change, and are shown what changed. Under a time limit, each has their own deadline, and is emailed when it passes.
 
-**A store's number always means the same store.** The app can't tell a reopened store from a new one, so a store that's added under a removed store's number takes up its memos, and its managers can read them. If there are any, the author is warned before saving, and may go ahead. Give a different store a new number.
+**A store's number always means the same store.** The app can't tell a reopened store from a new one, so a store that's added under a removed store's number takes up its memos, and its managers can read them. If there are any, the form and the import's check warn of the number before anything is saved, and the author may go ahead. A save from a screen that was too old to have warned them is refused, and they can try again. Give a different store a new number.
 
 **An imported cell can't have both a line break and the character that separates the columns.** Two stray quotation marks, such as ditto marks, look just like a quoted cell that has both, and would swallow the rows between them. So the whole import is refused, naming the line where that cell begins. A quoted cell may have either one.
 
