@@ -5,13 +5,23 @@ import ./memo { Condition, Memo, Passage }
 import ./wording { Line, Wording }
 
 pub fn store(number: Int, region: Str, bakery: Str = "", closing_time: Str = "") -> Store {
+  named_store(number, "Store {number}", region, bakery, closing_time)
+}
+
+pub fn named_store(
+  number: Int,
+  name: Str,
+  region: Str,
+  bakery: Str = "",
+  closing_time: Str = "",
+) -> Store {
   facts: List<Fact> = [
     Fact { detail: "Region", value: region },
     Fact { detail: "Bakery", value: bakery },
     Fact { detail: "Closing time", value: closing_time },
   ]
 
-  Store { number, name: "Store {number}", facts }
+  Store { number, name, facts }
 }
 
 pub fn only(detail: Str, values: List<Text>) -> Condition { Condition { detail, values } }

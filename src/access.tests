@@ -8,7 +8,7 @@ import ../share/memo { Condition, Memo }
 import ./account { signed_in }
 import ./details
 import ./fixtures {
-  acknowledge, days, hours, hours_memo, hours_on_monday, manager_of, move, open_chain, publish,
+  acknowledge, days, hours, two_part_memo, hours_on_monday, manager_of, move, open_chain, publish,
   rewrite, set_detail, set_limit, write_memo,
 }
 import ./importing { ImportPlan }
@@ -104,12 +104,12 @@ test "a manager can't tell what a draft says, or what another store has or ackno
   set_time_limit(5m)
   two_worlds.run(play, worlds => {
     ann = open_chain()
-    id = write_memo(ann, hours_memo())
+    id = write_memo(ann, two_part_memo())
     publish(ann, id)
     (leith, perth) = (manager_of(ann, 1, "mo").0, manager_of(ann, 2, "pat").0)
     _ = worlds.secretly(owner: ann, outsiders: [copy perth, anonymous()], () => {
       set_detail(ann, 1, "Closing time", "7pm")
-      rewrite(ann, id, hours_memo(ovens: "Ovens on."))
+      rewrite(ann, id, two_part_memo(ovens: "Ovens on."))
       publish(ann, id)
       acknowledge(leith, id)
       rewrite(ann, id, memo_of("Closures", [("Perth will close.", [])]))
@@ -140,7 +140,8 @@ test "a manager can't tell a draft's limit, or anyone else's deadline" with scen
 
 // two_worlds can't make up the arguments for these.
 fn try_remaining_writes(manager: TestClient, id: Str) {
-  (seen, region) = (SeenDraft { id, draft: hours_memo() }, Detail { name: "Region", kind: :choice })
+  (seen, region) =
+    (SeenDraft { id, draft: two_part_memo() }, Detail { name: "Region", kind: :choice })
   for outsider in [copy manager, anonymous()] {
     _ = outsider.post_call(Server.sample.load())
     _ = outsider.post_call(Server.importing.apply("", Seen.of(ImportPlan {

@@ -2,12 +2,12 @@ import calls { Seen }
 import random
 import tasks
 import server/scenarios { Checkpoint, TestClient, kill, start, wait }
-import ../share/examples { memo_of, only, plain_lines }
+import ../share/examples { memo_of, named_store, only, plain_lines }
 import ../share/time_limit { TimeLimit }
 import ./account { signed_in }
 import ./fixtures {
-  acknowledge, archive, clock_face, days, hours, hours_on_monday, manager_of, move, new_store,
-  publish, rewrite, server_time, set_detail, set_limit, timed_memo, wait_until,
+  acknowledge, archive, clock_face, days, hours, hours_on_monday, manager_of, move, opened_id,
+  publish, remove_store, rewrite, server_time, set_detail, set_limit, timed_memo, wait_until,
 }
 import ./inbox { LetterId }
 import ./main { play }
@@ -78,7 +78,7 @@ test "acknowledging replaced words starts the clock afresh, but only once" {
   play(() => {
     (ann, mo, yan, id) = hours_on_monday()
     wait_until("Mon 09:10")
-    opened = mo.send(Server.inbox.open(id)).letter.id
+    opened = opened_id(mo, id)
     acknowledge(yan, id)
     wait_until("Mon 10:00")
     for number in [1, 2] { set_detail(ann, number, "Closing time", "10pm") }
@@ -154,7 +154,7 @@ test "a manager who loses their store loses their deadlines" {
     mo_id = people.id_of(ann, "mo")
     expect scenarios.stored_rows("deadlines").size == 2
     match each(0..4) {
-      0 => ann.send(Server.stores.remove(Seen.of(ann.send(Server.stores.one(1)))))
+      0 => remove_store(ann, 1)
       1 => ann.send(Server.people.set_disabled(mo_id, true))
       2 => signed_in("admin").send(Server.people.set_role(mo_id, :author))
       else => move(ann, mo_id, none)
@@ -169,7 +169,7 @@ test "when managers acknowledge as an author changes the limit, the clocks agree
     simulate(only: [], () => {
       (ann, mo, yan, id) = hours_on_monday()
       (both, mo_id) = ([copy mo, copy yan], people.id_of(ann, "mo"))
-      opened = both.map(manager => manager.send(Server.inbox.open(id)).letter.id)
+      opened = both.map(manager => opened_id(manager, id))
       set_detail(ann, 1, "Closing time", "10pm")
       set_limit(ann, id, days(1))
       wait_until("Mon 12:00")
@@ -190,7 +190,7 @@ test "when managers acknowledge as an author changes the limit, the clocks agree
 
 // ## Against a model
 
-// The ticket's rules, with none of the app's code. `screen` has the letter that they last opened.
+// NOTES.md's rules, with none of the app's code. `screen` has the letter that they last opened.
 data ModelManager {
   client: TestClient,
   name: Text,
@@ -343,7 +343,7 @@ test "whatever happens, deadlines, late marks and overdue emails are as the rule
     })
 
     publish(ann, id)
-    ann.send(Server.stores.add(new_store(3, "Ayr", "North", "", "")))
+    ann.send(Server.stores.add(named_store(3, "Ayr", "North", "", "")))
     team = [(mo, "mo", 1), (yan, "yan", 2)].map(((client, name, store)) => ModelManager {
       client,
       name,

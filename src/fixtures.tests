@@ -4,11 +4,11 @@ import test_tabs { BrowserTab, css }
 import time
 import server/scenarios { TestClient, checkpoint, wait }
 import ../share/chain { Fact, Store }
-import ../share/examples { memo_of, only }
+import ../share/examples { memo_of, named_store, only }
 import ../share/memo { Memo }
 import ../share/time_limit { TimeLimit }
 import ./details
-import ./inbox
+import ./inbox { LetterId }
 import ./managers
 import ./memos { SeenDraft }
 import ./people { invited }
@@ -21,39 +21,25 @@ pub fn open_chain() -> TestClient {
   ann.send(Server.details.add("Region", :choice, ["Scotland", "Wales", "England"]))
   ann.send(Server.details.add("Bakery", :yes_no, []))
   ann.send(Server.details.add("Closing time", :text, []))
-  ann.send(Server.stores.add(new_store(1, "Leith", "Scotland", "Yes", "9pm")))
-  ann.send(Server.stores.add(new_store(2, "Perth", "Scotland", "No", "9pm")))
-  ann.send(Server.stores.add(new_store(3, "York", "England", "Yes", "10pm")))
-  ann.send(Server.stores.add(new_store(4, "Truro", "England", "No", "")))
+  ann.send(Server.stores.add(named_store(1, "Leith", "Scotland", "Yes", "9pm")))
+  ann.send(Server.stores.add(named_store(2, "Perth", "Scotland", "No", "9pm")))
+  ann.send(Server.stores.add(named_store(3, "York", "England", "Yes", "10pm")))
+  ann.send(Server.stores.add(named_store(4, "Truro", "England", "No", "")))
   ann
 }
 
-pub fn new_store(number: Int, name: Str, region: Str, bakery: Str, closing_time: Str) -> Store {
-  facts: List<Fact> = [
-    Fact { detail: "Region", value: region },
-    Fact { detail: "Bakery", value: bakery },
-    Fact { detail: "Closing time", value: closing_time },
-  ]
-
-  Store { number, name, facts }
-}
-
-// A chain of two stores, with Leith in the North and York in the South. Returns Ann.
-pub fn open_two_stores(leith_freezer: Str = "", york_freezer: Str = "") -> TestClient {
+// Sets up Leith in the North and York in the South, which both close at 9pm, and returns Ann.
+pub fn open_two_stores() -> TestClient {
   (ann, _) = invited("ann", :author)
   ann.send(Server.details.add("Region", :choice, ["North", "South"]))
-  ann.send(Server.details.add("Freezer", :text, []))
-  ann.send(Server.stores.add(freezer_store(1, "Leith", "North", leith_freezer)))
-  ann.send(Server.stores.add(freezer_store(2, "York", "South", york_freezer)))
+  ann.send(Server.details.add("Closing time", :text, []))
+  ann.send(Server.stores.add(named_store(1, "Leith", "North", closing_time: "9pm")))
+  ann.send(Server.stores.add(named_store(2, "York", "South", closing_time: "9pm")))
   ann
 }
 
-fn freezer_store(number: Int, name: Str, region: Str, freezer: Str) -> Store {
-  facts: List<Fact> = [
-    Fact { detail: "Region", value: region },
-    Fact { detail: "Freezer", value: freezer },
-  ]
-  Store { number, name, facts }
+pub fn remove_store(author: TestClient, number: Int) {
+  author.send(Server.stores.remove(Seen.of(author.send(Server.stores.one(number)))))
 }
 
 pub fn set_detail(author: TestClient, number: Int, detail: Str, value: Str) {
@@ -95,17 +81,23 @@ pub fn archive(author: TestClient, id: Str) {
   author.send(Server.publishing.archive(id, Seen.of(published.by.at)))
 }
 
-// Leith gets both passages, Perth the first, York the second, and Truro neither.
-pub fn hours_memo(ovens: Str = "Ovens off.") -> Memo {
+// Of `open_chain`'s stores, Leith gets both passages, Perth the first, York the second, and Truro
+// neither. It has no time limit.
+pub fn two_part_memo(ovens: Str = "Ovens off.") -> Memo {
   memo_of("Hours", [
     (`Close at {Closing time}.`, [only("Region", ["Scotland"])]),
     (ovens, [only("Bakery", ["Yes"])]),
   ])
 }
 
+// Opens the memo, and returns the id of the letter that the manager is shown.
+pub fn opened_id(manager: TestClient, memo_id: Str) -> LetterId {
+  manager.send(Server.inbox.open(memo_id)).letter.id
+}
+
 // Acknowledges what the manager's store has now.
 pub fn acknowledge(manager: TestClient, memo_id: Str) {
-  manager.send(Server.inbox.acknowledge(manager.send(Server.inbox.open(memo_id)).letter.id))
+  manager.send(Server.inbox.acknowledge(opened_id(manager, memo_id)))
 }
 
 // Each block that's drawn in `within`, after its tag.
@@ -131,11 +123,7 @@ pub fn set_limit(author: TestClient, id: Str, limit: TimeLimit?) {
 // Mo runs Leith in the North, and Yan runs York in the South. Ann publishes "Hours" to both at
 // 09:00 on Monday, with a limit of 2 hours. Returns Ann, Mo, Yan and the memo's id.
 pub fn hours_on_monday() -> (TestClient, TestClient, TestClient, Text) {
-  (ann, _) = invited("ann", :author)
-  ann.send(Server.details.add("Region", :choice, ["North", "South"]))
-  ann.send(Server.details.add("Closing time", :text, []))
-  ann.send(Server.stores.add(new_store(1, "Leith", "North", "", "9pm")))
-  ann.send(Server.stores.add(new_store(2, "York", "South", "", "9pm")))
+  ann = open_two_stores()
   (mo, yan) = (manager_of(ann, 1, "mo").0, manager_of(ann, 2, "yan").0)
   id = write_memo(ann, timed_memo("Hours", hours(2)))
   publish(ann, id)

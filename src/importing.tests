@@ -1,6 +1,6 @@
 import test_tabs { css }
 import server/scenarios
-import ./fixtures { hours_memo, open_chain, publish, set_detail, write_memo }
+import ./fixtures { two_part_memo, open_chain, publish, set_detail, write_memo }
 import ./main { play }
 import ./stores
 
@@ -9,7 +9,7 @@ with scenarios
 test "an author pastes rows, sees what they'd change, and saves them" with test_tabs {
   play(() => {
     ann = open_chain()
-    publish(ann, write_memo(ann, hours_memo()))
+    publish(ann, write_memo(ann, two_part_memo()))
     tab = ann.open_tab("/stores")
     tab.click("Import")
     tab.type("Rows", "Store number,Store name,Closing time\n1,Leith,7pm\n2,Perth,9pm\n9,Tenby,6pm")
@@ -26,7 +26,7 @@ test "an author pastes rows, sees what they'd change, and saves them" with test_
 test "no row is saved if one would leave a blank, or the stores have changed" {
   play(() => {
     ann = open_chain()
-    publish(ann, write_memo(ann, hours_memo()))
+    publish(ann, write_memo(ann, two_part_memo()))
     text = "Store number,Closing time\n1,7pm\n2,"
     applying = Server.importing.apply(text, Seen.of(ann.send(Server.importing.preview(text))))
     expect ann.send(applying) fails e and e.message.contains("Perth would have nothing to fill")

@@ -2,12 +2,13 @@ import random
 import tasks
 import test_tabs { css, open_blank_tab, role }
 import server/scenarios { TestClient, becomes_true, kill, send_sigterm, start, wait }
-import ../share/examples { memo_of, only, plain_lines }
+import ../share/examples { memo_of, named_store, only, plain_lines }
 import ../share/memo { Memo }
 import ./account { sign_in_by_form }
 import ./fixtures {
-  acknowledge, archive, drawn, hours, hours_memo, hours_on_monday, manager_of, move, new_store,
-  open_chain, open_two_stores, publish, rewrite, set_detail, timed_memo, wait_until, write_memo,
+  acknowledge, archive, drawn, hours, hours_on_monday, manager_of, move, open_chain,
+  open_two_stores, opened_id, publish, remove_store, rewrite, set_detail, timed_memo, two_part_memo,
+  wait_until, write_memo,
 }
 import ./main { play }
 import ./memos { SeenDraft }
@@ -15,19 +16,20 @@ import ./people { invited }
 import ./publishing
 import ./stores
 import ./tracking
+import ./details
 
 with scenarios
 
-// Returns Ann and the id of `hours_memo`, which she has published.
-fn with_hours_published() -> (TestClient, Text) {
+// Returns Ann and the id of `two_part_memo`, which she has published.
+fn with_two_parts_published() -> (TestClient, Text) {
   ann = open_chain()
-  id = write_memo(ann, hours_memo())
+  id = write_memo(ann, two_part_memo())
   publish(ann, id)
   (ann, id)
 }
 
 fn republish(author: TestClient, id: Str, ovens: Str) {
-  rewrite(author, id, hours_memo(ovens: ovens))
+  rewrite(author, id, two_part_memo(ovens: ovens))
   publish(author, id)
 }
 
@@ -40,20 +42,16 @@ fn lines(manager: TestClient, id: Str) -> List<Text> {
   plain_lines(manager.send(Server.inbox.open(id)).letter.wording)
 }
 
-fn opened_id(manager: TestClient, memo_id: Str) -> LetterId {
-  manager.send(Server.inbox.open(memo_id)).letter.id
-}
-
 test "each manager gets their own store's version, and nothing of a draft" {
   play(() => {
     ann = open_chain()
-    id = write_memo(ann, hours_memo())
+    id = write_memo(ann, two_part_memo())
     (leith, perth, truro) =
       (manager_of(ann, 1, "mo").0, manager_of(ann, 2, "pat").0, manager_of(ann, 4, "tim").0)
     expect lines(leith, id) fails e and e.kind is :not_found
 
     publish(ann, id)
-    rewrite(ann, id, hours_memo(ovens: "Unpublished."))
+    rewrite(ann, id, two_part_memo(ovens: "Unpublished."))
     expect lines(leith, id) == ["Close at 9pm.", "Ovens off."]
     expect lines(perth, id) == ["Close at 9pm."]
     expect lines(truro, id) fails e and e.kind is :not_found
@@ -62,7 +60,7 @@ test "each manager gets their own store's version, and nothing of a draft" {
 
 test "an edit asks again only where it changes the words, and undoing it stops asking" {
   play(() => {
-    (ann, id) = with_hours_published()
+    (ann, id) = with_two_parts_published()
     (leith, perth) = (manager_of(ann, 1, "mo").0, manager_of(ann, 2, "pat").0)
     expect standing(leith) is :unread
     acknowledge(leith, id)
@@ -77,7 +75,7 @@ test "an edit asks again only where it changes the words, and undoing it stops a
 
 test "a no-break space that's pasted in doesn't ask anyone again" {
   play(() => {
-    (ann, id) = with_hours_published()
+    (ann, id) = with_two_parts_published()
     (mo, _) = manager_of(ann, 1, "mo")
     acknowledge(mo, id)
     republish(ann, id, "Ovens\u{a0}off.")
@@ -87,7 +85,7 @@ test "a no-break space that's pasted in doesn't ask anyone again" {
 
 test "going back to earlier words asks again of someone who has acknowledged later ones" {
   play(() => {
-    (ann, id) = with_hours_published()
+    (ann, id) = with_two_parts_published()
     (mo, _) = manager_of(ann, 1, "mo")
     acknowledge(mo, id)
     republish(ann, id, "Ovens on.")
@@ -99,11 +97,11 @@ test "going back to earlier words asks again of someone who has acknowledged lat
 
 test "a change to a store asks again only if it changes the words" {
   play(() => {
-    (ann, id) = with_hours_published()
+    (ann, id) = with_two_parts_published()
     (leith, york) = (manager_of(ann, 1, "mo").0, manager_of(ann, 3, "yan").0)
     acknowledge(leith, id)
     acknowledge(york, id)
-    rewrite(ann, id, hours_memo(ovens: "Unpublished."))
+    rewrite(ann, id, two_part_memo(ovens: "Unpublished."))
     for number in [1, 3] { set_detail(ann, number, "Closing time", "7pm") }
     expect standing(leith) is :changed and standing(york) is :acknowledged
     expect lines(leith, id) == ["Close at 7pm.", "Ovens off."]
@@ -112,8 +110,8 @@ test "a change to a store asks again only if it changes the words" {
 
 test "a manager who moves is asked again only if the new store's words differ" {
   play(() => {
-    (ann, id) = with_hours_published()
-    ann.send(Server.stores.add(new_store(5, "Ayr", "Scotland", "Yes", "9pm")))
+    (ann, id) = with_two_parts_published()
+    ann.send(Server.stores.add(named_store(5, "Ayr", "Scotland", "Yes", "9pm")))
     (mo, mo_id) = manager_of(ann, 1, "mo")
     acknowledge(mo, id)
     expect standing(manager_of(ann, 1, "newcomer").0) is :unread
@@ -129,7 +127,7 @@ test "a manager who moves is asked again only if the new store's words differ" {
 
 test "when a memo stops applying, only those who had acknowledged it are told" {
   play(() => {
-    (ann, id) = with_hours_published()
+    (ann, id) = with_two_parts_published()
     (yan, zoe) = (manager_of(ann, 3, "yan").0, manager_of(ann, 3, "zoe").0)
     acknowledge(yan, id)
     set_detail(ann, 3, "Bakery", "No")
@@ -141,30 +139,30 @@ test "when a memo stops applying, only those who had acknowledged it are told" {
 
 test "a store that's removed misses the edits, and catches up when it's added again" {
   play(() => {
-    (ann, id) = with_hours_published()
+    (ann, id) = with_two_parts_published()
     (mo, mo_id) = manager_of(ann, 1, "mo")
     acknowledge(mo, id)
     leith = ann.send(Server.stores.one(1))
-    ann.send(Server.stores.remove(calls.Seen.of(leith)))
+    remove_store(ann, 1)
     for ovens in ["Ovens on.", "Ovens low."] { republish(ann, id, ovens) }
 
     ann.send(Server.stores.add(leith))
     move(ann, mo_id, 1)
     expect lines(mo, id) == ["Close at 9pm.", "Ovens low."] and standing(mo) is :changed
-    expect mo.send(Server.inbox.open(id)).letter.id.edition == 2
+    expect opened_id(mo, id).edition == 2
   })
 }
 
 test "an archived memo reaches no new store, but takes an acknowledgment that was on its way" {
   play(() => {
-    (ann, id) = with_hours_published()
+    (ann, id) = with_two_parts_published()
     (mo, _) = manager_of(ann, 1, "mo")
-    shown = mo.send(Server.inbox.open(id)).letter.id
+    shown = opened_id(mo, id)
     archive(ann, id)
     mo.send(Server.inbox.acknowledge(shown))
     expect last_lines(mo, id) == ["Close at 9pm.", "Ovens off."]
 
-    ann.send(Server.stores.add(new_store(5, "Ayr", "Scotland", "Yes", "9pm")))
+    ann.send(Server.stores.add(named_store(5, "Ayr", "Scotland", "Yes", "9pm")))
     expect standing(manager_of(ann, 5, "al").0) is :not_sent
   })
 }
@@ -172,10 +170,10 @@ test "an archived memo reaches no new store, but takes an acknowledgment that wa
 test "when two managers acknowledge as an author publishes, both records have the old words" {
   play(() => {
     simulate(only: [], () => {
-      (ann, id) = with_hours_published()
+      (ann, id) = with_two_parts_published()
       readers = [manager_of(ann, 1, "mo").0, manager_of(ann, 1, "pat").0]
       shown = readers.map(reader => reader.send(Server.inbox.open(id)).letter)
-      rewrite(ann, id, hours_memo(ovens: "Ovens on."))
+      rewrite(ann, id, two_part_memo(ovens: "Ovens on."))
       _ = tasks.map_index(3, i => if i == 2 {
         publish(ann, id)
       } else {
@@ -192,7 +190,7 @@ test "when two managers acknowledge as an author publishes, both records have th
 
 test "a manager can't acknowledge another store's letter, or one that was never sent" {
   play(() => {
-    (ann, memo_id) = with_hours_published()
+    (ann, memo_id) = with_two_parts_published()
     (mo, _) = manager_of(ann, 1, "mo")
     expect each(mo, ann)
         .send(Server.inbox.acknowledge(LetterId { memo_id, store: 2, edition: 1 })) fails e
@@ -217,7 +215,7 @@ test "a manager can't acknowledge, and so read, words that were taken back befor
     publish(ann, id)
 
     (nia, nia_id) = manager_of(ann, 1, "nia")
-    given = nia.send(Server.inbox.open(id)).letter.id
+    given = opened_id(nia, id)
     taken_back = nia.post_call(Server.inbox.acknowledge(LetterId { ..given, edition: 1 }))
     never_sent = nia.post_call(Server.inbox.acknowledge(LetterId { ..given, edition: 9 }))
     expect taken_back.status() == 404 and never_sent.status() == 404
@@ -242,13 +240,13 @@ test "a letter that was opened can be acknowledged after newer words and a resta
     id = write_memo(ann, memo_of("Hours", [("Close at 9pm.", [])]))
     publish(ann, id)
     (mo, mo_id) = manager_of(ann, 1, "mo")
-    opened = mo.send(Server.inbox.open(id)).letter
+    opened = opened_id(mo, id)
     rewrite(ann, id, memo_of("Hours", [("Close at 10pm.", [])]))
     publish(ann, id)
     kill()
     start([])
 
-    mo.send(Server.inbox.acknowledge(opened.id))
+    mo.send(Server.inbox.acknowledge(opened))
     expect ann.send(Server.tracking.record(id, mo_id)).size == 1
     expect last_lines(mo, id) == ["Close at 9pm."]
     expect standing(mo) is :changed and lines(mo, id) == ["Close at 10pm."]
@@ -257,7 +255,7 @@ test "a letter that was opened can be acknowledged after newer words and a resta
 
 test "a manager can't pile up acknowledgments by going back and forth between two letters" {
   play(() => {
-    (ann, memo_id) = with_hours_published()
+    (ann, memo_id) = with_two_parts_published()
     (mo, mo_id) = manager_of(ann, 1, "mo")
     first = opened_id(mo, memo_id)
     republish(ann, memo_id, "Ovens on.")
@@ -273,14 +271,14 @@ test "a manager can't pile up acknowledgments by going back and forth between tw
 
 test "a manager who has moved back can acknowledge their old letter, even as it's replaced" {
   play(() => {
-    (ann, id) = with_hours_published()
+    (ann, id) = with_two_parts_published()
     (mo, mo_id) = manager_of(ann, 1, "mo")
     for next_store in [2, 1] {
       acknowledge(mo, id)
       move(ann, mo_id, next_store)
     }
 
-    shown = mo.send(Server.inbox.open(id)).letter.id
+    shown = opened_id(mo, id)
     republish(ann, id, "Ovens on.")
     mo.send(Server.inbox.acknowledge(shown))
     expect last_lines(mo, id) == ["Close at 9pm.", "Ovens off."]
@@ -298,7 +296,7 @@ fn acknowledge_nothing(manager: TestClient, memo_id: Str, store: Int) {
 
 test "a manager can't acknowledge that a memo doesn't apply to a store that has always had it" {
   play(() => {
-    (ann, id) = with_hours_published()
+    (ann, id) = with_two_parts_published()
     (mo, mo_id) = manager_of(ann, 1, "mo")
     acknowledge(mo, id)
     store = each(1, 2)
@@ -311,7 +309,7 @@ test "a manager can't acknowledge that a memo doesn't apply to a store that has 
 test "a manager who was told that a memo doesn't apply can acknowledge that after it arrives"
     with test_tabs {
   play(() => {
-    (ann, id) = with_hours_published()
+    (ann, id) = with_two_parts_published()
     (mo, mo_id) = manager_of(ann, 1, "mo")
     acknowledge(mo, id)
     move(ann, mo_id, 4)
@@ -328,11 +326,11 @@ test "a manager who was told that a memo doesn't apply can acknowledge that afte
 
 test "publishing and acknowledging survive crashes and a restart" {
   play(() => {
-    (ann, id) = with_hours_published()
+    (ann, id) = with_two_parts_published()
     (mo, yan) = (manager_of(ann, 1, "mo").0, manager_of(ann, 3, "yan").0)
     acknowledge(mo, id)
     acknowledge(yan, id)
-    draft = hours_memo(ovens: "Ovens on.")
+    draft = two_part_memo(ovens: "Ovens on.")
     rewrite(ann, id, draft)
     _ = simulate(() => ann.post_call(Server.publishing.publish(calls.Seen.of(SeenDraft {
       id,
@@ -353,7 +351,7 @@ test "publishing and acknowledging survive crashes and a restart" {
 
 test "a manager acknowledges a memo, and is later shown what has changed" with test_tabs {
   play(() => {
-    (ann, id) = with_hours_published()
+    (ann, id) = with_two_parts_published()
     publish(ann, write_memo(ann, memo_of("Uniforms", [("Wear green.", [])])))
     tab = manager_of(ann, 1, "mo").0.open_tab("/")
     expect tab.texts(css(".due strong")) == ["Uniforms", "Hours"]
@@ -377,7 +375,7 @@ test "a manager acknowledges a memo, and is later shown what has changed" with t
 
 test "the words stay put while an author publishes, and those are what's recorded" with test_tabs {
   play(() => {
-    (ann, id) = with_hours_published()
+    (ann, id) = with_two_parts_published()
     (mo, _) = manager_of(ann, 1, "mo")
     tab = mo.open_tab("/read/{id}")
     republish(ann, id, "Ovens on.")
@@ -402,7 +400,7 @@ fn last_lines(manager: TestClient, id: Str) -> List<Text> {
 test "an acknowledgment that's slow or sent twice still has the words that were read"
     with test_tabs {
   play(() => {
-    (ann, id) = with_hours_published()
+    (ann, id) = with_two_parts_published()
     (mo, _) = manager_of(ann, 1, "mo")
     tab = mo.open_tab("/read/{id}")
     tab.set_network(each(:late_request(5s), :lost_request(1), :lost_reply(1), :repeat(5s)))
@@ -413,9 +411,18 @@ test "an acknowledgment that's slow or sent twice still has the words that were 
   })
 }
 
+// Returns Ann, once each store has a value for Freezer.
+fn with_freezers(leith: Str, york: Str) -> TestClient {
+  ann = open_two_stores()
+  ann.send(Server.details.add("Freezer", :text, []))
+  set_detail(ann, 1, "Freezer", leith)
+  set_detail(ann, 2, "Freezer", york)
+  ann
+}
+
 test "a store's value keeps its dash or its hash, wherever it's drawn" with test_tabs {
   play(() => {
-    ann = open_two_stores(leith_freezer: "- 18°C", york_freezer: "# 2 freezer")
+    ann = with_freezers(leith: "- 18°C", york: "# 2 freezer")
     id = write_memo(ann, memo_of("Freezers", [(`{Freezer} is the limit.`, [])]))
     publish(ann, id)
     (store, line) = each((1, "p: - 18°C is the limit."), (2, "p: # 2 freezer is the limit."))
@@ -436,7 +443,7 @@ test "a store's value keeps its dash or its hash, wherever it's drawn" with test
 
 test "an author's dash before a value that has its own makes one bullet" with test_tabs {
   play(() => {
-    ann = open_two_stores(leith_freezer: "- 18°C", york_freezer: "# 2 freezer")
+    ann = with_freezers(leith: "- 18°C", york: "# 2 freezer")
     id = write_memo(ann, memo_of("Freezers", [(`- {Freezer} is the limit.`, [])]))
     publish(ann, id)
     shop = manager_of(ann, 1, "mo").0.open_tab("/read/{id}")
@@ -446,7 +453,7 @@ test "an author's dash before a value that has its own makes one bullet" with te
 
 test "a bullet and a plain line that begins with a dash are different text" with test_tabs {
   play(() => {
-    ann = open_two_stores(leith_freezer: "- 18°C", york_freezer: "- 18°C")
+    ann = with_freezers(leith: "- 18°C", york: "- 18°C")
     id = write_memo(ann, memo_of("Freezers", [("- 18°C", [])]))
     publish(ann, id)
     (mo, yan) = (manager_of(ann, 1, "mo").0, manager_of(ann, 2, "yan").0)
@@ -469,7 +476,7 @@ test "a bullet and a plain line that begins with a dash are different text" with
 
 test "a manager is told when a memo no longer applies" with test_tabs {
   play(() => {
-    (ann, id) = with_hours_published()
+    (ann, id) = with_two_parts_published()
     (yan, _) = manager_of(ann, 3, "yan")
     acknowledge(yan, id)
     set_detail(ann, 3, "Bakery", "No")
@@ -485,7 +492,7 @@ test "a manager is told when a memo no longer applies" with test_tabs {
 
 test "a withdrawn memo vanishes at once for a reader who never acknowledged it" with test_tabs {
   play(() => {
-    (ann, id) = with_hours_published()
+    (ann, id) = with_two_parts_published()
     tab = manager_of(ann, 3, "yan").0.open_tab("/read/{id}")
     expect tab.is_visible("Ovens off.")
     set_detail(ann, 3, "Bakery", "No")
@@ -729,14 +736,14 @@ test "whatever happens, Mo is asked exactly when the text differs from what was 
   set_time_limit(2m)
   steps = random_steps(each(0..6))
   play(() => {
-    (ann, id) = with_hours_published()
+    (ann, id) = with_two_parts_published()
     (mo, mo_id) = manager_of(ann, 1, "mo")
     var model = Model {}, shown: LetterId? = none
     for step in steps {
       match step {
         :edit_draft(is_on) => {
           model.draft = if is_on { "Ovens on." } else { "Ovens off." }
-          rewrite(ann, id, hours_memo(ovens: model.draft))
+          rewrite(ann, id, two_part_memo(ovens: model.draft))
         }
         :publish_draft => {
           model.published = copy model.draft
@@ -752,7 +759,7 @@ test "whatever happens, Mo is asked exactly when the text differs from what was 
         }
         :open_memo => {
           model.screen = (model.store, model.text())
-          shown = mo.send(Server.inbox.open(id)).letter.id
+          shown = opened_id(mo, id)
         }
         :press_acknowledge => if shown is some(letter_id) and model.screen is some((store, seen)) {
           is_refused = mo.send(Server.inbox.acknowledge(letter_id)) fails _
@@ -774,7 +781,7 @@ test "whatever happens, Mo is asked exactly when the text differs from what was 
 test "whatever a manager sends, each letter that they opened goes on record, and the record stays small" {
   seed = each(0..4)
   play(() => {
-    (ann, memo_id) = with_hours_published()
+    (ann, memo_id) = with_two_parts_published()
     (mo, mo_id) = manager_of(ann, 1, "mo")
     var rng = random.new(u64(seed)), sent: List<Text> = ["Ovens off."], named = Set<Text>()
     var opened: List<LetterId> = [opened_id(mo, memo_id)]

@@ -2,7 +2,9 @@
 import test_tabs
 import server/scenarios { TestClient, anonymous, checkpoint, wait }
 import ./account { mailed_code, signed_in }
-import ./fixtures { drawn, hours, open_chain, publish, set_limit }  // stet eval needs open_chain.
+
+// stet eval needs open_chain.
+import ./fixtures { drawn, hours, open_chain, opened_id, publish, set_limit }
 import ./inbox { LetterId }
 import ./overdue
 import ./reminders
@@ -56,7 +58,7 @@ test "an earlier release's letters can be acknowledged, but only once they're op
     with scenarios {
   play_on(version_2, () => {
     mo = with_new_password("mo")
-    given = mo.send(Server.inbox.open(inbox_row(mo, "News").memo_id)).letter.id
+    given = opened_id(mo, inbox_row(mo, "News").memo_id)
     expect mo.send(Server.inbox.acknowledge(LetterId { ..given, edition: 1 })) fails e
       and e.kind is :not_found
     mo.send(Server.inbox.acknowledge(given))

@@ -3,12 +3,13 @@ import random
 import test_tabs { css }
 import server/scenarios { TestClient, checkpoint }
 import ../share/examples { memo_of }
-import ./fixtures { manager_of, move, open_chain, open_two_stores, publish, write_memo }
+import ./fixtures {
+  manager_of, move, open_chain, open_two_stores, publish, remove_store, write_memo,
+}
 import ./account { mailed_code, signed_in }
 import ./main { play }
 import ./people { invited }
 import ./roles { Role }
-import ./stores
 import ./tracking
 
 with scenarios
@@ -72,7 +73,7 @@ test "a manager loses their store if it's removed, or they're disabled or promot
     (_, id) = manager_of(ann, 1, "mo")
     _ = manager_of(ann, 2, "pat")
     match each(1, 2, 3) {
-      1 => ann.send(Server.stores.remove(Seen.of(ann.send(Server.stores.one(1)))))
+      1 => remove_store(ann, 1)
       2 => ann.send(Server.people.set_disabled(id, true))
       else => admin.send(Server.people.set_role(id, :author))
     }

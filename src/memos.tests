@@ -2,13 +2,11 @@ import random
 import test_tabs { BrowserTab, css, role }
 import server/scenarios { TestClient, becomes_true, wait }
 import ../share/chain { Detail, Name, Store }
-import ../share/examples { except, memo_of, only, plain_lines }
+import ../share/examples { except, memo_of, named_store, only, plain_lines }
 import ../share/memo { Condition }
 import ../share/time_limit { TimeLimit }
 import ./details
-import ./fixtures {
-  hours, manager_of, new_store, open_chain, publish, rewrite, set_detail, write_memo,
-}
+import ./fixtures { hours, manager_of, open_chain, publish, rewrite, set_detail, write_memo }
 import ./home
 import ./inbox
 import ./main { play }
@@ -546,8 +544,8 @@ test "proofreading warns of each condition on a choice that's gone, and the memo
   play(() => {
     (ann, _) = invited("ann", :author)
     ann.send(Server.details.add("Region", :choice, ["England", "Scotland", "Wales"]))
-    ann.send(Server.stores.add(new_store(1, "York", "England", "", "")))
-    ann.send(Server.stores.add(new_store(2, "Tenby", "Wales", "", "")))
+    ann.send(Server.stores.add(named_store(1, "York", "England", "", "")))
+    ann.send(Server.stores.add(named_store(2, "Tenby", "Wales", "", "")))
     id = write_memo(ann, memo_of("News", [
       ("One", [except("Region", ["Wales"])]),
       ("Two", [only("Region", ["England", "Wales"])]),

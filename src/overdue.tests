@@ -1,9 +1,10 @@
 import calls { Seen }
 import test_tabs { BrowserTab, css }
 import server/scenarios { TestClient, becomes_true, wait }
+import ../share/examples { named_store }
 import ./fixtures {
-  acknowledge, hours, hours_on_monday, manager_of, move, new_store, publish, rewrite, set_detail,
-  timed_memo, wait_until, write_memo,
+  acknowledge, hours, hours_on_monday, manager_of, move, publish, rewrite, set_detail, timed_memo,
+  wait_until, write_memo,
 }
 import ./main { play }
 import ./importing
@@ -84,7 +85,7 @@ test "the earliest deadline comes first, and the screen can be narrowed to a reg
 test "ties go by store number, and the order runs on over the pages" with test_tabs {
   play(() => {
     (ann, _, _, _) = hours_on_monday()
-    ann.send(Server.stores.add(new_store(10, "Ayr", "North", "", "9pm")))
+    ann.send(Server.stores.add(named_store(10, "Ayr", "North", "", "9pm")))
     move(ann, people.id_of(ann, "mo"), 10)
     _ = (manager_of(ann, 1, "pat"), manager_of(ann, 1, "pia"))
     publish(ann, write_memo(ann, timed_memo("Recall", hours(1))))

@@ -2,11 +2,11 @@ import calls { Edit }
 import tasks
 import test_tabs { css }
 import server/scenarios
-import ../share/examples { memo_of, only }
+import ../share/examples { memo_of, named_store, only }
 import ./details
 import ./fixtures {
-  archive, days, hours, hours_memo, hours_on_monday, manager_of, new_store, open_chain, publish,
-  rewrite, set_detail, set_limit, timed_memo, write_memo,
+  archive, days, hours, hours_on_monday, manager_of, open_chain, publish, rewrite, set_detail,
+  set_limit, timed_memo, two_part_memo, write_memo,
 }
 import ./main { play }
 import ./stores
@@ -45,9 +45,9 @@ test "a value that can't be seen doesn't fill a blank" {
 test "an author is told which stores an edit would reach" with test_tabs {
   play(() => {
     ann = open_chain()
-    id = write_memo(ann, hours_memo())
+    id = write_memo(ann, two_part_memo())
     publish(ann, id)
-    rewrite(ann, id, hours_memo(ovens: "Ovens off at noon."))
+    rewrite(ann, id, two_part_memo(ovens: "Ovens off at noon."))
     tab = ann.open_tab("/memos/{id}/proofread")
     expect tab.texts(css(".publish-panel p"))
       == ["The wording changes for 2 stores: Leith and York. No other store is asked again."]
@@ -55,7 +55,7 @@ test "an author is told which stores an edit would reach" with test_tabs {
     tab.type("Show", "Compare with what's published for Leith")
     expect tab.has_text(css(".letter ins"), "at noon")
 
-    rewrite(ann, id, hours_memo(ovens: " Ovens   off.\n"))
+    rewrite(ann, id, two_part_memo(ovens: " Ovens   off.\n"))
     tab.reload()
     expect tab.is_visible("No store's wording changes, so nobody is asked again.")
   })
@@ -64,15 +64,15 @@ test "an author is told which stores an edit would reach" with test_tabs {
 test "an author can't publish a draft that has changed since they proofread it" with test_tabs {
   play(() => {
     ann = open_chain()
-    id = write_memo(ann, hours_memo())
+    id = write_memo(ann, two_part_memo())
     tab = ann.open_tab("/memos/{id}/proofread")
     tab.click("Publish")
-    rewrite(ann, id, hours_memo(ovens: "Unread words."))
+    rewrite(ann, id, two_part_memo(ovens: "Unread words."))
     scenarios.wait(2s)
     tab.click("Publish now")
     expect tab.has_text(css("body"), "has changed since")
 
-    behind = Seen.of(SeenDraft { id, draft: hours_memo() })
+    behind = Seen.of(SeenDraft { id, draft: two_part_memo() })
     expect ann.send(Server.publishing.publish(behind)) fails e and e.code == "changed_elsewhere"
     expect ann.send(Server.memos.one(id)).published is none
   })
@@ -136,12 +136,12 @@ test "a publish from a screen that was too old to warn of a restart is refused o
 test "no change to the stores can leave a blank in a published memo" {
   play(() => {
     ann = open_chain()
-    publish(ann, write_memo(ann, hours_memo()))
+    publish(ann, write_memo(ann, two_part_memo()))
     expect set_detail(ann, 1, "Closing time", " ") fails e
       and e.message
         == `“Hours” is published, and Leith would have nothing to fill its {Closing time}.`
     expect set_detail(ann, 4, "Region", "Scotland") fails e and e.kind is :invalid
-    expect ann.send(Server.stores.add(new_store(5, "Ayr", "Scotland", "No", ""))) fails e
+    expect ann.send(Server.stores.add(named_store(5, "Ayr", "Scotland", "No", ""))) fails e
       and e.kind is :invalid
 
     for detail in ann.send(Server.details.list()) {
@@ -158,9 +158,9 @@ test "if one author publishes while another clears a detail that it needs, only 
   play(() => {
     simulate(only: [], () => {
       ann = open_chain()
-      (id, leith) = (write_memo(ann, hours_memo()), ann.send(Server.stores.one(1)))
-      cleared = Edit.of(leith, new_store(1, "Leith", "Scotland", "Yes", ""))
-      seen = Seen.of(SeenDraft { id, draft: hours_memo() })
+      (id, leith) = (write_memo(ann, two_part_memo()), ann.send(Server.stores.one(1)))
+      cleared = Edit.of(leith, named_store(1, "Leith", "Scotland", "Yes", ""))
+      seen = Seen.of(SeenDraft { id, draft: two_part_memo() })
       statuses = tasks.map_index(2, i => if i == 0 {
         ann.post_call(Server.publishing.publish(seen)).status()
       } else {
@@ -175,9 +175,9 @@ test "if one author publishes while another clears a detail that it needs, only 
 test "a memo that has been published can't be deleted" {
   play(() => {
     ann = open_chain()
-    id = write_memo(ann, hours_memo())
+    id = write_memo(ann, two_part_memo())
     publish(ann, id)
-    expect ann.send(Server.memos.delete(Seen.of(SeenDraft { id, draft: hours_memo() }))) fails e
+    expect ann.send(Server.memos.delete(Seen.of(SeenDraft { id, draft: two_part_memo() }))) fails e
       and e.kind is :invalid
   })
 }
@@ -186,7 +186,7 @@ test "an archived memo stops asking and following the stores, until it's publish
     with test_tabs {
   play(() => {
     ann = open_chain()
-    id = write_memo(ann, hours_memo())
+    id = write_memo(ann, two_part_memo())
     publish(ann, id)
     (office, shop) = (ann.open_tab("/memos/{id}"), manager_of(ann, 1, "mo").0.open_tab("/"))
     office.click("More")
@@ -209,7 +209,7 @@ test "an archived memo stops asking and following the stores, until it's publish
 test "a draft can't be archived, and nor can a memo that has just been published again" {
   play(() => {
     ann = open_chain()
-    id = write_memo(ann, hours_memo())
+    id = write_memo(ann, two_part_memo())
     archiving = Server.publishing.archive(id, Seen.of(Moment.epoch()))
     expect ann.send(archiving) fails e and e.message == "This memo hasn't been published."
     publish(ann, id)
@@ -220,9 +220,9 @@ test "a draft can't be archived, and nor can a memo that has just been published
 test "discarding changes puts the draft back to what was published" with test_tabs {
   play(() => {
     ann = open_chain()
-    id = write_memo(ann, hours_memo())
+    id = write_memo(ann, two_part_memo())
     publish(ann, id)
-    rewrite(ann, id, hours_memo(ovens: "A mistake."))
+    rewrite(ann, id, two_part_memo(ovens: "A mistake."))
     tab = ann.open_tab("/memos/{id}")
     expect tab.is_visible("Unpublished changes")
     tab.click("More")
@@ -235,7 +235,7 @@ test "discarding changes puts the draft back to what was published" with test_ta
 test "a store's form shows what saving would do to the published memos" with test_tabs {
   play(() => {
     ann = open_chain()
-    publish(ann, write_memo(ann, hours_memo()))
+    publish(ann, write_memo(ann, two_part_memo()))
     publish(ann, write_memo(ann, memo_of("Uniforms", [("Wear green.", [])])))
     tab = ann.open_tab("/stores/1")
     expect tab.count(css(".effect")) == 0

@@ -7,7 +7,7 @@ import ../share/examples { memo_of, only }
 import ../share/memo { Memo }
 import ./details
 import ./fixtures {
-  acknowledge, archive, days, hours, hours_memo, hours_on_monday, manager_of, move, open_chain,
+  acknowledge, archive, days, hours, two_part_memo, hours_on_monday, manager_of, move, open_chain,
   publish, rewrite, set_detail, set_limit, timed_memo, wait_until, write_memo,
 }
 import ./inbox
@@ -26,7 +26,7 @@ test "a manager is emailed when they come to have something to acknowledge, and 
     ann = open_chain()
     (mo, pat) = (manager_of(ann, 1, "mo").0, manager_of(ann, 2, "pat").0)
     _ = (manager_of(ann, 3, "yan"), manager_of(ann, 4, "tim"))
-    (id, first) = (write_memo(ann, hours_memo()), checkpoint())
+    (id, first) = (write_memo(ann, two_part_memo()), checkpoint())
     publish(ann, id)
     expect mails(first, ["mo", "pat", "yan", "tim"]) == [1, 1, 1, 0]
     expect last_as_reply(first.outgoing_calls("MAIL mo@")).contains("https://app.example/read/{id}")
@@ -35,7 +35,7 @@ test "a manager is emailed when they come to have something to acknowledge, and 
     acknowledge(mo, id)
     acknowledge(pat, id)
     second = checkpoint()
-    rewrite(ann, id, hours_memo(ovens: "Ovens on."))
+    rewrite(ann, id, two_part_memo(ovens: "Ovens on."))
     publish(ann, id)
     expect mails(second, ["mo", "pat", "yan", "tim"]) == [1, 0, 0, 0]
   })
@@ -44,7 +44,7 @@ test "a manager is emailed when they come to have something to acknowledge, and 
 test "an author reminds those who still haven't acknowledged" with test_tabs {
   play(() => {
     ann = open_chain()
-    id = write_memo(ann, hours_memo())
+    id = write_memo(ann, two_part_memo())
     publish(ann, id)
     acknowledge(manager_of(ann, 1, "mo").0, id)
     _ = (manager_of(ann, 2, "pat"), manager_of(ann, 2, "pia"), manager_of(ann, 4, "tim"))
@@ -58,7 +58,7 @@ test "an author reminds those who still haven't acknowledged" with test_tabs {
 test "nobody is reminded of an archived memo" {
   play(() => {
     ann = open_chain()
-    id = write_memo(ann, hours_memo())
+    id = write_memo(ann, two_part_memo())
     publish(ann, id)
     archive(ann, id)
     expect ann.send(Server.reminders.remind_all(id)) fails e and e.message.contains("is archived")
@@ -68,12 +68,12 @@ test "nobody is reminded of an archived memo" {
 test "a manager is emailed when a memo comes out of the archive with new wording" {
   play(() => {
     ann = open_chain()
-    id = write_memo(ann, hours_memo())
+    id = write_memo(ann, two_part_memo())
     publish(ann, id)
     archive(ann, id)
     _ = manager_of(ann, 1, "mo")
     since = checkpoint()
-    rewrite(ann, id, hours_memo(ovens: "Ovens on."))
+    rewrite(ann, id, two_part_memo(ovens: "Ovens on."))
     publish(ann, id)
     expect mails(since, ["mo"]) == [1]
   })
@@ -106,7 +106,7 @@ test "a publish that sets or changes the limit sends one email to each manager w
 test "an email that's held up doesn't go once the memo has been archived" {
   play(() => {
     ann = open_chain()
-    id = write_memo(ann, hours_memo())
+    id = write_memo(ann, two_part_memo())
     _ = manager_of(ann, 1, "mo")
     set_peer("smtp", :down)
     publish(ann, id)
@@ -130,7 +130,7 @@ test "an email is given up after three days without a relay, or at once if the r
   )
   play(() => {
     ann = open_chain()
-    id = write_memo(ann, hours_memo())
+    id = write_memo(ann, two_part_memo())
     _ = manager_of(ann, 1, "mo")
     wait(10s)
     set_peer("smtp", fault)
@@ -155,7 +155,7 @@ test "whatever happens while mail is held up, it goes just to someone who is new
   seed = each(0..3)
   play(() => {
     ann = open_chain()
-    id = write_memo(ann, hours_memo())
+    id = write_memo(ann, two_part_memo())
     publish(ann, id)
     (yan, _) = manager_of(ann, 3, "yan")
     var rng = random.new(u64(seed))
@@ -168,7 +168,7 @@ test "whatever happens while mail is held up, it goes just to someone who is new
           0 => archive(ann, id)
           1 => if was_asked { acknowledge(yan, id) }
           else => {
-            rewrite(ann, id, hours_memo(ovens: oven_passages[rng.below(3)]))
+            rewrite(ann, id, two_part_memo(ovens: oven_passages[rng.below(3)]))
             publish(ann, id)
           }
         }
@@ -300,9 +300,9 @@ test "each manager's subject has their own store's published title, and never th
     ann = open_chain()
     _ = (manager_of(ann, 1, "mo"), manager_of(ann, 3, "yan"))
     title = `{Store name}  closes at {Closing time}`
-    id = write_memo(ann, Memo { ..hours_memo(), title, limit: hours(1) })
+    id = write_memo(ann, Memo { ..two_part_memo(), title, limit: hours(1) })
     publish(ann, id)
-    rewrite(ann, id, Memo { ..hours_memo(), title: "Not ready" })
+    rewrite(ann, id, Memo { ..two_part_memo(), title: "Not ready" })
     wait(1m)
     set_detail(ann, 3, "Closing time", "11pm")
     wait(1h)
@@ -317,20 +317,20 @@ test "a memo that has stopped applying goes by the title that the manager last a
   play(() => {
     ann = open_chain()
     (yan, _) = manager_of(ann, 3, "yan")
-    id = write_memo(ann, hours_memo())
+    id = write_memo(ann, two_part_memo())
     for title in ["Hours", "Winter hours"] {
-      rewrite(ann, id, Memo { ..hours_memo(), title })
+      rewrite(ann, id, Memo { ..two_part_memo(), title })
       publish(ann, id)
       wait(1m)
       acknowledge(yan, id)
     }
 
     // York is sent a title that Yan doesn't acknowledge, and then none of the memo.
-    rewrite(ann, id, Memo { ..hours_memo(), title: "Spring hours" })
+    rewrite(ann, id, Memo { ..two_part_memo(), title: "Spring hours" })
     publish(ann, id)
     wait(1m)
     since = checkpoint()
-    rewrite(ann, id, Memo { ..hours_memo(ovens: ""), title: "Scotland only", limit: hours(1) })
+    rewrite(ann, id, Memo { ..two_part_memo(ovens: ""), title: "Scotland only", limit: hours(1) })
     publish(ann, id)
     wait(1h)
     expect subjects("yan", since) == ["Please acknowledge: Winter hours", "Overdue: Winter hours"]
@@ -343,13 +343,13 @@ test "an email that's held up has the title that the manager would see when it g
   play(() => {
     ann = open_chain()
     (yan, yan_id) = manager_of(ann, 3, "yan")
-    id = write_memo(ann, hours_memo())
+    id = write_memo(ann, two_part_memo())
     publish(ann, id)
     wait(1m)
     acknowledge(yan, id)
     set_peer("smtp", :down)
     for typed in ["Winter hours", `{Store name} hours`] {
-      rewrite(ann, id, Memo { ..hours_memo(), title: typed })
+      rewrite(ann, id, Memo { ..two_part_memo(), title: typed })
       publish(ann, id)
       wait(1m)
     }

@@ -1,5 +1,5 @@
 import ../share/chain { DetailKind }
-import ../share/examples { store }
+import ../share/examples { named_store, store }
 
 const details = [
   Detail { name: "Region", kind: :choice, choices: ["Scotland", "England"] },
@@ -60,9 +60,9 @@ test "a mistake is explained" {
 // ## Quotation marks that run over a line's end
 
 const at_eight = [
-  Store { ..store(1, "", closing_time: "8pm"), name: "Leith" },
-  Store { ..store(2, "", closing_time: "8pm"), name: "York" },
-  Store { ..store(3, "", closing_time: "8pm"), name: "Perth" },
+  named_store(1, "Leith", "", closing_time: "8pm"),
+  named_store(2, "York", "", closing_time: "8pm"),
+  named_store(3, "Perth", "", closing_time: "8pm"),
 ]
 
 fn is_refused_at(text: Str, line: Int) -> Bool {

@@ -1,11 +1,11 @@
 import random
 import test_tabs { BrowserTab, css }
 import server/scenarios { TestClient, anonymous, becomes_true, wait }
-import ../share/examples { except, memo_of, only }
+import ../share/examples { except, memo_of, named_store, only }
 import ../share/memo { Memo }
 import ../share/wording { wording_for }
 import ./fixtures {
-  archive, new_store, open_chain, open_two_stores, publish, rewrite, set_detail, write_memo,
+  archive, open_chain, open_two_stores, publish, remove_store, rewrite, set_detail, write_memo,
 }
 import ./importing
 import ./main { play }
@@ -61,7 +61,7 @@ test "the search finds stores by their details" with test_tabs {
 test "a store needs a number of its own, and choices from the list" {
   play(() => {
     ann = open_chain()
-    expect ann.send(Server.stores.add(new_store(1, "Ayr", "Scotland", "No", ""))) fails e
+    expect ann.send(Server.stores.add(named_store(1, "Ayr", "Scotland", "No", ""))) fails e
       and e.message == "Leith already has the number 1."
     expect set_detail(ann, 1, "Region", "Narnia") fails e
       and e.message == "“Narnia” isn't one of the choices for Region."
@@ -81,7 +81,7 @@ test "one author's edit of a store doesn't undo another's" with test_tabs {
     wait(1s)
     tab.click("Save")
     tab.click("Save")
-    expect ann.send(Server.stores.one(1)) == new_store(1, "Leith", "Scotland", "No", "7pm")
+    expect ann.send(Server.stores.one(1)) == named_store(1, "Leith", "Scotland", "No", "7pm")
   })
 }
 
@@ -106,10 +106,6 @@ test "a store gets the same wording as it's typed and as it's saved" {
 
 const warning_of_2 = "Number 2 belonged to a removed store, so its managers will see the removed "
   + "store's memos. A different store needs a new number."
-
-fn remove_store(author: TestClient, number: Int) {
-  author.send(Server.stores.remove(Seen.of(author.send(Server.stores.one(number)))))
-}
 
 // Returns Ann, once York has been sent a memo that's now archived.
 fn with_archived_memo() -> TestClient {

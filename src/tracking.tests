@@ -1,9 +1,9 @@
 import test_tabs { BrowserTab, css }
 import server/scenarios { TestClient, becomes_true }
-import ../share/examples { memo_of }
+import ../share/examples { memo_of, named_store }
 import ./fixtures {
-  acknowledge, archive, days, hours_memo, hours_on_monday, manager_of, new_store, open_chain,
-  publish, rewrite, set_detail, set_limit, wait_until, write_memo,
+  acknowledge, archive, days, hours_on_monday, manager_of, open_chain, opened_id, publish, rewrite,
+  set_detail, set_limit, two_part_memo, wait_until, write_memo,
 }
 import ./inbox
 import ./main { play }
@@ -16,8 +16,8 @@ with scenarios
 // Neither of York's managers has acknowledged, Ayr has no manager, and Truro doesn't get the memo.
 fn part_way_through() -> (TestClient, Text) {
   ann = open_chain()
-  ann.send(Server.stores.add(new_store(5, "Ayr", "Scotland", "No", "9pm")))
-  id = write_memo(ann, hours_memo())
+  ann.send(Server.stores.add(named_store(5, "Ayr", "Scotland", "No", "9pm")))
+  id = write_memo(ann, two_part_memo())
   publish(ann, id)
   (mo, _) = manager_of(ann, 1, "mo")
   (leaver, leaver_id) = manager_of(ann, 2, "lee")
@@ -30,7 +30,7 @@ fn part_way_through() -> (TestClient, Text) {
   }
 
   ann.send(Server.people.set_disabled(leaver_id, true))
-  rewrite(ann, id, hours_memo(ovens: "Ovens on."))
+  rewrite(ann, id, two_part_memo(ovens: "Ovens on."))
   publish(ann, id)
   acknowledge(mo, id)
   (ann, id)
@@ -132,7 +132,7 @@ test "an author sees each deadline, who is overdue, and who was late" with test_
 test "each acknowledgment keeps its own mark, even once its manager has left" {
   play(() => {
     (ann, mo, _, id) = hours_on_monday()
-    (mo_id, opened) = (people.id_of(ann, "mo"), mo.send(Server.inbox.open(id)).letter.id)
+    (mo_id, opened) = (people.id_of(ann, "mo"), opened_id(mo, id))
     set_detail(ann, 1, "Closing time", "10pm")
     (first, second, marks) =
       each(("Mon 10:30", "Mon 12:31", [true, false]), ("Mon 11:30", "Mon 13:29", [false, true]))
