@@ -4,9 +4,11 @@ import test_tabs { BrowserTab, css }
 import time
 import server/scenarios { TestClient, checkpoint, wait }
 import ../share/chain { Fact, Store }
-import ../share/examples { memo_of, named_store, only }
+import ../share/examples { memo_of, named_store, only, plain_lines }
 import ../share/memo { Memo }
+import ../share/standing { Standing }
 import ../share/time_limit { TimeLimit }
+import ../share/wording { no_wording }
 import ./details
 import ./inbox { LetterId }
 import ./managers
@@ -104,6 +106,36 @@ pub fn acknowledge(manager: TestClient, memo_id: Str) {
 pub fn drawn(tab: BrowserTab, within: Str) -> List<Text> {
   tags: List<Text> = ["h3", "p", "li"]
   tags.flat_map(tag => tab.texts(css("{within} .letter {tag}")).map(text => "{tag}: {text}"))
+}
+
+// ## What a manager has of `two_part_memo`
+
+// Returns Ann and the id of `two_part_memo`, which she has published.
+pub fn with_two_parts_published() -> (TestClient, Text) {
+  ann = open_chain()
+  id = write_memo(ann, two_part_memo())
+  publish(ann, id)
+  (ann, id)
+}
+
+pub fn republish(author: TestClient, id: Str, ovens: Str) {
+  rewrite(author, id, two_part_memo(ovens: ovens))
+  publish(author, id)
+}
+
+// How a manager stands with the only memo.
+pub fn current_standing(manager: TestClient) -> Standing {
+  manager.send(Server.inbox.list()).rows.first()?.standing else :not_sent
+}
+
+// The lines that their store has now.
+pub fn lines(manager: TestClient, id: Str) -> List<Text> {
+  plain_lines(manager.send(Server.inbox.open(id)).letter.wording)
+}
+
+// The lines that they last acknowledged.
+pub fn last_lines(manager: TestClient, id: Str) -> List<Text> {
+  plain_lines(manager.send(Server.inbox.open(id)).last_acknowledged?.wording else no_wording)
 }
 
 // ## Time limits
