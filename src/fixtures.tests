@@ -61,6 +61,10 @@ pub fn rewrite(author: TestClient, id: Str, draft: Memo) {
   _ = author.send(Server.memos.save(id, Edit.of(author.send(Server.memos.one(id)).draft, draft)))
 }
 
+pub fn passage_texts(draft: Memo) -> List<Text> {
+  draft.passages.map(passage => Text(passage.text))
+}
+
 // Returns the new manager, and their id.
 pub fn manager_of(author: TestClient, number: Int, name: Str) -> (TestClient, Text) {
   (manager, id) = invited(name)
