@@ -42,6 +42,22 @@ test "no two details or choices have the same name" {
   })
 }
 
+test "a detail can have 100 choices, and a chain can have 40 details" {
+  play(() => {
+    (ann, _) = invited("ann", :author)
+    choices = List.filled_by(101, n => Name("Choice {n}"))
+    ann.send(Server.details.add("Zone", :choice, choices[..100]))
+    expect ann.send(Server.details.add("Area", :choice, choices)) fails e
+      and e.message == "Enter from 1 to 100 choices."
+
+    for n in 2..=40 { ann.send(Server.details.add("Detail {n}", :text, [])) }
+    expect ann.send(Server.details.add("Detail 41", :text, [])) fails e
+      and e.message == "You can keep up to 40 details."
+    kept = ann.send(Server.details.list())
+    expect kept.size == 40 and kept[0].choices == choices[..100]
+  })
+}
+
 test "a choice can't be dropped while a store has it" {
   play(() => {
     ann = open_chain()

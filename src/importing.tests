@@ -2,6 +2,7 @@ import test_tabs { css }
 import server/scenarios
 import ./fixtures { two_part_memo, open_chain, publish, set_detail, write_memo }
 import ./main { play }
+import ./people { invited }
 import ./stores
 
 with scenarios
@@ -50,5 +51,33 @@ test "rows with ditto marks are refused by their line, and no store changes" wit
     applying = Server.importing.apply(text, Seen.of(ImportPlan { changes: [], memos: [] }))
     expect ann.send(applying) fails e and e.message.starts_with("Line 3 ")
     expect ann.send(Server.stores.list()) == before
+  })
+}
+
+test "bars can separate the columns, and checking the same rows again finds no change"
+    with test_tabs {
+  play(() => {
+    (ann, _) = invited("ann", :author)
+    rows = "Store number|Store name\n1|Leith, Shore"
+    tab = ann.open_tab("/stores/import")
+    tab.type("Rows", rows)
+    tab.click("Check the rows")
+    tab.click("Save 1 store")
+    expect ann.send(Server.stores.one(1)).name == "Leith, Shore"
+
+    tab.click("Import")
+    tab.type("Rows", rows)
+    tab.click("Check the rows")
+    expect tab.is_visible("The stores already have these details.")
+  })
+}
+
+test "a paste can have 2,000 stores, and no more" {
+  play(() => {
+    (ann, _) = invited("ann", :author)
+    most = "Store number|Store name\n" + List.filled_by(2_000, at => "{at + 1}|Store").join("\n")
+    expect ann.send(Server.importing.preview(most)).changes.size == 2_000
+    expect ann.send(Server.importing.preview("{most}\n2001|Store")) fails e
+      and e.message == "Paste a row of headings, and then up to 2,000 stores."
   })
 }

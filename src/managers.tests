@@ -4,9 +4,11 @@ import test_tabs { css }
 import server/scenarios { TestClient, checkpoint }
 import ../share/examples { memo_of }
 import ./fixtures {
-  manager_of, move, open_chain, open_two_stores, publish, remove_store, write_memo,
+  acknowledge, hours_on_monday, manager_of, move, open_chain, open_two_stores, publish,
+  remove_store, write_memo,
 }
 import ./account { mailed_code, signed_in }
+import ./inbox
 import ./main { play }
 import ./people { invited }
 import ./roles { Role }
@@ -80,6 +82,25 @@ test "a manager loses their store if it's removed, or they're disabled or promot
 
     expect ann.send(Server.managers.list()).map(it => copy it.name) == ["pat"]
     expect move(ann, id, 1) fails _
+  })
+}
+
+test "a disabled manager gets no store until they're enabled, and their record still counts" {
+  play(() => {
+    (ann, mo, _, id) = hours_on_monday()
+    mo_id = people.id_of(ann, "mo")
+    acknowledge(mo, id)
+    ann.send(Server.people.set_disabled(mo_id, true))
+    expect move(ann, mo_id, 1) fails e
+      and e.message == "Enable their account before you give them a store."
+
+    ann.send(Server.people.set_disabled(mo_id, false))
+    returned = signed_in("mo")
+    expect returned.send(Server.inbox.list()).store is none
+    move(ann, mo_id, 1)
+    expect returned.send(Server.inbox.list()).rows.map(row => (row.standing, row.deadline is none))
+      == [(:acknowledged, true)]
+    expect ann.send(Server.tracking.record(id, mo_id)).size == 1
   })
 }
 

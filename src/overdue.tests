@@ -1,7 +1,9 @@
 import calls { Seen }
 import test_tabs { BrowserTab, css }
 import server/scenarios { TestClient, becomes_true, wait }
+import ../share/chain { Detail }
 import ../share/examples { named_store }
+import ./details
 import ./fixtures {
   acknowledge, hours, hours_on_monday, manager_of, move, publish, rewrite, set_detail, timed_memo,
   wait_until, write_memo,
@@ -79,6 +81,29 @@ test "the earliest deadline comes first, and the screen can be narrowed to a reg
       == ["News", "Recall", "2 overdue", "Unpublished", "2 overdue"]
     expect mo.send(Server.overdue.rows()) fails e and e.kind is :forbidden
     expect mo.send(Server.overdue.counts()) fails e and e.kind is :forbidden
+  })
+}
+
+test "a screen that's narrowed by a detail says so when that's removed" with test_tabs {
+  play(() => {
+    (ann, _, _, _) = hours_on_monday()
+    wait_until("Mon 12:00")
+    both: List<Text> = [
+      "1 | Leith | mo | Hours | Mar 1, 2027, 11:00 AM",
+      "2 | York | yan | Hours | Mar 1, 2027, 11:00 AM",
+    ]
+
+    tab = ann.open_tab("/overdue")
+    tab.type("Narrow by", "Region")
+    tab.type("Value", "South")
+    expect listed(tab) == both[1..]
+
+    region = Detail { name: "Region", kind: :choice, choices: ["North", "South"] }
+    ann.send(Server.details.remove(Seen.of(region)))
+    expect becomes_true(5s, () => tab.is_visible("Nobody is overdue there."))
+    expect tab.texts(css(".narrowing option:checked")) == ["Region (removed)", "South (no store)"]
+    tab.type("Narrow by", "All stores")
+    expect listed(tab) == both
   })
 }
 

@@ -1,13 +1,16 @@
-import test_tabs { BrowserTab, css }
-import server/scenarios { TestClient, becomes_true }
+import test_tabs { BrowserTab, css, role }
+import server/scenarios { TestClient, anonymous, becomes_true, checkpoint }
 import ../share/examples { memo_of, named_store }
+import ./account { mailed_code, signed_in }
 import ./fixtures {
-  acknowledge, archive, days, hours_on_monday, manager_of, open_chain, opened_id, publish, rewrite,
-  set_detail, set_limit, two_part_memo, wait_until, write_memo,
+  acknowledge, archive, days, drawn, hours, hours_on_monday, manager_of, open_chain, opened_id,
+  publish, remove_store, rewrite, set_detail, set_limit, timed_memo, two_part_memo, wait_until,
+  write_memo,
 }
 import ./inbox
 import ./main { play }
 import ./people
+import ./reset
 import ./stores
 
 with scenarios
@@ -59,7 +62,7 @@ test "an author sees who still hasn't acknowledged, first" with test_tabs {
     expect tab.is_visible("Remind 4 managers")
     expect tab.has_text("What max acknowledged", "Mar 1, 2027")
 
-    acknowledge(account.signed_in("yan"), id)
+    acknowledge(signed_in("yan"), id)
     expect becomes_true(2s, () => tab.texts(css(".stats dd")) == ["3", "2", "1", "1"])
   })
 }
@@ -67,7 +70,7 @@ test "an author sees who still hasn't acknowledged, first" with test_tabs {
 test "an author can read the exact words of each acknowledgment" with test_tabs {
   play(() => {
     (ann, id) = part_way_through()
-    acknowledge(account.signed_in("mo"), id)  // A second press adds nothing.
+    acknowledge(signed_in("mo"), id)  // A second press adds nothing.
     tab = ann.open_tab("/memos/{id}/acknowledgments")
     tab.click("What mo acknowledged")
     expect tab.texts(css("dialog .letter p"))
@@ -145,5 +148,100 @@ test "each acknowledgment keeps its own mark, even once its manager has left" {
     expect ann.send(Server.tracking.record(id, mo_id)).map(it => it.is_late) == marks
     former = ann.send(Server.tracking.recipients(id)).filter(it => it.status is :former)
     expect former.map(it => it.was_late) == [marks[0]]
+  })
+}
+
+// ## At each stage of a memo
+
+test "an archived memo keeps its count of who hadn't acknowledged, but asks nobody" with test_tabs {
+  play(() => {
+    (ann, mo, yan, id) = hours_on_monday()
+    acknowledge(yan, id)
+    archive(ann, id)
+    office = ann.open_tab("/memos/{id}/acknowledgments")
+    expect totals(office) == [
+      "Acknowledged: 1",
+      "Not yet acknowledged: 1",
+      "Changed since acknowledged: 0",
+      "Stores with no manager: 0",
+    ]
+    expect office.count(css("button", showing: "Remind")) == 0
+    expect office.has_text(css("thead"), "Status") and not office.has_text(css("thead"), "Deadline")
+
+    shop = mo.open_tab("/")
+    expect shop.is_visible("You're up to date. There's nothing to acknowledge.")
+    expect shop.texts(css(".archived strong")) == ["Hours"]
+    expect shop.count(css(".memo-card")) == 1 and shop.count(css(".badge")) == 0
+
+    office.click("Proofread and publish")
+    expect office.texts(css(".publish-panel p")) == [
+      "It comes out of the archive, and anyone who hasn't acknowledged their wording is asked to. "
+        + "They have 2 hours to do so.",
+    ]
+  })
+}
+
+test "a memo with unpublished changes is still in force" with test_tabs {
+  play(() => {
+    (ann, _, _, id) = hours_on_monday()
+    rewrite(ann, id, timed_memo("Winter hours", hours(2)))
+    tab = ann.open_tab("/memos")
+    expect tab.texts(css("[aria-label=Published] :is(strong, .badge, .progress span)"))
+      == ["Winter hours", "Unpublished changes", "0 of 2 acknowledged"]
+
+    tab.visit("/memos/{id}/acknowledgments")
+    expect tab.is_visible("Remind 2 managers") and totals(tab).has("Overdue: 0")
+    tab.click("More")
+    expect tab.texts(role(:menuitem))
+      == ["Copy to a new memo", "Discard unpublished changes", "Archive memo"]
+  })
+}
+
+fn totals(tab: BrowserTab) -> List<Text> {
+  tab.texts(css(".stats :is(dt, dd)")).chunks(2).map(pair => pair.join(": "))
+}
+
+// ## When a store or a manager goes
+
+// Each row's store, manager and status, for a memo that has a time limit.
+fn statuses(tab: BrowserTab) -> List<Text> {
+  tab.texts(css("tbody td")).chunks(6).map(row => row[..3].join(", "))
+}
+
+test "a removed store's manager is no longer asked, and their record keeps its words"
+    with test_tabs {
+  play(() => {
+    (ann, mo, _, id) = hours_on_monday()
+    acknowledge(mo, id)
+    remove_store(ann, 1)
+    tab = ann.open_tab("/memos/{id}/acknowledgments")
+    expect statuses(tab) == ["York, yan, Not yet", "Removed store, mo, No longer asked"]
+    tab.click("What mo acknowledged")
+    expect tab.has_text(css("dialog"), "at Removed store")
+    expect drawn(tab, "dialog") == ["p: Close at 9pm."]
+    expect mo.open_tab("/").has_text(css("main"), "hasn't given you a store yet")
+  })
+}
+
+test "withdrawing an invitation ends its link, and leaves the store with no manager"
+    with test_tabs {
+  play(() => {
+    (ann, _, _, id) = hours_on_monday()
+    ann.send(Server.stores.add(named_store(3, "Ayr", "North", closing_time: "9pm")))
+    since = checkpoint()
+    ann.send(Server.people.invite("Pat", "pat@example.com", :manager, 3))
+    code = mailed_code("pat", since)
+    tab = ann.open_tab("/memos/{id}/acknowledgments")
+    expect statuses(tab).has("Ayr, Pat, Not yet")
+
+    tab.click("People")
+    tab.click("Change pat@example.com")
+    tab.click("Withdraw invitation")
+    expect anonymous().send(Server.reset.set_password(code, "a-password")) fails e
+      and e.kind is :invalid
+    expect tab.has_text(css("tbody"), "mo@example.com") and not tab.has_text(css("tbody"), "Pat")
+    tab.visit("/memos/{id}/acknowledgments")
+    expect statuses(tab)
+      == ["Leith, mo, Not yet", "York, yan, Not yet", "Ayr, Invite one, No manager"]
   })
 }
