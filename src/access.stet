@@ -60,13 +60,13 @@ pub fn is_asked(db: State, memo_id: Str, manager_id: Str) -> Bool {
     == (db.publications.row(memo_id)?.is_archived == false
       and db.has_new_words(memo_id, manager_id))
 
-  if db.publications.read(memo_id, it => it.is_archived) != false { return false }
+  is_archived = db.publications.read(memo_id, it => it.is_archived) else return false
   store = db.assignments.get(manager_id) else return false
   (letter, last) = (db.latest_letter(memo_id, store), db.latest_acknowledgment(memo_id, manager_id))
   standing_of(
     letter.map(it => copy unsealed(it).wording) else no_wording,
     last.map(it => copy unsealed(it).wording),
-  ).is_due()
+  ).is_asked(is_archived)
 }
 
 // The title that a manager's emails give a memo, or none if they aren't asked to acknowledge it.
@@ -84,6 +84,9 @@ pub fn title_if_asked(db: State, memo_id: Str, manager_id: Str) -> Text? {
     return unsealed(letter).wording.title
   }
 
+  // Their store has no words, and they're asked, so the last that they acknowledged has a title.
+  // `inbox.former_title` may have to look further back, since it also serves those who aren't
+  // asked.
   last = db.latest_acknowledgment(memo_id, manager_id)
     else panic("a memo that doesn't apply only asks those who had acknowledged it")
   unsealed(last).wording.title

@@ -25,7 +25,7 @@ fn deadlines(managers: [TestClient]) -> List<Text> {
     some(row) if row.deadline is some(at) => {
       "{if row.is_overdue { "overdue" } else { "by" }} {clock_face(at)}"
     }
-    some(row) if row.standing.is_due() and not row.is_archived => "asked"
+    some(row) if row.standing.is_asked(row.is_archived) => "asked"
     else => "not asked"
   })
 }
@@ -319,7 +319,7 @@ fn Model.check(self, ann: TestClient, id: Str) {
   for it in @team {
     expected = (@deadline(it).map(clock_face), @is_overdue(it))
     own = copy it.client.send(Server.inbox.list()).rows.first()
-    expect (own is some(row) and row.standing.is_due() and not row.is_archived) == @is_asked(it)
+    expect (own is some(row) and row.standing.is_asked(row.is_archived)) == @is_asked(it)
     expect (own?.deadline.map(clock_face), own?.is_overdue == true) == expected
     tracked = recipients.first_where(row => row.manager_id == it.id)
     expect (tracked?.deadline, tracked?.is_overdue == true) == (own?.deadline, expected.1)

@@ -1,7 +1,8 @@
 // Head office's list of memos.
 import server/backend { Staff }
+import ../share/stage { Stage }
 import ./access
-import ./memos { Signature, Stage }
+import ./memos { Signature }
 import ./state { State }
 import ./tracking { Progress }
 
@@ -22,7 +23,7 @@ export query memo_list(staff: Staff, db: State) -> MemoList {
   stores = tracking.staffing(db, staff)
   listed = access.memo_ids(db, staff).map(id => {
     it = memos.describe(db, staff, id)
-    progress = if it.stage is :published | :edited {
+    progress = if it.stage.is_in_force() {
       some(tracking.progress_of(tracking.current_recipients(db, staff, id, stores)))
     } else {
       none

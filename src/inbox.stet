@@ -44,7 +44,7 @@ pub data Inbox { store: Text? = none, rows: List<InboxRow> = [] }
 export query list(user: User, db: State, now: Now) -> Inbox {
   claim if succeeds and db.is_valid() {
     every row in result.rows {
-      row.standing.is_due() == db.has_new_words(row.memo_id, user.id)
+      row.standing.has_new_words() == db.has_new_words(row.memo_id, user.id)
         and db.publications.row(row.memo_id)?.is_archived == row.is_archived
     }
   }
@@ -93,7 +93,7 @@ export query list(user: User, db: State, now: Now) -> Inbox {
       reading(db, user, memo_id, now) else continue
 
     // Once a manager knows that a memo doesn't apply to them, they've no more use for it.
-    if letter.wording.is_empty() and not standing.is_due() { continue }
+    if letter.wording.is_empty() and not standing.has_new_words() { continue }
     rows.push(InboxRow {
       memo_id,
       title,
@@ -118,7 +118,7 @@ export query list(user: User, db: State, now: Now) -> Inbox {
 
 export query open(user: User, db: State, now: Now, memo_id: Text) -> Reading {
   claim if db.is_valid() and db.publications.has(memo_id) {
-    (succeeds and result.standing.is_due()) == db.has_new_words(memo_id, user.id)
+    (succeeds and result.standing.has_new_words()) == db.has_new_words(memo_id, user.id)
   }
 
   // The words to show are the store's latest, and their id is the one that records them.
@@ -188,7 +188,7 @@ export mutation acknowledge(user: User, edit db: State, edit tx: Tx, shown: Lett
   if not access.was_shown(db, user, shown, wording) { fail no_such_words() }
 
   last = last_receipt(db, user, shown.memo_id)?.wording
-  if not standing_of(wording, last).is_due() { return }
+  if not standing_of(wording, last).has_new_words() { return }
 
   // Otherwise a manager could fill the server by going back and forth between two letters.
   if is_stale_repeat(db, user, shown) {
@@ -222,7 +222,7 @@ fn no_such_words() -> calls.CallError {
 // Returns none if the memo has nothing for this manager.
 fn reading(db: State, user: User, memo_id: Str, now: Moment) -> Reading? {
   claim if db.is_valid() {
-    (result is some(it) and it.standing.is_due())
+    (result is some(it) and it.standing.has_new_words())
       == (db.publications.has(memo_id) and db.has_new_words(memo_id, user.id))
   }
 
@@ -259,6 +259,9 @@ fn reading(db: State, user: User, memo_id: Str, now: Moment) -> Reading? {
 }
 
 // A memo that has stopped applying has no title, so it goes by the last one that they acknowledged.
+// They can still open it after acknowledging that it has stopped, so this passes over records with
+// no words. `access.title_if_asked` never has to, and can't be used here, since it reads any
+// manager's rows. Where both give a title, their claims show that it's the same one.
 fn former_title(db: State, user: User, memo_id: Str) -> Text {
   spec last = db.words_acknowledged(memo_id, user.id)
   claim if db.is_valid() and not last.is_empty() { result == last.title }

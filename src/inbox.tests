@@ -89,7 +89,7 @@ test "a manager who moves is asked again only if the new store's words differ" {
     move(ann, mo_id, each(2, 4))
     expect current_standing(mo) is :changed
     acknowledge(mo, id)
-    expect not current_standing(mo).is_due()
+    expect not current_standing(mo).has_new_words()
   })
 }
 

@@ -92,7 +92,8 @@ fn tell_managers(
   current = access.current_wording(db, staff, memo_id, store)
   for id in access.manager_ids(db, staff, store) {
     last = access.latest_acknowledgment(db, staff, memo_id, id)?.wording
-    if standing_of(current, last).is_due() and not standing_of(previous, last).is_due() {
+    if standing_of(current, last).has_new_words()
+        and not standing_of(previous, last).has_new_words() {
       reminders.add(edit tx, id, memo_id)
     }
   }

@@ -53,7 +53,7 @@ test "inviting a manager again keeps their store, unless another is chosen" with
       tab.click("Invite")
       expect links.add(mailed_code("pat", since))
       expect tab.has_text(css("tr", showing: "pat@example.com"), expected)
-      waiting = ann.send(Server.tracking.recipients(id)).filter(it => it.status.is_waiting())
+      waiting = ann.send(Server.tracking.recipients(id)).filter(it => it.status.has_new_words())
       expect waiting.map(it => "{it.manager} at {it.store}") == ["Pat at {expected}"]
     }
   })

@@ -3,6 +3,7 @@ import calls { Edit, Seen }
 import server/backend { Staff, Tx }
 import server/private_rows { Private }
 import ../share/memo { Memo, Passage }
+import ../share/stage { Stage }
 import ./access
 import ./account
 import ./state { SavedDraft, State, head_office }
@@ -11,9 +12,6 @@ import ./state { SavedDraft, State, head_office }
 pub data Signature { name: Text, at: Moment }
 
 pub data Published { memo: Memo, by: Signature }
-
-// `edited` means that the memo is published, and its draft has changed since.
-pub type Stage = draft | published | edited | archived
 
 pub data OpenMemo {
   key id: Text,

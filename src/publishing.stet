@@ -54,9 +54,7 @@ export mutation publish(
   letters.send_all(edit db, staff, edit tx, Map.of([copy memo], it => (copy id, copy it)), stores)
 
   // Even if their words haven't changed, they've a new deadline or weren't being asked before.
-  if is_restart or earlier?.is_archived == true {
-    reminders.add_for_waiting(db, staff, edit tx, id)
-  }
+  if is_restart or earlier?.is_archived == true { reminders.add_for_asked(db, staff, edit tx, id) }
 
   db.publications.put(id, Publication {
     memo: Private(head_office, memo),

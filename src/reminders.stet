@@ -32,17 +32,18 @@ export mutation remind_all(staff: Staff, edit db: State, edit tx: Tx, id: Text) 
     fail calls.invalid("This memo is archived, so nobody has to acknowledge it.")
   }
 
-  add_for_waiting(db, staff, edit tx, id)
+  add_for_asked(db, staff, edit tx, id)
 }
 
-// Returns how many managers that is.
-pub fn add_for_waiting(db: State, staff: Staff, edit tx: Tx, id: Str) -> ignorable Int {
+// Returns how many managers that is. The memo has to be in force by the end of this change, so
+// they're those who have new words.
+pub fn add_for_asked(db: State, staff: Staff, edit tx: Tx, id: Str) -> ignorable Int {
   // These take the place of any that haven't gone yet, so that nobody gets two at once.
   Reminders {}.remove_for(edit tx, id)
   everyone = tracking.current_recipients(db, staff, id, tracking.staffing(db, staff))
-  waiting = everyone.filter(it => it.status.is_waiting())
-  for it in waiting { add(edit tx, it.manager_id, id) }
-  waiting.size
+  asked = everyone.filter(it => it.status.has_new_words())
+  for it in asked { add(edit tx, it.manager_id, id) }
+  asked.size
 }
 
 // Sends the reminders until the server stops.

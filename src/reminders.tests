@@ -144,7 +144,7 @@ test "an email is given up after three days without a relay, or at once if the r
 }
 
 fn is_asked(manager: TestClient) -> Bool {
-  manager.send(Server.inbox.list()).rows.any(row => row.standing.is_due() and not row.is_archived)
+  manager.send(Server.inbox.list()).rows.any(row => row.standing.is_asked(row.is_archived))
 }
 
 // York gets only the passage about ovens, so with that empty it doesn't get the memo.

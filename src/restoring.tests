@@ -43,8 +43,8 @@ fn on_record(author: TestClient, id: Str, manager_id: Str) -> List<Text> {
     .flat_map(it => plain_lines(it.wording))
 }
 
-fn is_anyone_waiting(author: TestClient, id: Str) -> Bool {
-  author.send(Server.tracking.recipients(id)).any(it => it.status.is_waiting())
+fn anyone_has_new_words(author: TestClient, id: Str) -> Bool {
+  author.send(Server.tracking.recipients(id)).any(it => it.status.has_new_words())
 }
 
 test "words that a restore has lost can't be acknowledged, though they can after a restart"
@@ -65,7 +65,7 @@ test "words that a restore has lost can't be acknowledged, though they can after
     wait(1s)
     tab.click("Acknowledge")
     earlier: List<Text> = if is_restored { [] } else { [lost] }
-    expect on_record(ann, id, mo_id) == earlier and is_anyone_waiting(ann, id)
+    expect on_record(ann, id, mo_id) == earlier and anyone_has_new_words(ann, id)
     expect tab.count(role(:alert), showing: "nothing was recorded")
       == if is_restored { 1 } else { 0 }
 
@@ -73,7 +73,7 @@ test "words that a restore has lost can't be acknowledged, though they can after
     expect tab.texts(css("article p")) == [current]
     wait(1s)
     tab.click("Acknowledge")
-    expect on_record(ann, id, mo_id) == earlier + [current] and not is_anyone_waiting(ann, id)
+    expect on_record(ann, id, mo_id) == earlier + [current] and not anyone_has_new_words(ann, id)
   })
 }
 
@@ -126,7 +126,7 @@ test "whatever is published or restored, the record gets the words on the screen
 
       expect ann.send(Server.tracking.record(id, mo_id)).reversed().map(it => copy it.wording)
         == saved.record
-      expect is_anyone_waiting(ann, id) == (saved.record.last() != saved.sent.last())
+      expect anyone_has_new_words(ann, id) == (saved.record.last() != saved.sent.last())
     }
   })
 }

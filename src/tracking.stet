@@ -2,17 +2,12 @@
 import fields
 import server/backend { Now, Staff }
 import ../share/chain { Store }
-import ../share/standing { Standing, standing_of }
+import ../share/standing { Standing, Status, standing_of }
 import ../share/wording { Wording, no_wording }
 import ./access
 import ./account
 import ./managers { Manager }
 import ./state { State }
-
-// `former` is for someone who acknowledged the memo, and has since left or stopped getting it.
-pub type Status = unread | changed | no_manager | acknowledged | former
-
-pub fn Status.is_waiting(self) -> Bool { self is :unread | :changed }
 
 // A manager, or a store that gets the memo and has none.
 pub data Recipient {
@@ -56,21 +51,21 @@ pub fn current_recipients(
   memo_id: Str,
   stores: Map<Int, StaffedStore>,
 ) -> List<Recipient> {
-  // A manager is shown as waiting exactly when their text isn't what they last acknowledged.
+  // A manager is shown with new words exactly when their text isn't what they last acknowledged.
   claim every it in result {
     it.status is :no_manager
-      or it.status.is_waiting()
+      or it.status.has_new_words()
         == (db.words_held(memo_id, it.store_number)
           != db.words_acknowledged(memo_id, it.manager_id))
   }
 
-  // Nobody who has something to acknowledge is left off.
-  claim every number, it in stores { lists_all_waiting(db, memo_id, number, it.managers, result) }
+  // Nobody who has new words is left off.
+  claim every number, it in stores { lists_the_team(db, memo_id, number, it.managers, result) }
 
   var found = List<Recipient>()
   for number, it in stores {
     invariant every done, staffed in stores {
-      _rest.has(done) or lists_all_waiting(db, memo_id, done, staffed.managers, found)
+      _rest.has(done) or lists_the_team(db, memo_id, done, staffed.managers, found)
     }
 
     letter = access.latest_letter(db, staff, memo_id, number)
@@ -84,7 +79,7 @@ pub fn current_recipients(
 
     if it.managers.is_empty() and not wording.is_empty() { found.push(vacancy) }
     for at, manager in it.managers {
-      invariant lists_all_waiting(db, memo_id, number, it.managers[..at], found)
+      invariant lists_the_team(db, memo_id, number, it.managers[..at], found)
 
       last = access.latest_acknowledgment(db, staff, memo_id, manager.id)
       status = status_of(standing_of(wording, last?.wording), wording.is_empty()) else continue
@@ -102,7 +97,8 @@ pub fn current_recipients(
   found
 }
 
-spec fn lists_all_waiting(
+// Whether each of a store's managers who has new words is listed as having them.
+spec fn lists_the_team(
   db: State,
   memo_id: Text,
   store: Int,
@@ -111,7 +107,7 @@ spec fn lists_all_waiting(
 ) -> Bool {
   every manager in team {
     db.words_held(memo_id, store) == db.words_acknowledged(memo_id, manager.id)
-      or any it in listed { it.manager_id == manager.id and it.status.is_waiting() }
+      or any it in listed { it.manager_id == manager.id and it.status.has_new_words() }
   }
 }
 
@@ -157,12 +153,13 @@ export query record(staff: Staff, db: State, id: Text, manager_id: Text) -> List
   })
 }
 
+// This is only worked out for a memo that's in force, so `waiting` is how many are asked.
 pub data Progress { acknowledged: Int, waiting: Int, unmanaged_stores: Int }
 
 pub fn progress_of(everyone: [Recipient]) -> Progress {
   Progress {
     acknowledged: everyone.count(it => it.status is :acknowledged),
-    waiting: everyone.count(it => it.status.is_waiting()),
+    waiting: everyone.count(it => it.status.has_new_words()),
     unmanaged_stores: everyone.count(it => it.status is :no_manager),
   }
 }

@@ -26,20 +26,20 @@ view InboxScreen() at "/" in Shell {
 }
 
 view StoreMemos(store: Str, rows: [InboxRow]) {
-  live due = rows.filter(row => not row.is_archived and row.standing.is_due())
-  live done = rows.filter(row => not row.is_archived and not row.standing.is_due())
+  live asked = rows.filter(row => row.standing.is_asked(row.is_archived))
+  live done = rows.filter(row => not row.is_archived and not row.standing.has_new_words())
   live archived = rows.filter(row => row.is_archived)
 
   <title>"Your memos"</title>
   <div class="reading">
     <hgroup><h1>"Your memos"</h1> <p>"Store {store}"</p></hgroup>
-    if @due.is_empty() {
+    if @asked.is_empty() {
       <p class="alert success">
         <Icon name={icons.circle_check}/>
         "You're up to date. There's nothing to acknowledge."
       </p>
     }
-    <Group name="due" heading="To acknowledge" rows={@due}/>
+    <Group name="due" heading="To acknowledge" rows={@asked}/>
     <Group name="done" heading="Acknowledged" rows={@done}/>
     <Group name="archived" heading="Archived" rows={@archived}/>
   </div>
@@ -75,10 +75,10 @@ view MemoLink(row: InboxRow) {
       }
     </div>
     if row.is_overdue { <span class="badge danger">"Overdue"</span> }
-    match row.standing {
-      :unread if not row.is_archived => <span class="badge primary">"New"</span>
-      :changed if not row.is_archived => <span class="badge warning">"Changed"</span>
-      :acknowledged => <Icon class="success" name={icons.circle_check}/>
+    match (row.standing, row.standing.is_asked(row.is_archived)) {
+      (:unread, true) => <span class="badge primary">"New"</span>
+      (:changed, true) => <span class="badge warning">"Changed"</span>
+      (:acknowledged, _) => <Icon class="success" name={icons.circle_check}/>
       else => ""
     }
   </a>

@@ -2,7 +2,8 @@
 import router
 import widgets/relative_time { RelativeTime }
 import widgets/tabs
-import ../../src/memos { Signature, Stage }
+import ../../share/stage { Stage }
+import ../../src/memos { Signature }
 import ./layout { BackLink, Shell }
 import ./leaving
 import ./memo_menu { MemoMenu }

@@ -27,7 +27,7 @@ view MemoList() at "/memos" in Shell {
   <Group heading="Drafts" memos={@listed.memos.filter(it => it.stage is :draft)}/>
   <Group
     heading="Published"
-    memos={@listed.memos.filter(it => it.stage is :published | :edited)}
+    memos={@listed.memos.filter(it => it.stage.is_in_force())}
     overdue_counts={@counts}
   />
   <Group heading="Archived" memos={@listed.memos.filter(it => it.stage is :archived)}/>
@@ -68,11 +68,11 @@ view MemoLink(memo: ListedMemo, overdue_count: Int) {
 }
 
 view ProgressBar(progress: Progress) {
-  live asked = progress.acknowledged + progress.waiting
+  live readers = progress.acknowledged + progress.waiting
 
   <div class="progress">
-    <span>"{progress.acknowledged} of {@asked} acknowledged"</span>
-    <progress aria-hidden="true" value={progress.acknowledged} max={max(@asked, 1)}></progress>
+    <span>"{progress.acknowledged} of {@readers} acknowledged"</span>
+    <progress aria-hidden="true" value={progress.acknowledged} max={max(@readers, 1)}></progress>
     if progress.unmanaged_stores > 0 {
       <small>"{progress.unmanaged_stores.with_noun("store has", "stores have")} no manager"</small>
     }

@@ -68,7 +68,7 @@ pub view MemoMenu(memo: OpenMemo) {
     if memo.stage is :edited {
       <menus.MenuItem on.click={discard_changes()}>"Discard unpublished changes"</menus.MenuItem>
     }
-    if memo.stage is :published | :edited {
+    if memo.stage.is_in_force() {
       <menus.MenuItem on.click={archive()}>"Archive memo"</menus.MenuItem>
     }
     if memo.stage is :draft {

@@ -6,7 +6,8 @@ import widgets/toasts
 import ../../share/chain { Store }
 import ../../share/memo { Memo }
 import ../../share/proofreading { Obstacle, name_some }
-import ../../src/memos { OpenMemo, SeenDraft, Stage }
+import ../../share/stage { Stage }
+import ../../src/memos { OpenMemo, SeenDraft }
 import ../../src/publishing
 
 // `changed` has the stores whose wording publishing would change. There can be some even if the
@@ -14,7 +15,7 @@ import ../../src/publishing
 pub view PublishPanel(memo: OpenMemo, obstacle: Obstacle?, changed: [Store]) {
   live decision = calls.deciding_on(SeenDraft { id: memo.id, draft: memo.draft })
   live is_out = memo.stage is :published and changed.is_empty()
-  live in_force = if memo.stage is :published | :edited { memo.published?.memo } else { none }
+  live in_force = if memo.stage.is_in_force() { memo.published?.memo } else { none }
   live effect = describe_effect(memo.stage, changed) + describe_limit(memo.draft, @in_force)
 
   action publish() {

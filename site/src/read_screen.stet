@@ -78,7 +78,7 @@ view SignOff(reading: Reading, shown: ShownLetter) {
         <Icon class="success" name={icons.circle_check}/>
         "You acknowledged these words on {locale.date_time(last.at)}."
       </p>
-    } else if reading.standing.is_due() and not reading.is_archived {
+    } else if reading.standing.is_asked(reading.is_archived) {
       <p class="muted">"Head office will keep a record of the words above, with your name."</p>
       <button class="primary" on.click={await Server.inbox.acknowledge(shown.id)}>
         <Icon name={icons.check}/>

@@ -5,9 +5,10 @@ import extra/data_table { DataTable, FilterOption }
 import widgets/dialog
 import widgets/relative_time { RelativeTime }
 import widgets/toasts
+import ../../share/standing { Status }
 import ../../src/memos
 import ../../src/reminders
-import ../../src/tracking { Recipient, Status }
+import ../../src/tracking { Recipient }
 import ./memo_frame { MemoFrame }
 import ./record_sheet { RecordSheet }
 
@@ -29,21 +30,20 @@ table status_tone(status: Status) -> Literal {
 view TrackingScreen(id: Text) at "/memos/{id}/acknowledgments" in MemoFrame {
   live memo = await Server.memos.one(id)
   live everyone = await Server.tracking.recipients(id)
-  live waiting = @everyone.count(it => it.status is :unread | :changed)
-  live is_timed = @memo.stage is not :archived and @memo.published?.memo.limit is not none
+  live is_archived = @memo.stage is :archived
+  live asked = @everyone.count(it => it.status.is_asked(@is_archived))
+  live is_timed = @memo.stage.is_in_force() and @memo.published?.memo.limit is not none
 
   if @memo.stage is :draft {
     <p class="empty">"Once this memo is published, you'll see who has acknowledged it here."</p>
     return
   }
-  if @memo.stage is :archived {
+  if @is_archived {
     <p class="alert">"This memo is archived, so nobody is being asked to acknowledge it."</p>
   }
   <Totals everyone={@everyone} is_timed={@is_timed}/>
   <RecipientTable memo_id={id} everyone={@everyone} is_timed={@is_timed}>
-    if @waiting > 0 and @memo.stage is not :archived {
-      <RemindButton memo_id={id} count={@waiting}/>
-    }
+    if @asked > 0 { <RemindButton memo_id={id} count={@asked}/> }
   </RecipientTable>
 }
 
