@@ -6,6 +6,7 @@ part on_record
 part rules
 part seals
 part upgrades
+part validity
 
 import clock
 import codec
