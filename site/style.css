@@ -15,7 +15,7 @@
 .sign-in-again[open] { display: grid; gap: 1rem }
 .sign-in-again > .row { order: -1 }
 .sign-in-again::backdrop { background: var(--background) }
-fieldset[name=code], fieldset[name=store] { display: contents }
+fieldset[name=store] { display: contents }
 
 .back-link { display: inline-flex; gap: .35rem; align-items: center; width: fit-content; color: var(--muted-foreground); text-decoration: none }
 .back-link + * { margin-top: .5rem }

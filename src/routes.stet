@@ -20,7 +20,6 @@ import ./state { database }
 import ./stores
 import ./tracking
 
-// To keep one user from filling the server, add `calls_per_tenant` (`stet doc OVERLOAD`).
 pub fn config() -> http.Config {
   http.Config {
     logged_params: ["id"],  // The log shows each mutation's id, so it mustn't be a secret.
@@ -50,7 +49,6 @@ pub fn add(edit router: backend.Router) {
   stores.add_routes(edit router)
   tracking.add_routes(edit router)
   backend.add_sign_out(edit router, database)
-  router.background(() => account_mail.send_codes(database))
   router.background(() => account_mail.send_links(database))
   router.background(() => reminders.send_all())
   router.background(() => chasing.watch_deadlines())
