@@ -5,7 +5,7 @@ import server/private_rows { Private }
 import server/saved_state { Tx }
 import ./access
 import ./mail_settings { Mailer }
-import ./reminders
+import ./memo_mail
 import ./state { Deadline, State, database }
 
 data Chaser { manager_id: Text, memo_id: Text, deadline: Moment }
@@ -33,9 +33,9 @@ fn chase(edit db: State, edit tx: Tx, clock: (Text, Text)) {
   Chasers {}.add(edit tx, memo_id, Chaser { manager_id, memo_id, deadline: deadline.at })
 }
 
-// Sends the emails until the server stops. `reminders.send_all` logs what's wrong with the
+// Sends the emails until the server stops. `reminders.mail_reminders` logs what's wrong with the
 // settings.
-pub fn send_all() {
+pub fn mail_chasers() {
   (mailer, site_url) = (mail_settings.mailer(), mail_settings.site_url()) catch _ { return }
 
   // There's only one for each deadline, so it's tried for as long as they're overdue.
@@ -48,7 +48,7 @@ fn send(mailer: Mailer, site_url: Href, job: jobs.Job<Chaser>) {
   Chaser { manager_id, memo_id, deadline } = job.value
   if access.deadline_of(database.state(), memo_id, manager_id)?.at != deadline { return }
 
-  reminders.mail_link(
+  memo_mail.send_link(
     mailer,
     site_url,
     manager_id,

@@ -6,6 +6,7 @@ import ./fixtures {
 import ./inbox
 import ./main { play }
 import ./people
+import ./reminders
 
 with scenarios
 

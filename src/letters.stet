@@ -23,11 +23,12 @@ pub fn save_stores(edit db: State, staff: Staff, edit tx: Tx, stores: [Store]) {
     db.stores.put(store.number, store)
   }
 
-  send_all(edit db, staff, edit tx, access.memos_in_force(db, staff), stores)
+  save_letters(edit db, staff, edit tx, access.memos_in_force(db, staff), stores)
 }
 
-// `memos` is by id.
-pub fn send_all(
+// Saves a letter wherever a store's wording of one of `memos` has changed, and queues the emails
+// about it. `memos` is by id.
+pub fn save_letters(
   edit db: State,
   staff: Staff,
   edit tx: Tx,

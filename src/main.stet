@@ -40,8 +40,8 @@ claim never uses access.is_asked except [
   state.State.invariants,
 ]
 
-claim never uses access.title_if_asked except [reminders.send_all, chasing.send_all]
-claim never uses access.deadline_of except [chasing.watch_deadlines, chasing.send_all]
+claim never uses access.title_if_asked except [reminders.mail_reminders, chasing.mail_chasers]
+claim never uses access.deadline_of except [chasing.watch_deadlines, chasing.mail_chasers]
 claim never uses access.limit_in_force except [state.State.add_to_change, state.State.invariants]
 
 // A manager gets a letter's seal only by opening it.

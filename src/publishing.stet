@@ -51,7 +51,13 @@ export mutation publish(
     fail calls.invalid("{limit.restart_warning()} To go ahead, publish it again.")
   }
 
-  letters.send_all(edit db, staff, edit tx, Map.of([copy memo], it => (copy id, copy it)), stores)
+  letters.save_letters(
+    edit db,
+    staff,
+    edit tx,
+    Map.of([copy memo], it => (copy id, copy it)),
+    stores,
+  )
 
   // Even if their words haven't changed, they've a new deadline or weren't being asked before.
   if is_restart or earlier?.is_archived == true { reminders.add_for_asked(db, staff, edit tx, id) }

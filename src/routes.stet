@@ -50,9 +50,9 @@ pub fn add(edit router: backend.Router) {
   tracking.add_routes(edit router)
   backend.add_sign_out(edit router, database)
   router.background(() => account_mail.send_links(database))
-  router.background(() => reminders.send_all())
+  router.background(() => reminders.mail_reminders())
   router.background(() => chasing.watch_deadlines())
-  router.background(() => chasing.send_all())
+  router.background(() => chasing.mail_chasers())
 }
 
 // Says who sent each request.
