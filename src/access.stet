@@ -1,6 +1,9 @@
-// Who may see and do what. Queries and mutations get their rows from these functions, and don't
-// test the user themselves. Only the server can make a `Staff`, and only for someone at head
-// office.
+// Who may see what. Drafts, published memos, letters, acknowledgments and deadlines are private,
+// and main.stet claims that an export can only look inside one through these functions. Exports do
+// read the tables themselves for anything else, such as names, stores, keys and counts.
+//
+// Only the server can make a `Staff`, and only for someone at head office. Who may change whose
+// account is in people.stet.
 import calls
 import sha256
 import server/backend { Staff, User }
@@ -33,11 +36,11 @@ pub fn own_acknowledgment(user: User, stored: Private<Acknowledgment>) -> read A
   stored.read(private_rows.read_as(user.id))
 }
 
+// Any export may use this, since it only gives the caller's own. `deadline_of` gives anyone's.
 pub fn own_deadline(db: State, user: User, memo_id: Str) -> Deadline? {
   claim result?.at == db.deadline_saved(memo_id, user.id)
 
-  stored = try db.deadlines.get((memo_id, user.id))
-  stored.read(private_rows.read_as(user.id))
+  read_deadline(db, memo_id, user.id)
 }
 
 // Whether this is an id that the user was given, when they opened a letter that had these words.
@@ -92,9 +95,15 @@ pub fn title_if_asked(db: State, memo_id: Str, manager_id: Str) -> Text? {
   unsealed(last).wording.title
 }
 
+// This is for the jobs that chase managers, which have no caller. It gives anyone's deadline, so
+// main.stet keeps it from the exports, which use `own_deadline`.
 pub fn deadline_of(db: State, memo_id: Str, manager_id: Str) -> Deadline? {
   claim result?.at == db.deadline_saved(memo_id, manager_id)
 
+  read_deadline(db, memo_id, manager_id)
+}
+
+fn read_deadline(db: State, memo_id: Str, manager_id: Str) -> Deadline? {
   stored = try db.deadlines.get((memo_id, manager_id))
   stored.read(private_rows.read_as(manager_id))
 }

@@ -10,7 +10,8 @@ import ./state { Acknowledgment, State }
 
 // Names the words on a manager's screen. Edition 0 is the nothing that a store has before its first
 // letter. The rest can be guessed, and a restored backup can give an edition other words, so an id
-// only counts with the seal that `open` gave to that manager for those words.
+// only counts with the seal that `open` gave to that manager for those words. A call that leaves
+// the seal out is refused as one with the wrong seal is.
 pub data LetterId { memo_id: Text, store: Int, edition: Int, seal: Text = "" }
 
 pub data ShownLetter { id: LetterId, wording: Wording, sent_at: Moment? }
@@ -36,6 +37,12 @@ pub data InboxRow {
   deadline: Moment?,
   is_overdue: Bool,
 }
+
+// What one of a store's letters says. Edition 0 has no words, and was never sent.
+data LetterContents { wording: Wording, sent_at: Moment? }
+
+// A memo as it stands for one manager. It has no `LetterId`, since only `open` may seal one.
+data OwnMemo { row: InboxRow, store: Int, edition: Int, wording: Wording, last: Receipt? }
 
 // `store` is none for someone who hasn't been given one.
 pub data Inbox { store: Text? = none, rows: List<InboxRow> = [] }
@@ -84,25 +91,16 @@ export query list(user: User, db: State, now: Now) -> Inbox {
     invariant if db.is_valid() {
       every id in memo_ids[..at] {
         if db.has_new_words(id, user.id) {
-          any row in rows { row.memo_id == id }
+          any it in rows { it.memo_id == id }
         }
       }
     }
 
-    Reading { title, letter, standing, is_archived, deadline, is_overdue, .. } =
-      reading(db, user, memo_id, now) else continue
+    OwnMemo { row, wording, .. } = own_memo(db, user, memo_id, now) else continue
 
     // Once a manager knows that a memo doesn't apply to them, they've no more use for it.
-    if letter.wording.is_empty() and not standing.has_new_words() { continue }
-    rows.push(InboxRow {
-      memo_id,
-      title,
-      standing,
-      is_archived,
-      sent_at: letter.sent_at,
-      deadline,
-      is_overdue,
-    })
+    if wording.is_empty() and not row.standing.has_new_words() { continue }
+    rows.push(row)
   }
 
   spec listed = rows
@@ -143,10 +141,24 @@ export query open(user: User, db: State, now: Now, memo_id: Text) -> Reading {
       and result.is_overdue == (result.deadline is some(at) and at <= now)
   }
 
-  var found = reading(db, user, memo_id, now) else fail no_such_memo()
-  edit id = found.letter.id
-  id.seal = db.seal(user.id, memo_id, id.store, id.edition, found.letter.wording)
-  found
+  OwnMemo { row, store, edition, wording, last } =
+    own_memo(db, user, memo_id, now) else fail no_such_memo()
+  id = LetterId {
+    memo_id,
+    store,
+    edition,
+    seal: db.seal(user.id, memo_id, store, edition, wording),
+  }
+
+  Reading {
+    title: row.title,
+    letter: ShownLetter { id, wording, sent_at: row.sent_at },
+    standing: row.standing,
+    is_archived: row.is_archived,
+    last_acknowledged: last,
+    deadline: row.deadline,
+    is_overdue: row.is_overdue,
+  }
 }
 
 // This records the letter that was on the screen, even if a newer one has been sent since. The
@@ -180,7 +192,8 @@ export mutation acknowledge(user: User, edit db: State, edit tx: Tx, shown: Lett
     )
   }
 
-  wording = (letter(db, user, shown) else fail no_such_words()).wording
+  LetterContents { wording, .. } =
+    letter(db, user, shown.memo_id, shown.store, shown.edition) else fail no_such_words()
   prove if db.is_valid() {
     wording == db.words_sent(shown.memo_id, shown.store, shown.edition)
   }
@@ -220,42 +233,41 @@ fn no_such_words() -> calls.CallError {
 }
 
 // Returns none if the memo has nothing for this manager.
-fn reading(db: State, user: User, memo_id: Str, now: Moment) -> Reading? {
+fn own_memo(db: State, user: User, memo_id: Str, now: Moment) -> OwnMemo? {
   claim if db.is_valid() {
-    (result is some(it) and it.standing.has_new_words())
+    (result is some(it) and it.row.standing.has_new_words())
       == (db.publications.has(memo_id) and db.has_new_words(memo_id, user.id))
   }
 
-  claim if result is some(it) { db.publications.row(memo_id)?.is_archived == it.is_archived }
   claim if result is some(it) {
-    it.deadline == db.deadline_saved(memo_id, user.id)
-      and it.is_overdue == (it.deadline is some(at) and at <= now)
+    db.publications.row(memo_id)?.is_archived == it.row.is_archived
+  }
+
+  claim if result is some(it) {
+    it.row.deadline == db.deadline_saved(memo_id, user.id)
+      and it.row.is_overdue == (it.row.deadline is some(at) and at <= now)
   }
 
   store = try access.own_store_number(db, user)
   is_archived = (try db.publications.get(memo_id)).is_archived
-  id = LetterId { memo_id, store, edition: db.latest_edition(memo_id, store) }
-  current = try letter(db, user, id)
+  edition = db.latest_edition(memo_id, store)
+  LetterContents { wording, sent_at } = take try letter(db, user, memo_id, store, edition)
   last = last_receipt(db, user, memo_id)
-  standing = standing_of(current.wording, last?.wording)
+  standing = standing_of(wording, last?.wording)
   if standing is :not_sent { return none }
 
-  title = if current.wording.is_empty() {
-    former_title(db, user, memo_id)
-  } else {
-    current.wording.title
-  }
-
   deadline = access.own_deadline(db, user, memo_id)
-  Reading {
-    title,
-    letter: current,
+  row = InboxRow {
+    memo_id,
+    title: if wording.is_empty() { former_title(db, user, memo_id) } else { wording.title },
     standing,
     is_archived,
-    last_acknowledged: last,
+    sent_at,
     deadline: deadline?.at,
     is_overdue: deadline is some(it) and it.has_passed(now),
   }
+
+  OwnMemo { row, store, edition, wording, last }
 }
 
 // A memo that has stopped applying has no title, so it goes by the last one that they acknowledged.
@@ -279,16 +291,16 @@ fn former_title(db: State, user: User, memo_id: Str) -> Text {
 }
 
 // Returns none if no screen can have shown that letter to this manager.
-fn letter(db: State, user: User, id: LetterId) -> ShownLetter? {
-  if id.edition == 0 {
-    is_replaced = db.latest_edition(id.memo_id, id.store) > 0
-    if is_replaced and not knew_memo_before_store(db, user, id.memo_id, id.store) { return none }
-    return ShownLetter { id, wording: no_wording, sent_at: none }
+fn letter(db: State, user: User, memo_id: Str, store: Int, edition: Int) -> LetterContents? {
+  if edition == 0 {
+    is_replaced = db.latest_edition(memo_id, store) > 0
+    if is_replaced and not knew_memo_before_store(db, user, memo_id, store) { return none }
+    return LetterContents { wording: no_wording, sent_at: none }
   }
 
-  stored = try db.letters.get((id.memo_id, id.store, id.edition))
+  stored = try db.letters.get((memo_id, store, edition))
   sent = try access.own_letter(db, user, stored)
-  ShownLetter { id, wording: sent.wording, sent_at: sent.sent_at }
+  LetterContents { wording: sent.wording, sent_at: sent.sent_at }
 }
 
 // Whether the manager had acknowledged the memo elsewhere before this store was first sent it.
