@@ -10,6 +10,10 @@ pub table Unit | one: Str | length: Duration {
 pub data TimeLimit { count: Int, unit: Unit = :hours }
   where 1h <= unit.length * count <= 90 * 24h, "Enter a time limit from 1 hour to 90 days."
 
+// For the editor, which places that message itself. A `where` can't name a constant, so a test
+// keeps the two the same.
+pub const out_of_range = "Enter a time limit from 1 hour to 90 days."
+
 pub TimeLimit is Json
 
 pub fn TimeLimit.length(self) -> Duration {

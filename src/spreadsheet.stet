@@ -12,8 +12,20 @@ const max_rows = 2_000
 // The first row names the columns. A detail that has no column keeps its value, and an empty cell
 // clears it. Stores that would stay as they are aren't returned.
 pub fn read(text: Str, saved: [Store], details: [Detail]) -> List<StoreChange> {
-  // A spreadsheet doesn't quote a copied cell just because it has a quotation mark.
+  rows = split_into_cells(text)
+  if not (2 <= rows.size <= max_rows + 1) {
+    fail calls.invalid("Paste a row of headings, and then up to 2,000 stores.")
+  }
+
+  read_stores(rows, read_headings(rows[0], details), saved, details)
+}
+
+// ## From text to cells
+
+fn split_into_cells(text: Str) -> List<List<Text>> {
   separator = separator_of(text)
+
+  // A spreadsheet doesn't quote a copied cell just because it has a quotation mark.
   repaired = csv.repair(text, separator, csv.Leniency { quotes: :allow_stray })
   if line_of_runaway_cell(repaired, separator) is some(line) {
     fail calls.invalid(
@@ -22,31 +34,9 @@ pub fn read(text: Str, saved: [Store], details: [Detail]) -> List<StoreChange> {
     )
   }
 
-  rows = csv.rows(repaired, separator) catch e {
+  csv.rows(repaired, separator) catch e {
     fail calls.invalid("Line {e.line} can't be read. Check its quotation marks.")
   }
-
-  if not (2 <= rows.size <= max_rows + 1) {
-    fail calls.invalid("Paste a row of headings, and then up to 2,000 stores.")
-  }
-
-  columns = read_headings(rows[0], details)
-  var changes = List<StoreChange>(), numbers = Set<Int>()
-  for at, cells in rows {
-    if at == 0 or cells.all(cell => cell.is_blank()) { continue }
-    change = read_row(columns, cells, saved, details) catch e {
-      fail calls.invalid("Row {at + 1}: {e.message}")
-    }
-
-    number = change.after.number
-    if not numbers.add(number) {
-      fail calls.invalid("Row {at + 1}: Store {number} is there twice.")
-    }
-
-    if change.before != change.after { changes.push(change) }
-  }
-
-  changes
 }
 
 const separators: List<csv.Separator> = ['\t', ',', ';', '|']
@@ -80,6 +70,8 @@ fn line_of_runaway_cell(repaired: Str, separator: csv.Separator) -> Int? {
   none
 }
 
+// ## From cells to stores
+
 // Returns the name of each column's detail.
 fn read_headings(headings: [Text], details: [Detail]) -> List<Text> {
   known = chain.detail_names(details)
@@ -93,6 +85,31 @@ fn read_headings(headings: [Text], details: [Detail]) -> List<Text> {
 
   if not columns.has(chain.store_number) { fail calls.invalid("Add a column for Store number.") }
   columns
+}
+
+// `rows` still begins with the headings.
+fn read_stores(
+  rows: [List<Text>],
+  columns: [Text],
+  saved: [Store],
+  details: [Detail],
+) -> List<StoreChange> {
+  var changes = List<StoreChange>(), numbers = Set<Int>()
+  for at, cells in rows {
+    if at == 0 or cells.all(cell => cell.is_blank()) { continue }
+    change = read_row(columns, cells, saved, details) catch e {
+      fail calls.invalid("Row {at + 1}: {e.message}")
+    }
+
+    number = change.after.number
+    if not numbers.add(number) {
+      fail calls.invalid("Row {at + 1}: Store {number} is there twice.")
+    }
+
+    if change.before != change.after { changes.push(change) }
+  }
+
+  changes
 }
 
 fn read_row(columns: [Text], cells: [Text], saved: [Store], details: [Detail]) -> StoreChange {

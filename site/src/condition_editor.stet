@@ -5,6 +5,7 @@ import text_search
 import widgets/combobox { MultiSelect, Option }
 import ../../share/chain { Detail, Store }
 import ../../share/memo { Condition }
+import ./detail_options { options_for }
 
 // `name` tells it from the other conditions, for a screen reader.
 pub view ConditionEditor(
@@ -67,21 +68,6 @@ pub view ConditionEditor(
       <Icon name={icons.x}/>
     </button>
   </div>
-}
-
-pub fn options_for(name: Str, stores: [Store], details: [Detail]) -> List<Option> {
-  if name == chain.store_number {
-    return stores.map(store => Option { value: "{store.number}", label: store.label() })
-  }
-
-  detail = details.first_where(it => it.name == name) else return []
-  values = if detail.kind is :text {
-    Map.of(stores.filter_map(store => store.value(name)), it => (copy it, true)).keys().sorted()
-  } else {
-    detail.choices.map(choice => Text(choice))
-  }
-
-  values.map(value => Option { value, label: value })
 }
 
 fn option_for(value: Str, offered: [Option]) -> Option {

@@ -5,7 +5,7 @@ import ../../share/chain { Detail, Store }
 import ../../src/details
 import ../../src/overdue
 import ../../src/stores
-import ./condition_editor { options_for }
+import ./detail_options { options_for }
 import ./layout { Shell }
 
 view OverdueScreen(

@@ -74,7 +74,7 @@ view LimitEditor(edit limit: Draft<TimeLimit?>) {
           aria-label="Time limit"
           inputmode="numeric"
           value={edit @limit.count}
-          form-problem={if @is_out_of_range { "Enter a time limit from 1 hour to 90 days." }}
+          form-problem={if @is_out_of_range { time_limit.out_of_range }}
         />
         <select aria-label="Hours or days" value={edit @limit.unit}>
           for unit in Unit.all { <option value={unit.name}>{unit.name}</option> }
