@@ -104,21 +104,17 @@ pub type Obstacle =
   | no_readers
 
 pub fn obstacle(memo: Memo, stores: [Store], details: [Detail]) -> Obstacle? {
-  claim if result is none {
-    every store in stores { wording_for(memo, store).is_filled() }
-  }
-
-  // No store is sent a passage that asks for a detail that it doesn't have.
-  claim if result is none {
-    every store in stores { can_fill_passages(memo.passages, store) }
-  }
-
-  // Nothing else holds a memo back.
+  // A memo may go out just when no store has an unfilled blank, and nothing else is missing.
   claim (result is none)
     == (stores.all(store => wording_for(memo, store).is_filled())
       and memo.passages.all(passage => is_finished(passage, details))
       and not as_read(memo.title).is_empty()
       and stores.any(store => not wording_for(memo, store).is_empty()))
+
+  // No store is sent a passage that asks for a detail that it doesn't have.
+  claim if result is none {
+    every store in stores { can_fill_passages(memo.passages, store) }
+  }
 
   unfilled = stores.filter(store => not wording_for(memo, store).is_filled())
   if not unfilled.is_empty() { return :unfilled(unfilled) }

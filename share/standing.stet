@@ -22,7 +22,6 @@ pub fn standing_of(current: Wording, last: Wording?) -> Standing {
   // Nobody is shown as having acknowledged words that they haven't, or is asked twice in a row for
   // the same ones.
   claim (result is :acknowledged) == (last == current)
-  claim if last == current { result is not :unread and result is not :changed }
 
   match last {
     none => if current == no_wording { :not_sent } else { :unread }

@@ -31,7 +31,8 @@ pub fn Wording.is_filled(self) -> Bool {
 }
 
 pub fn wording_for(memo: Memo, store: Store) -> Wording {
-  // It's the lines of this store's passages, each once and in order, under the memo's own title.
+  // It's the lines of this store's passages, each once and in order, under the memo's own title. So
+  // a store that no passage is for learns nothing, not even the title.
   claim result.lines
     == memo.passages.filter(it => it.applies_to(store)).flat_map(it => lines_of(it, store))
   claim if result.lines.is_empty() {
@@ -39,22 +40,6 @@ pub fn wording_for(memo: Memo, store: Store) -> Wording {
   } else {
     result.title == as_read(blanks.fill(memo.title, store))
   }
-
-  // Every line comes from a passage that's for this store, and none of those lines is left out.
-  claim every line in result.lines {
-    any passage in memo.passages {
-      passage.applies_to(store) and lines_of(passage, store).has(line)
-    }
-  }
-
-  claim every passage in memo.passages {
-    if passage.applies_to(store) and lines_of(passage, store) returns own {
-      every line in own { result.lines.has(line) }
-    }
-  }
-
-  // A store that no passage is for learns nothing, not even the title.
-  claim if every passage in memo.passages { not passage.applies_to(store) } { result == no_wording }
 
   // A bracket is left exactly when this store has nothing to put in one of its blanks.
   claim result.is_filled()
