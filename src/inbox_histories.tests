@@ -93,10 +93,11 @@ test "whatever happens, Mo is asked exactly when the text differs from what was 
         }
       }
 
-      is_due = model.text() != model.acknowledged
+      differs = model.text() != model.acknowledged
       expect lines(mo, id) == model.text() and last_lines(mo, id) == model.acknowledged
-      expect current_standing(mo).has_new_words() == is_due
-      expect ann.send(Server.tracking.recipients(id)).any(it => it.status.has_new_words()) == is_due
+      expect current_standing(mo).has_new_words() == differs
+      expect ann.send(Server.tracking.recipients(id)).any(it => it.status.has_new_words())
+        == differs
     }
   })
 }
